@@ -1,0 +1,70 @@
+// Who is calling, and what each kind of caller may do. A handler's first parameter is one of the
+// `check` types here.
+import error
+import settings
+import server/auth
+import server/config
+import server/http { SignedIn }
+import server/verbs { NoDatabase }
+
+// Officers run the scheme, and auditors read it.
+type Role = auditor | officer
+
+// Callers of different roles may share a name, so an id has both.
+fn Role.caller_id(self, name: Str) -> Text { "{@name}:{name}" }
+
+// The tokens that come from settings, so that no caller can grant or withdraw one.
+pub type Tokens { officers: config.Tokens, auditors: config.Tokens }
+
+pub fn Tokens.from_settings() -> Tokens {
+  officers = config.tokens_from_env("OFFICER_TOKENS")
+  auditors = config.tokens_from_env("AUDITOR_TOKENS")
+  if auditors.overlaps(officers) {
+    fail settings.invalid("AUDITOR_TOKENS", "shares a token with another role")
+  }
+
+  Tokens { officers, auditors }
+}
+
+pub fn sign_in(tokens: Tokens, request: http.SignInRequest) -> auth.SignIn<Text> {
+  sign_in_as(:officer, tokens.officers, request)
+    else sign_in_as(:auditor, tokens.auditors, request)
+    else :unknown
+}
+
+fn sign_in_as(
+  role: Role,
+  tokens: config.Tokens,
+  request: http.SignInRequest,
+) -> auth.SignIn<Text>? {
+  verified = try auth.verify_token(request.bearer(), tokens)
+  auth.by_proof_lookup(verified, found => :found(role.caller_id(found.subject), Int(role)))
+}
+
+fn permit(by: SignedIn<Text>, allowed: [Role]) {
+  if not allowed.any(role => Int(role) == by.role) {
+    fail error.forbidden("Your role doesn't allow this.", code: "wrong_role")
+  }
+}
+
+pub check Officer { pub by: SignedIn<Text> }
+
+pub Officer is verbs.Caller<Text> {
+  checks = ["officer"]
+  fn admit(take by: SignedIn<Text>, _given: (), edit _tx: NoDatabase) -> Officer {
+    permit(by, [:officer])
+    Officer { by }
+  }
+}
+
+// An officer or an auditor, who may read everything.
+pub check Overseer {}
+
+pub Overseer is verbs.Caller<Text> {
+  checks = ["officer or auditor"]
+  may_write = false
+  fn admit(take by: SignedIn<Text>, _given: (), edit _tx: NoDatabase) -> Overseer {
+    permit(by, [:officer, :auditor])
+    Overseer {}
+  }
+}
