@@ -5,6 +5,7 @@ import server/verbs { Verbs }
 import ./access { Officer, Overseer }
 import ./fields { Code, Label }
 import ./paging { Page, Wanted }
+import ./rights
 import ./state { Clerk, database }
 
 pub fn add_routes(edit router: http.Router<Text>) {
@@ -26,9 +27,10 @@ fn list(_: Overseer, request: Request, wanted: Wanted) -> Page<ClerkView> {
 }
 
 fn put(officer: Officer, request: Request, id: Code, form: ClerkForm) -> Response {
-  database.write(request, officer.by, (state, _) => {
+  database.write(request, officer.by, (state, tx) => {
     clerk = Clerk { name: form.name, qualifications: form.qualifications, has_left: form.has_left }
     state.clerks.put(id, clerk)
+    rights.settle(edit state, id, tx.now)
     http.json_of(200, view(id, clerk))
   })
 }

@@ -9,10 +9,12 @@ import server/http
 import server/saved_state
 import ./access
 import ./clerks
+import ./accounts
 import ./state { database }
 
 fn add_routes(edit router: http.Router<Text>) {
   clerks.add_routes(edit router)
+  accounts.add_routes(edit router)
   router.health("/healthz", () => true)
 }
 

@@ -29,3 +29,12 @@ pub fn put_clerk(id: Str, qualifications: List<Text> = ["yen"], has_left: Bool =
   form = json.object().put("name", id).put("qualifications", qualifications)
   officer().put("/clerks/{id}", form.put("has_left", has_left).finish())
 }
+
+pub fn hire(ids: [Str]) {
+  for id in ids { expect put_clerk(id).status() == 200 }
+}
+
+pub fn put_account(id: Str, enterer: Str, checker: Str, qualification: Str = "yen") -> Reply {
+  terms = json.object().put("customer", id).put("qualification", qualification)
+  officer().put("/accounts/{id}", terms.put("enterer", enterer).put("checker", checker).finish())
+}

@@ -1,19 +1,67 @@
 // The stored data. Each change is synced to disk before its response is sent.
+import json { Json }
 import server/saved_state { Tx }
 import server/store
 import ./fields { Code, Label }
+import ./policy
 
 pub data Clerk { name: Label, qualifications: List<Code>, has_left: Bool = false }
 
-pub type State { pub clerks: store.Table<Text, Clerk> = store.Table() }
+// Each account has one clerk who enters its payments, and another who checks them.
+pub type Duty = entering | checking
+pub Duty is Json
+
+// The right to do one duty on one account. `holder` is the only clerk who may use it.
+pub data Right { owner: Text, holder: Text, since: Moment }
+
+pub data Account {
+  customer: Label,
+  qualification: Code,
+  opened_at: Moment,
+  entering: Right,
+  checking: Right,
+} where entering.owner != checking.owner, entering.holder != checking.holder
+
+pub fn Account.right(self, duty: Duty) -> read Right {
+  match duty {
+    :entering => @entering
+    :checking => @checking
+  }
+}
+
+pub data AccountIndexes { owner: store.Index<Text>, holder: store.Index<Text> }
+
+pub AccountIndexes is store.Indexes<Text, Account> {
+  fn add_keys(edit self, _id: Text, account: Account) {
+    @add_right(account.entering)
+    @add_right(account.checking)
+  }
+}
+
+fn AccountIndexes.add_right(edit self, right: Right) {
+  @owner.add(right.owner)
+  @holder.add(right.holder)
+}
+
+pub data PastRight { duty: Duty, right: Right, until: Moment }
+
+pub type State {
+  pub clerks: store.Table<Text, Clerk> = store.Table(),
+  pub accounts: store.Table<Text, Account, store.InMemory, AccountIndexes> = store.Table(),
+
+  // By account, and then in the order that they ended.
+  pub past_rights: store.Table<(Text, Int), PastRight> = store.Table(),
+}
+
 pub State is store.Tables
 
 pub const database = saved_state.Database<State>.new()
 
 pub State is saved_state.Stored {
-  fn rules(before: State, after: State, edit tx: Tx) {
-    State { clerks } = after
-    clerks_stay = clerks.all_changes(before.clerks, (_, _, clerk) => clerk is not none)
-    tx.guard_rule("a clerk stays on record", clerks_stay)
-  }
+  fn rules(before: State, after: State, edit tx: Tx) { policy.enforce(before, after, edit tx) }
+}
+
+pub fn State.is_qualified(self, clerk_id: Str, qualification: Code) -> Bool {
+  clerk = @clerks.get(clerk_id) else return false
+  not clerk.has_left and clerk.qualifications.has(qualification)
 }
