@@ -10,11 +10,13 @@ import server/saved_state
 import ./access
 import ./clerks
 import ./accounts
+import ./calendar
 import ./state { database }
 
 fn add_routes(edit router: http.Router<Text>) {
   clerks.add_routes(edit router)
   accounts.add_routes(edit router)
+  calendar.add_routes(edit router)
   router.health("/healthz", () => true)
 }
 
@@ -23,7 +25,7 @@ pub fn main() {
   host = settings.host("HOST") else "127.0.0.1"
   port = settings.port("PORT") else 8080
   tokens = access.Tokens.from_settings()
-  http_config = http.Config { max_body: 65_536, logged_params: ["id"] }
+  http_config = http.Config { max_body: 65_536, logged_params: ["id", "date"] }
 
   // Check the settings first, since opening the data may upgrade it, and that can't be undone.
   http_config.validate(host)

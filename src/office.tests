@@ -38,3 +38,8 @@ pub fn put_account(id: Str, enterer: Str, checker: Str, qualification: Str = "ye
   terms = json.object().put("customer", id).put("qualification", qualification)
   officer().put("/accounts/{id}", terms.put("enterer", enterer).put("checker", checker).finish())
 }
+
+pub fn put_day(date: Str, is_working: Bool) -> Reply {
+  form = json.object().put("is_working", is_working).put("note", "By order").finish()
+  officer().put("/calendar/{date}", form)
+}

@@ -5,7 +5,7 @@ import ./state { Account, Duty, State }
 
 pub fn enforce(before: State, after: State, edit tx: Tx) {
   // A new table won't compile until it's listed here.
-  State { clerks, accounts, past_rights } = after
+  State { calendar: _, clerks, accounts, past_rights } = after
 
   records_stay = clerks.all_changes(before.clerks, (_, _, clerk) => clerk is not none)
     and accounts.all_changes(before.accounts, (_, _, account) => account is not none)

@@ -1,5 +1,6 @@
 // The stored data. Each change is synced to disk before its response is sent.
 import json { Json }
+import time { Date }
 import server/saved_state { Tx }
 import server/store
 import ./fields { Code, Label }
@@ -45,7 +46,10 @@ fn AccountIndexes.add_right(edit self, right: Right) {
 
 pub data PastRight { duty: Duty, right: Right, until: Moment }
 
+pub data ListedDay { is_working: Bool, note: Label }
+
 pub type State {
+  pub calendar: store.Table<Date, ListedDay> = store.Table(),
   pub clerks: store.Table<Text, Clerk> = store.Table(),
   pub accounts: store.Table<Text, Account, store.InMemory, AccountIndexes> = store.Table(),
 
@@ -64,4 +68,8 @@ pub State is saved_state.Stored {
 pub fn State.is_qualified(self, clerk_id: Str, qualification: Code) -> Bool {
   clerk = @clerks.get(clerk_id) else return false
   not clerk.has_left and clerk.qualifications.has(qualification)
+}
+
+pub fn State.is_working_day(self, date: Date) -> Bool {
+  @calendar.get(date)?.is_working else (date.weekday() <= 5)
 }

@@ -1,0 +1,17 @@
+// Days and years begin at midnight in Japan, which has no summer time.
+import time { Date, Year }
+
+const offset = 9h
+
+pub fn date(at: Moment) -> Date { time.date(at + offset) }
+pub fn year(at: Moment) -> Year { date(at).year }
+pub fn start_of(day: Date) -> Moment { day.start_of_day() - offset }
+
+// The first moment of the next day.
+pub fn end_of(day: Date) -> Moment { start_of(day) + 24h }
+
+test "the year turns at 15:00 UTC" {
+  midnight = time.parse("2027-12-31T15:00:00Z") else panic("that's a time")
+  expect year(midnight - 1ms) == 2027 and year(midnight) == 2028
+  expect start_of(date(midnight)) == midnight and end_of(date(midnight - 1ms)) == midnight
+}
