@@ -6,7 +6,7 @@ import ./access { Officer, Overseer }
 import ./fields { Code, Label }
 import ./paging { Page, Wanted }
 import ./rights
-import ./state { Clerk, database }
+import ./state { Clerk, State, database }
 
 pub fn add_routes(edit router: http.Router<Text>) {
   router.read("GET /clerks", list)
@@ -14,15 +14,23 @@ pub fn add_routes(edit router: http.Router<Text>) {
 }
 
 data ClerkForm is Json { name: Label, qualifications: List<Code>, has_left: Bool = false }
-data ClerkView is Json { id: Text, name: Text, qualifications: List<Code>, has_left: Bool }
 
-fn view(id: Str, clerk: Clerk) -> ClerkView {
-  ClerkView { id, name: clerk.name, qualifications: clerk.qualifications, has_left: clerk.has_left }
+data ClerkView is Json {
+  id: Text,
+  name: Text,
+  qualifications: List<Code>,
+  has_left: Bool,
+  is_away: Bool,
+}
+
+fn view(state: State, id: Str, clerk: Clerk) -> ClerkView {
+  Clerk { name, qualifications, has_left } = clerk
+  ClerkView { id, name, qualifications, has_left, is_away: state.is_away(id) }
 }
 
 fn list(_: Overseer, request: Request, wanted: Wanted) -> Page<ClerkView> {
   database.read(request, state => {
-    Page(state.clerks.all().page(wanted.from, wanted.limit, (id, clerk) => view(id, clerk)))
+    Page(state.clerks.all().page(wanted.from, wanted.limit, (id, clerk) => view(state, id, clerk)))
   })
 }
 
@@ -31,6 +39,6 @@ fn put(officer: Officer, request: Request, id: Code, form: ClerkForm) -> Respons
     clerk = Clerk { name: form.name, qualifications: form.qualifications, has_left: form.has_left }
     state.clerks.put(id, clerk)
     rights.settle(edit state, id, tx.now)
-    http.json_of(200, view(id, clerk))
+    http.json_of(200, view(state, id, clerk))
   })
 }

@@ -11,12 +11,14 @@ import ./access
 import ./clerks
 import ./accounts
 import ./calendar
+import ./absences
 import ./state { database }
 
 fn add_routes(edit router: http.Router<Text>) {
   clerks.add_routes(edit router)
   accounts.add_routes(edit router)
   calendar.add_routes(edit router)
+  absences.add_routes(edit router)
   router.health("/healthz", () => true)
 }
 

@@ -43,3 +43,28 @@ pub fn put_day(date: Str, is_working: Bool) -> Reply {
   form = json.object().put("is_working", is_working).put("note", "By order").finish()
   officer().put("/calendar/{date}", form)
 }
+
+pub fn open_account(id: Str, enterer: Str, checker: Str) {
+  expect put_account(id, enterer, checker).status() == 200
+}
+
+// Who may enter and who may check, as in "sato ito".
+pub fn holders(account: Str) -> Text {
+  shown = auditor().get("/accounts/{account}")
+  "{shown.text_at("entering.holder")} {shown.text_at("checking.holder")}"
+}
+
+pub fn try_sending_away(clerk: Str) -> Reply { officer().post("/clerks/{clerk}/absences", "") }
+
+// Returns the absence's path.
+pub fn send_away(clerk: Str) -> Text {
+  started = try_sending_away(clerk)
+  expect started.status() == 201
+  "/absences/{started.text_at("id")}"
+}
+
+pub fn bring_back(absence: Str) -> Reply {
+  ended = officer().post("{absence}/return", "")
+  expect ended.status() == 200
+  ended
+}

@@ -1,29 +1,72 @@
 // The rules that every change to the stored data has to pass, whichever route made it. A change
 // that breaks one saves nothing. Routes refuse such requests themselves, so these only catch bugs.
+import time { Year }
 import server/saved_state { Tx }
-import ./state { Account, Duty, State }
+import ./japan
+import ./state { Account, Right, State }
 
 pub fn enforce(before: State, after: State, edit tx: Tx) {
   // A new table won't compile until it's listed here.
-  State { calendar: _, clerks, accounts, past_rights } = after
+  State { calendar: _, clerks, accounts, past_rights, absences, covers } = after
 
   records_stay = clerks.all_changes(before.clerks, (_, _, clerk) => clerk is not none)
     and accounts.all_changes(before.accounts, (_, _, account) => account is not none)
     and past_rights.all_old_rows(before.past_rights, _ => false)
+    and absences.all_old_rows(before.absences, absence => absence.returned_at is none)
+    and covers.all_changes(
+      before.covers,
+      (_, was, now) => now is some(latest) and latest >= (was else latest),
+    )
   tx.guard_rule("what auditors rely on stays on record", records_stay)
 
   rights_are_placed = accounts.all_new_values(
     before.accounts,
-    row => row,
-    row => is_staffed(after, row),
-  ) and clerks.all_changes(before.clerks, (id, _, _) => are_accounts_staffed(after, id))
+    it => it,
+    it => is_staffed(after, it),
+  )
+    and clerks.all_changes(before.clerks, (id, _, _) => are_accounts_staffed(after, id))
+    and absences.all_changes(before.absences, (_, _, now) => {
+      now is some(absence) and are_accounts_staffed(after, absence.clerk)
+    })
+
   tx.guard_rule("each right is with a clerk who may hold it", rights_are_placed)
+
+  year = japan.year(tx.now)
+  cover_is_one_way = accounts.all_changes(before.accounts, (_, was, now) => {
+    is_one_way(after, was?.entering, now?.entering, year)
+      and is_one_way(after, was?.checking, now?.checking, year)
+  })
+
+  tx.guard_rule("two clerks never cover for each other in the same year", cover_is_one_way)
 }
 
+// Each holder is qualified and at work, and has borrowed the right only while its owner is away.
 fn is_staffed(state: State, account: Account) -> Bool {
-  Duty.all.all(duty => state.is_qualified(account.right(duty).holder, account.qualification))
+  [account.entering, account.checking].all(right => {
+    state.is_qualified(right.holder, account.qualification)
+      and not state.is_away(right.holder)
+      and right.is_borrowed() == state.is_away(right.owner)
+  })
 }
 
 fn are_accounts_staffed(state: State, clerk: Str) -> Bool {
   state.accounts.all_with_key(it => it.holder, clerk).all(row => is_staffed(state, row.value()))
+    and state.accounts
+      .all_with_key(it => it.owner, clerk)
+      .all(row => is_staffed(state, row.value()))
+}
+
+// A loan that begins or ends is on record for this year, and a new one doesn't return a favor.
+fn is_one_way(state: State, was: Right?, now: Right?, year: Year) -> Bool {
+  if was == now { return true }
+  if was is some(ended)
+      and ended.is_borrowed()
+      and not state.has_covered(ended.holder, ended.owner, year) {
+    return false
+  }
+
+  issued = now else return true
+  if not issued.is_borrowed() { return true }
+  state.has_covered(issued.holder, issued.owner, year)
+    and not state.has_covered(issued.owner, issued.holder, year)
 }

@@ -1,8 +1,11 @@
 // Gives each right to the clerk who should hold it. Every change to an account goes through here.
+// A function that fails may leave edits behind, so call it inside a change, which discards them.
 import error
 import json { Json }
 import ./fields { Code, Label }
-import ./state { Account, Duty, PastRight, Right, State }
+import ./japan
+import ./stand_ins { Colleague, Post }
+import ./state { Absence, Account, Duty, PastRight, Right, State }
 
 // What an officer decides about an account. Who holds its rights follows from this.
 pub data Terms is Json { customer: Label, qualification: Code, enterer: Text, checker: Text }
@@ -18,14 +21,92 @@ fn terms_of(account: Account) -> Terms {
 
 // Opens an account or changes its terms.
 pub fn set_terms(edit state: State, id: Str, terms: Terms, now: Moment) {
-  check_owners(state, id, terms)
-  save(edit state, id, terms, (terms.enterer, terms.checker), now)
+  var colleagues = at_work(state, now)
+  assign(edit state, edit colleagues, id, terms, now)
 }
 
-// Brings a clerk's accounts into line after something about the clerk has changed.
+// Suspends a clerk, and lends out every right that they hold.
+pub fn send_away(edit state: State, absence_id: Str, clerk: Str, now: Moment) {
+  if error.found(state.clerks.get(clerk)).has_left {
+    fail error.conflict("This clerk has left the firm.", code: "has_left")
+  }
+
+  if state.is_away(clerk) {
+    fail error.conflict("This clerk is already away.", code: "already_away")
+  }
+
+  state.absences.insert(absence_id, Absence { clerk, started_at: now })
+  settle(edit state, clerk, now)
+}
+
+// Ends an absence, along with every loan of its clerk's rights.
+pub fn bring_back(edit state: State, absence_id: Str, now: Moment) {
+  absence = error.found(state.absences.get(absence_id))
+  if absence.returned_at is not none {
+    fail error.conflict("This absence has already ended.", code: "already_back")
+  }
+
+  state.absences.put(absence_id, Absence { ..absence, returned_at: now })
+  settle(edit state, absence.clerk, now)
+}
+
+// Brings the accounts that a clerk owns or covers into line, after something about them has
+// changed.
 pub fn settle(edit state: State, clerk: Str, now: Moment) {
-  for (id, account) in state.accounts.all_with_key(it => it.owner, clerk).to_list() {
-    set_terms(edit state, id, terms_of(account), now)
+  var accounts = state.accounts.all_with_key(it => it.owner, clerk).to_map()
+  for row in state.accounts.all_with_key(it => it.holder, clerk) {
+    accounts[row.key()] = row.value()
+  }
+
+  var colleagues = at_work(state, now)
+  for id, account in accounts {
+    assign(edit state, edit colleagues, id, terms_of(account), now)
+  }
+}
+
+// Staffs one account, and keeps `colleagues` up to date for the next.
+fn assign(edit state: State, edit colleagues: List<Colleague>, id: Str, terms: Terms, now: Moment) {
+  check_owners(state, id, terms)
+  previous = state.accounts.get(id)
+  entering = post(state, terms.enterer, terms.qualification, previous?.entering)
+  checking = post(state, terms.checker, terms.qualification, previous?.checking)
+  holders = stand_ins.staff(colleagues, entering, checking)
+    else fail refusal(id, "has no colleague who may stand in", "no_stand_in")
+  save(edit state, id, terms, holders, now)
+
+  affected: List<Text?> = [entering.holder, checking.holder, holders.0, holders.1]
+  for edit colleague in colleagues {
+    if affected.any(clerk => clerk == colleague.id) {
+      colleague = describe(state, colleague.id, now)
+    }
+  }
+}
+
+fn post(state: State, owner: Str, qualification: Code, current: Right?) -> Post {
+  Post { owner, is_owner_away: state.is_away(owner), qualification, holder: current?.holder }
+}
+
+fn at_work(state: State, now: Moment) -> List<Colleague> {
+  state.clerks.all().filter_map(row => {
+    if row.value().has_left or state.is_away(row.key()) {
+      none
+    } else {
+      describe(state, row.key(), now)
+    }
+  })
+}
+
+fn describe(state: State, id: Str, now: Moment) -> Colleague {
+  year = japan.year(now)
+  clerk = state.clerks.get(id) else panic("only registered clerks are described")
+  owners = state.covers.all().under(id).map(row => row.key().1)
+  helpers = state.covers.all_with_key(it => it.owner, id).map(row => row.key().0)
+  Colleague {
+    id,
+    qualifications: clerk.qualifications,
+    borrowed_rights: state.accounts.count_by(it => it.borrower, id),
+    has_covered: owners.filter(owner => state.has_covered(id, owner, year)),
+    covered_by: helpers.filter(helper => state.has_covered(helper, id, year)),
   }
 }
 
@@ -57,13 +138,24 @@ fn save(edit state: State, id: Str, terms: Terms, holders: (Text, Text), now: Mo
   }
 
   for duty in Duty.all {
-    if previous is some(earlier) and earlier.right(duty) != account.right(duty) {
+    if previous is some(earlier) {
+      if earlier.right(duty) == account.right(duty) { continue }
       ended = PastRight { duty, right: earlier.right(duty), until: now }
       state.past_rights.insert((id, state.past_rights.count_under(id)), ended)
+      note_cover(edit state, earlier.right(duty), now)
     }
+
+    note_cover(edit state, account.right(duty), now)
   }
 
   state.accounts.put(id, account)
+}
+
+fn note_cover(edit state: State, right: Right, now: Moment) {
+  year = japan.year(now)
+  if right.is_borrowed() and not state.has_covered(right.holder, right.owner, year) {
+    state.covers.put((right.holder, right.owner), year)
+  }
 }
 
 fn keep_or_issue(current: Right?, owner: Str, holder: Str, now: Moment) -> Right {

@@ -1,6 +1,6 @@
 // The stored data. Each change is synced to disk before its response is sent.
 import json { Json }
-import time { Date }
+import time { Date, Year }
 import server/saved_state { Tx }
 import server/store
 import ./fields { Code, Label }
@@ -14,6 +14,8 @@ pub Duty is Json
 
 // The right to do one duty on one account. `holder` is the only clerk who may use it.
 pub data Right { owner: Text, holder: Text, since: Moment }
+
+pub fn Right.is_borrowed(self) -> Bool { @holder != @owner }
 
 pub data Account {
   customer: Label,
@@ -30,7 +32,11 @@ pub fn Account.right(self, duty: Duty) -> read Right {
   }
 }
 
-pub data AccountIndexes { owner: store.Index<Text>, holder: store.Index<Text> }
+pub data AccountIndexes {
+  owner: store.Index<Text>,
+  holder: store.Index<Text>,
+  borrower: store.Index<Text>,
+}
 
 pub AccountIndexes is store.Indexes<Text, Account> {
   fn add_keys(edit self, _id: Text, account: Account) {
@@ -42,9 +48,26 @@ pub AccountIndexes is store.Indexes<Text, Account> {
 fn AccountIndexes.add_right(edit self, right: Right) {
   @owner.add(right.owner)
   @holder.add(right.holder)
+  if right.is_borrowed() { @borrower.add(right.holder) }
 }
 
 pub data PastRight { duty: Duty, right: Right, until: Moment }
+
+pub data Absence { clerk: Text, started_at: Moment, returned_at: Moment? = none }
+pub data AbsenceIndexes { clerk: store.Index<Text>, away: store.Index<Text> }
+
+pub AbsenceIndexes is store.Indexes<Text, Absence> {
+  fn add_keys(edit self, _id: Text, absence: Absence) {
+    @clerk.add(absence.clerk)
+    if absence.returned_at is none { @away.add_unique(absence.clerk) }
+  }
+}
+
+pub data CoverIndexes { owner: store.Index<Text> }
+
+pub CoverIndexes is store.Indexes<(Text, Text), Year> {
+  fn add_keys(edit self, pair: (Text, Text), _year: Year) { @owner.add(pair.1) }
+}
 
 pub data ListedDay { is_working: Bool, note: Label }
 
@@ -55,6 +78,10 @@ pub type State {
 
   // By account, and then in the order that they ended.
   pub past_rights: store.Table<(Text, Int), PastRight> = store.Table(),
+  pub absences: store.Table<Text, Absence, store.InMemory, AbsenceIndexes> = store.Table(),
+
+  // By stand-in and owner, the latest year in which a loan between them began or ended.
+  pub covers: store.Table<(Text, Text), Year, store.InMemory, CoverIndexes> = store.Table(),
 }
 
 pub State is store.Tables
@@ -72,4 +99,12 @@ pub fn State.is_qualified(self, clerk_id: Str, qualification: Code) -> Bool {
 
 pub fn State.is_working_day(self, date: Date) -> Bool {
   @calendar.get(date)?.is_working else (date.weekday() <= 5)
+}
+
+pub fn State.is_away(self, clerk: Str) -> Bool { @absences.count_by(it => it.away, clerk) > 0 }
+
+// A loan from last year that's still running doesn't show until it ends. Its owner is away till
+// then, so they can't return the favor meanwhile.
+pub fn State.has_covered(self, stand_in: Str, owner: Str, year: Year) -> Bool {
+  @covers.get((stand_in, owner)) is some(latest) and latest >= year
 }

@@ -1,0 +1,93 @@
+import server/scenarios { day, move_clock }
+import ./office {
+  auditor, bring_back, hire, holders, open_account, put_account, put_clerk, refusal, send_away,
+  try_sending_away, officer, with_server,
+}
+
+with scenarios
+
+test "a clerk's duties are split among stand-ins, and all come back on their return" {
+  with_server(() => {
+    hire(["sato", "ito", "abe", "doi", "endo"])
+    accounts = ["a", "b", "c", "d"]
+    for id in accounts { open_account(id, "sato", "ito") }
+
+    absence = send_away("sato")
+    expect accounts.map(id => holders(id)) == ["abe ito", "doi ito", "abe ito", "doi ito"]
+    expect refusal(try_sending_away("sato")) == "409 already_away"
+
+    _ = bring_back(absence)
+    expect accounts.all(id => holders(id) == "sato ito")
+    expect auditor().get("/accounts/b/past-rights").text_at("items.1.holder") == "doi"
+    expect refusal(officer().post("{absence}/return", "\{}")) == "409 already_back"
+  })
+}
+
+test "an absence is refused whole if one account has no stand-in" {
+  with_server(() => {
+    hire(["abe"])
+    for id in ["sato", "ito"] { _ = put_clerk(id, ["yen", "fx"]) }
+    open_account("a", "sato", "ito")
+    expect put_account("b", "sato", "ito", "fx").status() == 200
+
+    refused = try_sending_away("sato")
+    expect refusal(refused) == "409 no_stand_in" and refused.text_at("field") == "accounts/b"
+    expect holders("a") == "sato ito"
+    expect auditor().get("/clerks/sato/absences").int_at("items.size") == 0
+  })
+}
+
+test "a favor can't be returned until the next year" {
+  with_server(() => {
+    hire(["sato", "abe", "ito"])
+    open_account("a", "sato", "ito")
+    open_account("b", "abe", "ito")
+    _ = bring_back(send_away("sato"))
+
+    move_clock(day * 305 + 5h)  // 23:00 on New Year's Eve
+    expect refusal(try_sending_away("abe")) == "409 no_stand_in"
+    move_clock(1h)
+    _ = send_away("abe")
+    expect holders("b") == "sato ito"
+  })
+}
+
+test "cover that runs over New Year belongs to both years" {
+  with_server(() => {
+    hire(["sato", "abe", "ito"])
+    open_account("a", "sato", "ito")
+    open_account("b", "abe", "ito")
+    move_clock(day * 300)
+    absence = send_away("sato")
+    move_clock(day * 20)
+    _ = bring_back(absence)
+    expect refusal(try_sending_away("abe")) == "409 no_stand_in"
+  })
+}
+
+test "a stand-in who goes away, leaves or loses the qualification passes the right on" {
+  with_server(() => {
+    hire(["sato", "ito", "abe", "doi", "endo", "fuji"])
+    open_account("a", "sato", "ito")
+    absence = send_away("sato")
+    expect holders("a") == "abe ito"
+
+    _ = bring_back(send_away("abe"))
+    expect holders("a") == "doi ito"
+    expect put_clerk("doi", has_left: true).status() == 200 and holders("a") == "endo ito"
+    expect refusal(try_sending_away("doi")) == "409 has_left"
+    expect put_clerk("endo", ["fx"]).status() == 200 and holders("a") == "abe ito"
+    _ = bring_back(absence)
+    expect holders("a") == "sato ito"
+  })
+}
+
+test "an account that's given to an absent clerk is lent at once, until it's taken away" {
+  with_server(() => {
+    hire(["sato", "ito", "abe", "doi"])
+    _ = send_away("sato")
+    open_account("a", "sato", "ito")
+    expect holders("a") == "abe ito"
+    expect put_account("a", "doi", "ito").text_at("entering.holder") == "doi"
+  })
+}
