@@ -7,14 +7,14 @@ import server/config
 import server/http { SignedIn }
 import server/verbs { NoDatabase }
 
-// Officers run the scheme, and auditors read it.
-type Role = auditor | officer
+// Officers run the scheme, auditors read it, and feeds report what clerks did in other systems.
+type Role = feed | auditor | officer
 
 // Callers of different roles may share a name, so an id has both.
 fn Role.caller_id(self, name: Str) -> Text { "{@name}:{name}" }
 
 // The tokens that come from settings, so that no caller can grant or withdraw one.
-pub type Tokens { officers: config.Tokens, auditors: config.Tokens }
+pub type Tokens { officers: config.Tokens, auditors: config.Tokens, feeds: config.Tokens }
 
 pub fn Tokens.from_settings() -> Tokens {
   officers = config.tokens_from_env("OFFICER_TOKENS")
@@ -23,12 +23,27 @@ pub fn Tokens.from_settings() -> Tokens {
     fail settings.invalid("AUDITOR_TOKENS", "shares a token with another role")
   }
 
-  Tokens { officers, auditors }
+  feeds = config.tokens_from_env("FEED_TOKENS")
+  if feeds.overlaps(officers) or feeds.overlaps(auditors) {
+    fail settings.invalid("FEED_TOKENS", "shares a token with another role")
+  }
+
+  Tokens { officers, auditors, feeds }
 }
+
+// The feeds that have tokens, which main gives to the handlers.
+pub type KnownFeeds { ids: List<Text> }
+
+pub fn Tokens.known_feeds(self) -> KnownFeeds {
+  KnownFeeds { ids: @feeds.names().map(name => Role.feed.caller_id(name)) }
+}
+
+pub fn feed_ids() -> List<Text> { settings.Given<KnownFeeds>.get().ids }
 
 pub fn sign_in(tokens: Tokens, request: http.SignInRequest) -> auth.SignIn<Text> {
   sign_in_as(:officer, tokens.officers, request)
     else sign_in_as(:auditor, tokens.auditors, request)
+    else sign_in_as(:feed, tokens.feeds, request)
     else :unknown
 }
 
@@ -66,5 +81,15 @@ pub Overseer is verbs.Caller<Text> {
   fn admit(take by: SignedIn<Text>, _given: (), edit _tx: NoDatabase) -> Overseer {
     permit(by, [:officer, :auditor])
     Overseer {}
+  }
+}
+
+pub check Feed { pub by: SignedIn<Text> }
+
+pub Feed is verbs.Caller<Text> {
+  checks = ["feed"]
+  fn admit(take by: SignedIn<Text>, _given: (), edit _tx: NoDatabase) -> Feed {
+    permit(by, [:feed])
+    Feed { by }
   }
 }

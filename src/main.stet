@@ -7,11 +7,13 @@ import system
 import server/config
 import server/http
 import server/saved_state
+import server/saved_state_disk
 import ./access
 import ./clerks
 import ./accounts
 import ./calendar
 import ./absences
+import ./activity
 import ./state { database }
 
 fn add_routes(edit router: http.Router<Text>) {
@@ -19,6 +21,7 @@ fn add_routes(edit router: http.Router<Text>) {
   accounts.add_routes(edit router)
   calendar.add_routes(edit router)
   absences.add_routes(edit router)
+  activity.add_routes(edit router)
   router.health("/healthz", () => true)
 }
 
@@ -31,7 +34,8 @@ pub fn main() {
 
   // Check the settings first, since opening the data may upgrade it, and that can't be undone.
   http_config.validate(host)
-  with saved_state.Store = database.open() {
+  with saved_state.Store = saved_state_disk.open(database),
+      settings.Given = settings.give(tokens.known_feeds()) {
     cores.each(config.core_count(port), _ => {
       http.serve(
         host,

@@ -10,6 +10,7 @@ pub fn with_server(scene: fn()) {
     settings: [
       "OFFICER_TOKENS=mori:token-of-mori-for-tests",
       "AUDITOR_TOKENS=hara:token-of-hara-for-tests",
+      "FEED_TOKENS=doors:token-of-doors-for-tests,mail:token-of-mail-for-tests",
     ],
     scene,
   )
@@ -67,4 +68,15 @@ pub fn bring_back(absence: Str) -> Reply {
   ended = officer().post("{absence}/return", "")
   expect ended.status() == 200
   ended
+}
+
+pub data Record is json.Json { id: Text, clerk: Text, at: Text, action: Text, account: Text? }
+data Batch is json.Json { records: List<Record>, complete_through: Text? }
+
+pub fn record(id: Str, clerk: Str, at: Str, account: Text? = none) -> Record {
+  Record { id, clerk, at, action: "signed in", account }
+}
+
+pub fn report(records: List<Record>, feed: Str = "doors", through: Text? = none) -> Reply {
+  by_token(feed).post("/activity", json.encode(Batch { records, complete_through: through }))
 }

@@ -7,11 +7,12 @@ import ./state { Account, Right, State }
 
 pub fn enforce(before: State, after: State, edit tx: Tx) {
   // A new table won't compile until it's listed here.
-  State { calendar: _, clerks, accounts, past_rights, absences, covers } = after
+  State { calendar: _, clerks, accounts, past_rights, absences, covers, activity, feeds: _ } = after
 
   records_stay = clerks.all_changes(before.clerks, (_, _, clerk) => clerk is not none)
     and accounts.all_changes(before.accounts, (_, _, account) => account is not none)
     and past_rights.all_old_rows(before.past_rights, _ => false)
+    and activity.all_old_rows(before.activity, _ => false)
     and absences.all_old_rows(before.absences, absence => absence.returned_at is none)
     and covers.all_changes(
       before.covers,

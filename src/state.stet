@@ -69,6 +69,23 @@ pub CoverIndexes is store.Indexes<(Text, Text), Year> {
   fn add_keys(edit self, pair: (Text, Text), _year: Year) { @owner.add(pair.1) }
 }
 
+// Something that a clerk did. It names an account if it was work on that account.
+pub data Action { clerk: Text, at: Moment, what: Text, account: Text? = none }
+
+pub data ActionIndexes {
+  clerk: store.Index<(Text, Moment)>,
+  account_and_clerk: store.Index<(Text, Text, Moment)>,
+}
+
+pub ActionIndexes is store.Indexes<(Text, Text), Action> {
+  fn add_keys(edit self, _id: (Text, Text), action: Action) {
+    @clerk.add((action.clerk, action.at))
+    if action.account is some(account) {
+      @account_and_clerk.add((account, action.clerk, action.at))
+    }
+  }
+}
+
 pub data ListedDay { is_working: Bool, note: Label }
 
 pub type State {
@@ -82,6 +99,12 @@ pub type State {
 
   // By stand-in and owner, the latest year in which a loan between them began or ended.
   pub covers: store.Table<(Text, Text), Year, store.InMemory, CoverIndexes> = store.Table(),
+
+  // By the source of the record, and its id there.
+  pub activity: store.Table<(Text, Text), Action, store.OnDisk, ActionIndexes> = store.Table(),
+
+  // For each feed, the time up to which it has sent every record.
+  pub feeds: store.Table<Text, Moment> = store.Table(),
 }
 
 pub State is store.Tables

@@ -15,6 +15,7 @@ fn start() -> exec.Child {
     settings: [
       exec.EnvVar { name: "OFFICER_TOKENS", value: "mori:token-of-mori-for-tests" },
       exec.EnvVar { name: "AUDITOR_TOKENS", value: "hara:token-of-hara-for-tests" },
+      exec.EnvVar { name: "FEED_TOKENS", value: "doors:token-of-doors-for-tests" },
     ],
   }
 
