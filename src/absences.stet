@@ -1,52 +1,113 @@
 // The routes that send a clerk away and bring them back.
 import error
 import json { Json }
+import time { Date }
 import server/http { Created, Reply, Request, Response }
 import server/verbs { Verbs }
 import ./access { Officer, Overseer }
+import ./count { required_days }
 import ./fields { Code }
 import ./paging { Page, Wanted }
 import ./rights
 import ./state { Absence, State, database }
+import ./verdict { Finding, Verdict, judge }
 
 pub fn add_routes(edit router: http.Router<Text>) {
   router.read("GET /clerks/:id/absences", list)
   router.read("GET /absences/:id", show)
+  router.read("GET /absences/:id/actions", list_actions)
   router.write("POST /clerks/:id/absences", start)
   router.write("POST /absences/:id/return", end)
 }
 
-data AbsenceView { id: Text, clerk: Text, started_at: Moment, returned_at: Moment? }
+data AbsenceView {
+  id: Text,
+  clerk: Text,
+  started_at: Moment,
+  returned_at: Moment?,
+  verdict: Verdict,
+  working_days: Int,
+  restarted_on: Date?,
+  completed_on: Date?,
+}
+
 AbsenceView is Json { writes_null = true }
 
-fn view(state: State, id: Str) -> AbsenceView {
-  Absence { clerk, started_at, returned_at } = error.found(state.absences.get(id))
-  AbsenceView { id, clerk, started_at, returned_at }
+fn view(state: State, id: Str, feeds: [Text], now: Moment) -> AbsenceView {
+  absence = error.found(state.absences.get(id))
+  Absence { clerk, started_at, returned_at } = absence
+  Finding { verdict, working_days, restarted_on, completed_on } = judge(state, absence, feeds, now)
+  AbsenceView {
+    id,
+    clerk,
+    started_at,
+    returned_at,
+    verdict,
+    working_days,
+    restarted_on,
+    completed_on,
+  }
 }
 
 fn list(_: Overseer, request: Request, id: Code, wanted: Wanted) -> Page<AbsenceView> {
+  (feeds, now) = (access.feed_ids(), Clock.now())
   database.read(request, state => {
     _ = error.found(state.clerks.get(id))
     absences = state.absences.all_with_key(it => it.clerk, id)
-    Page(absences.page(wanted.from, wanted.limit, (absence_id, _) => view(state, absence_id)))
+    Page(absences.page(wanted.from, wanted.limit, (key, _) => view(state, key, feeds, now)))
   })
 }
 
 fn show(_: Overseer, request: Request, id: Str) -> AbsenceView {
-  database.read(request, state => view(state, id))
+  (feeds, now) = (access.feed_ids(), Clock.now())
+  database.read(request, state => view(state, id, feeds, now))
 }
 
-fn start(officer: Officer, request: Request, id: Code) -> Response {
-  database.write(request, officer.by, (state, tx) => {
-    absence_id = tx.new_id()
-    rights.send_away(edit state, absence_id, id, tx.now)
-    Created(view(state, absence_id)).respond()
+data ActionView is Json { source: Text, id: Text, at: Moment, action: Text, account: Text? }
+
+// What the clerk did while they were meant to be away.
+fn list_actions(_: Overseer, request: Request, id: Str, wanted: Wanted) -> Page<ActionView> {
+  database.read(request, state => {
+    Absence { clerk, started_at, returned_at } = error.found(state.absences.get(id))
+    var actions = state.activity.all_by(it => it.clerk).under(clerk).from((clerk, started_at))
+    if returned_at is some(until) { actions = actions.before((clerk, until)) }
+    Page(actions.page(wanted.from, wanted.limit, ((source, record_id), action) => {
+      ActionView {
+        source,
+        id: record_id,
+        at: action.at,
+        action: action.what,
+        account: action.account,
+      }
+    }))
   })
 }
 
-fn end(officer: Officer, request: Request, id: Str) -> Response {
+fn start(officer: Officer, request: Request, id: Code) -> Response {
+  feeds = access.feed_ids()
+  database.write(request, officer.by, (state, tx) => {
+    absence_id = tx.new_id()
+    rights.send_away(edit state, absence_id, id, tx.now)
+    Created(view(state, absence_id, feeds, tx.now)).respond()
+  })
+}
+
+// The officer may not know that the count has restarted, so they have to ask to cut an absence
+// short.
+data Return is http.Query { early: Bool = false }
+
+fn end(officer: Officer, request: Request, id: Str, wanted: Return) -> Response {
+  feeds = access.feed_ids()
   database.write(request, officer.by, (state, tx) => {
     rights.bring_back(edit state, id, tx.now)
-    http.json_of(200, view(state, id))
+    ended = view(state, id, feeds, tx.now)
+    if ended.verdict is :did_not_count and not wanted.early {
+      fail error.conflict(
+        "The count is at {ended.working_days} of {required_days} working days. To end the absence anyway, add ?early=true.",
+        code: "too_early",
+      )
+    }
+
+    http.json_of(200, ended)
   })
 }

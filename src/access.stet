@@ -24,6 +24,7 @@ pub fn Tokens.from_settings() -> Tokens {
   }
 
   feeds = config.tokens_from_env("FEED_TOKENS")
+  if feeds.names().is_empty() { fail settings.invalid("FEED_TOKENS", "needs a feed") }
   if feeds.overlaps(officers) or feeds.overlaps(auditors) {
     fail settings.invalid("FEED_TOKENS", "shares a token with another role")
   }

@@ -65,7 +65,7 @@ pub fn send_away(clerk: Str) -> Text {
 }
 
 pub fn bring_back(absence: Str) -> Reply {
-  ended = officer().post("{absence}/return", "")
+  ended = officer().post("{absence}/return?early=true", "")
   expect ended.status() == 200
   ended
 }
@@ -79,4 +79,15 @@ pub fn record(id: Str, clerk: Str, at: Str, account: Text? = none) -> Record {
 
 pub fn report(records: List<Record>, feed: Str = "doors", through: Text? = none) -> Reply {
   by_token(feed).post("/activity", json.encode(Batch { records, complete_through: through }))
+}
+
+// Every feed says that it has sent all of its records up to this time.
+pub fn vouch(through: Str) {
+  for feed in ["doors", "mail"] { expect report([], feed, through).status() == 200 }
+}
+
+// An absence's verdict and count, as in "in_progress 4".
+pub fn progress(absence: Str) -> Text {
+  shown = auditor().get(absence)
+  "{shown.text_at("verdict")} {shown.int_at("working_days")}"
 }

@@ -1,0 +1,102 @@
+// In each of these, Sato leaves on the evening of Monday March 1, so the tenth working day would be
+// Monday March 15.
+import server/scenarios { day, move_clock }
+import ./office {
+  auditor, bring_back, hire, officer, progress, put_day, record, refusal, report, send_away, vouch,
+  with_server,
+}
+
+with scenarios
+
+fn with_sato_away(scene: fn(Str)) {
+  with_server(() => {
+    hire(["sato", "ito"])
+    scene(send_away("sato"))
+  })
+}
+
+test "an absence counts once its tenth whole day is over and every feed has vouched for it" {
+  with_sato_away(absence => {
+    move_clock(day * 14 + 5h)
+    expect progress(absence) == "in_progress 9"
+    expect refusal(officer().post("{absence}/return", "")) == "409 too_early"
+
+    move_clock(1h)
+    expect progress(absence) == "awaiting_records 10"
+    _ = report([], through: "2027-03-16T00:00:00+09:00")
+    _ = report([], feed: "mail", through: "2027-03-15T23:59:59+09:00")
+    expect officer().post("{absence}/return", "").text_at("verdict") == "awaiting_records"
+
+    vouch("2027-03-16T00:00:00+09:00")
+    expect progress(absence) == "counted 10"
+    expect auditor().get(absence).text_at("completed_on") == "2027-03-15"
+  })
+}
+
+test "a holiday isn't counted, and an open Saturday is" {
+  with_sato_away(absence => {
+    _ = put_day("2027-03-03", is_working: false)
+    _ = put_day("2027-03-06", is_working: true)
+    move_clock(day * 4)
+    expect progress(absence) == "in_progress 2"
+    move_clock(day * 3)
+    expect progress(absence) == "in_progress 4"
+  })
+}
+
+test "an action on a Sunday restarts the count, and the absence can still be completed" {
+  with_sato_away(absence => {
+    move_clock(day * 15)
+    _ = report([record("1", "sato", "2027-03-07T23:59:59.999+09:00")])
+    expect progress(absence) == "in_progress 6"
+    _ = report([record("2", "sato", "2027-03-07T15:00:00Z")])  // It's Monday in Japan.
+    expect progress(absence) == "in_progress 5"
+    expect auditor().get(absence).text_at("restarted_on") == "2027-03-08"
+
+    move_clock(day * 7)
+    expect auditor().get(absence).text_at("completed_on") == "2027-03-22"
+  })
+}
+
+test "only the clerk's own actions during the absence matter, even if they're reported late" {
+  with_sato_away(absence => {
+    move_clock(day * 15)
+    _ = bring_back(absence)
+    move_clock(day)
+    vouch("2027-03-17T00:00:00+09:00")
+    expect report([
+      record("before", "sato", "2027-03-01T17:59:00+09:00"),
+      record("after", "sato", "2027-03-16T18:30:00+09:00"),
+      record("other", "ito", "2027-03-09T10:00:00+09:00"),
+    ]).int_at("added") == 3
+    expect progress(absence) == "counted 10"
+
+    _ = report([record("late", "sato", "2027-03-09T10:00:00+09:00")])
+    expect progress(absence) == "did_not_count 4"
+    actions = auditor().get("{absence}/actions")
+    expect actions.int_at("items.size") == 1 and actions.text_at("items.0.id") == "late"
+  })
+}
+
+test "two short absences don't add up" {
+  with_sato_away(first => {
+    move_clock(day * 8)
+    _ = bring_back(first)
+    second = send_away("sato")
+    move_clock(day * 8)
+    expect progress(first) == "did_not_count 5" and progress(second) == "in_progress 5"
+  })
+}
+
+test "a clock that's set back, or an absence that's left open for years, still gets a verdict" {
+  with_sato_away(absence => {
+    for back in [1h, day * 3] {
+      move_clock(-back)
+      expect progress(absence) == "in_progress 0"
+      move_clock(back)
+    }
+
+    move_clock(day * (7 * 520 + 1))
+    expect progress(absence) == "awaiting_records 2600"
+  })
+}
