@@ -1,14 +1,16 @@
 // Who is calling, and what each kind of caller may do. A handler's first parameter is one of the
 // `check` types here.
+import codec
 import error
 import settings
 import server/auth
 import server/config
 import server/http { SignedIn }
 import server/verbs { NoDatabase }
+import ./state { database }
 
 // Officers run the scheme, auditors read it, and feeds report what clerks did in other systems.
-type Role = feed | auditor | officer
+type Role = clerk | feed | auditor | officer
 
 // Callers of different roles may share a name, so an id has both.
 fn Role.caller_id(self, name: Str) -> Text { "{@name}:{name}" }
@@ -45,7 +47,15 @@ pub fn sign_in(tokens: Tokens, request: http.SignInRequest) -> auth.SignIn<Text>
   sign_in_as(:officer, tokens.officers, request)
     else sign_in_as(:auditor, tokens.auditors, request)
     else sign_in_as(:feed, tokens.feeds, request)
-    else :unknown
+    else sign_in_as_clerk(request)
+}
+
+fn sign_in_as_clerk(request: http.SignInRequest) -> auth.SignIn<Text> {
+  auth.by_hash(request.bearer(), hash => {
+    (clerk, _) =
+      database.state().key_hashes.find(it => it.hash, codec.hex(hash)) else return :unknown
+    :found(Role.clerk.caller_id(clerk), Int(Role.clerk))
+  })
 }
 
 fn sign_in_as(
@@ -92,5 +102,20 @@ pub Feed is verbs.Caller<Text> {
   fn admit(take by: SignedIn<Text>, _given: (), edit _tx: NoDatabase) -> Feed {
     permit(by, [:feed])
     Feed { by }
+  }
+}
+
+// Someone who may see the rights of the clerk in the path. Feeds may, so that other systems can
+// enforce those rights. A clerk may see only their own.
+pub check RightsReader { pub readonly clerk: Text }
+
+pub data OfClerk { id: Text }
+
+pub RightsReader is verbs.Caller<Text> {
+  checks = ["not another clerk"]
+  may_write = false
+  fn admit(take by: SignedIn<Text>, given: OfClerk, edit _tx: NoDatabase) -> RightsReader {
+    if by.id != Role.clerk.caller_id(given.id) { permit(by, [:officer, :auditor, :feed]) }
+    RightsReader { clerk: given.id }
   }
 }

@@ -1,16 +1,22 @@
-// The routes for the register of clerks.
+// The routes for the register of clerks, their keys and their rights.
+import codec
+import error
 import json { Json }
+import server/auth
 import server/http { Request, Response }
 import server/verbs { Verbs }
-import ./access { Officer, Overseer }
+import ./access { Officer, Overseer, RightsReader }
 import ./fields { Code, Label }
 import ./paging { Page, Wanted }
 import ./rights
-import ./state { Clerk, State, database }
+import ./state { Clerk, Duty, State, database }
 
 pub fn add_routes(edit router: http.Router<Text>) {
   router.read("GET /clerks", list)
   router.write("PUT /clerks/:id", put)
+  router.write("POST /clerks/:id/key", issue_key)
+  router.write("DELETE /clerks/:id/key", revoke_key)
+  router.read("GET /clerks/:id/rights", list_rights)
 }
 
 data ClerkForm is Json { name: Label, qualifications: List<Code>, has_left: Bool = false }
@@ -38,7 +44,42 @@ fn put(officer: Officer, request: Request, id: Code, form: ClerkForm) -> Respons
   database.write(request, officer.by, (state, tx) => {
     clerk = Clerk { name: form.name, qualifications: form.qualifications, has_left: form.has_left }
     state.clerks.put(id, clerk)
+    if clerk.has_left { state.key_hashes.remove(id) }
     rights.settle(edit state, id, tx.now)
     http.json_of(200, view(state, id, clerk))
+  })
+}
+
+// A new key replaces the clerk's old one.
+fn issue_key(officer: Officer, request: Request, id: Code) -> Response {
+  database.write(request, officer.by, (state, _) => {
+    state.check_employed(id)
+    token = auth.new_token()
+    state.key_hashes.put(id, codec.hex(token.hash))
+    http.json(201, json.object().put("clerk", id).finish()).with_token("key", token)
+  })
+}
+
+fn revoke_key(officer: Officer, request: Request, id: Code) -> Response {
+  database.write(request, officer.by, (state, _) => {
+    _ = error.found(state.clerks.get(id))
+    state.key_hashes.remove(id)
+    http.empty(204)
+  })
+}
+
+data RightView { account: Text, duty: Duty, since: Moment, borrowed_from: Text? }
+RightView is Json { writes_null = true }
+
+fn list_rights(reader: RightsReader, request: Request, wanted: Wanted) -> Page<RightView> {
+  database.read(request, state => {
+    _ = error.found(state.clerks.get(reader.clerk))
+    held = state.accounts.all_with_key(it => it.holder, reader.clerk)
+    Page(held.page(wanted.from, wanted.limit, (id, account) => {
+      duty: Duty = if account.entering.holder == reader.clerk { :entering } else { :checking }
+      right = account.right(duty)
+      borrowed_from = if right.is_borrowed() { right.owner } else { none }
+      RightView { account: id, duty, since: right.since, borrowed_from }
+    }))
   })
 }

@@ -1,5 +1,8 @@
 import server/scenarios
-import ./office { auditor, officer, put_clerk, with_server }
+import ./office {
+  auditor, bring_back, by_token, hire, officer, open_account, put_clerk, refusal, send_away,
+  sign_in, with_server,
+}
 
 with scenarios
 
@@ -20,5 +23,41 @@ test "a bad code or name is refused" {
     expect put_clerk("Sato").status() == 404
     expect put_clerk("sato", ["F X"]).text_at("field") == "qualifications[0]"
     expect officer().put("/clerks/sato", `{"name":" ","qualifications":[]}`).status() == 400
+  })
+}
+
+test "a key ends when it's replaced or revoked, or its clerk leaves" {
+  with_server(() => {
+    hire(["sato"])
+    path = "/clerks/sato/rights"
+    (first, second) = (sign_in("sato"), sign_in("sato"))
+    expect first.get(path).status() == 401 and second.get(path).status() == 200
+    expect officer().delete("/clerks/sato/key").status() == 204
+    expect second.get(path).status() == 401
+
+    third = sign_in("sato")
+    expect put_clerk("sato", has_left: true).status() == 200
+    expect refusal(officer().post("/clerks/sato/key", "")) == "409 has_left"
+    hire(["sato"])
+    expect third.get(path).status() == 401
+  })
+}
+
+test "an absent clerk has no rights, and a stand-in's say whose they are" {
+  with_server(() => {
+    hire(["sato", "ito", "abe"])
+    open_account("acme", "ito", "sato")
+    (abe, doors) = (sign_in("abe"), by_token("doors"))
+    expect refusal(abe.get("/clerks/sato/rights")) == "403 wrong_role"
+
+    absence = send_away("sato")
+    expect doors.get("/clerks/sato/rights").json_at("items") == "[]"
+    lent = abe.get("/clerks/abe/rights")
+    expect lent.text_at("items.0.duty") == "checking"
+      and lent.text_at("items.0.borrowed_from") == "sato"
+
+    _ = bring_back(absence)
+    expect abe.get("/clerks/abe/rights").json_at("items") == "[]"
+    expect doors.get("/clerks/sato/rights").json_at("items.0.borrowed_from") == "null"
   })
 }

@@ -91,3 +91,9 @@ pub fn progress(absence: Str) -> Text {
   shown = auditor().get(absence)
   "{shown.text_at("verdict")} {shown.int_at("working_days")}"
 }
+
+// Issues a key to a clerk, and returns a client that sends it.
+pub fn sign_in(clerk: Str) -> TestClient {
+  key = officer().post("/clerks/{clerk}/key", "").text_at("key")
+  as_user(clerk).with_header("authorization", "Bearer {key}")
+}

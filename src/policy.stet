@@ -7,7 +7,17 @@ import ./state { Account, Right, State }
 
 pub fn enforce(before: State, after: State, edit tx: Tx) {
   // A new table won't compile until it's listed here.
-  State { calendar: _, clerks, accounts, past_rights, absences, covers, activity, feeds: _ } = after
+  State {
+    calendar: _,
+    clerks,
+    key_hashes: _,
+    accounts,
+    past_rights,
+    absences,
+    covers,
+    activity,
+    feeds: _,
+  } = after
 
   records_stay = clerks.all_changes(before.clerks, (_, _, clerk) => clerk is not none)
     and accounts.all_changes(before.accounts, (_, _, account) => account is not none)

@@ -27,10 +27,7 @@ pub fn set_terms(edit state: State, id: Str, terms: Terms, now: Moment) {
 
 // Suspends a clerk, and lends out every right that they hold.
 pub fn send_away(edit state: State, absence_id: Str, clerk: Str, now: Moment) {
-  if error.found(state.clerks.get(clerk)).has_left {
-    fail error.conflict("This clerk has left the firm.", code: "has_left")
-  }
-
+  state.check_employed(clerk)
   if state.is_away(clerk) {
     fail error.conflict("This clerk is already away.", code: "already_away")
   }

@@ -1,4 +1,5 @@
 // The stored data. Each change is synced to disk before its response is sent.
+import error
 import json { Json }
 import time { Date, Year }
 import server/saved_state { Tx }
@@ -7,6 +8,12 @@ import ./fields { Code, Label }
 import ./policy
 
 pub data Clerk { name: Label, qualifications: List<Code>, has_left: Bool = false }
+
+pub data KeyIndexes { hash: store.Index<Text> }
+
+pub KeyIndexes is store.Indexes<Text, Text> {
+  fn add_keys(edit self, _clerk: Text, hash: Text) { @hash.add_unique(hash) }
+}
 
 // Each account has one clerk who enters its payments, and another who checks them.
 pub type Duty = entering | checking
@@ -91,6 +98,7 @@ pub data ListedDay { is_working: Bool, note: Label }
 pub type State {
   pub calendar: store.Table<Date, ListedDay> = store.Table(),
   pub clerks: store.Table<Text, Clerk> = store.Table(),
+  pub key_hashes: store.Table<Text, Text, store.InMemory, KeyIndexes> = store.Table(),  // by clerk
   pub accounts: store.Table<Text, Account, store.InMemory, AccountIndexes> = store.Table(),
 
   // By account, and then in the order that they ended.
@@ -113,6 +121,17 @@ pub const database = saved_state.Database<State>.new()
 
 pub State is saved_state.Stored {
   fn rules(before: State, after: State, edit tx: Tx) { policy.enforce(before, after, edit tx) }
+
+  fn check_caller(self, user: saved_state.AppUser, _now: Moment) {
+    hash = user.key_hash else return
+    if @key_hashes.count_by(it => it.hash, hash) == 0 { fail error.new(401, code: "key_revoked") }
+  }
+}
+
+pub fn State.check_employed(self, clerk: Str) {
+  if error.found(@clerks.get(clerk)).has_left {
+    fail error.conflict("This clerk has left the firm.", code: "has_left")
+  }
 }
 
 pub fn State.is_qualified(self, clerk_id: Str, qualification: Code) -> Bool {
