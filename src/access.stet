@@ -7,7 +7,7 @@ import server/auth
 import server/config
 import server/http { SignedIn }
 import server/verbs { NoDatabase }
-import ./state { database }
+import ./state { Account, database }
 
 // Officers run the scheme, auditors read it, and feeds report what clerks did in other systems.
 type Role = clerk | feed | auditor | officer
@@ -117,5 +117,39 @@ pub RightsReader is verbs.Caller<Text> {
   fn admit(take by: SignedIn<Text>, given: OfClerk, edit _tx: NoDatabase) -> RightsReader {
     if by.id != Role.clerk.caller_id(given.id) { permit(by, [:officer, :auditor, :feed]) }
     RightsReader { clerk: given.id }
+  }
+}
+
+// `id` is the clerk's code. They may be away, so a handler still has to look at their rights.
+pub check SignedInClerk { pub by: SignedIn<Text>, pub readonly id: Text }
+
+pub SignedInClerk is verbs.Caller<Text> {
+  checks = ["clerk"]
+  fn admit(take by: SignedIn<Text>, _given: (), edit _tx: NoDatabase) -> SignedInClerk {
+    permit(by, [:clerk])
+    id = clerk_of(by) else panic("a clerk's id begins with their role")
+    SignedInClerk { by, id }
+  }
+}
+
+fn clerk_of(by: SignedIn<Text>) -> Text? { by.id.strip_prefix(Role.clerk.caller_id("")) }
+
+// An officer, an auditor or a clerk.
+pub check BooksReader { clerk: Text? }
+
+pub BooksReader is verbs.Caller<Text> {
+  checks = ["not a feed"]
+  may_write = false
+  fn admit(take by: SignedIn<Text>, _given: (), edit _tx: NoDatabase) -> BooksReader {
+    permit(by, [:officer, :auditor, :clerk])
+    BooksReader { clerk: clerk_of(by) }
+  }
+}
+
+// A clerk sees an account's payments only while they hold one of its rights.
+pub fn BooksReader.permit(self, account: Account) {
+  clerk = @clerk else return
+  if account.entering.holder != clerk and account.checking.holder != clerk {
+    fail error.forbidden("You hold no right on this account.", code: "no_right")
   }
 }

@@ -14,6 +14,7 @@ import ./accounts
 import ./calendar
 import ./absences
 import ./activity
+import ./payments
 import ./state { database }
 
 fn add_routes(edit router: http.Router<Text>) {
@@ -22,6 +23,7 @@ fn add_routes(edit router: http.Router<Text>) {
   calendar.add_routes(edit router)
   absences.add_routes(edit router)
   activity.add_routes(edit router)
+  payments.add_routes(edit router)
   router.health("/healthz", () => true)
 }
 

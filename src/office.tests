@@ -97,3 +97,18 @@ pub fn sign_in(clerk: Str) -> TestClient {
   key = officer().post("/clerks/{clerk}/key", "").text_at("key")
   as_user(clerk).with_header("authorization", "Bearer {key}")
 }
+
+pub fn try_entering(clerk: TestClient, account: Str) -> Reply {
+  clerk.post("/accounts/{account}/payments", `{"reference":"Invoice 7","yen":120000}`)
+}
+
+// Returns the payment's path.
+pub fn enter_payment(clerk: TestClient, account: Str) -> Text {
+  entered = try_entering(clerk, account)
+  expect entered.status() == 201
+  "/accounts/{account}/payments/{entered.text_at("id")}"
+}
+
+pub fn approve(clerk: TestClient, payment: Str) -> Reply {
+  clerk.post("{payment}/check", `{"is_approved":true}`)
+}

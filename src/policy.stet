@@ -3,7 +3,7 @@
 import time { Year }
 import server/saved_state { Tx }
 import ./japan
-import ./state { Account, Right, State }
+import ./state { Account, Payment, Right, State }
 
 pub fn enforce(before: State, after: State, edit tx: Tx) {
   // A new table won't compile until it's listed here.
@@ -17,6 +17,7 @@ pub fn enforce(before: State, after: State, edit tx: Tx) {
     covers,
     activity,
     feeds: _,
+    payments: _,
   } = after
 
   records_stay = clerks.all_changes(before.clerks, (_, _, clerk) => clerk is not none)
@@ -49,6 +50,32 @@ pub fn enforce(before: State, after: State, edit tx: Tx) {
   })
 
   tx.guard_rule("two clerks never cover for each other in the same year", cover_is_one_way)
+
+  has_nothing_of_own = accounts.all_changes(before.accounts, (id, _, now) => {
+    now is some(account) and not after.clerks_awaiting_checks(id).has(account.checking.holder)
+  })
+
+  tx.guard_rule("nobody is left with their own payment to check", has_nothing_of_own)
+}
+
+pub fn is_checked_by_another(before: State, after: State) -> Bool {
+  after.payments.all_changes(before.payments, (_, _, now) => {
+    now is some(payment) and payment.decision?.checked_by != payment.entered_by
+  })
+}
+
+pub fn is_paid_by_holders(before: State, after: State) -> Bool {
+  after.payments.all_changes(before.payments, ((account, _), was, now) => {
+    now is some(payment) and is_holders_step(before, account, was, payment)
+  })
+}
+
+fn is_holders_step(state: State, account: Str, was: Payment?, payment: Payment) -> Bool {
+  decision = payment.decision
+    else return was is none and state.holds_right(payment.entered_by, account, :entering)
+
+  was == Payment { ..payment, decision: none }
+    and state.holds_right(decision.checked_by, account, :checking)
 }
 
 // Each holder is qualified and at work, and has borrowed the right only while its owner is away.

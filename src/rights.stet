@@ -66,7 +66,12 @@ fn assign(edit state: State, edit colleagues: List<Colleague>, id: Str, terms: T
   check_owners(state, id, terms)
   previous = state.accounts.get(id)
   entering = post(state, terms.enterer, terms.qualification, previous?.entering)
-  checking = post(state, terms.checker, terms.qualification, previous?.checking)
+  var checking = post(state, terms.checker, terms.qualification, previous?.checking)
+  checking.barred = state.clerks_awaiting_checks(id)
+  if checking.barred.has(terms.checker) {
+    fail refusal(id, "has unchecked payments that this checker entered", "own_payment")
+  }
+
   holders = stand_ins.staff(colleagues, entering, checking)
     else fail refusal(id, "has no colleague who may stand in", "no_stand_in")
   save(edit state, id, terms, holders, now)

@@ -93,6 +93,25 @@ pub ActionIndexes is store.Indexes<(Text, Text), Action> {
   }
 }
 
+pub type Yen = Int where it >= 1
+pub data Decision { checked_by: Text, checked_at: Moment, is_approved: Bool }
+
+pub data Payment {
+  reference: Label,
+  yen: Yen,
+  entered_by: Text,
+  entered_at: Moment,
+  decision: Decision? = none,
+}
+
+pub data PaymentIndexes { unchecked: store.Index<Text> }  // by account
+
+pub PaymentIndexes is store.Indexes<(Text, Text), Payment> {
+  fn add_keys(edit self, key: (Text, Text), payment: Payment) {
+    if payment.decision is none { @unchecked.add(key.0) }
+  }
+}
+
 pub data ListedDay { is_working: Bool, note: Label }
 
 pub type State {
@@ -113,6 +132,9 @@ pub type State {
 
   // For each feed, the time up to which it has sent every record.
   pub feeds: store.Table<Text, Moment> = store.Table(),
+
+  // By account and id.
+  pub payments: store.Table<(Text, Text), Payment, store.OnDisk, PaymentIndexes> = store.Table(),
 }
 
 pub State is store.Tables
@@ -120,7 +142,21 @@ pub State is store.Tables
 pub const database = saved_state.Database<State>.new()
 
 pub State is saved_state.Stored {
-  fn rules(before: State, after: State, edit tx: Tx) { policy.enforce(before, after, edit tx) }
+  fn rules(before: State, after: State, edit tx: Tx) {
+    policy.enforce(before, after, edit tx)
+
+    // A rule is only proved of every route if its `proved require` is in this function.
+    by_another = tx.keeps_rule(
+      "nobody checks a payment that they entered",
+      policy.is_checked_by_another(before, after),
+    )
+    proved require by_another
+    by_holders = tx.keeps_rule(
+      "a payment is entered and then checked once, by the rights' holders",
+      policy.is_paid_by_holders(before, after),
+    )
+    proved require by_holders
+  }
 
   fn check_caller(self, user: saved_state.AppUser, _now: Moment) {
     hash = user.key_hash else return
@@ -143,10 +179,24 @@ pub fn State.is_working_day(self, date: Date) -> Bool {
   @calendar.get(date)?.is_working else (date.weekday() <= 5)
 }
 
+pub fn State.holds_right(self, clerk: Str, account_id: Str, duty: Duty) -> Bool {
+  @accounts.get(account_id) is some(account) and account.right(duty).holder == clerk
+}
+
 pub fn State.is_away(self, clerk: Str) -> Bool { @absences.count_by(it => it.away, clerk) > 0 }
 
 // A loan from last year that's still running doesn't show until it ends. Its owner is away till
 // then, so they can't return the favor meanwhile.
 pub fn State.has_covered(self, stand_in: Str, owner: Str, year: Year) -> Bool {
   @covers.get((stand_in, owner)) is some(latest) and latest >= year
+}
+
+// The clerks who entered the account's unchecked payments.
+pub fn State.clerks_awaiting_checks(self, account: Str) -> List<Text> {
+  var clerks = Set<Text>()
+  for row in @payments.all_with_key(it => it.unchecked, account) {
+    clerks.add(row.value().entered_by)
+  }
+
+  clerks.keys()
 }

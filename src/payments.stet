@@ -1,0 +1,123 @@
+// The routes by which clerks use their rights: one enters a payment, and another checks it.
+import error
+import json { Json }
+import server/http { Created, Later, Reply, Request, Response }
+import server/saved_state { Tx }
+import server/verbs { Verbs }
+import ./access { BooksReader, SignedInClerk }
+import ./fields { Label }
+import ./paging { Page, PageSize }
+import ./state { Action, Decision, Duty, Payment, State, Yen, database }
+
+pub fn add_routes(edit router: http.Router<Text>) {
+  router.read("GET /accounts/:id/payments", list)
+  router.write("POST /accounts/:id/payments", enter)
+  router.write("POST /accounts/:id/payments/:payment_id/check", check_payment)
+}
+
+data PaymentView {
+  id: Text,
+  reference: Text,
+  yen: Int,
+  entered_by: Text,
+  entered_at: Moment,
+  decision: Decision?,
+}
+
+PaymentView is Json { writes_null = true }
+
+fn view(id: Str, payment: Payment) -> PaymentView {
+  Payment { reference, yen, entered_by, entered_at, decision } = payment
+  PaymentView { id, reference, yen, entered_by, entered_at, decision }
+}
+
+data Search is http.Query { unchecked: Bool = false, from: Text = "", limit: PageSize = 100 }
+
+fn list(reader: BooksReader, request: Request, id: Str, search: Search) -> Page<PaymentView> {
+  database.read(request, state => {
+    reader.permit(error.found(state.accounts.get(id)))
+    Search { unchecked, from, limit } = search
+    Page(
+      if unchecked {
+        state.payments
+          .all_with_key(it => it.unchecked, id)
+          .page(from, limit, (key, row) => view(key.1, row))
+      } else {
+        state.payments.all().under(id).page(from, limit, (key, row) => view(key.1, row))
+      }
+    )
+  })
+}
+
+data NewPayment is Json { reference: Label, yen: Yen }
+
+fn enter(clerk: SignedInClerk, request: Request, id: Str, body: Later<NewPayment>) -> Response {
+  refuse_if_away(clerk, "tried to enter a payment")
+  NewPayment { reference, yen } = body.read()
+  database.write(request, clerk.by, (state, tx) => {
+    use_right(edit state, edit tx, clerk.id, id, :entering)
+    payment_id = tx.new_id()
+    payment = Payment { reference, yen, entered_by: clerk.id, entered_at: tx.now }
+    state.payments.insert((id, payment_id), payment)
+    Created(view(payment_id, payment)).respond()
+  })
+}
+
+data NewDecision is Json { is_approved: Bool }
+
+fn check_payment(
+  clerk: SignedInClerk,
+  request: Request,
+  id: Str,
+  payment_id: Str,
+  body: Later<NewDecision>,
+) -> Response {
+  refuse_if_away(clerk, "tried to check a payment")
+  NewDecision { is_approved } = body.read()
+  database.write(request, clerk.by, (state, tx) => {
+    use_right(edit state, edit tx, clerk.id, id, :checking)
+    var payment = error.found(state.payments.get((id, payment_id)))
+    if payment.decision is not none {
+      fail error.conflict("This payment has already been checked.", code: "already_checked")
+    }
+
+    if payment.entered_by == clerk.id {
+      fail error.forbidden("You can't check a payment that you entered.", code: "own_payment")
+    }
+
+    payment.decision = Decision { checked_by: clerk.id, checked_at: tx.now, is_approved }
+    state.payments.put((id, payment_id), payment)
+    http.json_of(200, view(payment_id, payment))
+  })
+}
+
+// An absent clerk's attempt is an action too, even if its body is malformed. It's saved in a change
+// of its own, since a write that's refused saves nothing.
+fn refuse_if_away(clerk: SignedInClerk, attempt: Str) {
+  is_away = database.change(clerk.by, (state, tx) => {
+    if not state.is_away(clerk.id) { return false }
+    record(edit state, edit tx, clerk.id, attempt, account: none)
+    true
+  })
+
+  if is_away {
+    fail error.forbidden(
+      "You're away, and this attempt has restarted your count.",
+      code: "suspended",
+    )
+  }
+}
+
+// Refuses anyone but the right's holder, and records their work on the account.
+fn use_right(edit state: State, edit tx: Tx, clerk: Str, account: Str, duty: Duty) {
+  _ = error.found(state.accounts.get(account))
+  if not state.holds_right(clerk, account, duty) {
+    fail error.forbidden("You don't hold this account's right of {duty}.", code: "no_right")
+  }
+
+  record(edit state, edit tx, clerk, "{duty.name} a payment", account)
+}
+
+fn record(edit state: State, edit tx: Tx, clerk: Str, what: Str, account: Text?) {
+  state.activity.insert(("service", tx.new_id()), Action { clerk, at: tx.now, what, account })
+}

@@ -1,0 +1,79 @@
+import server/scenarios { day, move_clock }
+import ./office {
+  approve, auditor, bring_back, enter_payment, hire, holders, open_account, progress, put_account,
+  refusal, send_away, sign_in, try_entering, try_sending_away, with_server,
+}
+
+with scenarios
+
+test "a payment is entered by one holder and checked once by the other" {
+  with_server(() => {
+    hire(["sato", "ito", "abe"])
+    open_account("acme", "sato", "ito")
+    (sato, ito, abe) = (sign_in("sato"), sign_in("ito"), sign_in("abe"))
+    expect refusal(try_entering(ito, "acme")) == "403 no_right"
+    expect try_entering(sato, "x".repeat(4_000)).status() == 404
+    expect sato.post("/accounts/acme/payments", `{"reference":"a","yen":0}`).status() == 400
+
+    (first, second) = (enter_payment(sato, "acme"), enter_payment(sato, "acme"))
+    for other in [sato, abe] { expect refusal(approve(other, first)) == "403 no_right" }
+    expect approve(ito, "/accounts/acme/payments/{"x".repeat(4_000)}").status() == 404
+    expect approve(ito, first).text_at("decision.checked_by") == "ito"
+    expect ito.get("/accounts/acme/payments?unchecked=true").int_at("items.size") == 1
+
+    expect ito.post("{second}/check", `{"is_approved":false}`).status() == 200
+    expect refusal(approve(ito, second)) == "409 already_checked"
+    expect auditor().get("/accounts/acme/payments").json_at("items.1.decision.is_approved")
+      == "false"
+    expect refusal(abe.get("/accounts/acme/payments")) == "403 no_right"
+  })
+}
+
+test "a borrowed right works only while its owner is away" {
+  with_server(() => {
+    hire(["sato", "ito", "abe"])
+    open_account("acme", "sato", "ito")
+    (sato, abe) = (sign_in("sato"), sign_in("abe"))
+    absence = send_away("sato")
+    expect try_entering(abe, "acme").status() == 201
+    expect refusal(sato.get("/accounts/acme/payments")) == "403 no_right"
+
+    _ = bring_back(absence)
+    expect refusal(try_entering(abe, "acme")) == "403 no_right"
+    expect refusal(abe.get("/accounts/acme/payments")) == "403 no_right"
+    expect try_entering(sato, "acme").status() == 201
+  })
+}
+
+test "an absent clerk's attempt is refused, and restarts their count" {
+  with_server(() => {
+    hire(["sato", "ito", "abe"])
+    open_account("acme", "sato", "ito")
+    sato = sign_in("sato")
+    payment = enter_payment(sato, "acme")
+    absence = send_away("sato")
+    for path in ["/accounts/acme/payments", "{payment}/check"] {
+      move_clock(day * 2)
+      expect progress(absence) == "in_progress 1"
+      expect refusal(sato.post(path, "not even JSON")) == "403 suspended"
+      expect progress(absence) == "in_progress 0"
+    }
+  })
+}
+
+test "nobody becomes the checker of a payment that they entered, by loan or by transfer" {
+  with_server(() => {
+    hire(["sato", "ito", "abe"])
+    open_account("acme", "sato", "ito")
+    absence = send_away("sato")
+    payment = enter_payment(sign_in("abe"), "acme")
+    _ = bring_back(absence)
+
+    expect refusal(try_sending_away("ito")) == "409 no_stand_in"
+    expect refusal(put_account("acme", "sato", "abe")) == "409 own_payment"
+
+    expect approve(sign_in("ito"), payment).status() == 200
+    _ = send_away("ito")
+    expect holders("acme") == "sato abe"
+  })
+}
