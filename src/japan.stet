@@ -10,8 +10,17 @@ pub fn start_of(day: Date) -> Moment { day.start_of_day() - offset }
 // The first moment of the next day.
 pub fn end_of(day: Date) -> Moment { start_of(day) + 24h }
 
+// The first moment of this year, and of the next.
+pub fn bounds_of(number: Year) -> (Moment, Moment) {
+  (
+    start_of(Date { year: number, month: 1, day: 1 }),
+    end_of(Date { year: number, month: 12, day: 31 }),
+  )
+}
+
 test "the year turns at 15:00 UTC" {
   midnight = time.parse("2027-12-31T15:00:00Z") else panic("that's a time")
   expect year(midnight - 1ms) == 2027 and year(midnight) == 2028
+  expect bounds_of(2027).1 == midnight and bounds_of(2028).0 == midnight
   expect start_of(date(midnight)) == midnight and end_of(date(midnight - 1ms)) == midnight
 }

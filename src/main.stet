@@ -15,6 +15,7 @@ import ./calendar
 import ./absences
 import ./activity
 import ./payments
+import ./audit
 import ./state { database }
 
 fn add_routes(edit router: http.Router<Text>) {
@@ -24,6 +25,7 @@ fn add_routes(edit router: http.Router<Text>) {
   absences.add_routes(edit router)
   activity.add_routes(edit router)
   payments.add_routes(edit router)
+  audit.add_routes(edit router)
   router.health("/healthz", () => true)
 }
 

@@ -1,0 +1,82 @@
+import server/scenarios { day, move_clock }
+import ./office {
+  approve, auditor, bring_back, enter_payment, hire, holders, open_account, record, report,
+  send_away, sign_in, with_server,
+}
+
+with scenarios
+
+// Why the only account is on that year's list.
+fn reason(year: Int) -> Text {
+  listed = auditor().get("/audit/{year}/accounts")
+  if listed.int_at("items.size") == 0 { "not listed" } else { listed.text_at("items.0.reason") }
+}
+
+fn with_acme(scene: fn()) {
+  with_server(() => {
+    hire(["sato", "ito", "abe"])
+    open_account("acme", "sato", "ito")
+    scene()
+  })
+}
+
+test "an account is listed each year until a stand-in has worked on it" {
+  with_acme(() => {
+    payment = enter_payment(sign_in("sato"), "acme")
+    expect reason(2026) == "not listed" and reason(2027) == "not_lent_to_fresh_eyes"
+
+    absence = send_away("ito")
+    move_clock(day)
+    _ = enter_payment(sign_in("sato"), "acme")
+    expect reason(2027) == "lent_but_not_handled"
+
+    expect approve(sign_in("abe"), payment).status() == 200
+    expect reason(2027) == "not listed"
+    _ = bring_back(absence)
+    expect reason(2027) == "not listed" and reason(2028) == "not_lent_to_fresh_eyes"
+  })
+}
+
+test "a feed's record counts only if it names the account and falls inside the loan" {
+  with_acme(() => {
+    absence = send_away("sato")
+    move_clock(day * 2)
+    _ = bring_back(absence)
+    move_clock(day)
+    expect report([
+      record("before", "abe", "2027-03-01T17:00:00+09:00", "acme"),
+      record("after", "abe", "2027-03-03T19:00:00+09:00", "acme"),
+      record("elsewhere", "abe", "2027-03-02T10:00:00+09:00", "acme-2"),
+      record("door", "abe", "2027-03-02T10:00:00+09:00"),
+    ]).int_at("added") == 4
+    expect reason(2027) == "lent_but_not_handled"
+
+    _ = report([record("during", "abe", "2027-03-02T10:00:00+09:00", "acme")])
+    expect reason(2027) == "not listed"
+  })
+}
+
+test "work during a loan over New Year counts for the year in which it was done" {
+  with_acme(() => {
+    move_clock(day * 300)
+    _ = send_away("sato")
+    move_clock(day * 20)
+    _ = report([record("1", "abe", "2028-01-01T00:00:00+09:00", "acme")])
+    expect reason(2027) == "lent_but_not_handled" and reason(2028) == "not listed"
+  })
+}
+
+test "an account's former clerk isn't fresh eyes for a year" {
+  with_acme(() => {
+    open_account("acme", "abe", "ito")
+    move_clock(day * 364)
+    for expected in ["not_lent_to_fresh_eyes", "not listed"] {
+      absence = send_away("abe")
+      expect holders("acme") == "sato ito"
+      _ = enter_payment(sign_in("sato"), "acme")
+      move_clock(day)
+      _ = bring_back(absence)
+      expect reason(2028) == expected
+    }
+  })
+}
