@@ -1,7 +1,7 @@
 import server/scenarios { day, move_clock }
 import ./office {
   approve, auditor, bring_back, enter_payment, hire, holders, open_account, record, report,
-  send_away, sign_in, with_server,
+  send_away, sign_in, put_clerk, vouch, with_server,
 }
 
 with scenarios
@@ -78,5 +78,30 @@ test "an account's former clerk isn't fresh eyes for a year" {
       _ = bring_back(absence)
       expect reason(2028) == expected
     }
+  })
+}
+
+fn owing(year: Int) -> List<Text> {
+  listed = auditor().get("/audit/{year}/clerks")
+  List.filled_by(listed.int_at("items.size"), at => listed.text_at("items.{at}.id"))
+}
+
+test "an absence clears its clerk for the year of its tenth day, once the feeds have vouched" {
+  with_acme(() => {
+    move_clock(day * 300)
+    absence = send_away("sato")
+    move_clock(day * 20)
+    _ = bring_back(absence)
+    expect owing(2028) == ["abe", "ito", "sato"]
+
+    vouch("2028-01-15T00:00:00+09:00")
+    expect owing(2027) == ["abe", "ito", "sato"] and owing(2028) == ["abe", "ito"]
+  })
+}
+
+test "a clerk owes an absence only for the years in which they worked here" {
+  with_acme(() => {
+    expect put_clerk("abe", has_left: true).status() == 200
+    expect owing(2026).is_empty() and owing(2027).has("abe") and owing(2028) == ["ito", "sato"]
   })
 }

@@ -19,7 +19,8 @@ pub fn add_routes(edit router: http.Router<Text>) {
   router.read("GET /clerks/:id/rights", list_rights)
 }
 
-data ClerkForm is Json { name: Label, qualifications: List<Code>, has_left: Bool = false }
+// If `has_left` is left out, it stays as it was, so correcting a name doesn't bring anyone back.
+data ClerkForm is Json { name: Label, qualifications: List<Code>, has_left: Bool? }
 
 data ClerkView is Json {
   id: Text,
@@ -30,8 +31,8 @@ data ClerkView is Json {
 }
 
 fn view(state: State, id: Str, clerk: Clerk) -> ClerkView {
-  Clerk { name, qualifications, has_left } = clerk
-  ClerkView { id, name, qualifications, has_left, is_away: state.is_away(id) }
+  Clerk { name, qualifications, .. } = clerk
+  ClerkView { id, name, qualifications, has_left: clerk.has_left(), is_away: state.is_away(id) }
 }
 
 fn list(_: Overseer, request: Request, wanted: Wanted) -> Page<ClerkView> {
@@ -42,9 +43,20 @@ fn list(_: Overseer, request: Request, wanted: Wanted) -> Page<ClerkView> {
 
 fn put(officer: Officer, request: Request, id: Code, form: ClerkForm) -> Response {
   database.write(request, officer.by, (state, tx) => {
-    clerk = Clerk { name: form.name, qualifications: form.qualifications, has_left: form.has_left }
+    previous = state.clerks.get(id)
+    clerk = Clerk {
+      name: form.name,
+      qualifications: form.qualifications,
+      joined_at: previous?.joined_at else tx.now,
+      left_at: match form.has_left {
+        some(true) => previous?.left_at else tx.now
+        some(false) => none
+        none => previous?.left_at
+      },
+    }
+
     state.clerks.put(id, clerk)
-    if clerk.has_left { state.key_hashes.remove(id) }
+    if clerk.has_left() { state.key_hashes.remove(id) }
     rights.settle(edit state, id, tx.now)
     http.json_of(200, view(state, id, clerk))
   })

@@ -37,6 +37,7 @@ test "a key ends when it's replaced or revoked, or its clerk leaves" {
 
     third = sign_in("sato")
     expect put_clerk("sato", has_left: true).status() == 200
+    expect officer().put("/clerks/sato", `{"name":"Satō","qualifications":[]}`).status() == 200
     expect refusal(officer().post("/clerks/sato/key", "")) == "409 has_left"
     hire(["sato"])
     expect third.get(path).status() == 401

@@ -90,7 +90,7 @@ fn post(state: State, owner: Str, qualification: Code, current: Right?) -> Post 
 
 fn at_work(state: State, now: Moment) -> List<Colleague> {
   state.clerks.all().filter_map(row => {
-    if row.value().has_left or state.is_away(row.key()) {
+    if row.value().has_left() or state.is_away(row.key()) {
       none
     } else {
       describe(state, row.key(), now)

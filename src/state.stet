@@ -7,7 +7,14 @@ import server/store
 import ./fields { Code, Label }
 import ./policy
 
-pub data Clerk { name: Label, qualifications: List<Code>, has_left: Bool = false }
+pub data Clerk {
+  name: Label,
+  qualifications: List<Code>,
+  joined_at: Moment,
+  left_at: Moment? = none,
+}
+
+pub fn Clerk.has_left(self) -> Bool { @left_at is not none }
 
 pub data KeyIndexes { hash: store.Index<Text> }
 
@@ -165,14 +172,14 @@ pub State is saved_state.Stored {
 }
 
 pub fn State.check_employed(self, clerk: Str) {
-  if error.found(@clerks.get(clerk)).has_left {
+  if error.found(@clerks.get(clerk)).has_left() {
     fail error.conflict("This clerk has left the firm.", code: "has_left")
   }
 }
 
 pub fn State.is_qualified(self, clerk_id: Str, qualification: Code) -> Bool {
   clerk = @clerks.get(clerk_id) else return false
-  not clerk.has_left and clerk.qualifications.has(qualification)
+  not clerk.has_left() and clerk.qualifications.has(qualification)
 }
 
 pub fn State.is_working_day(self, date: Date) -> Bool {
