@@ -1,12 +1,41 @@
-import server/scenarios { anonymous }
-import ./office { auditor, by_token, refusal, with_server }
+import server/scenarios { anonymous, served_routes }
+import ./office { auditor, by_token, hire, officer, with_server }
 
 with scenarios
 
-test "a stranger can't read, and an auditor can't write" {
+// A route that isn't listed has to be for officers alone, or for them and auditors if it only
+// reads.
+fn roles_for(method: Str, path: Str) -> List<Role> {
+  match "{method} {path}" {
+    "POST /activity" => [:feed]
+    "POST /accounts/:id/payments" | "POST /accounts/:id/payments/:payment_id/check" => [:clerk]
+    "GET /accounts/:id/payments" => [:clerk, :auditor, :officer]
+    "GET /clerks/:id/rights" => [:feed, :auditor, :officer]
+    else => if method == "GET" { [:auditor, :officer] } else { [:officer] }
+  }
+}
+
+test "each route refuses strangers, and every role but its own" {
   with_server(() => {
-    expect anonymous().get("/clerks").status() == 401
-    expect by_token("nobody").get("/clerks").status() == 401
-    expect refusal(auditor().put("/clerks/sato", "")) == "403 wrong_role"
+    hire(["mori"])  // This clerk has the officer's name.
+    callers = [
+      (Role.clerk, office.sign_in("mori")),
+      (Role.feed, by_token("doors")),
+      (Role.auditor, auditor()),
+      (Role.officer, officer()),
+    ]
+    routes = served_routes().filter(((_, path)) => path != "/healthz")
+    expect routes.size >= 20
+    for (method, pattern) in routes {
+      path = pattern.replace(":", "")
+      for stranger in [anonymous(), by_token("nobody")] {
+        expect stranger.call(method, path, "").status() == 401
+      }
+
+      for (role, client) in callers {
+        is_refused = client.call(method, path, "").status() == 403
+        expect is_refused != roles_for(method, pattern).has(role)
+      }
+    }
   })
 }

@@ -1,0 +1,79 @@
+// What the stored data has to withstand: races, crashes and arbitrary requests.
+import tasks
+import server/access_test { Customer }
+import server/request_search
+import server/scenarios
+import ./office {
+  approve, auditor, bring_back, by_token, enter_payment, hire, holders, officer, open_account,
+  put_day, record, report, send_away, sign_in, try_sending_away, with_server,
+}
+
+with scenarios
+
+test "two clerks who are each other's only stand-in can't both leave at once" {
+  with_server(() => {
+    hire(["sato", "abe", "ito"])
+    open_account("a", "sato", "ito")
+    open_account("b", "abe", "ito")
+    statuses = simulate(
+      only: [],
+      () => tasks.all(
+        () => try_sending_away("sato").status(),
+        () => try_sending_away("abe").status(),
+      ),
+    )
+    expect statuses == (201, 409) or statuses == (409, 201)
+    remaining = if statuses.0 == 201 { "abe ito" } else { "sato ito" }
+    expect holders("a") == remaining and holders("b") == remaining
+  })
+}
+
+test "a payment that's checked twice at once gets one decision" {
+  with_server(() => {
+    hire(["sato", "ito"])
+    open_account("a", "sato", "ito")
+    (payment, ito) = (enter_payment(sign_in("sato"), "a"), sign_in("ito"))
+    statuses = simulate(only: [], () => tasks.map_index(2, _ => approve(ito, payment).status()))
+    expect statuses.sorted() == [200, 409]
+  })
+}
+
+test "whatever fails, an absence is saved with its loans, and an acknowledged record is kept" {
+  set_time_limit(5m)
+  with_server(() => {
+    hire(["sato", "abe", "ito"])
+    open_account("a", "sato", "ito")
+    retrying = officer().with_header("idempotency-key", "sato-2027")
+    seen = record("1", "sato", "2027-03-01T12:00:00+09:00")
+    (started, reported) =
+      simulate(() => (retrying.post("/clerks/sato/absences", ""), report([seen])))
+
+    is_away = auditor().get("/clerks/sato/absences").int_at("items.size") == 1
+    expect holders("a") == if is_away { "abe ito" } else { "sato ito" }
+    if started.end is :status(201) { expect is_away }
+    if reported.end is :status(200) { expect report([seen]).int_at("added") == 0 }
+
+    expect retrying.post("/clerks/sato/absences", "").status() == 201
+    expect auditor().get("/clerks/sato/absences").int_at("items.size") == 1
+  })
+}
+
+// Passes through each state that's hard to reach by chance, and ends with an absence under way.
+fn set_up_desk(name: Str) -> Customer {
+  (enterer, checker, spare) = ("{name}-1", "{name}-2", "{name}-3")
+  hire([enterer, checker, spare])
+  open_account(name, enterer, checker)
+  (entering, checking) = (sign_in(enterer), sign_in(checker))
+  _ = approve(checking, enter_payment(entering, name))
+  _ = enter_payment(entering, name)
+  _ = put_day("2027-03-22", is_working: false)
+  _ = report([record(name, enterer, "2027-03-01T12:00:00+09:00", name)])
+  _ = bring_back(send_away(enterer))
+  _ = send_away(spare)
+  Customer { people: [officer(), entering, checking, by_token("doors"), auditor()] }
+}
+
+test "no sequence of requests breaks a rule, panics or gets a 500" (seed: request_search.Seed) {
+  set_time_limit(5m)
+  request_search.run(with_server, seed, set_up_desk)
+}
