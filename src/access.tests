@@ -1,4 +1,4 @@
-import server/scenarios { anonymous, served_routes }
+import server/scenarios { anonymous, becomes_true, checkpoint, kill, served_routes, start }
 import ./office { auditor, by_token, hire, officer, with_server }
 
 with scenarios
@@ -37,5 +37,19 @@ test "each route refuses strangers, and every role but its own" {
         expect is_refused != roles_for(method, pattern).has(role)
       }
     }
+  })
+}
+
+test "the server won't start without a feed, or with one token for two roles" {
+  setting: Text = each(
+    "FEED_TOKENS=\{}",
+    "FEED_TOKENS=doors:token-of-mori-for-tests",
+    "AUDITOR_TOKENS=hara:token-of-mori-for-tests",
+  )
+  with_server(() => {
+    kill()
+    since = checkpoint()
+    start([setting])
+    expect becomes_true(5s, () => since.exit_codes() == [2])
   })
 }
