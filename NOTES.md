@@ -21,3 +21,39 @@ The spec is silent on these. Each has the answer that the service gives today.
 4. Nobody checks a payment that they entered, or is left with one to check.
 5. Every borrowed right ends when its owner returns.
 6. An account stays on the auditors' list until fresh eyes have really handled it.
+
+## Other rules
+**Stand-ins**
+- A clerk's duties are shared evenly in a small team: one stand-in if up to three qualified colleagues
+  are at work, two if up to seven, and otherwise three. More join only where an account needs them.
+  A wider spread would leave nobody who may cover for the last clerks to go.
+- The team is drawn from those who have covered for the fewest colleagues this year.
+- Any loan is cover, however short, and one that runs over New Year is cover in both years.
+- A stand-in who goes away, leaves or loses the qualification passes the right on. If nobody can take
+  it, that change is refused. A key can always be revoked.
+- Nobody holds both rights of an account, or becomes its checker while a payment of theirs is waiting.
+- An account that's given to an absent clerk is lent out at once.
+- A clerk's accounts have to be given to others before they leave or lose the qualification.
+
+**The count**
+- Only whole days count, from midnight to midnight in Japan, so the days of leaving and return don't.
+- An action on a closed day restarts the count too.
+- An absent clerk's refused attempt to enter or check a payment is an action. A GET isn't, and shows
+  them no account.
+- No holidays are built in, so officers list them. A day that's over can be closed, but not opened.
+- A verdict is never final. A late record or closure can undo it, and a new feed has to vouch for it.
+- An absence clears its clerk for one year, which is that of its tenth day.
+- A batch is refused whole if a record names an unknown clerk, is in the future or reuses an id for
+  something else. A record that's sent again is ignored, and one may name an unknown account.
+
+**Fresh eyes**
+- They belong to a stand-in who didn't own either of the account's duties in the 365 days before the
+  loan.
+- The stand-in has handled the account if, during the loan and in that year, they entered or checked
+  one of its payments, or a feed's record has them working on it.
+
+**Codes and keys**
+- The code of a clerk, an account or a qualification has 1 to 64 lower-case letters, digits, hyphens
+  or underscores. Other texts have up to 400 bytes.
+- A clerk has one key, which ends when they leave the firm. The officer who issues it sees it once,
+  and is trusted not to use it.
