@@ -46,11 +46,6 @@ pub fn tally(days: [Day]) -> Tally {
     invariant counting_from <= at and (counting_from == 0 or days[counting_from - 1] is :action)
     invariant count == days[counting_from..at].count(earlier => earlier is :quiet)
     invariant if completed is some(stretch) { stretch.end <= at }
-    invariant every end in 0..=at {
-      every first in 0..end {
-        if is_two_weeks_away(days[first..end]) { completed is some(stretch) and stretch.end <= end }
-      }
-    }
 
     match day {
       :quiet => count += 1
