@@ -70,12 +70,14 @@ pub fn is_paid_by_holders(before: State, after: State) -> Bool {
   })
 }
 
-fn is_holders_step(state: State, account: Str, was: Payment?, payment: Payment) -> Bool {
-  decision = payment.decision
-    else return was is none and state.holds_right(payment.entered_by, account, :entering)
-
-  was == Payment { ..payment, decision: none }
-    and state.holds_right(decision.checked_by, account, :checking)
+// This doesn't call `State.holds_right`, as the routes do, so that a slip there can't hide in both.
+fn is_holders_step(state: State, account_id: Str, was: Payment?, payment: Payment) -> Bool {
+  account = state.accounts.get(account_id) else return false
+  match payment.decision {
+    none => was is none and payment.entered_by == account.entering.holder
+    some(decision) => was == Payment { ..payment, decision: none }
+      and decision.checked_by == account.checking.holder
+  }
 }
 
 // Each holder is qualified and at work, and has borrowed the right only while its owner is away.
