@@ -27,7 +27,8 @@ The spec is silent on these. Each has the answer that the service gives today.
 - A clerk's duties are shared evenly in a small team: one stand-in if up to three qualified colleagues
   are at work, two if up to seven, and otherwise three. More join only where an account needs them.
   A wider spread would leave nobody who may cover for the last clerks to go.
-- The team is drawn from those who have covered for the fewest colleagues this year.
+- The team is drawn from those who have already been covered this year, and then from those who have
+  covered for the fewest. In a very small office, a late absence may still find no stand-in.
 - Any loan is cover, however short, and one that runs over New Year is cover in both years.
 - A stand-in who goes away, leaves or loses the qualification passes the right on. If nobody can take
   it, that change is refused. A key can always be revoked.

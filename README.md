@@ -102,4 +102,4 @@ altered.
 **Only tested:** the auditors' lists, how work is shared among stand-ins, who may call what, and
 recovery from crashes and a failing disk. Generated histories are compared with a plain model of the
 rules. The built server is tried with 1,000 clerks, one of whom has 2,000 accounts. By hand, lending
-5,000 accounts at once took a quarter of a second.
+5,000 accounts at once took under half a second.

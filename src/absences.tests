@@ -74,9 +74,9 @@ test "a stand-in who goes away, leaves or loses the qualification passes the rig
 
     _ = bring_back(send_away("abe"))
     expect holders("a") == "doi ito"
-    expect put_clerk("doi", has_left: true).status() == 200 and holders("a") == "endo ito"
+    expect put_clerk("doi", has_left: true).status() == 200 and holders("a") == "abe ito"
     expect refusal(try_sending_away("doi")) == "409 has_left"
-    expect put_clerk("endo", ["fx"]).status() == 200 and holders("a") == "abe ito"
+    expect put_clerk("abe", ["fx"]).status() == 200 and holders("a") == "endo ito"
     _ = bring_back(absence)
     expect holders("a") == "sato ito"
   })

@@ -77,11 +77,11 @@ fn choose(colleagues: [Colleague], post: Post, taken: Text?) -> Text? {
     every colleague in colleagues { taken == colleague.id or not is_proper(colleague, post) }
   }
 
-  is_team_full = has_full_team(colleagues, post)
+  team = team_for(colleagues, post)
   var best: (Size, Rank)? = none
   for at, colleague in colleagues {
     if taken == colleague.id or not colleague.may_hold(post) { continue }
-    rank = colleague.rank(post, is_team_full)
+    rank = colleague.rank(post, is_in_team: team.has(at))
     if best is some((_, best_rank)) and best_rank <= rank { continue }
     best = (at, rank)
   }
@@ -104,35 +104,46 @@ fn Colleague.may_hold(self, post: Post) -> Bool {
 
 // A clerk's duties go to a small team. If they were spread over the whole office, the last clerk to
 // go would have covered for everybody, and nobody could cover for them.
-table team_size(qualified_colleagues: Size) -> Int {
+table team_size(qualified_colleagues: Size) -> Size {
   0..=3 => 1
   4..=7 => 2
   else  => 3
 }
 
-fn has_full_team(colleagues: [Colleague], post: Post) -> Bool {
-  var qualified: Size = 0, in_team = 0
-  for colleague in colleagues {
-    if not colleague.qualifications.has(post.qualification) { continue }
-    qualified += 1
-    if colleague.has_covered.has(post.owner) { in_team += 1 }
-  }
+// How much it would narrow the choice for later absences if a colleague covered for this owner.
+// Lower is better, and an earlier field outweighs a later one.
+data Cost { is_new_pair: Bool = false, will_need_cover: Bool = false, clerks_covered: Int = 0 }
+Cost is Ordered
 
-  in_team >= team_size(qualified)
+fn Colleague.cost(self, post: Post) -> Cost {
+  if @has_covered.has(post.owner) { return Cost {} }
+  Cost {
+    is_new_pair: true,
+    will_need_cover: @covered_by.is_empty(),
+    clerks_covered: @has_covered.size,
+  }
 }
 
-// The lowest rank is chosen, and an earlier field outweighs a later one.
-data Rank { is_a_move: Bool, is_second_choice: Bool, clerks_covered: Int, borrowed_rights: Int }
+// Returns the positions of the team's members. It ignores who is ruled out on this one account, or
+// a costly colleague would join just because the account came up first.
+fn team_for(colleagues: [Colleague], post: Post) -> List<Size> {
+  if not post.is_owner_away { return [] }
+  var qualified: Size = 0, candidates = List<(Cost, Size)>()
+  for at, colleague in colleagues {
+    if not colleague.qualifications.has(post.qualification) { continue }
+    qualified += 1
+    if not colleague.covered_by.has(post.owner) { candidates.push((colleague.cost(post), at)) }
+  }
+
+  candidates.sort()
+  candidates.first_items(team_size(qualified)).map(((_, at)) => at)
+}
+
+// The lowest rank is chosen. The team's members have no cost, so they share the work evenly.
+data Rank { is_a_move: Bool, cost: Cost, borrowed_rights: Int }
 Rank is Ordered
 
-// The team is first filled from those who have covered for the fewest. Its members then share the
-// work evenly.
-fn Colleague.rank(self, post: Post, is_team_full: Bool) -> Rank {
-  is_in_team = @has_covered.has(post.owner)
-  Rank {
-    is_a_move: not @holds(post),
-    is_second_choice: is_in_team != is_team_full,
-    clerks_covered: if is_in_team { 0 } else { @has_covered.size },
-    borrowed_rights: @borrowed_rights,
-  }
+fn Colleague.rank(self, post: Post, is_in_team: Bool) -> Rank {
+  cost = if is_in_team { Cost {} } else { @cost(post) }
+  Rank { is_a_move: not @holds(post), cost, borrowed_rights: @borrowed_rights }
 }
