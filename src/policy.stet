@@ -12,24 +12,13 @@ pub fn enforce(before: State, after: State, edit tx: Tx) {
     clerks,
     key_hashes: _,
     accounts,
-    past_rights,
+    past_rights: _,
     absences,
-    covers,
-    activity,
+    covers: _,
+    activity: _,
     feeds: _,
     payments: _,
   } = after
-
-  records_stay = clerks.all_changes(before.clerks, (_, _, clerk) => clerk is not none)
-    and accounts.all_changes(before.accounts, (_, _, account) => account is not none)
-    and past_rights.all_old_rows(before.past_rights, _ => false)
-    and activity.all_old_rows(before.activity, _ => false)
-    and absences.all_old_rows(before.absences, absence => absence.returned_at is none)
-    and covers.all_changes(
-      before.covers,
-      (_, was, now) => now is some(latest) and latest >= (was else latest),
-    )
-  tx.guard_rule("what auditors rely on stays on record", records_stay)
 
   rights_are_placed = accounts.all_new_values(
     before.accounts,

@@ -1,10 +1,13 @@
 // These break each rule on purpose. The routes never do, so nothing else would notice a weakened
 // one.
+import time { Date }
 import server/saved_state
 import ./rights { Terms }
-import ./state { Absence, Action, Clerk, Decision }
+import ./state { Absence, Action, Clerk, Decision, ListedDay, PastRight }
 
-const now = Moment.epoch()
+// The office is set up on Thursday, January 1, 1970, and the edit is made on the next Monday.
+const earlier = Moment.epoch()
+const now = earlier + 24h * 4
 const misplaced: Str = "each right is with a clerk who may hold it"
 const not_by_holders: Str = "a payment is entered and then checked once, by the rights' holders"
 
@@ -14,21 +17,26 @@ fn payment(entered_by: Str, checked_by: Text? = none) -> Payment {
   Payment { reference: "Invoice", yen: 1, entered_by, entered_at: now, decision }
 }
 
+fn january(day: Int) -> Date { Date.of(1970, 1, day) else panic("that's a date") }
+
 // Returns the rule that this edit breaks. It starts with Abe entering payments for Sato, who is
 // away, and with one of them waiting for Ito to check it.
 fn broken_by(make_edit: fn(edit State)) -> Text? {
   var before = State {}
   for id in ["abe", "doi", "ito", "sato"] {
-    before.clerks.put(id, Clerk { name: "Clerk", qualifications: ["yen"], joined_at: now })
+    before.clerks.put(id, Clerk { name: "Clerk", qualifications: ["yen"], joined_at: earlier })
   }
 
   terms = Terms { customer: "Acme", qualification: "yen", enterer: "sato", checker: "ito" }
-  rights.set_terms(edit before, "acme", terms, now)
-  rights.send_away(edit before, "first", "sato", now)
+  rights.set_terms(edit before, "acme", terms, earlier)
+  rights.send_away(edit before, "first", "sato", earlier)
   before.payments.put(("acme", "1"), payment("abe"))
-  before.activity.put(("doors", "1"), Action { clerk: "sato", at: now, what: "came in" })
+  before.activity.put(("doors", "1"), Action { clerk: "sato", at: earlier, what: "came in" })
+  before.calendar.put(january(2), ListedDay { is_working: false, note: "New Year" })
+  before.feeds.put("feed:doors", earlier + 1h)
+  before.feeds.put("feed:mail", earlier + 1h)
 
-  var after = copy before, tx = saved_state.fake_tx("officer:mori", now)
+  var after = copy before, tx = saved_state.fake_tx("feed:doors", now)
   make_edit(edit after)
   saved_state.run_rules(before, after, edit tx)
   tx.broken_rule.map(broken => "{broken.text()}")
@@ -46,9 +54,9 @@ test "a proper return and a proper check break no rule" {
 test "a right can't stay with an absent or unqualified clerk, or on loan after a return" {
   away = Absence { clerk: "abe", started_at: now }
   expect broken_by(state => state.absences.put("second", away)) == misplaced
-  back = Absence { clerk: "sato", started_at: now, returned_at: now }
+  back = Absence { clerk: "sato", started_at: earlier, returned_at: now }
   expect broken_by(state => state.absences.put("first", back)) == misplaced
-  unqualified = Clerk { name: "Abe", qualifications: [], joined_at: now }
+  unqualified = Clerk { name: "Abe", qualifications: [], joined_at: earlier }
   expect broken_by(state => state.clerks.put("abe", unqualified)) == misplaced
   expect broken_by(state => state.edit_acme(acme => acme.entering.holder = "sato")) == misplaced
 }
@@ -91,4 +99,74 @@ test "evidence can't be removed" {
   expect broken_by(state => state.covers.remove(("abe", "sato"))) == rule
   expect broken_by(state => state.past_rights.remove(("acme", 0))) == rule
   expect broken_by(state => state.clerks.remove("doi")) == rule
+}
+
+test "no date can be made up or moved" {
+  rule = "nothing is backdated, postdated or moved"
+  for absence in [
+    Absence { clerk: "sato", started_at: earlier - 24h },
+    Absence { clerk: "sato", started_at: now },
+  ] {
+    expect broken_by(state => state.absences.put("first", absence)) == rule
+  }
+
+  for absence in [
+    Absence { clerk: "doi", started_at: earlier },
+    Absence { clerk: "doi", started_at: now, returned_at: now + 24h * 20 },
+  ] {
+    expect broken_by(state => state.absences.put("second", absence)) == rule
+  }
+
+  expect broken_by(state => rights.bring_back(edit state, "first", now + 24h * 20)) == rule
+  expect broken_by(state => _ = state.clerks.update("doi", doi => doi.joined_at = now)) == rule
+  expect broken_by(state => _ = state.clerks.update("doi", doi => doi.left_at = earlier)) == rule
+  expect broken_by(state => state.edit_acme(acme => acme.opened_at = now)) == rule
+  expect broken_by(state => state.edit_acme(acme => acme.entering.since -= 24h)) == rule
+  expect broken_by(state => state.edit_acme(acme => acme.checking.since -= 24h)) == rule
+  foretold = Action { clerk: "abe", at: now + 1ms, what: "came in" }
+  expect broken_by(state => state.activity.put(("doors", "2"), foretold)) == rule
+}
+
+test "a right that ends goes into the history, and nothing else does" {
+  lost = "a right that ends goes into its account's history"
+  expect broken_by(state => state.edit_acme(acme => acme.entering.since = now)) == lost
+  expect broken_by(state => state.edit_acme(acme => acme.checking.since = now)) == lost
+
+  rule = "only a right that ends goes into a history"
+  for holder in ["abe", "doi"] {
+    right = Right { owner: "sato", holder, since: earlier }
+    made_up = PastRight { duty: :entering, right, until: now }
+    expect broken_by(state => state.past_rights.put(("acme", 1), made_up)) == rule
+  }
+
+  expect broken_by(state => {
+    rights.bring_back(edit state, "first", now)
+    expect state.past_rights.update(("acme", 1), loan => loan.until += 24h)
+  }) == lost
+}
+
+test "a day that's over can't be opened, even by taking it off the calendar" {
+  rule = "a day that's over is never opened"
+  open = ListedDay { is_working: true, note: "Stocktaking" }
+  for day in [2, 4] {
+    expect broken_by(state => state.calendar.put(january(day), open)) == rule
+  }
+
+  expect broken_by(state => state.calendar.remove(january(2))) == rule
+
+  for day in [1, 10] {
+    expect broken_by(state => state.calendar.put(january(day), open)) is none
+  }
+
+  closed = ListedDay { is_working: false, note: "Typhoon" }
+  expect broken_by(state => state.calendar.put(january(1), closed)) is none
+}
+
+test "a feed can't vouch for the future or for another feed, or take its word back" {
+  rule = "a feed vouches only for its own past, and is never set back"
+  expect broken_by(state => state.feeds.put("feed:doors", now)) is none
+  expect broken_by(state => state.feeds.put("feed:doors", now + 1ms)) == rule
+  expect broken_by(state => state.feeds.put("feed:mail", now)) == rule
+  expect broken_by(state => state.feeds.put("feed:doors", earlier)) == rule
+  expect broken_by(state => state.feeds.remove("feed:doors")) == rule
 }

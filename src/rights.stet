@@ -2,6 +2,7 @@
 // A function that fails may leave edits behind, so call it inside a change, which discards them.
 import error
 import json { Json }
+import ./evidence { is_restaffed }
 import ./fields { Code, Label }
 import ./japan
 import ./stand_ins { Colleague, Post }
@@ -50,6 +51,8 @@ pub fn bring_back(edit state: State, absence_id: Str, now: Moment) {
 // Brings the accounts that a clerk owns or covers into line, after something about them has
 // changed.
 pub fn settle(edit state: State, clerk: Str, now: Moment) {
+  claim if succeeds { is_restaffed(old state, state, now) }
+
   var accounts = state.accounts.all_with_key(it => it.owner, clerk).to_map()
   for row in state.accounts.all_with_key(it => it.holder, clerk) {
     accounts[row.key()] = row.value()
@@ -57,12 +60,16 @@ pub fn settle(edit state: State, clerk: Str, now: Moment) {
 
   var colleagues = at_work(state, now)
   for id, account in accounts {
+    invariant is_restaffed(old state, state, now)
+
     assign(edit state, edit colleagues, id, terms_of(account), now)
   }
 }
 
 // Staffs one account, and keeps `colleagues` up to date for the next.
 fn assign(edit state: State, edit colleagues: List<Colleague>, id: Str, terms: Terms, now: Moment) {
+  claim if succeeds { is_restaffed(old state, state, now) }
+
   check_owners(state, id, terms)
   previous = state.accounts.get(id)
   entering = post(state, terms.enterer, terms.qualification, previous?.entering)
@@ -130,6 +137,8 @@ fn refusal(account: Str, take reason: error.Sentence, code: error.Sentence) -> e
 
 // Saves the account with these holders, and adds each right that this ends to its history.
 fn save(edit state: State, id: Str, terms: Terms, holders: (Text, Text), now: Moment) {
+  claim is_restaffed(old state, state, now)
+
   previous = state.accounts.get(id)
   account = Account {
     customer: terms.customer,

@@ -4,6 +4,7 @@ import json { Json }
 import time { Date, Year }
 import server/saved_state { Tx }
 import server/store
+import ./evidence
 import ./fields { Code, Label }
 import ./policy
 
@@ -163,6 +164,36 @@ pub State is saved_state.Stored {
       policy.is_paid_by_holders(before, after),
     )
     proved require by_holders
+
+    on_record = tx.keeps_rule(
+      "what auditors rely on stays on record",
+      evidence.stays_on_record(before, after),
+    )
+    proved require on_record
+    true_dates = tx.keeps_rule(
+      "nothing is backdated, postdated or moved",
+      evidence.has_true_dates(before, after, tx.now),
+    )
+    proved require true_dates
+    in_history = tx.keeps_rule(
+      "a right that ends goes into its account's history",
+      evidence.keeps_ended_rights(before, after, tx.now),
+    )
+    proved require in_history
+    tx.guard_rule(
+      "only a right that ends goes into a history",
+      evidence.invents_no_history(before, after, tx.now),
+    )
+    no_past_day = tx.keeps_rule(
+      "a day that's over is never opened",
+      evidence.opens_no_past_day(before, after, tx.now),
+    )
+    proved require no_past_day
+    vouched = tx.keeps_rule(
+      "a feed vouches only for its own past, and is never set back",
+      evidence.is_vouched_properly(before, after, tx.user_id, tx.now),
+    )
+    proved require vouched
   }
 
   fn check_caller(self, user: saved_state.AppUser, _now: Moment) {
