@@ -5,6 +5,7 @@ import json { Json }
 import ./evidence { is_restaffed }
 import ./fields { Code, Label }
 import ./japan
+import ./staffing { involves, is_absent, is_well_staffed }
 import ./stand_ins { Colleague, Post }
 import ./state { Absence, Account, Duty, PastRight, Right, State }
 
@@ -52,23 +53,72 @@ pub fn bring_back(edit state: State, absence_id: Str, now: Moment) {
 // changed.
 pub fn settle(edit state: State, clerk: Str, now: Moment) {
   claim if succeeds { is_restaffed(old state, state, now) }
-
-  var accounts = state.accounts.all_with_key(it => it.owner, clerk).to_map()
-  for row in state.accounts.all_with_key(it => it.holder, clerk) {
-    accounts[row.key()] = row.value()
+  claim if succeeds {
+    every id: Text {
+      if state.accounts.row(id) is some(account) {
+        is_well_staffed(state, account)
+          or (old state.accounts.row(id) == account and not involves(account, clerk))
+      }
+    }
   }
 
+  accounts = accounts_of(state, clerk)
   var colleagues = at_work(state, now)
   for id, account in accounts {
     invariant is_restaffed(old state, state, now)
+    invariant every colleague in colleagues { is_at_work(state, colleague) }
+    invariant every key: Text {
+      if accounts.has(key) and not _rest.has(key) {
+        state.accounts.row(key) is some(done) and is_well_staffed(state, done)
+      } else {
+        state.accounts.row(key) == old state.accounts.row(key)
+      }
+    }
 
     assign(edit state, edit colleagues, id, terms_of(account), now)
   }
 }
 
+fn accounts_of(state: State, clerk: Str) -> Map<Text, Account> {
+  claim every id: Text {
+    if state.accounts.row(id) is some(account) and involves(account, clerk) { result.has(id) }
+  }
+
+  claim every id, account in result { state.accounts.row(id) == account }
+
+  var accounts = state.accounts.all_with_key(it => it.owner, clerk).to_map()
+  prove every id: Text {
+    if state.accounts.row(id) is some(account)
+        and (account.entering.owner == clerk or account.checking.owner == clerk) {
+      accounts.has(id)
+    }
+  }
+
+  held = state.accounts.all_with_key(it => it.holder, clerk).to_map()
+  prove every id: Text {
+    if state.accounts.row(id) is some(account)
+        and (account.entering.holder == clerk or account.checking.holder == clerk) {
+      held.has(id)
+    }
+  }
+
+  for id, account in held { accounts[id] = account }
+  accounts
+}
+
 // Staffs one account, and keeps `colleagues` up to date for the next.
 fn assign(edit state: State, edit colleagues: List<Colleague>, id: Str, terms: Terms, now: Moment) {
+  proved require every colleague in colleagues { is_at_work(state, colleague) }
   claim if succeeds { is_restaffed(old state, state, now) }
+  claim if succeeds {
+    every colleague in colleagues { is_at_work(state, colleague) }
+  }
+
+  claim if succeeds {
+    state.accounts.differs_only_at(old state.accounts, id)
+      and state.accounts.row(id) is some(account)
+      and is_well_staffed(state, account)
+  }
 
   check_owners(state, id, terms)
   previous = state.accounts.get(id)
@@ -95,7 +145,16 @@ fn post(state: State, owner: Str, qualification: Code, current: Right?) -> Post 
   Post { owner, is_owner_away: state.is_away(owner), qualification, holder: current?.holder }
 }
 
+spec fn is_at_work(state: State, colleague: Colleague) -> Bool {
+  state.clerks.row(colleague.id) is some(clerk)
+    and clerk.left_at is none
+    and clerk.qualifications == colleague.qualifications
+    and not is_absent(state, colleague.id)
+}
+
 fn at_work(state: State, now: Moment) -> List<Colleague> {
+  claim every colleague in result { is_at_work(state, colleague) }
+
   state.clerks.all().filter_map(row => {
     if row.value().has_left() or state.is_away(row.key()) {
       none
@@ -106,6 +165,8 @@ fn at_work(state: State, now: Moment) -> List<Colleague> {
 }
 
 fn describe(state: State, id: Str, now: Moment) -> Colleague {
+  claim result.id == id and state.clerks.row(id)?.qualifications == result.qualifications
+
   year = japan.year(now)
   clerk = state.clerks.get(id) else panic("only registered clerks are described")
   owners = state.covers.all().under(id).map(row => row.key().1)
@@ -138,6 +199,11 @@ fn refusal(account: Str, take reason: error.Sentence, code: error.Sentence) -> e
 // Saves the account with these holders, and adds each right that this ends to its history.
 fn save(edit state: State, id: Str, terms: Terms, holders: (Text, Text), now: Moment) {
   claim is_restaffed(old state, state, now)
+  claim state.accounts.differs_only_at(old state.accounts, id)
+  claim state.accounts.row(id) is some(saved)
+    and saved.qualification == terms.qualification
+    and (saved.entering.owner, saved.checking.owner) == (terms.enterer, terms.checker)
+    and (saved.entering.holder, saved.checking.holder) == holders
 
   previous = state.accounts.get(id)
   account = Account {

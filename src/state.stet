@@ -7,6 +7,7 @@ import server/store
 import ./evidence
 import ./fields { Code, Label }
 import ./policy
+import ./staffing
 
 pub data Clerk {
   name: Label,
@@ -194,6 +195,13 @@ pub State is saved_state.Stored {
       evidence.is_vouched_properly(before, after, tx.user_id, tx.now),
     )
     proved require vouched
+
+    // Only the tests that break a rule on purpose skip the proof, as package.stet ensures.
+    if not tx.skips_proof {
+      proved require if staffing.are_all_well_staffed(before) {
+        staffing.are_all_well_staffed(after)
+      }
+    }
   }
 
   fn check_caller(self, user: saved_state.AppUser, _now: Moment) {
@@ -209,6 +217,8 @@ pub fn State.check_employed(self, clerk: Str) {
 }
 
 pub fn State.is_qualified(self, clerk_id: Str, qualification: Code) -> Bool {
+  claim result == staffing.is_fit_for(self, clerk_id, qualification)
+
   clerk = @clerks.get(clerk_id) else return false
   not clerk.has_left() and clerk.qualifications.has(qualification)
 }
@@ -221,7 +231,11 @@ pub fn State.holds_right(self, clerk: Str, account_id: Str, duty: Duty) -> Bool 
   @accounts.get(account_id) is some(account) and account.right(duty).holder == clerk
 }
 
-pub fn State.is_away(self, clerk: Str) -> Bool { @absences.count_by(it => it.away, clerk) > 0 }
+pub fn State.is_away(self, clerk: Str) -> Bool {
+  claim result == staffing.is_absent(self, clerk)
+
+  @absences.count_by(it => it.away, clerk) > 0
+}
 
 // A loan from last year that's still running doesn't show until it ends. Its owner is away till
 // then, so they can't return the favor meanwhile.
