@@ -2,16 +2,13 @@
 import json { Json }
 import time { Year }
 import ./japan
-import ./state { Account, Duty, Right, State }
+import ./state { Account, Duty, Right, State, Tenure }
 
 // A clerk's eyes aren't fresh until this long after an account stopped being theirs.
 const time_to_forget = 24h * 365
 
 pub type Scrutiny = handled | lent_but_not_handled | not_lent_to_fresh_eyes
 pub Scrutiny is Json
-
-// A right, which has no `until` while it's still held.
-data Tenure { right: Right, until: Moment? }
 
 pub fn scrutiny(state: State, id: Str, account: Account, year: Year) -> Scrutiny {
   tenures = state.past_rights.all()

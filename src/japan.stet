@@ -18,6 +18,10 @@ pub fn bounds_of(number: Year) -> (Moment, Moment) {
   )
 }
 
+// Claims use these, so that a slip in the functions above can't change both sides.
+pub spec fn date_in_japan(at: Moment) -> Date { time.date_of(at + 9h) }
+pub spec fn year_in_japan(at: Moment) -> Int { date_in_japan(at).year }
+
 test "the year turns at 15:00 UTC" {
   midnight = time.parse("2027-12-31T15:00:00Z") else panic("that's a time")
   expect year(midnight - 1ms) == 2027 and year(midnight) == 2028

@@ -2,12 +2,13 @@
 // A function that fails may leave edits behind, so call it inside a change, which discards them.
 import error
 import json { Json }
+import ./cover { could_be_returned, is_noted, is_one_way, returns_no_favor }
 import ./evidence { is_restaffed }
 import ./fields { Code, Label }
 import ./japan
-import ./staffing { involves, is_absent, is_well_staffed }
+import ./staffing { are_all_well_staffed, involves, is_absent, is_well_staffed }
 import ./stand_ins { Colleague, Post }
-import ./state { Absence, Account, Duty, PastRight, Right, State }
+import ./state { Absence, Account, Duty, PastRight, Right, State, Tenure }
 
 // What an officer decides about an account. Who holds its rights follows from this.
 pub data Terms is Json { customer: Label, qualification: Code, enterer: Text, checker: Text }
@@ -29,6 +30,10 @@ pub fn set_terms(edit state: State, id: Str, terms: Terms, now: Moment) {
 
 // Suspends a clerk, and lends out every right that they hold.
 pub fn send_away(edit state: State, absence_id: Str, clerk: Str, now: Moment) {
+  claim if succeeds and are_all_well_staffed(old state) and is_one_way(old state) {
+    is_one_way(state)
+  }
+
   state.check_employed(clerk)
   if state.is_away(clerk) {
     fail error.conflict("This clerk is already away.", code: "already_away")
@@ -40,6 +45,10 @@ pub fn send_away(edit state: State, absence_id: Str, clerk: Str, now: Moment) {
 
 // Ends an absence, along with every loan of its clerk's rights.
 pub fn bring_back(edit state: State, absence_id: Str, now: Moment) {
+  claim if succeeds and are_all_well_staffed(old state) and is_one_way(old state) {
+    is_one_way(state)
+  }
+
   absence = error.found(state.absences.get(absence_id))
   if absence.returned_at is not none {
     fail error.conflict("This absence has already ended.", code: "already_back")
@@ -62,11 +71,14 @@ pub fn settle(edit state: State, clerk: Str, now: Moment) {
     }
   }
 
+  claim if succeeds and is_one_way(old state) { is_one_way(state) }
+
   accounts = accounts_of(state, clerk)
   var colleagues = at_work(state, now)
   for id, account in accounts {
     invariant is_restaffed(old state, state, now)
     invariant every colleague in colleagues { is_at_work(state, colleague) }
+    invariant if is_one_way(old state) { can_stay_one_way(state, colleagues, now) }
     invariant every key: Text {
       if accounts.has(key) and not _rest.has(key) {
         state.accounts.row(key) is some(done) and is_well_staffed(state, done)
@@ -120,6 +132,10 @@ fn assign(edit state: State, edit colleagues: List<Colleague>, id: Str, terms: T
       and is_well_staffed(state, account)
   }
 
+  claim if succeeds and can_stay_one_way(old state, old colleagues, now) {
+    can_stay_one_way(state, colleagues, now)
+  }
+
   check_owners(state, id, terms)
   previous = state.accounts.get(id)
   entering = post(state, terms.enterer, terms.qualification, previous?.entering)
@@ -152,8 +168,23 @@ spec fn is_at_work(state: State, colleague: Colleague) -> Bool {
     and not is_absent(state, colleague.id)
 }
 
+// Only an absent helper matters, since nobody else needs the favor returned.
+spec fn knows_helpers(state: State, colleague: Colleague, now: Moment) -> Bool {
+  every helper: Text {
+    if is_absent(state, helper) and is_noted(state, helper, colleague.id, now) {
+      colleague.covered_by.has(helper)
+    }
+  }
+}
+
+spec fn can_stay_one_way(state: State, colleagues: [Colleague], now: Moment) -> Bool {
+  is_one_way(state) and every colleague in colleagues { knows_helpers(state, colleague, now) }
+}
+
 fn at_work(state: State, now: Moment) -> List<Colleague> {
-  claim every colleague in result { is_at_work(state, colleague) }
+  claim every colleague in result {
+    is_at_work(state, colleague) and knows_helpers(state, colleague, now)
+  }
 
   state.clerks.all().filter_map(row => {
     if row.value().has_left() or state.is_away(row.key()) {
@@ -166,11 +197,17 @@ fn at_work(state: State, now: Moment) -> List<Colleague> {
 
 fn describe(state: State, id: Str, now: Moment) -> Colleague {
   claim result.id == id and state.clerks.row(id)?.qualifications == result.qualifications
+  claim knows_helpers(state, result, now)
 
   year = japan.year(now)
   clerk = state.clerks.get(id) else panic("only registered clerks are described")
   owners = state.covers.all().under(id).map(row => row.key().1)
-  helpers = state.covers.all_with_key(it => it.owner, id).map(row => row.key().0)
+  pairs = state.covers.all_with_key(it => it.owner, id).keys()
+  helpers = pairs.map(pair => pair.0)
+  prove every helper: Text {
+    if is_noted(state, helper, id, now) { pairs.has((helper, id)) and helpers.has(helper) }
+  }
+
   Colleague {
     id,
     qualifications: clerk.qualifications,
@@ -205,6 +242,17 @@ fn save(edit state: State, id: Str, terms: Terms, holders: (Text, Text), now: Mo
     and (saved.entering.owner, saved.checking.owner) == (terms.enterer, terms.checker)
     and (saved.entering.holder, saved.checking.holder) == holders
 
+  // The second part keeps `knows_helpers` true of the colleagues who aren't described again.
+  spec is_fair = returns_no_favor(old state, terms.enterer, holders.0, now)
+    and returns_no_favor(old state, terms.checker, holders.1, now)
+  claim if is_fair and is_one_way(old state) {
+    is_one_way(state) and every pair: (Text, Text) {
+      if could_be_returned(state, pair.0, pair.1) {
+        state.covers.row(pair) == old state.covers.row(pair)
+      }
+    }
+  }
+
   previous = state.accounts.get(id)
   account = Account {
     customer: terms.customer,
@@ -226,6 +274,13 @@ fn save(edit state: State, id: Str, terms: Terms, holders: (Text, Text), now: Mo
   }
 
   state.accounts.put(id, account)
+  prove if previous is some(earlier) {
+    cover.has_tenure(old state, id, Tenure { right: earlier.entering, until: none })
+      and cover.has_tenure(old state, id, Tenure { right: earlier.checking, until: none })
+  }
+
+  prove if is_fair { cover.are_loans_moved(old state, state, now) }
+  proof cover.stays_one_way(old state, state, now)
 }
 
 fn note_cover(edit state: State, right: Right, now: Moment) {

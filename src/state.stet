@@ -4,6 +4,7 @@ import json { Json }
 import time { Date, Year }
 import server/saved_state { Tx }
 import server/store
+import ./cover
 import ./evidence
 import ./fields { Code, Label }
 import ./policy
@@ -68,6 +69,9 @@ fn AccountIndexes.add_right(edit self, right: Right) {
 }
 
 pub data PastRight { duty: Duty, right: Right, until: Moment }
+
+// A right of the past or the present. It has no `until` while it's still held.
+pub data Tenure { right: Right, until: Moment? }
 
 pub data Absence { clerk: Text, started_at: Moment, returned_at: Moment? = none }
 pub data AbsenceIndexes { clerk: store.Index<Text>, away: store.Index<Text> }
@@ -200,6 +204,10 @@ pub State is saved_state.Stored {
     if not tx.skips_proof {
       proved require if staffing.are_all_well_staffed(before) {
         staffing.are_all_well_staffed(after)
+      }
+
+      proved require if staffing.are_all_well_staffed(before) and cover.is_one_way(before) {
+        cover.is_one_way(after)
       }
     }
   }
