@@ -17,7 +17,7 @@ pub data Tally {
   completed: Stretch?,  // the stretch that first reached the required count
 }
 
-spec fn is_two_weeks_away(days: [Day]) -> Bool {
+pub spec fn is_two_weeks_away(days: [Day]) -> Bool {
   not days.has(:action) and days.count(day => day is :quiet) >= 10
 }
 

@@ -22,6 +22,11 @@ pub fn bounds_of(number: Year) -> (Moment, Moment) {
 pub spec fn date_in_japan(at: Moment) -> Date { time.date_of(at + 9h) }
 pub spec fn year_in_japan(at: Moment) -> Int { date_in_japan(at).year }
 
+// The start of the day that's `days_later` than this one, in microseconds since 1970.
+pub spec fn midnight_micros(day: Date, days_later: Int) -> Int {
+  ((time.epoch_day(day) + days_later) * 24 - 9) * 3_600_000_000
+}
+
 test "the year turns at 15:00 UTC" {
   midnight = time.parse("2027-12-31T15:00:00Z") else panic("that's a time")
   expect year(midnight - 1ms) == 2027 and year(midnight) == 2028

@@ -3,7 +3,7 @@
 import json { Json }
 import time { Date }
 import ./count { Day }
-import ./japan
+import ./japan { date_in_japan, midnight_micros }
 import ./state { Absence, State }
 
 pub type Verdict = in_progress | awaiting_records | counted | did_not_count
@@ -17,9 +17,82 @@ pub data Finding {
 }
 
 pub fn judge(state: State, absence: Absence, feeds: [Text], now: Moment) -> Finding {
-  end = absence.returned_at else now
-  dates = japan.date(absence.started_at).through(japan.date(end))
-  tally = count.tally(dates.map(date => classify(state, absence, end, date)))
+  weigh(state, absence, first_action_of_each_day(state, absence, now), feeds, now)
+}
+
+// A proof can't know that an index on disk misses no row, so this part is only tested. Keep every
+// decision out of it.
+fn first_action_of_each_day(state: State, absence: Absence, now: Moment) -> List<Moment> {
+  (clerk, end) = (absence.clerk, absence.returned_at else now)
+  var found = List<Moment>(), from = absence.started_at
+  loop {
+    actions = state.activity.all_by(it => it.clerk).from((clerk, from)).before((clerk, end))
+    [action] = actions.limit(1).values() else return found
+    found.push(action.at)
+    from = japan.end_of(japan.date(action.at))
+  }
+}
+
+// `actions` has the times at which the clerk did something while they were away.
+fn weigh(state: State, absence: Absence, actions: [Moment], feeds: [Text], now: Moment) -> Finding {
+  spec span = Span { from: absence.started_at, until: absence.returned_at else now }
+  spec all = date_in_japan(span.from).through(date_in_japan(span.until))
+
+  // It counts exactly if it has two clear weeks, and every feed has vouched for them.
+  claim (result.verdict is :counted) == any last, date in all {
+    is_complete_on(state, span, actions, all, last) and is_vouched_for(state, feeds, date)
+  }
+
+  // The day that it's completed on, which says what year it's for, is the first that will do.
+  claim match result.completed_on {
+    some(date) => any last in 0..all.size {
+      all[last] == date
+        and is_complete_on(state, span, actions, all, last)
+        and every earlier in 0..last { not is_complete_on(state, span, actions, all, earlier) }
+    }
+    none => every last in 0..all.size { not is_complete_on(state, span, actions, all, last) }
+  }
+
+  // The count starts again after the latest day with an action.
+  claim any first in 0..=all.size {
+    result.working_days == all[first..].count(date => is_whole_working_day(state, span, date))
+      and every date in all[first..] { not has_action(actions, date) }
+      and if first == 0 {
+        result.restarted_on is none
+      } else {
+        result.restarted_on == all[first - 1] and has_action(actions, all[first - 1])
+      }
+  }
+
+  claim (result.verdict is :in_progress)
+    == (result.completed_on is none and absence.returned_at is none)
+  claim (result.verdict is :did_not_count)
+    == (result.completed_on is none and absence.returned_at is not none)
+
+  away = Span { from: absence.started_at, until: absence.returned_at else now }
+  dates = japan.date(away.from).through(japan.date(away.until))
+  action_dates = Set.of(actions.map(at => japan.date(at)))
+  days = dates.map(date => classify(state, away, action_dates, date))
+  prove dates == all
+  prove every date: Date { action_dates.has(date) == has_action(actions, date) }
+  prove every end in 0..=dates.size {
+    every first in 0..=end {
+      is_two_clear_weeks(state, span, actions, dates[first..end])
+        == count.is_two_weeks_away(days[first..end])
+    }
+  } by {
+    days_match(state, span, actions, dates[first..end], days[first..end])
+  }
+
+  tally = count.tally(days)
+  prove if tally.completed is some(stretch) {
+    is_complete_on(state, span, actions, all, stretch.end - 1)
+      and every earlier in 0..stretch.end - 1 {
+        not is_complete_on(state, span, actions, all, earlier)
+      }
+  }
+
+  proof days_match(state, span, actions, dates[tally.counting_from..], days[tally.counting_from..])
   completed_on = tally.completed.map(stretch => dates[stretch.end - 1])
   verdict: Verdict = match completed_on {
     some(date) if has_every_record(state, feeds, date) => :counted
@@ -32,17 +105,77 @@ pub fn judge(state: State, absence: Absence, feeds: [Text], now: Moment) -> Find
   Finding { verdict, working_days: tally.count, restarted_on, completed_on }
 }
 
-// Looks only at the part of the day that's inside the absence.
-fn classify(state: State, absence: Absence, end: Moment, date: Date) -> Day {
-  from = max(japan.start_of(date), absence.started_at)
-  until = min(japan.end_of(date), end)
-  actions =
-    state.activity.all_by(it => it.clerk).from((absence.clerk, from)).before((absence.clerk, until))
-  if not actions.limit(1).keys().is_empty() { return :action }
-  if until - from == 24h and state.is_working_day(date) { :quiet } else { :uncounted }
+data Span { from: Moment, until: Moment }
+
+fn classify(state: State, away: Span, action_dates: Set<Date>, date: Date) -> Day {
+  claim (result is :action) == action_dates.has(date)
+  claim (result is :quiet)
+    == (not action_dates.has(date) and is_whole_working_day(state, away, date))
+
+  if action_dates.has(date) { return :action }
+  is_whole = away.from <= japan.start_of(date) and japan.end_of(date) <= away.until
+  if is_whole and state.is_working_day(date) { :quiet } else { :uncounted }
 }
 
 // A feed's silence shows nothing until it has said that its records are complete.
 fn has_every_record(state: State, feeds: [Text], through: Date) -> Bool {
+  claim result == is_vouched_for(state, feeds, through)
+
   feeds.all(feed => state.feeds.get(feed) is some(sent) and sent >= japan.end_of(through))
+}
+
+// Whether two clear weeks end on `dates[last]`.
+spec fn is_complete_on(
+  state: State,
+  away: Span,
+  actions: [Moment],
+  dates: [Date],
+  last: Int,
+) -> Bool {
+  last < dates.size and any first in 0..=last {
+    is_two_clear_weeks(state, away, actions, dates[first..last + 1])
+  }
+}
+
+spec fn is_two_clear_weeks(state: State, away: Span, actions: [Moment], dates: [Date]) -> Bool {
+  dates.count(date => is_whole_working_day(state, away, date)) >= 10
+    and every date in dates { not has_action(actions, date) }
+}
+
+spec fn has_action(actions: [Moment], date: Date) -> Bool {
+  any at in actions { date_in_japan(at) == date }
+}
+
+spec fn is_whole_working_day(state: State, away: Span, date: Date) -> Bool {
+  away.from.micros() <= midnight_micros(date, 0)
+    and midnight_micros(date, 1) <= away.until.micros()
+    and if state.calendar.row(date) is some(listed) {
+      listed.is_working
+    } else {
+      time.weekday_of(date) <= 5
+    }
+}
+
+spec fn is_vouched_for(state: State, feeds: [Text], date: Date) -> Bool {
+  every feed in feeds {
+    state.feeds.row(feed) is some(sent) and sent.micros() >= midnight_micros(date, 1)
+  }
+}
+
+proof fn days_match(state: State, away: Span, actions: [Moment], dates: [Date], days: [Day]) {
+  require days.size == dates.size
+  require every at, date in dates {
+    (days[at] is :action) == has_action(actions, date)
+      and (days[at] is :quiet)
+        == (not has_action(actions, date) and is_whole_working_day(state, away, date))
+  }
+
+  claim days.has(:action) == any date in dates { has_action(actions, date) }
+  claim if not days.has(:action) {
+    days.count(day => day is :quiet) == dates.count(date => is_whole_working_day(state, away, date))
+  }
+
+  if dates.size > 0 {
+    days_match(state, away, actions, dates[..dates.size - 1], days[..days.size - 1])
+  }
 }

@@ -5,6 +5,7 @@ import ./office {
   auditor, bring_back, hire, officer, progress, put_day, record, refusal, report, send_away, vouch,
   with_server,
 }
+import ./state { Action }
 
 with scenarios
 
@@ -99,4 +100,46 @@ test "a clock that's set back, or an absence that's left open for years, still g
     move_clock(day * (7 * 520 + 1))
     expect progress(absence) == "awaiting_records 2600"
   })
+}
+
+// A time on one of five days in Japan, which is often within a microsecond of midnight.
+type DayNumber = Int where 0 <= it < 5
+
+table Hour | after_midnight: Duration {
+  first    | 0s
+  second   | 1us
+  noon     | 12h
+  last     | 24h - 1us
+}
+
+data Time { day: DayNumber, hour: Hour }
+
+fn Time.moment(self) -> Moment { Moment.epoch() - 9h + 24h * @day + @hour.after_midnight }
+
+// The proof of the verdict starts from this lookup's answer. One clerk's code is a prefix of the
+// other's, so their records are neighbors in the index.
+test "the lookup finds every day on which a scan of all the records has an action" (
+  records: List<(Bool, Time)>,
+  start: Time,
+  end: Time,
+  has_returned: Bool,
+) {
+  var state = State {}
+  for id, (is_own, when) in records {
+    clerk = if is_own { "sato" } else { "sato-2" }
+    state.activity.put(("doors", "{id}"), Action { clerk, at: when.moment(), what: "came in" })
+  }
+
+  expected = [0, 1, 2, 3, 4].filter_map(number => {
+    records
+      .filter(((is_own, when)) => is_own and when.day == number)
+      .map(((_, when)) => when.moment())
+      .filter(at => start.moment() <= at < end.moment())
+      .min()
+  })
+
+  returned_at = if has_returned { end.moment() } else { none }
+  now = if has_returned { end.moment() + 48h } else { end.moment() }
+  absence = Absence { clerk: "sato", started_at: start.moment(), returned_at }
+  expect first_action_of_each_day(state, absence, now) == expected
 }
