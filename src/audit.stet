@@ -7,7 +7,7 @@ import ./access { Overseer }
 import ./fresh_eyes { Scrutiny }
 import ./japan
 import ./paging { Page, Wanted }
-import ./state { State, database }
+import ./state { Account, State, database }
 import ./verdict
 
 pub fn add_routes(edit router: http.Router<Text>) {
@@ -26,14 +26,34 @@ data UnseenAccount is Json {
 // The accounts that no fresh eyes have handled.
 fn list_accounts(_: Overseer, request: Request, year: Year, wanted: Wanted) -> Page<UnseenAccount> {
   database.read(request, state => {
-    Page(state.accounts.all().page(wanted.from, wanted.limit, (id, account) => {
-      if japan.year(account.opened_at) > year { return none }
-      reason = fresh_eyes.scrutiny(state, id, account, year)
-      if reason is :handled { return none }
-      (enterer, checker) = (account.entering.owner, account.checking.owner)
-      some(UnseenAccount { id, customer: account.customer, enterer, checker, reason })
-    }))
+    Page(
+      state.accounts.all()
+        .page(wanted.from, wanted.limit, (id, account) => unseen(state, id, account, year))
+    )
   })
+}
+
+// Returns the account's line on that year's list, if it has one.
+fn unseen(state: State, id: Str, account: Account, year: Year) -> UnseenAccount? {
+  claim if result is none {
+    japan.year_in_japan(account.opened_at) > year or fresh_eyes.is_really_handled(state, id, year)
+  }
+
+  claim if result is some(line) {
+    line.id == id
+      and line.reason
+        == if fresh_eyes.is_freshly_lent(state, id, year) {
+          :lent_but_not_handled
+        } else {
+          :not_lent_to_fresh_eyes
+        }
+  }
+
+  if japan.year(account.opened_at) > year { return none }
+  reason = fresh_eyes.scrutiny(state, id, year)
+  if reason is :handled { return none }
+  (enterer, checker) = (account.entering.owner, account.checking.owner)
+  UnseenAccount { id, customer: account.customer, enterer, checker, reason }
 }
 
 data OwingClerk is Json { id: Text, name: Text, has_left: Bool, is_away: Bool }

@@ -1,7 +1,8 @@
 // Decides whether someone new to an account has handled it.
 import json { Json }
-import time { Year }
-import ./japan
+import time { Date, Year }
+import ./cover { has_tenure }
+import ./japan { midnight_micros }
 import ./state { Account, Duty, Right, State, Tenure }
 
 // A clerk's eyes aren't fresh until this long after an account stopped being theirs.
@@ -10,29 +11,55 @@ const time_to_forget = 24h * 365
 pub type Scrutiny = handled | lent_but_not_handled | not_lent_to_fresh_eyes
 pub Scrutiny is Json
 
-pub fn scrutiny(state: State, id: Str, account: Account, year: Year) -> Scrutiny {
-  tenures = state.past_rights.all()
-      .under(id)
-      .values()
-      .map(past => Tenure { right: past.right, until: past.until })
-    + Duty.all.map(duty => Tenure { right: account.right(duty), until: none })
+pub fn scrutiny(state: State, id: Str, year: Year) -> Scrutiny {
+  claim if result is :handled { is_really_handled(state, id, year) }
+  claim (result is not :not_lent_to_fresh_eyes) == is_freshly_lent(state, id, year)
+
+  tenures = tenures_of(state, id)
   (year_start, year_end) = japan.bounds_of(year)
 
   var found: Scrutiny = :not_lent_to_fresh_eyes
-  for Tenure { right, until } in tenures {
-    from = max(right.since, year_start)
-    end = min(until else year_end, year_end)
-    if from >= end or not is_lent_to_fresh_eyes(right, tenures) { continue }
+  for at, tenure in tenures {
+    invariant found is not :handled
+    invariant (found is :lent_but_not_handled)
+      == any earlier in tenures[..at] { is_fresh_loan(state, id, earlier, year) }
 
-    work = state.activity
-      .all_by(it => it.account_and_clerk)
-      .from((id, right.holder, from))
-      .before((id, right.holder, end))
-    if not work.limit(1).keys().is_empty() { return :handled }
+    from = max(tenure.right.since, year_start)
+    end = min(tenure.until else year_end, year_end)
+    prove (from < end) == overlaps(tenure, year)
+    prove is_lent_to_fresh_eyes(tenure.right, tenures) == has_fresh_holder(state, id, tenure.right)
+    if from >= end or not is_lent_to_fresh_eyes(tenure.right, tenures) { continue }
+    prove is_fresh_loan(state, id, tenure, year)
+    if has_worked(state, id, tenure.right.holder, from, end) { return :handled }
     found = :lent_but_not_handled
   }
 
   found
+}
+
+fn tenures_of(state: State, id: Str) -> List<Tenure> {
+  claim every tenure: Tenure { result.has(tenure) == has_tenure(state, id, tenure) }
+
+  history = state.past_rights.all().under(id).values()
+  prove every past in history {
+    any key: (Text, Int) { key.0 == id and state.past_rights.row(key) == past }
+  }
+
+  prove every past in history {
+    any number: Int { state.past_rights.row((id, number)) == past }
+  }
+
+  prove every past in history {
+    has_tenure(state, id, Tenure { right: past.right, until: past.until })
+  }
+
+  var tenures = history.map(past => Tenure { right: past.right, until: past.until })
+  if state.accounts.get(id) is some(account) {
+    tenures.push(Tenure { right: account.entering, until: none })
+    tenures.push(Tenure { right: account.checking, until: none })
+  }
+
+  tenures
 }
 
 fn is_lent_to_fresh_eyes(right: Right, tenures: [Tenure]) -> Bool {
@@ -42,3 +69,68 @@ fn is_lent_to_fresh_eyes(right: Right, tenures: [Tenure]) -> Bool {
       and right.since - (tenure.until else right.since) < time_to_forget
   })
 }
+
+// A proof doesn't know what an index on disk finds, so this tests the record too.
+fn has_worked(state: State, id: Str, clerk: Str, from: Moment, end: Moment) -> Bool {
+  claim if result {
+    any key: (Text, Text) {
+      state.activity.row(key) is some(work)
+        and work.clerk == clerk
+        and work.account == id
+        and from <= work.at < end
+    }
+  }
+
+  found = state.activity
+    .all_by(it => it.account_and_clerk)
+    .from((id, clerk, from))
+    .before((id, clerk, end))
+  [work] = found.limit(1).values() else return false
+  work.clerk == clerk and work.account == id and from <= work.at < end
+}
+
+// Whether there's a record of a stand-in with fresh eyes working on the account, during their loan
+// and in that year.
+pub spec fn is_really_handled(state: State, id: Str, year: Year) -> Bool {
+  any loan: Tenure {
+    is_fresh_loan(state, id, loan, year) and any key: (Text, Text) {
+      state.activity.row(key) is some(work)
+        and work.clerk == loan.right.holder
+        and work.account == id
+        and loan.right.since <= work.at
+        and (loan.until is none or loan.until is some(until) and work.at < until)
+        and first_micros(year) <= work.at.micros() < end_micros(year)
+    }
+  }
+}
+
+pub spec fn is_freshly_lent(state: State, id: Str, year: Year) -> Bool {
+  any loan: Tenure { is_fresh_loan(state, id, loan, year) }
+}
+
+spec fn is_fresh_loan(state: State, id: Str, loan: Tenure, year: Year) -> Bool {
+  has_tenure(state, id, loan) and overlaps(loan, year) and has_fresh_holder(state, id, loan.right)
+}
+
+spec fn has_fresh_holder(state: State, id: Str, loan: Right) -> Bool {
+  loan.holder != loan.owner and every owned: Tenure {
+    if has_tenure(state, id, owned) and owned.right.owner == loan.holder {
+      owned.right.since > loan.since
+        or (owned.until is some(until)
+          and until.micros() + 365 * 86_400_000_000 <= loan.since.micros())
+    }
+  }
+}
+
+spec fn overlaps(tenure: Tenure, year: Year) -> Bool {
+  since = tenure.right.since.micros()
+  since < end_micros(year)
+    and if tenure.until is some(until) {
+      until.micros() > since and until.micros() > first_micros(year)
+    } else {
+      true
+    }
+}
+
+spec fn first_micros(year: Year) -> Int { midnight_micros(Date { year, month: 1, day: 1 }, 0) }
+spec fn end_micros(year: Year) -> Int { midnight_micros(Date { year, month: 12, day: 31 }, 1) }
