@@ -1,225 +1,241 @@
-// Runs generated histories against the server, beside a plain model of the rules in NOTES.md. The
-// server chooses the stand-ins, and the model checks each choice and each refusal.
-import time { Date }
-import server/scenarios { TestClient, day, kill, move_clock, start }
-import ./office
+// Runs generated histories against the server, beside the plain model in model.tests. The server
+// chooses the stand-ins, and the model checks each choice and each refusal.
+import time
+import server/scenarios { Reply, TestClient, kill, move_clock, start }
+import ./model { Book, Deed, Held, Model, Pending, Person, Trip, day, hour, year_of }
+import ./office { auditor, refusal }
 
-type Who = abe | doi | endo | ito | sato
-type Book = Size where it < 2  // an account's position
+// Fuji and the third account aren't registered until a step does that.
+type Who = abe | doi | endo | ito | sato | fuji
+type BookId = a | b | c
+type Skill = yen | fx
 type Days = Int where 1 <= it <= 20
+type Hours = Int where 0 <= it < 24
+data Ago { days: Int, hours: Hours } where 0 <= days <= 20
 
 type Step =
   | leave_or_return(Who)
-  | transfer(Book, Who, Who)
-  | enter(Book, Who?)  // With none, it's by the holder of the right.
-  | check_oldest(Book, Who?)
-  | seen_days_ago(Who, Days)
-  | pass(Days)
+  | qualify(Who, Skill?)  // With none, it's for both.
+  | resign(Who)
+  | transfer(BookId, Who, Who, Skill)
+  | enter(BookId, Who?)  // With none, it's by the holder of the right.
+  | check_oldest(BookId, Who?)
+  | seen(Who, Ago)
+  | seen_working(BookId, Who?, Ago)  // With none, it's the latest stand-in on any account.
+  | pass(Days, Hours)
   | pass_months
   | crash
 
+// Each step takes a minute, and what feeds say is on the hour, so the two are never tied.
 type Steps = List<Step> where 15 <= it.size <= 40
 
-// Days are counted from the one on which the test starts.
-data Trip {
-  clerk: Text,
-  path: Text,
-  first_day: Int,
-  last_day: Int? = none,
-  actions: List<Int> = [],
-}
+fn utc(at: Int) -> Text { time.format(model.date_of(0).start_of_day() - 9h + 1m * at) }
 
-data Pending { path: Text, entered_by: Text }
+// The server's clock is some seconds ahead of the model's.
+fn to_minute(time: Str) -> Text { time.first_bytes(16) }
 
-// Each list has the entering duty first, and the checking duty second.
-data Ledger {
-  owners: List<Text>,
-  holders: List<Text>,
-  lenders: List<Text>,  // the owners when `holders` was read
-  is_fresh: List<Bool> = [false, false],
-  last_owned: Map<Text, Int> = Map(),
-  pending: List<Pending> = [],
-  years_seen: List<Int> = [],
-}
+data Run { model: Model = Model {}, clients: Map<Text, TestClient> = Map() }
 
-data Model {
-  clients: Map<Text, TestClient>,
-  ledgers: List<Ledger> = [],
-  trips: List<Trip> = [],
-  favors: Set<(Int, Text, Text)> = Set(),  // year, stand-in and owner
-  today: Int = 0,
-}
-
-fn date_of(number: Int) -> Date {
-  Date { year: 2027, month: 3, day: 1 }.plus_days(number) else panic("a history is short")
-}
-
-fn Model.year(self) -> Int { date_of(@today).year }
-
-fn Model.open_trip(self, clerk: Str) -> Size? {
-  @trips.find_where(trip => trip.clerk == clerk and trip.last_day is none)
-}
-
-fn Model.allows(self, ledger: Ledger, holders: [Text]) -> Bool {
-  for duty, holder in holders {
-    owner = ledger.owners[duty]
-    if @open_trip(holder) is not none or @favors.has((@year(), owner, holder)) { return false }
-    if @open_trip(owner) is none and holder != owner { return false }
+// Takes up `proposed` if it leaves every account in order, and expects the server to have agreed.
+fn Run.settle(edit self, proposed: Model, reply: Reply) {
+  objections = proposed.books.values().filter_map(book => proposed.objection(book))
+  if objections.is_empty() {
+    expect reply.status() == if proposed.trips.size > @model.trips.size { 201 } else { 200 }
+    @model = proposed
+  } else {
+    expect reply.status() == 409 and objections.has(reply.text_at("error"))
   }
-
-  holders[0] != holders[1] and ledger.pending.all(payment => payment.entered_by != holders[1])
 }
 
-fn Model.can_staff(self, ledger: Ledger) -> Bool {
-  clerks = @clients.keys()
-  clerks.any(enterer => clerks.any(checker => @allows(ledger, [enterer, checker])))
-}
-
-fn Model.leave_or_return(edit self, clerk: Str) {
-  if @open_trip(clerk) is some(trip) {
-    _ = office.bring_back(@trips[trip].path)
-    @trips[trip].last_day = @today
+fn Run.leave_or_return(edit self, clerk: Str) {
+  if @model.open_trip(clerk) is some(trip) {
+    _ = office.bring_back(@model.trips[trip].path)
+    @model.trips[trip].until = @model.now
     return
   }
 
   reply = office.try_sending_away(clerk)
-  if_away = Model { ..self, trips: @trips + [Trip { clerk, path: "", first_day: @today }] }
-  if @ledgers.all(ledger => if_away.can_staff(ledger)) {
-    @trips.push(Trip { clerk, path: "/absences/{reply.text_at("id")}", first_day: @today })
-  } else {
-    expect office.refusal(reply) == "409 no_stand_in"
+  if not @model.is_employed(clerk) {
+    expect reply.status() == if @model.people.has(clerk) { 409 } else { 404 }
+    return
   }
+
+  path: Text = if reply.status() == 201 { "/absences/{reply.text_at("id")}" } else { "" }
+  @settle(Model { ..@model, trips: @model.trips + [Trip { clerk, path, from: @model.now }] }, reply)
 }
 
-fn Model.transfer(edit self, book: Book, enterer: Text, checker: Text) {
-  ledger = Ledger { ..@ledgers[book], owners: [enterer, checker] }
-  is_allowed = enterer != checker
-    and @can_staff(ledger)
-    and ledger.pending.all(payment => payment.entered_by != checker)
-  expect office.put_account("{book}", enterer, checker).status()
-    == if is_allowed { 200 } else { 409 }
-  if is_allowed { @ledgers[book] = ledger }
+// This also hires the clerk, or hires them again.
+fn Run.qualify(edit self, clerk: Str, skills: List<Text>) {
+  needs_key = not @model.is_employed(clerk)
+  var proposed = copy @model
+  proposed.people[clerk] = Person {
+    skills,
+    joined_at: @model.people.get(clerk)?.joined_at else @model.now,
+  }
+
+  @settle(proposed, office.put_clerk(clerk, skills))
+  if needs_key { @clients[clerk] = office.sign_in(clerk) }
 }
 
-fn Model.work(edit self, book: Book, duty: Size, who: Who?) {
-  if duty == 1 and @ledgers[book].pending.is_empty() { return }
-  clerk: Text = if who is some(named) { named.name } else { @ledgers[book].holders[duty] }
-  client = @clients.get(clerk) else panic("every clerk has a key")
+fn Run.resign(edit self, clerk: Str) {
+  person = @model.people.get(clerk) else return
+  var proposed = copy @model
+  proposed.people[clerk] = Person { ..person, left_at: person.left_at else @model.now }
+  @settle(proposed, office.put_clerk(clerk, person.skills, has_left: true))
+}
+
+fn Run.transfer(edit self, id: Str, owners: List<Text>, skill: Str) {
+  book = @model.books.get(id) else Book { skill, owners, opened_at: @model.now }
+  var proposed = copy @model
+  proposed.books[id] = Book { ..book, skill, owners }
+  @settle(proposed, office.put_account(id, owners[0], owners[1], skill))
+}
+
+fn Run.work(edit self, id: Str, duty: Size, who: Who?) {
+  holder = @model.holder(id, duty) else return
+  clerk: Text = if who is some(named) { named.name } else { holder }
+  client = @clients.get(clerk) else return
   reply = if duty == 0 {
-    office.try_entering(client, "{book}")
+    office.try_entering(client, id)
   } else {
-    office.approve(client, @ledgers[book].pending[0].path)
+    office.approve(client, @model.books.get(id)?.pending.first()?.path else return)
   }
 
-  if @open_trip(clerk) is some(trip) {
-    expect office.refusal(reply) == "403 suspended"
-    @trips[trip].actions.push(@today)
-    return
-  }
-
-  year = @year()
-  edit ledger = @ledgers[book]
-  if clerk != ledger.holders[duty] {
-    expect office.refusal(reply) == "403 no_right"
-    return
-  }
-
-  if ledger.is_fresh[duty] { ledger.years_seen.push(year) }
-  if duty == 0 {
-    ledger.pending.push(Pending {
-      path: "/accounts/{book}/payments/{reply.text_at("id")}",
-      entered_by: clerk,
-    })
+  if not @model.is_employed(clerk) {
+    expect reply.status() == 401
+  } else if @model.is_away(clerk) {
+    expect refusal(reply) == "403 suspended"
+    @model.deeds.push(Deed { clerk, at: @model.now })
+  } else if clerk != holder {
+    expect refusal(reply) == "403 no_right"
   } else {
-    expect reply.status() == 200 and ledger.pending.remove(0).entered_by != clerk
-  }
-}
-
-// The record is from noon, and every step is taken in the evening.
-fn Model.seen_on(edit self, clerk: Str, number: Int) {
-  record = office.record("{clerk} {number}", clerk, "{date_of(number)}T12:00:00+09:00")
-  expect office.report([record]).status() == 200
-  for edit trip in @trips {
-    if trip.clerk == clerk and trip.first_day < number <= (trip.last_day else number) {
-      trip.actions.push(number)
+    @model.deeds.push(Deed { clerk, at: @model.now, book: id })
+    edit book = @model.books.get(id) else panic("it has a holder")
+    if duty == 0 {
+      path = "/accounts/{id}/payments/{reply.text_at("id")}"
+      book.pending.push(Pending { path, entered_by: clerk })
+    } else {
+      expect reply.status() == 200 and book.pending.remove(0).entered_by != clerk
     }
   }
 }
 
-fn Model.compare_accounts(edit self) {
-  (year, today) = (@year(), @today)
-  unseen = office.auditor().get("/audit/{year}/accounts")
-  for book in 0..@ledgers.size {
-    holders = office.holders("{book}").split(' ').map(clerk => "{clerk}")
-    expect @allows(@ledgers[book], holders)
+fn Run.time(self, ago: Ago) -> Int { (@model.now / hour - ago.hours) * hour - ago.days * day }
 
-    edit ledger = @ledgers[book]
-    expect unseen.contains("\"id\":\"{book}\"") != ledger.years_seen.has(year)
-    for owner in ledger.lenders + ledger.owners { ledger.last_owned[owner] = today }
-    for duty, holder in holders {
-      owner = ledger.owners[duty]
-      if holder != owner { @favors.add((year, holder, owner)) }
-      if holder != ledger.holders[duty] or owner != ledger.lenders[duty] {
-        ledger.is_fresh[duty] =
-          not (ledger.last_owned.get(holder) is some(last) and today - last < 365)
-      }
-    }
-
-    ledger.holders = holders
-    ledger.lenders = ledger.owners
+fn Run.report(edit self, deed: Deed) {
+  reply = office.report([office.record("{@model.now}", deed.clerk, utc(deed.at), deed.book)])
+  if @model.people.has(deed.clerk) {
+    expect reply.status() == 200
+    @model.deeds.push(deed)
+  } else {
+    expect refusal(reply) == "400 unknown_clerk"
   }
 }
 
-fn Model.compare_verdicts(self) {
-  office.vouch("{date_of(@today)}T12:00:00+09:00")
-  for trip in @trips {
-    last_day = trip.last_day else @today
-    var count = 0, verdict = if trip.last_day is none { "in_progress" } else { "did_not_count" }
-    for number in trip.first_day..=last_day {
-      if trip.first_day < number < last_day and date_of(number).weekday() < 6 { count += 1 }
-      if trip.actions.has(number) { count = 0 }
-      if count == 10 { verdict = "counted" }
-    }
-
-    expect office.progress(trip.path) == "{verdict} {count}"
-  }
-}
-
-fn Model.apply(edit self, step: Step) {
-  day_before_step = @today
+fn Run.apply(edit self, step: Step) {
   match step {
     :leave_or_return(who) => @leave_or_return(who.name)
-    :transfer(book, enterer, checker) => @transfer(book, enterer.name, checker.name)
-    :enter(book, who) => @work(book, 0, who)
-    :check_oldest(book, who) => @work(book, 1, who)
-    :seen_days_ago(who, days) => @seen_on(who.name, @today - days)
-    :pass(days) => @today += days
-    :pass_months => @today += 150
+    :qualify(who, only) => {
+      @qualify(who.name, if only is some(skill) { [skill.name] } else { ["yen", "fx"] })
+    }
+    :resign(who) => @resign(who.name)
+    :transfer(id, enterer, checker, skill) =>
+      @transfer(id.name, [enterer.name, checker.name], skill.name)
+    :enter(id, who) => @work(id.name, 0, who)
+    :check_oldest(id, who) => @work(id.name, 1, who)
+    :seen(who, ago) => @report(Deed { clerk: who.name, at: @time(ago) })
+    :seen_working(id, who, ago) => {
+      stand_in = @model.rights.last_where(held => held.holder != held.owner)?.holder
+      clerk: Text = if who is some(named) { named.name } else { stand_in else return }
+      @report(Deed { clerk, at: @time(ago), book: id.name })
+    }
+    :pass(days, hours) => @pass(days * day + hours * hour)
+    :pass_months => @pass(150 * day)
     :crash => {
       kill()
       start([])
     }
   }
+}
 
-  move_clock(day * (@today - day_before_step) + 1s)
+fn Run.pass(edit self, minutes: Int) {
+  @model.now += minutes
+  move_clock(1m * minutes)
+}
+
+// Gives `describe` the path of each item of a list, as in "items.0".
+fn lines(listed: Reply, describe: fn(Str) -> Text) -> List<Text> {
+  expect listed.json_at("next") == "null"
+  List.filled_by(listed.int_at("items.size"), at => describe("items.{at}"))
+}
+
+fn Run.check_holders(edit self) {
+  for id, book in copy @model.books {
+    holders = office.holders(id).split(' ').map(clerk => "{clerk}")
+    expect @model.allows(book, holders)
+    for duty, holder in holders {
+      @model.hand_over(Held { book: id, duty, owner: book.owners[duty], holder, from: @model.now })
+    }
+  }
+}
+
+// These are what the firm's other systems enforce.
+fn Run.compare_rights(self) {
+  for clerk, _ in @model.people {
+    listed = office.by_token("doors").get("/clerks/{clerk}/rights")
+    shown = lines(listed, item => {
+      (account, duty) = (listed.text_at("{item}.account"), listed.text_at("{item}.duty"))
+      since = to_minute(listed.text_at("{item}.since"))
+      "{account} {duty} {since} {listed.json_at("{item}.borrowed_from")}"
+    })
+
+    expected = @model.rights
+      .filter(held => held.holder == clerk and held.until is none)
+      .map(held => {
+        lender: Text = if held.owner == clerk { "null" } else { "\"{held.owner}\"" }
+        "{held.book} {["entering", "checking"][held.duty]} {to_minute(utc(held.from))} {lender}"
+      })
+
+    expect shown == expected.sorted()
+  }
+}
+
+fn Run.compare_unseen_accounts(self, year: Int) {
+  listed = auditor().get("/audit/{year}/accounts")
+  shown = lines(listed, item => "{listed.text_at("{item}.id")} {listed.text_at("{item}.reason")}")
+  expect shown == BookId.all.filter_map(id => "{id} {try @model.reason(id.name, year)}")
+}
+
+fn Run.compare_verdicts(self) {
+  office.vouch(utc(@model.now))
+  for trip in @model.trips { expect office.progress(trip.path) == @model.progress(trip) }
+}
+
+fn run_history(steps: [Step]) {
+  office.with_server(() => {
+    var run = Run {}
+    run.pass(1)
+    for clerk in ["abe", "doi", "endo", "ito"] { run.qualify(clerk, ["yen", "fx"]) }
+    run.qualify("sato", ["yen"])
+    run.transfer("a", ["sato", "ito"], "yen")
+    run.transfer("b", ["abe", "doi"], "yen")
+    run.check_holders()
+
+    for step in steps {
+      run.pass(1)
+      run.apply(step)
+      run.check_holders()
+      run.compare_rights()
+      this_year = year_of(run.model.now)
+      for year in [this_year - 1, this_year] { run.compare_unseen_accounts(year) }
+    }
+
+    run.pass(1)
+    run.compare_verdicts()
+  })
 }
 
 test "the server agrees with a plain model of the rules" (steps: Steps) with scenarios {
   set_time_limit(5m)
-  office.with_server(() => {
-    office.hire(Who.all.map(who => who.name))
-    var model = Model { clients: Map.of(Who.all, who => ("{who.name}", office.sign_in(who.name))) }
-    pairs: List<List<Text>> = [["sato", "ito"], ["abe", "doi"]]
-    for book, owners in pairs {
-      office.open_account("{book}", owners[0], owners[1])
-      model.ledgers.push(Ledger { owners, holders: owners, lenders: owners })
-    }
-
-    for step in steps {
-      model.apply(step)
-      model.compare_accounts()
-    }
-
-    model.compare_verdicts()
-  })
+  run_history(steps)
 }

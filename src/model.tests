@@ -1,0 +1,129 @@
+// A plain model of the rules in NOTES.md, which main.tests compares the server with. It keeps whole
+// histories in lists, and calls none of the server's code.
+import time { Date }
+
+// A time is a number of minutes from midnight in Japan on 2027-03-01, and day 0 begins then.
+pub const hour = 60
+pub const day = 24 * hour
+
+pub fn date_of(number: Int) -> Date {
+  Date { year: 2027, month: 3, day: 1 }.plus_days(number) else panic("a history is short")
+}
+
+pub fn year_of(at: Int) -> Int { date_of(at.floor_div(day)).year }
+
+pub data Person { skills: List<Text>, joined_at: Int, left_at: Int? = none }
+pub data Trip { clerk: Text, path: Text, from: Int, until: Int? = none }
+pub data Deed { clerk: Text, at: Int, book: Text? = none }
+pub data Pending { path: Text, entered_by: Text }
+
+// An account. Duty 0 is entering, and duty 1 is checking.
+pub data Book { skill: Text, owners: List<Text>, opened_at: Int, pending: List<Pending> = [] }
+
+pub data Held { book: Text, duty: Size, owner: Text, holder: Text, from: Int, until: Int? = none }
+
+pub data Model {
+  now: Int = 18 * hour,
+  people: Map<Text, Person> = Map(),
+  books: Map<Text, Book> = Map(),
+  rights: List<Held> = [],
+  trips: List<Trip> = [],
+  deeds: List<Deed> = [],
+}
+
+pub fn Model.open_trip(self, clerk: Str) -> Size? {
+  @trips.find_where(trip => trip.clerk == clerk and trip.until is none)
+}
+
+pub fn Model.is_away(self, clerk: Str) -> Bool { @open_trip(clerk) is not none }
+
+pub fn Model.is_employed(self, clerk: Str) -> Bool {
+  @people.get(clerk) is some(person) and person.left_at is none
+}
+
+fn Model.can_do(self, clerk: Str, skill: Text) -> Bool {
+  @is_employed(clerk) and @people.get(clerk) is some(person) and person.skills.has(skill)
+}
+
+fn Model.has_covered_this_year(self, stand_in: Str, owner: Str) -> Bool {
+  stand_in != owner and @rights.any(held => {
+    held.holder == stand_in
+      and held.owner == owner
+      and year_of(held.until else @now) == year_of(@now)
+  })
+}
+
+pub fn Model.allows(self, book: Book, holders: [Text]) -> Bool {
+  for duty, holder in holders {
+    owner = book.owners[duty]
+    if @is_away(holder) or not @can_do(holder, book.skill) { return false }
+    if @has_covered_this_year(owner, holder) { return false }
+    if not @is_away(owner) and holder != owner { return false }
+  }
+
+  holders[0] != holders[1] and book.pending.all(payment => payment.entered_by != holders[1])
+}
+
+// Why an account can't stand like this, as the code of the server's error.
+pub fn Model.objection(self, book: Book) -> Text? {
+  if book.owners[0] == book.owners[1] { return "same_clerk" }
+  if not book.owners.all(owner => @can_do(owner, book.skill)) { return "not_qualified" }
+  if book.pending.any(payment => payment.entered_by == book.owners[1]) { return "own_payment" }
+  clerks = @people.keys()
+  can_staff = clerks.any(enterer => clerks.any(checker => @allows(book, [enterer, checker])))
+  if can_staff { none } else { "no_stand_in" }
+}
+
+pub fn Model.holder(self, book: Str, duty: Size) -> Text? {
+  @rights.last_where(held => held.book == book and held.duty == duty)?.holder
+}
+
+// Notes who has a right from now on, unless that's as it was.
+pub fn Model.hand_over(edit self, right: Held) {
+  if edit @rights.last_where(held => held.book == right.book and held.duty == right.duty)
+      is some(last) {
+    if last.owner == right.owner and last.holder == right.holder { return }
+    last.until = right.from
+  }
+
+  @rights.push(right)
+}
+
+// Why the account is on that year's list, if it is.
+pub fn Model.reason(self, book: Str, year: Int) -> Text? {
+  if year_of(try @books.get(book)?.opened_at) > year { return none }
+  history = @rights.filter(held => held.book == book)
+  fresh_loans = history.filter(loan => {
+    year_of(loan.from) <= year <= year_of(loan.until else @now) and not history.any(held => {
+      held.owner == loan.holder
+        and held.from <= loan.from
+        and (held.until else @now) > loan.from - 365 * day
+    })
+  })
+
+  if fresh_loans.is_empty() { return "not_lent_to_fresh_eyes" }
+  work = @deeds.filter(deed => deed.book == book and year_of(deed.at) == year)
+  is_handled = fresh_loans.any(loan => {
+    work.any(
+      deed => deed.clerk == loan.holder and loan.from <= deed.at < (loan.until else @now + 1)
+    )
+  })
+
+  if is_handled { none } else { "lent_but_not_handled" }
+}
+
+// The verdict and the count, if the feeds have vouched for everything.
+pub fn Model.progress(self, trip: Trip) -> Text {
+  action_days = @deeds
+    .filter(deed => deed.clerk == trip.clerk and trip.from <= deed.at < (trip.until else @now + 1))
+    .map(deed => deed.at / day)
+  (first_day, last_day) = (trip.from / day, (trip.until else @now) / day)
+  var count = 0, verdict = if trip.until is none { "in_progress" } else { "did_not_count" }
+  for number in first_day..=last_day {
+    if first_day < number < last_day and date_of(number).weekday() < 6 { count += 1 }
+    if action_days.has(number) { count = 0 }
+    if count == 10 { verdict = "counted" }
+  }
+
+  "{verdict} {count}"
+}
