@@ -9,9 +9,11 @@ import ./office { auditor, refusal }
 type Who = abe | doi | endo | ito | sato | fuji
 type BookId = a | b | c
 type Skill = yen | fx
+type Feed = doors | mail
 type Days = Int where 1 <= it <= 20
 type Hours = Int where 0 <= it < 24
 data Ago { days: Int, hours: Hours } where 0 <= days <= 20
+type DaysFromToday = Int where -15 <= it <= 15
 
 type Step =
   | leave_or_return(Who)
@@ -22,6 +24,9 @@ type Step =
   | check_oldest(BookId, Who?)
   | seen(Who, Ago)
   | seen_working(BookId, Who?, Ago)  // With none, it's the latest stand-in on any account.
+  | vouch(Feed, Ago)
+  | feeds_catch_up
+  | list_day(DaysFromToday, Bool)
   | pass(Days, Hours)
   | pass_months
   | crash
@@ -49,8 +54,16 @@ fn Run.settle(edit self, proposed: Model, reply: Reply) {
 
 fn Run.leave_or_return(edit self, clerk: Str) {
   if @model.open_trip(clerk) is some(trip) {
-    _ = office.bring_back(@model.trips[trip].path)
     @model.trips[trip].until = @model.now
+    path = @model.trips[trip].path
+    reply = office.officer().post("{path}/return", "")
+    if @model.outcome(@model.trips[trip]).completed_on is none {
+      expect refusal(reply) == "409 too_early"
+      _ = office.bring_back(path)
+    } else {
+      expect reply.status() == 200
+    }
+
     return
   }
 
@@ -132,6 +145,22 @@ fn Run.report(edit self, deed: Deed) {
   }
 }
 
+fn Run.vouch(edit self, feed: Feed, ago: Ago) {
+  expect office.report([], feed.name, utc(@time(ago))).status() == 200
+  @model.vouched.push((feed.name, @time(ago)))
+}
+
+fn Run.list_day(edit self, offset: DaysFromToday, is_working: Bool) {
+  number = @model.now / day + offset
+  reply = office.put_day("{model.date_of(number)}", is_working)
+  if offset < 0 and is_working and not @model.is_working_day(number) {
+    expect refusal(reply) == "409 day_is_over"
+  } else {
+    expect reply.status() == 200
+    @model.calendar[number] = is_working
+  }
+}
+
 fn Run.apply(edit self, step: Step) {
   match step {
     :leave_or_return(who) => @leave_or_return(who.name)
@@ -149,6 +178,9 @@ fn Run.apply(edit self, step: Step) {
       clerk: Text = if who is some(named) { named.name } else { stand_in else return }
       @report(Deed { clerk, at: @time(ago), book: id.name })
     }
+    :vouch(feed, ago) => @vouch(feed, ago)
+    :feeds_catch_up => for feed in Feed.all { @vouch(feed, Ago { days: 0, hours: 0 }) }
+    :list_day(offset, is_working) => @list_day(offset, is_working)
     :pass(days, hours) => @pass(days * day + hours * hour)
     :pass_months => @pass(150 * day)
     :crash => {
@@ -206,12 +238,43 @@ fn Run.compare_unseen_accounts(self, year: Int) {
   expect shown == BookId.all.filter_map(id => "{id} {try @model.reason(id.name, year)}")
 }
 
-fn Run.compare_verdicts(self) {
-  office.vouch(utc(@model.now))
-  for trip in @model.trips { expect office.progress(trip.path) == @model.progress(trip) }
+fn Run.compare_owing_clerks(self, year: Int) {
+  listed = auditor().get("/audit/{year}/clerks")
+  shown = lines(listed, item => {
+    ["id", "has_left", "is_away"].map(field => listed.json_at("{item}.{field}")).join(" ")
+  })
+
+  owing = @model.people.keys().sorted().filter(clerk => @model.owes_absence(clerk, year))
+  expect shown
+    == owing.map(clerk => "\"{clerk}\" {not @model.is_employed(clerk)} {@model.is_away(clerk)}")
 }
 
-fn run_history(steps: [Step]) {
+fn date_json(number: Int?) -> Text { "\"{model.date_of(number else return "null")}\"" }
+
+fn Run.compare_verdicts(self) {
+  for trip in @model.trips {
+    (shown, expected) = (auditor().get(trip.path), @model.outcome(trip))
+    expect shown.text_at("verdict") == expected.verdict
+    expect shown.int_at("working_days") == expected.count
+    expect shown.json_at("restarted_on") == date_json(expected.restarted_on)
+    expect shown.json_at("completed_on") == date_json(expected.completed_on)
+  }
+}
+
+fn Run.take_step(edit self, step: Step) {
+  @pass(1)
+  @apply(step)
+  @check_holders()
+  @compare_rights()
+  @compare_verdicts()
+  this_year = year_of(@model.now)
+  for year in [this_year - 1, this_year] {
+    @compare_unseen_accounts(year)
+    @compare_owing_clerks(year)
+  }
+}
+
+fn run_history(steps: List<Step>) {
   office.with_server(() => {
     var run = Run {}
     run.pass(1)
@@ -221,21 +284,43 @@ fn run_history(steps: [Step]) {
     run.transfer("b", ["abe", "doi"], "yen")
     run.check_holders()
 
-    for step in steps {
-      run.pass(1)
-      run.apply(step)
-      run.check_holders()
-      run.compare_rights()
-      this_year = year_of(run.model.now)
-      for year in [this_year - 1, this_year] { run.compare_unseen_accounts(year) }
-    }
-
-    run.pass(1)
-    run.compare_verdicts()
+    for step in steps + [:feeds_catch_up] { run.take_step(step) }
   })
 }
 
 test "the server agrees with a plain model of the rules" (steps: Steps) with scenarios {
   set_time_limit(5m)
   run_history(steps)
+}
+
+// Generated histories seldom put these together.
+test "the server agrees with the model over two New Years" with scenarios {
+  run_history([
+    :pass_months,
+    :pass_months,  // 18:00 on Sunday 2027-12-26
+    :leave_or_return(:sato),
+    :enter(:a, none),
+    :list_day(8, false),
+    :pass(15, 6),  // just after the tenth working day
+    :vouch(:doors, Ago { days: 0, hours: 0 }),
+    :vouch(:mail, Ago { days: 0, hours: 1 }),
+    :vouch(:mail, Ago { days: 0, hours: 0 }),
+    :leave_or_return(:sato),
+    :list_day(-1, false),
+    :leave_or_return(:endo),
+    :resign(:endo),
+    :qualify(:fuji, :fx),
+    :transfer(:c, :fuji, :doi, :fx),
+    :transfer(:b, :sato, :doi, :yen),
+    :leave_or_return(:doi),
+    :pass(1, 0),
+    :seen_working(:b, :abe, Ago { days: 0, hours: 1 }),
+    :pass_months,
+    :pass_months,
+    :pass_months,
+    :qualify(:endo, none),
+    :leave_or_return(:doi),
+    :leave_or_return(:sato),
+    :enter(:b, none),
+  ])
 }

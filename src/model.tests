@@ -29,6 +29,8 @@ pub data Model {
   rights: List<Held> = [],
   trips: List<Trip> = [],
   deeds: List<Deed> = [],
+  calendar: Map<Int, Bool> = Map(),  // by day
+  vouched: List<(Text, Int)> = [],   // each feed's word, however stale
 }
 
 pub fn Model.open_trip(self, clerk: Str) -> Size? {
@@ -112,18 +114,43 @@ pub fn Model.reason(self, book: Str, year: Int) -> Text? {
   if is_handled { none } else { "lent_but_not_handled" }
 }
 
-// The verdict and the count, if the feeds have vouched for everything.
-pub fn Model.progress(self, trip: Trip) -> Text {
+pub fn Model.is_working_day(self, number: Int) -> Bool {
+  @calendar.get(number) else (date_of(number).weekday() < 6)
+}
+
+pub data Outcome { verdict: Text, count: Int, restarted_on: Int?, completed_on: Int? }
+
+pub fn Model.outcome(self, trip: Trip) -> Outcome {
   action_days = @deeds
     .filter(deed => deed.clerk == trip.clerk and trip.from <= deed.at < (trip.until else @now + 1))
     .map(deed => deed.at / day)
   (first_day, last_day) = (trip.from / day, (trip.until else @now) / day)
-  var count = 0, verdict = if trip.until is none { "in_progress" } else { "did_not_count" }
+  var count = 0, completed_on: Int? = none
   for number in first_day..=last_day {
-    if first_day < number < last_day and date_of(number).weekday() < 6 { count += 1 }
+    if first_day < number < last_day and @is_working_day(number) { count += 1 }
     if action_days.has(number) { count = 0 }
-    if count == 10 { verdict = "counted" }
+    if count == 10 and completed_on is none { completed_on = number }
   }
 
-  "{verdict} {count}"
+  verdict = match completed_on {
+    some(number) if ["doors", "mail"].all(feed => @has_vouched(feed, number)) => "counted"
+    some(_) => "awaiting_records"
+    none => if trip.until is none { "in_progress" } else { "did_not_count" }
+  }
+
+  Outcome { verdict, count, restarted_on: action_days.max(), completed_on }
+}
+
+fn Model.has_vouched(self, feed: Str, number: Int) -> Bool {
+  @vouched.any(((by, through)) => by == feed and through.floor_div(day) > number)
+}
+
+pub fn Model.owes_absence(self, clerk: Str, year: Int) -> Bool {
+  person = @people.get(clerk) else return false
+  year_of(person.joined_at) <= year <= year_of(person.left_at else @now)
+    and not @trips.any(trip => {
+      if trip.clerk != clerk { return false }
+      Outcome { verdict, completed_on, .. } = @outcome(trip)
+      verdict == "counted" and completed_on is some(number) and date_of(number).year == year
+    })
 }
