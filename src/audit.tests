@@ -105,3 +105,27 @@ test "a clerk owes an absence only for the years in which they worked here" {
     expect owing(2026).is_empty() and owing(2027).has("abe") and owing(2028) == ["ito", "sato"]
   })
 }
+
+// A proof doesn't know which rows are on which page.
+test "a list that's read a line at a time skips only those who are cleared" {
+  with_acme(() => {
+    for id in ["b", "c", "d"] { open_account(id, "sato", "ito") }
+    _ = send_away("sato")
+    _ = enter_payment(sign_in("abe"), "b")
+    move_clock(day * 15)
+    vouch("2027-03-16T00:00:00+09:00")
+
+    expect ids_page_by_page("/audit/2027/accounts") == ["acme", "c", "d"]
+    expect ids_page_by_page("/audit/2027/clerks") == ["abe", "ito"]
+  })
+}
+
+fn ids_page_by_page(path: Str) -> List<Text> {
+  var ids = List<Text>(), from = ""
+  loop {
+    page = auditor().get("{path}?limit=1&from={from}")
+    ids.push(page.text_at("items.0.id"))
+    if page.json_at("next") == "null" { return ids }
+    from = page.text_at("next")
+  }
+}

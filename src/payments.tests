@@ -1,7 +1,8 @@
 import server/scenarios { day, move_clock }
+import server/two_worlds
 import ./office {
-  approve, auditor, bring_back, enter_payment, hire, holders, open_account, progress, put_account,
-  refusal, send_away, sign_in, try_entering, try_sending_away, with_server,
+  by_token, approve, auditor, bring_back, enter_payment, hire, holders, open_account, progress,
+  put_account, refusal, send_away, sign_in, try_entering, try_sending_away, with_server,
 }
 
 with scenarios
@@ -75,5 +76,25 @@ test "nobody becomes the checker of a payment that they entered, by loan or by t
     expect approve(sign_in("ito"), payment).status() == 200
     _ = send_away("ito")
     expect holders("acme") == "sato abe"
+  })
+}
+
+test "an absent owner, a former stand-in and a feed learn nothing of an account's payments" {
+  set_time_limit(5m)
+  two_worlds.run(with_server, worlds => {
+    hire(["sato", "ito", "abe", "doi"])
+    open_account("acme", "sato", "ito")
+    _ = send_away("sato")
+    _ = bring_back(send_away("abe"))
+    expect holders("acme") == "doi ito"
+
+    doi = sign_in("doi")
+    _ = worlds.secretly_either(
+      owner: doi,
+      outsiders: [sign_in("sato"), sign_in("abe"), by_token("doors")],
+      () => doi.post("/accounts/acme/payments", `{"reference":"Copper","yen":900}`),
+      () => doi.post("/accounts/acme/payments", `{"reference":"Wheat","yen":50000}`),
+    )
+    worlds.also_get(["/accounts/acme/payments?unchecked=true"])
   })
 }
