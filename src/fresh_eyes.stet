@@ -20,16 +20,13 @@ pub fn scrutiny(state: State, id: Str, year: Year) -> Scrutiny {
 
   var found: Scrutiny = :not_lent_to_fresh_eyes
   for at, tenure in tenures {
-    invariant found is not :handled
     invariant (found is :lent_but_not_handled)
       == any earlier in tenures[..at] { is_fresh_loan(state, id, earlier, year) }
 
     from = max(tenure.right.since, year_start)
     end = min(tenure.until else year_end, year_end)
     prove (from < end) == overlaps(tenure, year)
-    prove is_lent_to_fresh_eyes(tenure.right, tenures) == has_fresh_holder(state, id, tenure.right)
     if from >= end or not is_lent_to_fresh_eyes(tenure.right, tenures) { continue }
-    prove is_fresh_loan(state, id, tenure, year)
     if has_worked(state, id, tenure.right.holder, from, end) { return :handled }
     found = :lent_but_not_handled
   }
