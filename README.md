@@ -83,23 +83,51 @@ an `Idempotency-Key` header is done only once.
 
 ## How sure it is
 
-**Proved,** taking the store library's word for what it saves:
-- No route saves a payment whose checker is the clerk who entered it.
+The proofs take the store library's word for what it saves and finds, and the machine's for the time.
+
+**Proved of every route,** including any that's added later:
+- A clerk who is away holds no right. Each holder is qualified and still with the firm, and a right
+  is on loan exactly while its owner is away.
+- If two clerks have each covered for the other, one loan ended in a year before the other began.
 - A payment is saved as entered by the holder of that right, and then checked at most once, by the
-  holder of the other. That the name saved is the caller's is only tested.
-- Given the kind of each day, any action restarts the count, and a stretch is complete exactly when
-  it has ten quiet working days with no action among them. Reading those days from the records and
-  the calendar, and turning the stretch into a verdict, are only tested.
-- Given the clerks who are at work, an account's rights go to two different, qualified clerks. Neither
-  returns a favor, has their own payment to check, or holds a right whose owner is back. Such a pair
-  is found whenever there is one. Gathering those facts and saving the choice aren't proved.
+  holder of the other, who isn't the clerk who entered it. That the name saved is the caller's is
+  only tested.
+- No clerk, account or absence is removed, and no activity record, past right or finished absence is
+  altered. A right that ends goes into its account's history.
+- An absence or a right begins and ends at the time of the request, and its start is never moved.
+  Nor is the day that a clerk joined or an account was opened. No record is dated in the future.
+- A day that's over is never opened. A feed vouches only for its own past, and is never set back.
 
-**Checked on every change,** which saves nothing if it fails: an absent clerk holds no right, every
-holder is qualified, a right is on loan exactly while its owner is away, no two clerks cover for each
-other in a year, nobody is given their own payment to check, and no activity record or past right is
-altered.
+The first two are proved of a new store, and of each change to a store in which they hold. Nothing
+rereads the data that earlier versions saved. A server that refused everything would keep all of these
+rules, and it's only tested that a proper request is accepted, such as an owner's return.
 
-**Only tested:** the auditors' lists, how work is shared among stand-ins, who may call what, and
-recovery from crashes and a failing disk. Generated histories are compared with a plain model of the
-rules. The built server is tried with 1,000 clerks, one of whom has 2,000 accounts. By hand, lending
-5,000 accounts at once took under half a second.
+**Proved of the answers:**
+- Given the times of the clerk's actions and the list of feeds, an absence is `counted` exactly when
+  it has ten whole working days with no action on or between them, and every feed has vouched to the
+  end of the tenth. The other verdicts, the count, and the days on which it restarted and was
+  completed are proved too. Finding the actions is only tested, against a scan of all the records,
+  since a proof can't follow an index on disk.
+- An account that was open in a year has no line on that year's list only if there's a record of a
+  stand-in with fresh eyes working on it, during their loan and in that year. The record that the
+  index finds is checked on every call. A line's reason says truly whether there was such a loan.
+  It's only tested that such a record is always found, and that the pages have every line.
+- Given the clerks who are at work, two proper holders for an account are found whenever there are
+  any. That nobody at work is overlooked or wrongly ruled out is only tested.
+
+These stop short of the handlers, so it's only tested that a reply has these answers.
+
+**Checked on every change,** which saves nothing if it fails: nobody is given their own payment to
+check, and nothing goes into an account's history but a right that has just ended. The first finds
+waiting payments in the same way as the routes, and that lookup is only tested. The proved rules about
+stored data are checked on every change too.
+
+**Only tested:** the list of clerks who owe an absence, the rights that other systems read, how work is
+shared among stand-ins, who may call what, that a payment's details don't reach a feed or a clerk with
+no right on its account, and recovery from crashes and a failing disk.
+
+Generated histories are compared with a plain model of the rules. They have two qualifications, hires,
+leavers, holidays, late records and feeds that lag. After every step, the model checks the holders,
+each clerk's rights, every verdict, and both of the auditors' lists for this year and the last. The
+built server is tried with 1,000 clerks, one of whom has 2,000 accounts. By hand, lending 5,000
+accounts at once took 0.3 to 0.5 seconds.
