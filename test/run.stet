@@ -10,7 +10,7 @@ const accounts = 2_000
 const largest_batch = 1_000
 
 // Starts the server, and waits until it says that it's ready.
-fn start() -> exec.Child {
+pub fn start() -> exec.Child {
   program = settings.program("PROGRAM") else panic("PROGRAM isn't set")
   options = exec.Start {
     output: :pipe,
@@ -28,12 +28,14 @@ fn start() -> exec.Child {
   server
 }
 
-fn client(name: Str) -> web.Client {
+pub fn client_with(token: Str) -> web.Client {
   url = settings.url("URL") else panic("URL isn't set")
-  web.Client { site: web.site(url), auth: web.bearer_from_secret("token-of-{name}-for-tests", url) }
+  web.Client { site: web.site(url), auth: web.bearer_from_secret(token, url) }
 }
 
-fn send(client: web.Client, method: Str, path: Url, body: Str = "") -> json.Doc {
+pub fn client(name: Str) -> web.Client { client_with("token-of-{name}-for-tests") }
+
+pub fn send(client: web.Client, method: Str, path: Url, body: Str = "") -> json.Doc {
   json.parse(
     client.request(path, web.Request { method, body: :bytes("application/json", body) }).body
   )
