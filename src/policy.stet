@@ -41,7 +41,8 @@ pub fn enforce(before: State, after: State, edit tx: Tx) {
   tx.guard_rule("two clerks never cover for each other in the same year", cover_is_one_way)
 
   has_nothing_of_own = accounts.all_changes(before.accounts, (id, _, now) => {
-    now is some(account) and not after.clerks_awaiting_checks(id).has(account.checking.holder)
+    now is some(account)
+      and after.payments.count_by(it => it.unchecked_of, (id, account.checking.holder)) == 0
   })
 
   tx.guard_rule("nobody is left with their own payment to check", has_nothing_of_own)

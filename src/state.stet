@@ -117,11 +117,17 @@ pub data Payment {
   decision: Decision? = none,
 }
 
-pub data PaymentIndexes { unchecked: store.Index<Text> }  // by account
+pub data PaymentIndexes {
+  unchecked: store.Index<Text>,             // by account
+  unchecked_of: store.Index<(Text, Text)>,  // by account, and the clerk who entered it
+}
 
 pub PaymentIndexes is store.Indexes<(Text, Text), Payment> {
   fn add_keys(edit self, key: (Text, Text), payment: Payment) {
-    if payment.decision is none { @unchecked.add(key.0) }
+    if payment.decision is none {
+      @unchecked.add(key.0)
+      @unchecked_of.add((key.0, payment.entered_by))
+    }
   }
 }
 
@@ -251,12 +257,14 @@ pub fn State.has_covered(self, stand_in: Str, owner: Str, year: Year) -> Bool {
   @covers.get((stand_in, owner)) is some(latest) and latest >= year
 }
 
-// The clerks who entered the account's unchecked payments.
+// The clerks who entered the account's unchecked payments. It reads just one payment of each, or a
+// clerk could enter so many that the account's rights couldn't be moved in time.
 pub fn State.clerks_awaiting_checks(self, account: Str) -> List<Text> {
-  var clerks = Set<Text>()
-  for row in @payments.all_with_key(it => it.unchecked, account) {
-    clerks.add(row.value().entered_by)
+  var clerks = List<Text>()
+  loop {
+    var waiting = @payments.all_by(it => it.unchecked_of).under(account)
+    if clerks.last() is some(latest) { waiting = waiting.after((account, latest)) }
+    [payment] = waiting.limit(1).values() else return clerks
+    clerks.push(payment.entered_by)
   }
-
-  clerks.keys()
 }

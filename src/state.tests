@@ -77,3 +77,38 @@ test "no sequence of requests breaks a rule, panics or gets a 500" (seed: reques
   set_time_limit(5m)
   request_search.run(with_server, seed, set_up_desk)
 }
+
+// Each code is a prefix of the next, so their rows are neighbors in an index.
+table Neighbor | code: Str {
+  short        | "a"
+  medium       | "a-"
+  long         | "a-2"
+}
+
+data Entry { account: Neighbor, clerk: Neighbor, is_checked: Bool }
+
+test "the lookup finds just the clerks whom a scan finds with an unchecked payment" (
+  entries: List<Entry>,
+  account: Neighbor,
+) {
+  var state = State {}
+  now = Moment.epoch()
+  for id, entry in entries {
+    key = (entry.account.code, "{id}")
+    payment = Payment {
+      reference: "Invoice",
+      yen: 1,
+      entered_by: entry.clerk.code,
+      entered_at: now,
+    }
+
+    state.payments.put(key, payment)
+    if entry.is_checked {
+      decision = Decision { checked_by: "ito", checked_at: now, is_approved: true }
+      state.payments.put(key, Payment { ..payment, decision })
+    }
+  }
+
+  waiting = Neighbor.all.filter(clerk => entries.has(Entry { account, clerk, is_checked: false }))
+  expect state.clerks_awaiting_checks(account.code) == waiting.map(clerk => "{clerk.code}")
+}
