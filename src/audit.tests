@@ -129,3 +129,12 @@ fn ids_page_by_page(path: Str) -> List<Text> {
     from = page.text_at("next")
   }
 }
+
+test "a clerk who is hired again owes nothing for a year that they spent elsewhere" {
+  with_acme(() => {
+    expect put_clerk("abe", has_left: true).status() == 200
+    move_clock(day * 731)
+    hire(["abe"])
+    expect owing(2027).has("abe") and owing(2028) == ["ito", "sato"] and owing(2029).has("abe")
+  })
+}
