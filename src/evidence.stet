@@ -2,7 +2,7 @@
 // the stored data before and after one change, and none calls a helper that a route decides by.
 import time { Date }
 import ./japan
-import ./state { Absence, Account, Duty, ListedDay, PastRight, Right, State }
+import ./state { Absence, Account, Clerk, Duty, Gap, ListedDay, PastRight, Right, State }
 
 pub fn stays_on_record(before: State, after: State) -> Bool {
   after.clerks.all_changes(before.clerks, (_, _, clerk) => clerk is not none)
@@ -28,6 +28,7 @@ pub fn has_true_dates(before: State, after: State, now: Moment) -> Bool {
       row is some(clerk)
         and clerk.joined_at == (was?.joined_at else now)
         and (clerk.left_at is none or clerk.left_at == (was?.left_at else now))
+        and has_true_gaps(was, clerk, now)
     })
     and after.accounts.all_changes(before.accounts, (_, was, row) => {
       row is some(account)
@@ -36,6 +37,16 @@ pub fn has_true_dates(before: State, after: State, now: Moment) -> Bool {
         and (was?.checking == account.checking or account.checking.since == now)
     })
     and after.activity.all_new_values(before.activity, action => action.at, at => at <= now)
+}
+
+// A clerk who is hired again keeps the day that they left, and there's no other way to get a gap.
+fn has_true_gaps(was: Clerk?, clerk: Clerk, now: Moment) -> Bool {
+  earlier = was else return clerk.gaps.is_empty()
+  if earlier.left_at is some(left_at) and clerk.left_at is none {
+    clerk.gaps == earlier.gaps + [Gap { left_at, rehired_at: now }]
+  } else {
+    clerk.gaps == earlier.gaps
+  }
 }
 
 // A missing right would make a former owner look like fresh eyes.

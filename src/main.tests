@@ -81,11 +81,8 @@ fn Run.leave_or_return(edit self, clerk: Str) {
 fn Run.qualify(edit self, clerk: Str, skills: List<Text>) {
   needs_key = not @model.is_employed(clerk)
   var proposed = copy @model
-  proposed.people[clerk] = Person {
-    skills,
-    joined_at: @model.people.get(clerk)?.joined_at else @model.now,
-  }
-
+  proposed.people[clerk] = Person { skills }
+  proposed.run_payroll()
   @settle(proposed, office.put_clerk(clerk, skills))
   if needs_key { @clients[clerk] = office.sign_in(clerk) }
 }
@@ -93,7 +90,7 @@ fn Run.qualify(edit self, clerk: Str, skills: List<Text>) {
 fn Run.resign(edit self, clerk: Str) {
   person = @model.people.get(clerk) else return
   var proposed = copy @model
-  proposed.people[clerk] = Person { ..person, left_at: person.left_at else @model.now }
+  proposed.people[clerk] = Person { ..person, has_left: true }
   @settle(proposed, office.put_clerk(clerk, person.skills, has_left: true))
 }
 
@@ -192,6 +189,7 @@ fn Run.apply(edit self, step: Step) {
 
 fn Run.pass(edit self, minutes: Int) {
   @model.now += minutes
+  @model.run_payroll()
   move_clock(1m * minutes)
 }
 
@@ -290,6 +288,21 @@ fn run_history(steps: List<Step>) {
 
 test "the server agrees with a plain model of the rules" (steps: Steps) with scenarios {
   set_time_limit(5m)
+  run_history(steps)
+}
+
+type Waits = List<(Wait, Wait)> where 2 <= it.size <= 3
+type Wait = Size where it <= 6
+
+// The histories above seldom last for years. Each wait is a number of 150-day steps.
+test "the server agrees with the model as a clerk comes and goes" (waits: Waits) with scenarios {
+  set_time_limit(5m)
+  var steps = List<Step>()
+  for (employed, elsewhere) in waits {
+    steps += List.filled(employed, Step.pass_months) + [:resign(:endo)]
+    steps += List.filled(elsewhere, Step.pass_months) + [:qualify(:endo, none)]
+  }
+
   run_history(steps)
 }
 

@@ -12,7 +12,7 @@ pub fn date_of(number: Int) -> Date {
 
 pub fn year_of(at: Int) -> Int { date_of(at.floor_div(day)).year }
 
-pub data Person { skills: List<Text>, joined_at: Int, left_at: Int? = none }
+pub data Person { skills: List<Text>, has_left: Bool = false }
 pub data Trip { clerk: Text, path: Text, from: Int, until: Int? = none }
 pub data Deed { clerk: Text, at: Int, book: Text? = none }
 pub data Pending { path: Text, entered_by: Text }
@@ -25,6 +25,7 @@ pub data Held { book: Text, duty: Size, owner: Text, holder: Text, from: Int, un
 pub data Model {
   now: Int = 18 * hour,
   people: Map<Text, Person> = Map(),
+  payroll: Set<(Text, Int)> = Set(),  // each clerk, with each year in which they were employed
   books: Map<Text, Book> = Map(),
   rights: List<Held> = [],
   trips: List<Trip> = [],
@@ -40,7 +41,14 @@ pub fn Model.open_trip(self, clerk: Str) -> Size? {
 pub fn Model.is_away(self, clerk: Str) -> Bool { @open_trip(clerk) is not none }
 
 pub fn Model.is_employed(self, clerk: Str) -> Bool {
-  @people.get(clerk) is some(person) and person.left_at is none
+  @people.get(clerk) is some(person) and not person.has_left
+}
+
+// Call this whenever time has passed or someone has been hired.
+pub fn Model.run_payroll(edit self) {
+  for clerk in @people.keys() {
+    if @is_employed(clerk) { @payroll.add((clerk, year_of(@now))) }
+  }
 }
 
 fn Model.can_do(self, clerk: Str, skill: Text) -> Bool {
@@ -146,11 +154,9 @@ fn Model.has_vouched(self, feed: Str, number: Int) -> Bool {
 }
 
 pub fn Model.owes_absence(self, clerk: Str, year: Int) -> Bool {
-  person = @people.get(clerk) else return false
-  year_of(person.joined_at) <= year <= year_of(person.left_at else @now)
-    and not @trips.any(trip => {
-      if trip.clerk != clerk { return false }
-      Outcome { verdict, completed_on, .. } = @outcome(trip)
-      verdict == "counted" and completed_on is some(number) and date_of(number).year == year
-    })
+  @payroll.has((clerk, year)) and not @trips.any(trip => {
+    if trip.clerk != clerk { return false }
+    Outcome { verdict, completed_on, .. } = @outcome(trip)
+    verdict == "counted" and completed_on is some(number) and date_of(number).year == year
+  })
 }

@@ -3,7 +3,7 @@
 import time { Date }
 import server/saved_state
 import ./rights { Terms }
-import ./state { Absence, Action, Clerk, Decision, ListedDay, PastRight }
+import ./state { Absence, Action, Clerk, Decision, Gap, ListedDay, PastRight }
 
 // The office is set up on Thursday, January 1, 1970, and the edit is made on the next Monday.
 const earlier = Moment.epoch()
@@ -125,6 +125,25 @@ test "no date can be made up or moved" {
   expect broken_by(state => state.edit_acme(acme => acme.checking.since -= 24h)) == rule
   foretold = Action { clerk: "abe", at: now + 1ms, what: "came in" }
   expect broken_by(state => state.activity.put(("doors", "2"), foretold)) == rule
+}
+
+test "a clerk's time away from the firm can't be forgotten or made up" {
+  gap = Gap { left_at: earlier, rehired_at: now }
+  at_work = Clerk { name: "Doi", qualifications: [], joined_at: earlier }
+  (gone, rehired) = (Clerk { ..at_work, left_at: earlier }, Clerk { ..at_work, gaps: [gap] })
+  postdated = Clerk { ..at_work, gaps: [Gap { ..gap, rehired_at: now + 24h }] }
+  expect may_become(gone, rehired) and may_become(rehired, Clerk { ..rehired, left_at: now })
+  expect not may_become(gone, at_work) and not may_become(gone, postdated)
+  expect not may_become(at_work, rehired) and not may_become(rehired, at_work)
+}
+
+fn may_become(was: Clerk, clerk: Clerk) -> Bool {
+  var before = State {}
+  before.clerks.put("doi", was)
+  var after = copy before, tx = saved_state.fake_tx("officer:mori", now)
+  after.clerks.put("doi", clerk)
+  saved_state.run_rules(before, after, edit tx)
+  tx.broken_rule is none
 }
 
 test "a right that ends goes into the history, and nothing else does" {

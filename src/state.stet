@@ -15,7 +15,11 @@ pub data Clerk {
   qualifications: List<Code>,
   joined_at: Moment,
   left_at: Moment? = none,
+  gaps: List<Gap> = [],
 }
+
+// The time between a clerk's leaving the firm and being hired again.
+pub data Gap { left_at: Moment, rehired_at: Moment }
 
 pub fn Clerk.has_left(self) -> Bool { @left_at is not none }
 
