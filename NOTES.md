@@ -22,7 +22,7 @@ The spec is silent on these. Each has the answer that the service gives today.
 5. Every borrowed right ends when its owner returns.
 6. An account stays on the auditors' list until fresh eyes have really handled it.
 7. What auditors rely on is never removed, made up or given another date. That's absences, activity
-   records, who held each right, and when clerks joined and accounts were opened.
+   records, who held each right, and when clerks joined or left and accounts were opened.
 8. A day that's over is never opened. A feed vouches only for its own past, and is never set back.
 
 ## Other rules
@@ -48,8 +48,7 @@ The spec is silent on these. Each has the answer that the service gives today.
 - A verdict is never final. A late record or closure can undo it, and a new feed has to vouch for it.
   A feed that's taken out of the settings no longer has to.
 - An absence clears its clerk for one year, which is that of its tenth day.
-- A clerk who is hired again owes an absence for every year since they first joined, even one that
-  they spent elsewhere.
+- A clerk owes an absence for each year in which they were with the firm, however briefly.
 - A batch is refused whole if a record names an unknown clerk, is in the future or reuses an id for
   something else. A record that's sent again is ignored, and one may name an unknown account.
 

@@ -95,7 +95,8 @@ The proofs take the store library's word for what it saves and finds, and the ma
 - No clerk, account or absence is removed, and no activity record, past right or finished absence is
   altered. A right that ends goes into its account's history.
 - An absence or a right begins and ends at the time of the request, and its start is never moved.
-  Nor is the day that a clerk joined or an account was opened. No record is dated in the future.
+  Nor is the day that a clerk joined or an account was opened, and a clerk who is hired again keeps
+  the day that they left. No record is dated in the future.
 - A day that's over is never opened. A feed vouches only for its own past, and is never set back.
 
 The first two are proved of a new store, and of each change to a store in which they hold. Nothing

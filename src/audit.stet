@@ -7,7 +7,7 @@ import ./access { Overseer }
 import ./fresh_eyes { Scrutiny }
 import ./japan
 import ./paging { Page, Wanted }
-import ./state { Account, State, database }
+import ./state { Account, Clerk, State, database }
 import ./verdict
 
 pub fn add_routes(edit router: http.Router<Text>) {
@@ -63,8 +63,7 @@ fn list_clerks(_: Overseer, request: Request, year: Year, wanted: Wanted) -> Pag
   (feeds, now) = (access.feed_ids(), Clock.now())
   database.read(request, state => {
     Page(state.clerks.all().page(wanted.from, wanted.limit, (id, clerk) => {
-      if japan.year(clerk.joined_at) > year { return none }
-      if clerk.left_at is some(left_at) and japan.year(left_at) < year { return none }
+      if not was_employed(clerk, year) { return none }
       if has_stayed_away(state, id, year, feeds, now) { return none }
       some(OwingClerk {
         id,
@@ -74,6 +73,13 @@ fn list_clerks(_: Overseer, request: Request, year: Year, wanted: Wanted) -> Pag
       })
     }))
   })
+}
+
+// Whether the clerk was with the firm for any part of that year.
+fn was_employed(clerk: Clerk, year: Year) -> Bool {
+  if japan.year(clerk.joined_at) > year { return false }
+  if clerk.left_at is some(left_at) and japan.year(left_at) < year { return false }
+  not clerk.gaps.any(gap => japan.year(gap.left_at) < year < japan.year(gap.rehired_at))
 }
 
 fn has_stayed_away(state: State, clerk: Str, year: Year, feeds: [Text], now: Moment) -> Bool {

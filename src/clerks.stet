@@ -9,7 +9,7 @@ import ./access { Officer, Overseer, RightsReader }
 import ./fields { Code, Label }
 import ./paging { Page, Wanted }
 import ./rights
-import ./state { Clerk, Duty, State, database }
+import ./state { Clerk, Duty, Gap, State, database }
 
 pub fn add_routes(edit router: http.Router<Text>) {
   router.read("GET /clerks", list)
@@ -43,16 +43,17 @@ fn list(_: Overseer, request: Request, wanted: Wanted) -> Page<ClerkView> {
 
 fn put(officer: Officer, request: Request, id: Code, form: ClerkForm) -> Response {
   database.write(request, officer.by, (state, tx) => {
-    previous = state.clerks.get(id)
-    clerk = Clerk {
-      name: form.name,
-      qualifications: form.qualifications,
-      joined_at: previous?.joined_at else tx.now,
-      left_at: match form.has_left {
-        some(true) => previous?.left_at else tx.now
-        some(false) => none
-        none => previous?.left_at
-      },
+    ClerkForm { name, qualifications, has_left } = form
+    var clerk = state.clerks.get(id) else Clerk { name, qualifications, joined_at: tx.now }
+    clerk.name = name
+    clerk.qualifications = qualifications
+    match (has_left, clerk.left_at) {
+      (some(true), none) => clerk.left_at = tx.now
+      (some(false), some(left_at)) => {
+        clerk.gaps.push(Gap { left_at, rehired_at: tx.now })
+        clerk.left_at = none
+      }
+      else => {}
     }
 
     state.clerks.put(id, clerk)
