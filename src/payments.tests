@@ -62,6 +62,21 @@ test "an absent clerk's attempt is refused, and restarts their count" {
   })
 }
 
+test "an absent clerk's attempt to read the books restarts their count" {
+  with_server(() => {
+    hire(["sato", "ito", "abe"])
+    open_account("acme", "sato", "ito")
+    sato = sign_in("sato")
+    absence = send_away("sato")
+    move_clock(day * 8)
+    expect auditor().get("/accounts/acme/payments").status() == 200
+    expect progress(absence) == "in_progress 5"
+
+    expect sato.get("/accounts/acme/payments").status() == 403
+    expect progress(absence) == "in_progress 0"
+  })
+}
+
 test "nobody becomes the checker of a payment that they entered, by loan or by transfer" {
   with_server(() => {
     hire(["sato", "ito", "abe"])
