@@ -40,6 +40,27 @@ test "each route refuses strangers, and every role but its own" {
   })
 }
 
+// This covers a route that's added later, once `roles_for` lets clerks use it.
+test "each route for clerks refuses an absent one, and records the attempt however it's made" {
+  with_server(() => {
+    hire(["sato"])
+    sato = office.sign_in("sato")
+    absence = office.send_away("sato")
+    var attempts = 0
+    for (method, pattern) in served_routes() {
+      if not roles_for(method, pattern).has(:clerk) { continue }
+      for query in ["", "?limit=0"] {
+        reply = sato.call(method, pattern.replace(":", "") + query, "")
+        expect office.refusal(reply) == "403 suspended"
+        attempts += 1
+        expect auditor().get("{absence}/actions").int_at("items.size") == attempts
+      }
+    }
+
+    expect attempts >= 6
+  })
+}
+
 test "the server won't start without a feed, or with one token for two roles" {
   setting: Text = each(
     "FEED_TOKENS=\{}",
