@@ -42,8 +42,7 @@ The spec is silent on these. Each has the answer that the service gives today.
 **The count**
 - Only whole days count, from midnight to midnight in Japan, so the days of leaving and return don't.
 - An action on a closed day restarts the count too.
-- An absent clerk's refused attempt to enter or check a payment is an action. A GET isn't, and shows
-  them no account.
+- An absent clerk's refused attempt to enter, check or read payments is an action.
 - No holidays are built in, so officers list them. A day that's over can be closed, but not opened.
 - A verdict is never final. A late record or closure can undo it, and a new feed has to vouch for it.
   A feed that's taken out of the settings no longer has to.

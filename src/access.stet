@@ -127,28 +127,29 @@ pub SignedInClerk is verbs.Caller<Text> {
   checks = ["clerk"]
   fn admit(take by: SignedIn<Text>, _given: (), edit _tx: NoDatabase) -> SignedInClerk {
     permit(by, [:clerk])
-    id = clerk_of(by) else panic("a clerk's id begins with their role")
-    SignedInClerk { by, id }
+    as_clerk(by) else panic("a clerk's id begins with their role")
   }
 }
 
-fn clerk_of(by: SignedIn<Text>) -> Text? { by.id.strip_prefix(Role.clerk.caller_id("")) }
+fn as_clerk(take by: SignedIn<Text>) -> SignedInClerk? {
+  id: Text = try by.id.strip_prefix(Role.clerk.caller_id(""))
+  SignedInClerk { by, id }
+}
 
 // An officer, an auditor or a clerk.
-pub check BooksReader { clerk: Text? }
+pub check BooksReader { pub readonly clerk: SignedInClerk? }
 
 pub BooksReader is verbs.Caller<Text> {
   checks = ["not a feed"]
-  may_write = false
   fn admit(take by: SignedIn<Text>, _given: (), edit _tx: NoDatabase) -> BooksReader {
     permit(by, [:officer, :auditor, :clerk])
-    BooksReader { clerk: clerk_of(by) }
+    BooksReader { clerk: as_clerk(by) }
   }
 }
 
 // A clerk sees an account's payments only while they hold one of its rights.
 pub fn BooksReader.permit(self, account: Account) {
-  clerk = @clerk else return
+  clerk = @clerk?.id else return
   if account.entering.holder != clerk and account.checking.holder != clerk {
     fail error.forbidden("You hold no right on this account.", code: "no_right")
   }

@@ -10,7 +10,7 @@ import ./paging { Page, PageSize }
 import ./state { Action, Decision, Duty, Payment, State, Yen, database }
 
 pub fn add_routes(edit router: http.Router<Text>) {
-  router.read("GET /accounts/:id/payments", list)
+  router.write("GET /accounts/:id/payments", list)  // It saves an absent clerk's attempt.
   router.write("POST /accounts/:id/payments", enter)
   router.write("POST /accounts/:id/payments/:payment_id/check", check_payment)
 }
@@ -33,10 +33,16 @@ fn view(id: Str, payment: Payment) -> PaymentView {
 
 data Search is http.Query { unchecked: Bool = false, from: Text = "", limit: PageSize = 100 }
 
-fn list(reader: BooksReader, request: Request, id: Str, search: Search) -> Page<PaymentView> {
+fn list(
+  reader: BooksReader,
+  request: Request,
+  id: Str,
+  search: Later<Search>,
+) -> Page<PaymentView> {
+  if reader.clerk is some(clerk) { refuse_if_away(clerk, "tried to read an account's payments") }
+  Search { unchecked, from, limit } = search.read()
   database.read(request, state => {
     reader.permit(error.found(state.accounts.get(id)))
-    Search { unchecked, from, limit } = search
     Page(
       if unchecked {
         state.payments
@@ -91,9 +97,12 @@ fn check_payment(
   })
 }
 
-// An absent clerk's attempt is an action too, even if its body is malformed. It's saved in a change
-// of its own, since a write that's refused saves nothing.
+// An absent clerk's attempt is an action too, even if it's malformed. It's saved in a change of its
+// own, since a write that's refused saves nothing.
 fn refuse_if_away(clerk: SignedInClerk, attempt: Str) {
+  // This lets a clerk who is at work read even when nothing can be saved.
+  if not database.state().is_away(clerk.id) { return }
+
   is_away = database.change(clerk.by, (state, tx) => {
     if not state.is_away(clerk.id) { return false }
     record(edit state, edit tx, clerk.id, attempt, account: none)

@@ -1,4 +1,4 @@
-import server/scenarios { day, move_clock }
+import server/scenarios { DiskFault, day, move_clock, set_disk_fault }
 import server/two_worlds
 import ./office {
   by_token, approve, auditor, bring_back, enter_payment, hire, holders, open_account, progress,
@@ -37,7 +37,7 @@ test "a borrowed right works only while its owner is away" {
     (sato, abe) = (sign_in("sato"), sign_in("abe"))
     absence = send_away("sato")
     expect try_entering(abe, "acme").status() == 201
-    expect refusal(sato.get("/accounts/acme/payments")) == "403 no_right"
+    expect refusal(sato.get("/accounts/acme/payments")) == "403 suspended"
 
     _ = bring_back(absence)
     expect refusal(try_entering(abe, "acme")) == "403 no_right"
@@ -74,6 +74,18 @@ test "an absent clerk's attempt to read the books restarts their count" {
 
     expect sato.get("/accounts/acme/payments").status() == 403
     expect progress(absence) == "in_progress 0"
+  })
+}
+
+test "a clerk who is at work can still read the books when the disk can't be written" {
+  with_server(() => {
+    hire(["sato", "ito"])
+    open_account("acme", "sato", "ito")
+    sato = sign_in("sato")
+    (fault, status) = each((DiskFault.full, 507), (DiskFault.error, 503))
+    set_disk_fault(fault)
+    expect try_entering(sato, "acme").status() == status
+    expect sato.get("/accounts/acme/payments").status() == 200
   })
 }
 
