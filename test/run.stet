@@ -63,7 +63,7 @@ fn report_largest_batch(at: Str) {
   if receipt.at("added").int() != largest_batch { panic("some records weren't saved") }
 }
 
-fn has_rights(officer: web.Client, clerk: Str) -> Bool {
+pub fn has_rights(officer: web.Client, clerk: Str) -> Bool {
   send(officer, "GET", "/clerks/{clerk}/rights").at("items").item(0).at("account").opt_text()
     is not none
 }
