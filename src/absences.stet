@@ -17,7 +17,10 @@ pub fn add_routes(edit router: http.Router<Text>) {
   router.read("GET /absences/:id", show)
   router.read("GET /absences/:id/actions", list_actions)
   router.write("POST /clerks/:id/absences", start)
-  router.write("POST /absences/:id/return", end)
+
+  // A return that ran out of time would leave the rights on loan, so it gets far more than the one
+  // second that lending them had.
+  router.with(http.Options { cpu: 20s }, group => group.write("POST /absences/:id/return", end))
 }
 
 data AbsenceView {

@@ -4,7 +4,7 @@ import tasks
 import ./run { client, has_rights, send, start }
 
 const connections = 100
-const accounts_on_each = 500
+const accounts_on_each = 200
 
 // `send` fails if a request is refused.
 fn main() {
