@@ -10,7 +10,26 @@ The spec is silent on these. Each has the answer that the service gives today.
 - **What if an account has no possible stand-in?** The whole absence is refused, and the reply names
   the account. No rule is bent, and no account is left without a clerk.
 - **Do fresh eyes count if the absence didn't?** Yes, since someone else did see the books. The clerk
-  is still listed as owing an absence.
+  is still listed as owing an absence. So one payment during a minute's absence clears an account.
+- **Which requests are actions?** An absent clerk's refused attempt to enter, check or read payments,
+  even by a screen that they left open. Looking at their own rights isn't. Nor is a request that's
+  refused for its role or its size, such as trying to record their own return, or one that comes while
+  nothing can be saved. The alternative is that any use of their key restarts the count.
+- **Should a feed that's taken out of the settings still have to vouch?** It doesn't, so absences that
+  were waiting for it count at once, and `/feeds` no longer shows it. The alternative is to keep
+  waiting until an officer retires the feed, on the record.
+- **Can a stand-in's eyes go stale?** No, only an owner's. One who covers the same account every year,
+  or for years on end, clears it each year. The alternative is to treat earlier loans like ownership.
+- **Should fresh eyes be preferred as stand-ins?** They aren't. An account's former owner may be chosen
+  though someone new is free, and the account then stays on the auditors' list.
+- **Is taking over a borrowed right cover for the stand-in too?** No, only for its owner. So if Abe has
+  covered for Doi, and goes away while holding Sato's right, Doi may be given it. Forbidding that
+  would refuse more absences in a small office.
+- **Which years does an absence clear?** Only that of its tenth day. So nine days in December and one
+  in January clear the new year, and a clerk who stays away for all of the next year still owes it.
+  The alternative is to ask for ten days inside each year.
+- **Does an absence run on after its clerk leaves the firm?** Yes, until an officer ends it, and it can
+  count. The alternative is to end it on the day that they leave.
 
 ## What must always hold
 1. A clerk who is away can do nothing on any account, and each of their duties is with a qualified
@@ -24,6 +43,7 @@ The spec is silent on these. Each has the answer that the service gives today.
 7. What auditors rely on is never removed, made up or given another date. That's absences, activity
    records, who held each right, and when clerks joined or left and accounts were opened.
 8. A day that's over is never opened. A feed vouches only for its own past, and is never set back.
+9. Nothing that a clerk or a feed piles up can stop a right from being moved.
 
 ## Other rules
 **Stand-ins**
@@ -34,7 +54,7 @@ The spec is silent on these. Each has the answer that the service gives today.
   covered for the fewest. In a very small office, a late absence may still find no stand-in.
 - Any loan is cover, however short, and one that runs over New Year is cover in both years.
 - A stand-in who goes away, leaves or loses the qualification passes the right on. If nobody can take
-  it, that change is refused. A key can always be revoked.
+  it, that change is refused. Their key can still be revoked.
 - Nobody holds both rights of an account, or becomes its checker while a payment of theirs is waiting.
 - An account that's given to an absent clerk is lent out at once.
 - A clerk's accounts have to be given to others before they leave or lose the qualification.
@@ -42,12 +62,10 @@ The spec is silent on these. Each has the answer that the service gives today.
 **The count**
 - Only whole days count, from midnight to midnight in Japan, so the days of leaving and return don't.
 - An action on a closed day restarts the count too.
-- An absent clerk's refused attempt to enter, check or read payments is an action.
 - No holidays are built in, so officers list them. A day that's over can be closed, but not opened.
 - A verdict is never final. A late record or closure can undo it, and a new feed has to vouch for it.
-  A feed that's taken out of the settings no longer has to.
-- An absence clears its clerk for one year, which is that of its tenth day.
-- A clerk owes an absence for each year in which they were with the firm, however briefly.
+- A clerk owes an absence for each year in which they were with the firm, however briefly. One
+  who was hired again before gaps were recorded also owes the years in between.
 - A batch is refused whole if a record names an unknown clerk, is in the future or reuses an id for
   something else. A record that's sent again is ignored, and one may name an unknown account.
 

@@ -84,6 +84,7 @@ an `Idempotency-Key` header is done only once.
 ## How sure it is
 
 The proofs take the store library's word for what it saves and finds, and the machine's for the time.
+They say nothing of a request that runs out of CPU time or disk space, which is refused whole.
 
 **Proved of every route,** including any that's added later:
 - A clerk who is away holds no right. Each holder is qualified and still with the firm, and a right
@@ -119,16 +120,25 @@ rules, and it's only tested that a proper request is accepted, such as an owner'
 These stop short of the handlers, so it's only tested that a reply has these answers.
 
 **Checked on every change,** which saves nothing if it fails: nobody is given their own payment to
-check, and nothing goes into an account's history but a right that has just ended. The first finds
-waiting payments in the same way as the routes, and that lookup is only tested. The proved rules about
-stored data are checked on every change too.
+check, and nothing goes into an account's history but a right that has just ended. The first relies
+on an index of waiting payments, which is only tested. The proved rules about stored data are checked
+on every change too.
 
-**Only tested:** the list of clerks who owe an absence, the rights that other systems read, how work is
-shared among stand-ins, who may call what, that a payment's details don't reach a feed or a clerk with
-no right on its account, and recovery from crashes and a failing disk.
+**Only tested:**
+- that an absent clerk's attempt is recorded, and that each activity record is one that a feed sent or
+  a clerk caused
+- the list of clerks who owe an absence, the rights that other systems read, and how work is shared
+  among stand-ins
+- who may call what, and that a payment's details don't reach a feed or a clerk with no right on its
+  account
+- that piles of payments or records don't slow the moving of a right
+- recovery from crashes and a failing disk
 
 Generated histories are compared with a plain model of the rules. They have two qualifications, hires,
 leavers, holidays, late records and feeds that lag. After every step, the model checks the holders,
 each clerk's rights, every verdict, and both of the auditors' lists for this year and the last. The
-built server is tried with 1,000 clerks, one of whom has 2,000 accounts. By hand, lending 5,000
-accounts at once took 0.3 to 0.5 seconds.
+built server is tried with 1,000 clerks, one of whom has 2,000 accounts, and with the return of a clerk
+who has 20,000. slow/backlog.stet, which is run by hand, tries it with 300,000 unchecked payments.
+
+Lending gets one second of CPU time, and a return gets 20. By hand, lending 10,000 accounts at once
+took 0.7 seconds, so a clerk with many more can't be sent away until some are given to others.
