@@ -1,6 +1,6 @@
 import server/scenarios { day, move_clock }
 import ./office {
-  approve, auditor, bring_back, enter_payment, hire, holders, open_account, record, report,
+  approve, auditor, bring_back, enter_payment, hire, holders, open_account, owing, record, report,
   send_away, sign_in, put_clerk, vouch, with_server,
 }
 
@@ -79,11 +79,6 @@ test "an account's former clerk isn't fresh eyes for a year" {
       expect reason(2028) == expected
     }
   })
-}
-
-fn owing(year: Int) -> List<Text> {
-  listed = auditor().get("/audit/{year}/clerks")
-  List.filled_by(listed.int_at("items.size"), at => listed.text_at("items.{at}.id"))
 }
 
 test "an absence clears its clerk for the year of its tenth day, once the feeds have vouched" {

@@ -1,7 +1,8 @@
 // Helpers for the tests that run the real server on a simulated network, disk and clock. Each
 // starts on Monday 2027-03-01, just after 18:00 in Japan.
 import json
-import server/scenarios { Reply, TestClient, as_user }
+import time
+import server/scenarios { Reply, TestClient, as_user, checkpoint, move_clock, start }
 import ./main as server
 
 pub fn with_server(scene: fn()) {
@@ -10,10 +11,32 @@ pub fn with_server(scene: fn()) {
     settings: [
       "OFFICER_TOKENS=mori:token-of-mori-for-tests",
       "AUDITOR_TOKENS=hara:token-of-hara-for-tests",
-      "FEED_TOKENS=doors:token-of-doors-for-tests,mail:token-of-mail-for-tests",
+      feed_tokens(["doors", "mail"]),
     ],
     scene,
   )
+}
+
+fn feed_tokens(feeds: [Text]) -> Text {
+  "FEED_TOKENS=" + feeds.map(feed => "{feed}:token-of-{feed}-for-tests").join(",")
+}
+
+pub fn restart_with(feeds: List<Text>) { start([feed_tokens(feeds)]) }
+
+// Sets the clock to 09:00 in Japan on that day.
+pub fn go_to(date: Str) {
+  morning = time.parse("{date}T09:00:00+09:00") else panic("that's a date")
+  move_clock(morning - Moment.from_ms(checkpoint().at))
+}
+
+// Starts on the morning of March 1. Sato enters acme's payments, and Ito checks them.
+pub fn with_four_clerks(scene: fn()) {
+  with_server(() => {
+    go_to("2027-03-01")
+    hire(["abe", "doi", "ito", "sato"])
+    open_account("acme", "sato", "ito")
+    scene()
+  })
 }
 
 pub fn by_token(name: Str) -> TestClient {
@@ -90,6 +113,12 @@ pub fn vouch(through: Str) {
 pub fn progress(absence: Str) -> Text {
   shown = auditor().get(absence)
   "{shown.text_at("verdict")} {shown.int_at("working_days")}"
+}
+
+// The clerks on that year's list.
+pub fn owing(year: Int) -> List<Text> {
+  listed = auditor().get("/audit/{year}/clerks")
+  List.filled_by(listed.int_at("items.size"), at => listed.text_at("items.{at}.id"))
 }
 
 // Issues a key to a clerk, and returns a client that sends it.

@@ -34,6 +34,17 @@ test "an absence counts once its tenth whole day is over and every feed has vouc
   })
 }
 
+test "an absence still waits for a feed whose token is taken away" {
+  office.with_four_clerks(() => {
+    absence = send_away("sato")
+    office.go_to("2027-03-16")
+    _ = bring_back(absence)
+    expect report([], through: "2027-03-16T00:00:00+09:00").status() == 200
+    office.restart_with(["doors"])
+    expect progress(absence) == "awaiting_records 10" and office.owing(2027).has("sato")
+  })
+}
+
 test "a holiday isn't counted, and an open Saturday is" {
   with_sato_away(absence => {
     _ = put_day("2027-03-03", is_working: false)
