@@ -9,7 +9,7 @@ import ./office { auditor, refusal }
 type Who = abe | doi | endo | ito | sato | fuji
 type BookId = a | b | c
 type Skill = yen | fx
-type Feed = doors | mail
+type Feed = doors | mail | ledger  // The ledger has no token at first, and the doors always have.
 type Days = Int where 1 <= it <= 20
 type Hours = Int where 0 <= it < 24
 data Ago { days: Int, hours: Hours } where 0 <= days <= 20
@@ -30,6 +30,7 @@ type Step =
   | pass(Days, Hours)
   | pass_months
   | crash
+  | restart(has_mail: Bool, has_ledger: Bool)
 
 // Each step takes a minute, and what feeds say is on the hour, so the two are never tied.
 type Steps = List<Step> where 15 <= it.size <= 40
@@ -143,8 +144,17 @@ fn Run.report(edit self, deed: Deed) {
 }
 
 fn Run.vouch(edit self, feed: Feed, ago: Ago) {
-  expect office.report([], feed.name, utc(@time(ago))).status() == 200
-  @model.vouched.push((feed.name, @time(ago)))
+  has_token = @model.has_token(feed.name)
+  expect office.report([], feed.name, utc(@time(ago))).status() == if has_token { 200 } else { 401 }
+  if has_token { @model.vouched.push((feed.name, @time(ago))) }
+}
+
+fn Run.restart(edit self, has_mail: Bool, has_ledger: Bool) {
+  var feeds: List<Text> = ["doors"]
+  if has_mail { feeds.push("mail") }
+  if has_ledger { feeds.push("ledger") }
+  office.restart_with(feeds)
+  @model.starts.push(feeds)
 }
 
 fn Run.list_day(edit self, offset: DaysFromToday, is_working: Bool) {
@@ -184,6 +194,7 @@ fn Run.apply(edit self, step: Step) {
       kill()
       start([])
     }
+    :restart(has_mail, has_ledger) => @restart(has_mail, has_ledger)
   }
 }
 
@@ -304,6 +315,23 @@ test "the server agrees with the model as a clerk comes and goes" (waits: Waits)
   }
 
   run_history(steps)
+}
+
+type FeedStep = restart(Bool, Bool) | vouch(Feed) | take_two_weeks
+type FeedSteps = List<FeedStep> where 4 <= it.size <= 10
+
+// Nor do they often change the feeds while an absence is waiting for them.
+test "the server agrees with the model as feeds come and go" (drawn: FeedSteps) with scenarios {
+  set_time_limit(5m)
+  run_history(([FeedStep.take_two_weeks] + drawn).flat_map(step => step.in_full()))
+}
+
+fn FeedStep.in_full(self) -> List<Step> {
+  match self {
+    :restart(has_mail, has_ledger) => [:restart(has_mail, has_ledger)]
+    :vouch(feed) => [:vouch(feed, Ago { days: 0, hours: 0 })]
+    :take_two_weeks => [:leave_or_return(:endo), :pass(16, 0), :leave_or_return(:endo)]
+  }
 }
 
 // Generated histories seldom put these together.

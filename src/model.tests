@@ -30,8 +30,9 @@ pub data Model {
   rights: List<Held> = [],
   trips: List<Trip> = [],
   deeds: List<Deed> = [],
-  calendar: Map<Int, Bool> = Map(),  // by day
-  vouched: List<(Text, Int)> = [],   // each feed's word, however stale
+  calendar: Map<Int, Bool> = Map(),                // by day
+  vouched: List<(Text, Int)> = [],                 // each feed's word, however stale
+  starts: List<List<Text>> = [["doors", "mail"]],  // the feeds with tokens, at each start
 }
 
 pub fn Model.open_trip(self, clerk: Str) -> Size? {
@@ -141,13 +142,18 @@ pub fn Model.outcome(self, trip: Trip) -> Outcome {
   }
 
   verdict = match completed_on {
-    some(number) if ["doors", "mail"].all(feed => @has_vouched(feed, number)) => "counted"
+    some(number) if @feeds().all(feed => @has_vouched(feed, number)) => "counted"
     some(_) => "awaiting_records"
     none => if trip.until is none { "in_progress" } else { "did_not_count" }
   }
 
   Outcome { verdict, count, restarted_on: action_days.max(), completed_on }
 }
+
+// Every feed that the service has started with.
+pub fn Model.feeds(self) -> List<Text> { Set.of(@starts.flat_map(feeds => feeds)).keys().sorted() }
+
+pub fn Model.has_token(self, feed: Text) -> Bool { @starts[@starts.size - 1].has(feed) }
 
 fn Model.has_vouched(self, feed: Str, number: Int) -> Bool {
   @vouched.any(((by, through)) => by == feed and through.floor_div(day) > number)
