@@ -15,9 +15,6 @@ The spec is silent on these. Each has the answer that the service gives today.
   even by a screen that they left open. Looking at their own rights isn't. Nor is a request that's
   refused for its role or its size, such as trying to record their own return, or one that comes while
   nothing can be saved. The alternative is that any use of their key restarts the count.
-- **Should a feed that's taken out of the settings still have to vouch?** It doesn't, so absences that
-  were waiting for it count at once, and `/feeds` no longer shows it. The alternative is to keep
-  waiting until an officer retires the feed, on the record.
 - **Can a stand-in's eyes go stale?** No, only an owner's. One who covers the same account every year,
   or for years on end, clears it each year. The alternative is to treat earlier loans like ownership.
 - **Should fresh eyes be preferred as stand-ins?** They aren't. An account's former owner may be chosen
@@ -44,6 +41,7 @@ The spec is silent on these. Each has the answer that the service gives today.
    records, who held each right, and when clerks joined or left and accounts were opened.
 8. A day that's over is never opened. A feed vouches only for its own past, and is never set back.
 9. Nothing that a clerk or a feed piles up can stop a right from being moved.
+10. No change of settings alone makes an absence count.
 
 ## Other rules
 **Stand-ins**
@@ -68,6 +66,10 @@ The spec is silent on these. Each has the answer that the service gives today.
   who was hired again before gaps were recorded also owes the years in between.
 - A batch is refused whole if a record names an unknown clerk, is in the future or reuses an id for
   something else. A record that's sent again is ignored, and one may name an unknown account.
+
+**Feeds**
+- Once the service has started with a feed, that feed has to vouch, with a token or without. In older
+  data, that's every feed that has vouched or sent a record.
 
 **Fresh eyes**
 - They belong to a stand-in who didn't own either of the account's duties in the 365 days before the

@@ -66,7 +66,7 @@ A `?` marks a field that may be left out. Officers and auditors may also call ev
 | `GET /clerks/:id/absences`, `/absences/:id` | | The count of `working_days`, and the `verdict` |
 | `GET /absences/:id/actions` | | What the clerk did while away |
 | `POST /activity` | feed | `complete_through?`, and up to 1,000 `records` of `id`, `clerk`, `at`, `action`, `account?` |
-| `GET /feeds` | | How far each feed's records are complete |
+| `GET /feeds` | | Every feed, how far its records are complete, and whether it `has_token` |
 | `POST /accounts/:id/payments` | its enterer or stand-in | `reference`, `yen` |
 | `POST /accounts/:id/payments/:payment_id/check` | its checker or stand-in | `is_approved` |
 | `GET /accounts/:id/payments` | either holder | All of them, or `?unchecked=true` |

@@ -36,10 +36,10 @@ data AbsenceView {
 
 AbsenceView is Json { writes_null = true }
 
-fn view(state: State, id: Str, feeds: [Text], now: Moment) -> AbsenceView {
+fn view(state: State, id: Str, now: Moment) -> AbsenceView {
   absence = error.found(state.absences.get(id))
   Absence { clerk, started_at, returned_at } = absence
-  Finding { verdict, working_days, restarted_on, completed_on } = judge(state, absence, feeds, now)
+  Finding { verdict, working_days, restarted_on, completed_on } = judge(state, absence, now)
   AbsenceView {
     id,
     clerk,
@@ -53,17 +53,17 @@ fn view(state: State, id: Str, feeds: [Text], now: Moment) -> AbsenceView {
 }
 
 fn list(_: Overseer, request: Request, id: Code, wanted: Wanted) -> Page<AbsenceView> {
-  (feeds, now) = (access.feed_ids(), Clock.now())
+  now = Clock.now()
   database.read(request, state => {
     _ = error.found(state.clerks.get(id))
     absences = state.absences.all_with_key(it => it.clerk, id)
-    Page(absences.page(wanted.from, wanted.limit, (key, _) => view(state, key, feeds, now)))
+    Page(absences.page(wanted.from, wanted.limit, (key, _) => view(state, key, now)))
   })
 }
 
 fn show(_: Overseer, request: Request, id: Str) -> AbsenceView {
-  (feeds, now) = (access.feed_ids(), Clock.now())
-  database.read(request, state => view(state, id, feeds, now))
+  now = Clock.now()
+  database.read(request, state => view(state, id, now))
 }
 
 data ActionView is Json { source: Text, id: Text, at: Moment, action: Text, account: Text? }
@@ -87,11 +87,10 @@ fn list_actions(_: Overseer, request: Request, id: Str, wanted: Wanted) -> Page<
 }
 
 fn start(officer: Officer, request: Request, id: Code) -> Response {
-  feeds = access.feed_ids()
   database.write(request, officer.by, (state, tx) => {
     absence_id = tx.new_id()
     rights.send_away(edit state, absence_id, id, tx.now)
-    Created(view(state, absence_id, feeds, tx.now)).respond()
+    Created(view(state, absence_id, tx.now)).respond()
   })
 }
 
@@ -100,10 +99,9 @@ fn start(officer: Officer, request: Request, id: Code) -> Response {
 data Return is http.Query { early: Bool = false }
 
 fn end(officer: Officer, request: Request, id: Str, wanted: Return) -> Response {
-  feeds = access.feed_ids()
   database.write(request, officer.by, (state, tx) => {
     rights.bring_back(edit state, id, tx.now)
-    ended = view(state, id, feeds, tx.now)
+    ended = view(state, id, tx.now)
     if ended.verdict is :did_not_count and not wanted.early {
       fail error.conflict(
         "The count is at {ended.working_days} of {required_days} working days. To end the absence anyway, add ?early=true.",

@@ -34,14 +34,15 @@ pub fn Tokens.from_settings() -> Tokens {
   Tokens { officers, auditors, feeds }
 }
 
-// The feeds that have tokens, which main gives to the handlers.
-pub type KnownFeeds { ids: List<Text> }
+// Main gives this to the handlers.
+pub type FeedsWithTokens { pub readonly ids: List<Text> }
 
-pub fn Tokens.known_feeds(self) -> KnownFeeds {
-  KnownFeeds { ids: @feeds.names().map(name => Role.feed.caller_id(name)) }
+pub fn Tokens.feed_ids(self) -> FeedsWithTokens {
+  FeedsWithTokens { ids: @feeds.names().map(name => Role.feed.caller_id(name)) }
 }
 
-pub fn feed_ids() -> List<Text> { settings.Given<KnownFeeds>.get().ids }
+pub fn feeds_with_tokens() -> List<Text> { settings.Given<FeedsWithTokens>.get().ids }
+pub fn is_feed_id(id: Str) -> Bool { id.starts_with(Role.feed.caller_id("")) }
 
 pub fn sign_in(tokens: Tokens, request: http.SignInRequest) -> auth.SignIn<Text> {
   sign_in_as(:officer, tokens.officers, request)

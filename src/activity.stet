@@ -4,12 +4,11 @@ import error
 import json { Json }
 import server/http { Request, Response }
 import server/verbs { Verbs }
-import ./access { Feed, Overseer }
+import ./access { Feed }
 import ./fields { Code, Label }
 import ./state { Action, State, database }
 
 pub fn add_routes(edit router: http.Router<Text>) {
-  router.read("GET /feeds", list_feeds)
   router.with(http.Options { max_body: 4 << 20 }, group => group.write("POST /activity", receive))
 }
 
@@ -63,15 +62,4 @@ fn add(edit state: State, feed: Str, record: Record, now: Moment) -> Bool {
 
   state.activity.insert((feed, record.id), action)
   true
-}
-
-data FeedView { id: Text, complete_through: Moment? }
-FeedView is Json { writes_null = true }
-
-fn list_feeds(_: Overseer, request: Request) -> List<FeedView> {
-  feeds = access.feed_ids()
-  database.read(request, state => feeds.map(id => FeedView {
-    id,
-    complete_through: state.feeds.get(id),
-  }))
 }

@@ -60,11 +60,11 @@ data OwingClerk is Json { id: Text, name: Text, has_left: Bool, is_away: Bool }
 
 // The clerks who worked here in that year, and have no absence that counted for it.
 fn list_clerks(_: Overseer, request: Request, year: Year, wanted: Wanted) -> Page<OwingClerk> {
-  (feeds, now) = (access.feed_ids(), Clock.now())
+  now = Clock.now()
   database.read(request, state => {
     Page(state.clerks.all().page(wanted.from, wanted.limit, (id, clerk) => {
       if not was_employed(clerk, year) { return none }
-      if has_stayed_away(state, id, year, feeds, now) { return none }
+      if has_stayed_away(state, id, year, now) { return none }
       some(OwingClerk {
         id,
         name: clerk.name,
@@ -82,9 +82,9 @@ fn was_employed(clerk: Clerk, year: Year) -> Bool {
   not clerk.gaps.any(gap => japan.year(gap.left_at) < year < japan.year(gap.rehired_at))
 }
 
-fn has_stayed_away(state: State, clerk: Str, year: Year, feeds: [Text], now: Moment) -> Bool {
+fn has_stayed_away(state: State, clerk: Str, year: Year, now: Moment) -> Bool {
   state.absences.all_with_key(it => it.clerk, clerk).values().any(absence => {
-    finding = verdict.judge(state, absence, feeds, now)
+    finding = verdict.judge(state, absence, now)
     finding.verdict is :counted and finding.completed_on?.year == year
   })
 }

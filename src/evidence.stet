@@ -7,6 +7,7 @@ import ./state { Absence, Account, Clerk, Duty, Gap, ListedDay, PastRight, Right
 pub fn stays_on_record(before: State, after: State) -> Bool {
   after.clerks.all_changes(before.clerks, (_, _, clerk) => clerk is not none)
     and after.accounts.all_changes(before.accounts, (_, _, account) => account is not none)
+    and after.feed_register.all_changes(before.feed_register, (_, _, feed) => feed is not none)
     and after.past_rights.all_old_rows(before.past_rights, _ => false)
     and after.activity.all_old_rows(before.activity, _ => false)
     and after.absences.all_old_rows(before.absences, absence => absence.returned_at is none)

@@ -14,6 +14,7 @@ import ./accounts
 import ./calendar
 import ./absences
 import ./activity
+import ./feeds
 import ./payments
 import ./audit
 import ./state { database }
@@ -24,6 +25,7 @@ fn add_routes(edit router: http.Router<Text>) {
   calendar.add_routes(edit router)
   absences.add_routes(edit router)
   activity.add_routes(edit router)
+  feeds.add_routes(edit router)
   payments.add_routes(edit router)
   audit.add_routes(edit router)
   router.health("/healthz", () => true)
@@ -39,7 +41,8 @@ pub fn main() {
   // Check the settings first, since opening the data may upgrade it, and that can't be undone.
   http_config.validate(host)
   with saved_state.Store = saved_state_disk.open(database),
-      settings.Given = settings.give(tokens.known_feeds()) {
+      settings.Given = settings.give(tokens.feed_ids()) {
+    feeds.register_at_start(tokens.feed_ids().ids)
     cores.each(config.core_count(port), _ => {
       http.serve(
         host,

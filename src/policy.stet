@@ -16,6 +16,7 @@ pub fn enforce(before: State, after: State, edit tx: Tx) {
     absences,
     covers: _,
     activity: _,
+    feed_register: _,
     feeds: _,
     payments: _,
   } = after

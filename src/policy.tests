@@ -3,7 +3,7 @@
 import time { Date }
 import server/saved_state
 import ./rights { Terms }
-import ./state { Absence, Action, Clerk, Decision, Gap, ListedDay, PastRight }
+import ./state { Absence, Action, Clerk, Decision, Gap, ListedDay, PastRight, RegisteredFeed }
 
 // The office is set up on Thursday, January 1, 1970, and the edit is made on the next Monday.
 const earlier = Moment.epoch()
@@ -33,6 +33,7 @@ fn broken_by(make_edit: fn(edit State)) -> Text? {
   before.payments.put(("acme", "1"), payment("abe"))
   before.activity.put(("doors", "1"), Action { clerk: "sato", at: earlier, what: "came in" })
   before.calendar.put(january(2), ListedDay { is_working: false, note: "New Year" })
+  before.feed_register.put("feed:doors", RegisteredFeed {})
   before.feeds.put("feed:doors", earlier + 1h)
   before.feeds.put("feed:mail", earlier + 1h)
 
@@ -99,6 +100,7 @@ test "evidence can't be removed" {
   expect broken_by(state => state.covers.remove(("abe", "sato"))) == rule
   expect broken_by(state => state.past_rights.remove(("acme", 0))) == rule
   expect broken_by(state => state.clerks.remove("doi")) == rule
+  expect broken_by(state => state.feed_register.remove("feed:doors")) == rule
 }
 
 test "no date can be made up or moved" {

@@ -137,6 +137,8 @@ pub PaymentIndexes is store.Indexes<(Text, Text), Payment> {
 
 pub data ListedDay { is_working: Bool, note: Label }
 
+pub data RegisteredFeed {}
+
 pub type State {
   pub calendar: store.Table<Date, ListedDay> = store.Table(),
   pub clerks: store.Table<Text, Clerk> = store.Table(),
@@ -152,6 +154,9 @@ pub type State {
 
   // By the source of the record, and its id there.
   pub activity: store.Table<(Text, Text), Action, store.OnDisk, ActionIndexes> = store.Table(),
+
+  // Every feed that the service has started with.
+  pub feed_register: store.Table<Text, RegisteredFeed> = store.Table(),
 
   // For each feed, the time up to which it has sent every record.
   pub feeds: store.Table<Text, Moment> = store.Table(),

@@ -16,8 +16,8 @@ pub data Finding {
   completed_on: Date?,  // the day on which the count first reached what's required
 }
 
-pub fn judge(state: State, absence: Absence, feeds: [Text], now: Moment) -> Finding {
-  weigh(state, absence, first_action_of_each_day(state, absence, now), feeds, now)
+pub fn judge(state: State, absence: Absence, now: Moment) -> Finding {
+  weigh(state, absence, first_action_of_each_day(state, absence, now), now)
 }
 
 // A proof can't know that an index on disk misses no row, so this part is only tested. Keep every
@@ -34,13 +34,13 @@ fn first_action_of_each_day(state: State, absence: Absence, now: Moment) -> List
 }
 
 // `actions` has the times at which the clerk did something while they were away.
-fn weigh(state: State, absence: Absence, actions: [Moment], feeds: [Text], now: Moment) -> Finding {
+fn weigh(state: State, absence: Absence, actions: [Moment], now: Moment) -> Finding {
   spec span = Span { from: absence.started_at, until: absence.returned_at else now }
   spec all = date_in_japan(span.from).through(date_in_japan(span.until))
 
   // It counts exactly if it has two clear weeks, and every feed has vouched for them.
   claim (result.verdict is :counted) == any last, date in all {
-    is_complete_on(state, span, actions, all, last) and is_vouched_for(state, feeds, date)
+    is_complete_on(state, span, actions, all, last) and is_vouched_for(state, date)
   }
 
   // The day that it's completed on, which says what year it's for, is the first that will do.
@@ -95,7 +95,7 @@ fn weigh(state: State, absence: Absence, actions: [Moment], feeds: [Text], now: 
   proof days_match(state, span, actions, dates[tally.counting_from..], days[tally.counting_from..])
   completed_on = tally.completed.map(stretch => dates[stretch.end - 1])
   verdict: Verdict = match completed_on {
-    some(date) if has_every_record(state, feeds, date) => :counted
+    some(date) if has_every_record(state, date) => :counted
     some(_) => :awaiting_records
     none if absence.returned_at is none => :in_progress
     none => :did_not_count
@@ -118,10 +118,12 @@ fn classify(state: State, away: Span, action_dates: Set<Date>, date: Date) -> Da
 }
 
 // A feed's silence shows nothing until it has said that its records are complete.
-fn has_every_record(state: State, feeds: [Text], through: Date) -> Bool {
-  claim result == is_vouched_for(state, feeds, through)
+fn has_every_record(state: State, through: Date) -> Bool {
+  claim result == is_vouched_for(state, through)
 
-  feeds.all(feed => state.feeds.get(feed) is some(sent) and sent >= japan.end_of(through))
+  state.feed_register.all().keys().all(feed => {
+    state.feeds.get(feed) is some(sent) and sent >= japan.end_of(through)
+  })
 }
 
 // Whether two clear weeks end on `dates[last]`.
@@ -156,9 +158,11 @@ spec fn is_whole_working_day(state: State, away: Span, date: Date) -> Bool {
     }
 }
 
-spec fn is_vouched_for(state: State, feeds: [Text], date: Date) -> Bool {
-  every feed in feeds {
-    state.feeds.row(feed) is some(sent) and sent.micros() >= midnight_micros(date, 1)
+spec fn is_vouched_for(state: State, date: Date) -> Bool {
+  every feed: Text {
+    if state.feed_register.row(feed) is not none {
+      state.feeds.row(feed) is some(sent) and sent.micros() >= midnight_micros(date, 1)
+    }
   }
 }
 
