@@ -41,7 +41,8 @@ The spec is silent on these. Each has the answer that the service gives today.
    records, who held each right, and when clerks joined or left and accounts were opened.
 8. A day that's over is never opened. A feed vouches only for its own past, and is never set back.
 9. Nothing that a clerk or a feed piles up can stop a right from being moved.
-10. No change of settings alone makes an absence count.
+10. No change of settings alone makes an absence count. A retirement is never removed or altered, and
+    auditors can see which absences it let through.
 
 ## Other rules
 **Stand-ins**
@@ -68,8 +69,9 @@ The spec is silent on these. Each has the answer that the service gives today.
   something else. A record that's sent again is ignored, and one may name an unknown account.
 
 **Feeds**
-- Once the service has started with a feed, that feed has to vouch, with a token or without. In older
-  data, that's every feed that has vouched or sent a record.
+- Once the service has started with a feed, that feed has to vouch, with a token or without, until an
+  officer retires it. In older data, that's every feed that has vouched or sent a record.
+- A retired feed's records still count. Its name can't be used again.
 
 **Fresh eyes**
 - They belong to a stand-in who didn't own either of the account's duties in the 365 days before the

@@ -63,10 +63,11 @@ A `?` marks a field that may be left out. Officers and auditors may also call ev
 | `GET /calendar` | | The exceptions to Monday to Friday |
 | `POST /clerks/:id/absences` | officer | Starts an absence now |
 | `POST /absences/:id/return` | officer | Ends it. If it's too short, that takes `?early=true` |
-| `GET /clerks/:id/absences`, `/absences/:id` | | The count of `working_days`, and the `verdict` |
+| `GET /clerks/:id/absences`, `/absences/:id` | | The count of `working_days`, the `verdict` and the `missing_feeds` |
 | `GET /absences/:id/actions` | | What the clerk did while away |
 | `POST /activity` | feed | `complete_through?`, and up to 1,000 `records` of `id`, `clerk`, `at`, `action`, `account?` |
-| `GET /feeds` | | Every feed, how far its records are complete, and whether it `has_token` |
+| `GET /feeds` | | Every feed, with its `complete_through`, `has_token` and `retired` |
+| `POST /feeds/:id/retire` | officer | `reason`. The id is as in `/feeds`, such as `feed:mail` |
 | `POST /accounts/:id/payments` | its enterer or stand-in | `reference`, `yen` |
 | `POST /accounts/:id/payments/:payment_id/check` | its checker or stand-in | `is_approved` |
 | `GET /accounts/:id/payments` | either holder | All of them, or `?unchecked=true` |
@@ -76,6 +77,11 @@ A `?` marks a field that may be left out. Officers and auditors may also call ev
 
 A verdict is `in_progress`, `awaiting_records`, `counted` or `did_not_count`. An absence that's long
 enough awaits records until every feed's `complete_through` has reached the end of its tenth day.
+Once it's long enough, its `missing_feeds` lists those that haven't.
+
+To stop waiting for a feed, restart without its token, and then have an officer retire it. `/feeds`
+shows that as `retired`, with `at`, `by` (such as `officer:mori`) and `reason`. The feed stays in the
+`missing_feeds` of absences that had begun by then, and the service won't start with a token for it.
 
 Lists other than `/feeds` come as `{"items": […], "next": …}`, and take `?limit=` (up to 1,000) and
 `?from=` (the last page's `next`). An error has an `error` code and a `message`. A write that repeats

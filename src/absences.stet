@@ -32,6 +32,7 @@ data AbsenceView {
   working_days: Int,
   restarted_on: Date?,
   completed_on: Date?,
+  missing_feeds: List<Text>,
 }
 
 AbsenceView is Json { writes_null = true }
@@ -39,7 +40,8 @@ AbsenceView is Json { writes_null = true }
 fn view(state: State, id: Str, now: Moment) -> AbsenceView {
   absence = error.found(state.absences.get(id))
   Absence { clerk, started_at, returned_at } = absence
-  Finding { verdict, working_days, restarted_on, completed_on } = judge(state, absence, now)
+  Finding { verdict, working_days, restarted_on, completed_on, missing_feeds } =
+    judge(state, absence, now)
   AbsenceView {
     id,
     clerk,
@@ -49,6 +51,7 @@ fn view(state: State, id: Str, now: Moment) -> AbsenceView {
     working_days,
     restarted_on,
     completed_on,
+    missing_feeds,
   }
 }
 

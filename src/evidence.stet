@@ -97,6 +97,13 @@ pub fn is_vouched_properly(before: State, after: State, caller: Str, now: Moment
   })
 }
 
+pub fn is_retired_properly(before: State, after: State, caller: Str, now: Moment) -> Bool {
+  after.feed_register.all_changes(before.feed_register, (_, was, row) => {
+    was?.retired is none
+      and (row?.retired is none or row?.retired is some(new) and new.by == caller and new.at == now)
+  })
+}
+
 pub spec fn is_recorded(state: State, account: Str, past: PastRight) -> Bool {
   any number: Int { state.past_rights.row((account, number)) == past }
 }

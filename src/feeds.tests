@@ -1,5 +1,9 @@
-import server/scenarios { set_disk_fault }
-import ./office { auditor, restart_with, with_server }
+import tasks
+import server/scenarios { becomes_true, checkpoint, kill, set_disk_fault, start }
+import ./office {
+  auditor, bring_back, go_to, officer, owing, progress, record, refusal, report, restart_with,
+  try_retiring, send_away, with_four_clerks, with_server,
+}
 import ./state { Action }
 
 with scenarios
@@ -8,8 +12,8 @@ test "a feed stays listed without its token, even if it has never sent anything"
   with_server(() => {
     restart_with(["doors"])
     expect auditor().get("/feeds").body
-      == `[{"id":"feed:doors","complete_through":null,"has_token":true},`
-        + `{"id":"feed:mail","complete_through":null,"has_token":false}]`
+      == `[{"id":"feed:doors","complete_through":null,"has_token":true,"retired":null},`
+        + `{"id":"feed:mail","complete_through":null,"has_token":false,"retired":null}]`
   })
 }
 
@@ -31,4 +35,99 @@ test "older data names the feeds that have vouched or sent a record" {
   }
 
   expect heard_from(state).sorted() == ["feed:doors", "feed:doors-2", "feed:mail"]
+}
+
+// An absence's verdict and its missing feeds.
+fn standing(absence: Str) -> Text {
+  shown = auditor().get(absence)
+  "{shown.text_at("verdict")} {shown.json_at("missing_feeds")}"
+}
+
+// Sato has had ten days away. Mail has never sent anything, and has now lost its token.
+fn with_mail_dropped(scene: fn(Str)) {
+  with_four_clerks(() => {
+    absence = send_away("sato")
+    expect standing(absence) == "in_progress []"
+    go_to("2027-03-16")
+    expect bring_back(absence).json_at("missing_feeds") == `["feed:doors","feed:mail"]`
+    expect report([], through: "2027-03-16T00:00:00+09:00").status() == 200
+    restart_with(["doors"])
+    scene(absence)
+  })
+}
+
+test "an officer retires a feed that has no token, and what that let through stays in view" {
+  with_mail_dropped(absence => {
+    expect refusal(try_retiring("doors")) == "409 has_token"
+      and try_retiring("ledger").status() == 404
+    expect auditor().post("/feeds/feed:mail/retire", `{"reason":"Gone"}`).status() == 403
+    for form in [`{}`, `{"reason":" "}`] {
+      expect officer().post("/feeds/feed:mail/retire", form).status() == 400
+    }
+
+    expect standing(absence) == `awaiting_records ["feed:mail"]` and owing(2027).has("sato")
+
+    retired = try_retiring("mail")
+    expect retired.status() == 200
+    expect standing(absence) == `counted ["feed:mail"]` and not owing(2027).has("sato")
+
+    restart_with(["doors"])
+    expect refusal(try_retiring("mail")) == "409 already_retired"
+    feeds = auditor().get("/feeds")
+    expect feeds.json_at("1") == retired.body
+    expect feeds.text_at("1.retired.at").starts_with("2027-03-16T00:00:")
+    expect feeds.text_at("1.retired.by") == "officer:mori"
+    expect feeds.text_at("1.retired.reason") == "Mail was shut down"
+  })
+}
+
+test "a start with a retired feed's token fails, names the feed, and registers nothing" {
+  with_mail_dropped(_ => {
+    expect try_retiring("mail").status() == 200
+    kill()
+    since = checkpoint()
+    restart_with(["doors", "ledger", "mail"])
+    expect becomes_true(5s, () => since.exit_codes() == [2]) and since.was_logged("feed:mail")
+
+    restart_with(["doors"])
+    expect auditor().get("/feeds").int_at("size") == 2
+  })
+}
+
+test "a feed that was retired before an absence began isn't missing from it" {
+  with_mail_dropped(_ => {
+    expect try_retiring("mail").status() == 200
+    go_to("2027-04-01")
+    absence = send_away("doi")
+    go_to("2027-04-16")
+    _ = bring_back(absence)
+    expect standing(absence) == `awaiting_records ["feed:doors"]`
+    expect report([], through: "2027-04-16T00:00:00+09:00").status() == 200
+    expect standing(absence) == "counted []"
+  })
+}
+
+test "a retired feed's records still count" {
+  with_four_clerks(() => {
+    absence = send_away("sato")
+    go_to("2027-03-16")
+    expect report([record("1", "sato", "2027-03-09T10:00:00+09:00")], "mail").status() == 200
+    restart_with(["doors"])
+    expect try_retiring("mail").status() == 200 and progress(absence) == "in_progress 4"
+  })
+}
+
+test "a feed can be retired whatever its name" {
+  with_server(() => {
+    start([`FEED_TOKENS={"token-of-mail-for-tests":"Mail/東京 2"}`])
+    restart_with(["doors"])
+    expect try_retiring("Mail/東京 2".percent_encode()).text_at("id") == "feed:Mail/東京 2"
+  })
+}
+
+test "a feed that's retired twice at once gets one retirement" {
+  with_mail_dropped(_ => {
+    statuses = simulate(only: [], () => tasks.map_index(2, _ => try_retiring("mail").status()))
+    expect statuses.sorted() == [200, 409]
+  })
 }

@@ -1,5 +1,6 @@
 // Runs generated histories against the server, beside the plain model in model.tests. The server
 // chooses the stand-ins, and the model checks each choice and each refusal.
+import json
 import time
 import server/scenarios { Reply, TestClient, kill, move_clock, start }
 import ./model { Book, Deed, Held, Model, Pending, Person, Trip, day, hour, year_of }
@@ -31,6 +32,7 @@ type Step =
   | pass_months
   | crash
   | restart(has_mail: Bool, has_ledger: Bool)
+  | retire(Feed)
 
 // Each step takes a minute, and what feeds say is on the hour, so the two are never tied.
 type Steps = List<Step> where 15 <= it.size <= 40
@@ -153,8 +155,23 @@ fn Run.restart(edit self, has_mail: Bool, has_ledger: Bool) {
   var feeds: List<Text> = ["doors"]
   if has_mail { feeds.push("mail") }
   if has_ledger { feeds.push("ledger") }
+  feeds.retain(feed => not @model.retired.has(feed))  // feeds.tests has the start that fails.
   office.restart_with(feeds)
   @model.starts.push(feeds)
+}
+
+fn Run.retire(edit self, feed: Text) {
+  reply = office.try_retiring(feed)
+  if not @model.feeds().has(feed) {
+    expect reply.status() == 404
+  } else if @model.has_token(feed) {
+    expect refusal(reply) == "409 has_token"
+  } else if @model.retired.has(feed) {
+    expect refusal(reply) == "409 already_retired"
+  } else {
+    expect reply.status() == 200
+    @model.retired[feed] = @model.now
+  }
 }
 
 fn Run.list_day(edit self, offset: DaysFromToday, is_working: Bool) {
@@ -195,6 +212,7 @@ fn Run.apply(edit self, step: Step) {
       start([])
     }
     :restart(has_mail, has_ledger) => @restart(has_mail, has_ledger)
+    :retire(feed) => @retire(feed.name)
   }
 }
 
@@ -267,6 +285,8 @@ fn Run.compare_verdicts(self) {
     expect shown.int_at("working_days") == expected.count
     expect shown.json_at("restarted_on") == date_json(expected.restarted_on)
     expect shown.json_at("completed_on") == date_json(expected.completed_on)
+    expect shown.json_at("missing_feeds")
+      == json.encode(expected.missing.map(feed => "feed:{feed}"))
   }
 }
 
@@ -317,7 +337,7 @@ test "the server agrees with the model as a clerk comes and goes" (waits: Waits)
   run_history(steps)
 }
 
-type FeedStep = restart(Bool, Bool) | vouch(Feed) | take_two_weeks
+type FeedStep = restart(Bool, Bool) | retire(Feed) | vouch(Feed) | take_two_weeks
 type FeedSteps = List<FeedStep> where 4 <= it.size <= 10
 
 // Nor do they often change the feeds while an absence is waiting for them.
@@ -329,6 +349,7 @@ test "the server agrees with the model as feeds come and go" (drawn: FeedSteps) 
 fn FeedStep.in_full(self) -> List<Step> {
   match self {
     :restart(has_mail, has_ledger) => [:restart(has_mail, has_ledger)]
+    :retire(feed) => [:retire(feed)]
     :vouch(feed) => [:vouch(feed, Ago { days: 0, hours: 0 })]
     :take_two_weeks => [:leave_or_return(:endo), :pass(16, 0), :leave_or_return(:endo)]
   }

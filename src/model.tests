@@ -33,6 +33,7 @@ pub data Model {
   calendar: Map<Int, Bool> = Map(),                // by day
   vouched: List<(Text, Int)> = [],                 // each feed's word, however stale
   starts: List<List<Text>> = [["doors", "mail"]],  // the feeds with tokens, at each start
+  retired: Map<Text, Int> = Map(),                 // when each feed was
 }
 
 pub fn Model.open_trip(self, clerk: Str) -> Size? {
@@ -127,7 +128,13 @@ pub fn Model.is_working_day(self, number: Int) -> Bool {
   @calendar.get(number) else (date_of(number).weekday() < 6)
 }
 
-pub data Outcome { verdict: Text, count: Int, restarted_on: Int?, completed_on: Int? }
+pub data Outcome {
+  verdict: Text,
+  count: Int,
+  restarted_on: Int?,
+  completed_on: Int?,
+  missing: List<Text>,
+}
 
 pub fn Model.outcome(self, trip: Trip) -> Outcome {
   action_days = @deeds
@@ -141,13 +148,19 @@ pub fn Model.outcome(self, trip: Trip) -> Outcome {
     if count == 10 and completed_on is none { completed_on = number }
   }
 
+  missing = @feeds().filter(feed => {
+    completed_on is some(number)
+      and not @has_vouched(feed, number)
+      and not (@retired.get(feed) is some(at) and at < trip.from)
+  })
+
   verdict = match completed_on {
-    some(number) if @feeds().all(feed => @has_vouched(feed, number)) => "counted"
+    some(_) if missing.all(feed => @retired.has(feed)) => "counted"
     some(_) => "awaiting_records"
     none => if trip.until is none { "in_progress" } else { "did_not_count" }
   }
 
-  Outcome { verdict, count, restarted_on: action_days.max(), completed_on }
+  Outcome { verdict, count, restarted_on: action_days.max(), completed_on, missing }
 }
 
 // Every feed that the service has started with.

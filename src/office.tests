@@ -109,6 +109,10 @@ pub fn vouch(through: Str) {
   for feed in ["doors", "mail"] { expect report([], feed, through).status() == 200 }
 }
 
+pub fn try_retiring(feed: Str) -> Reply {
+  officer().post("/feeds/feed:{feed}/retire", `{"reason":"Mail was shut down"}`)
+}
+
 // An absence's verdict and count, as in "in_progress 4".
 pub fn progress(absence: Str) -> Text {
   shown = auditor().get(absence)

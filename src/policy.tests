@@ -3,7 +3,9 @@
 import time { Date }
 import server/saved_state
 import ./rights { Terms }
-import ./state { Absence, Action, Clerk, Decision, Gap, ListedDay, PastRight, RegisteredFeed }
+import ./state {
+  Absence, Action, Clerk, Decision, Gap, ListedDay, PastRight, RegisteredFeed, Retirement,
+}
 
 // The office is set up on Thursday, January 1, 1970, and the edit is made on the next Monday.
 const earlier = Moment.epoch()
@@ -15,6 +17,10 @@ fn payment(entered_by: Str, checked_by: Text? = none) -> Payment {
   decision =
     checked_by.map(clerk => Decision { checked_by: clerk, checked_at: now, is_approved: true })
   Payment { reference: "Invoice", yen: 1, entered_by, entered_at: now, decision }
+}
+
+fn retired(by: Str, at: Moment) -> RegisteredFeed {
+  RegisteredFeed { retired: Retirement { at, by, reason: "Shut down" } }
 }
 
 fn january(day: Int) -> Date { Date.of(1970, 1, day) else panic("that's a date") }
@@ -34,6 +40,7 @@ fn broken_by(make_edit: fn(edit State)) -> Text? {
   before.activity.put(("doors", "1"), Action { clerk: "sato", at: earlier, what: "came in" })
   before.calendar.put(january(2), ListedDay { is_working: false, note: "New Year" })
   before.feed_register.put("feed:doors", RegisteredFeed {})
+  before.feed_register.put("feed:fax", retired("officer:mori", earlier))
   before.feeds.put("feed:doors", earlier + 1h)
   before.feeds.put("feed:mail", earlier + 1h)
 
@@ -190,4 +197,19 @@ test "a feed can't vouch for the future or for another feed, or take its word ba
   expect broken_by(state => state.feeds.put("feed:mail", now)) == rule
   expect broken_by(state => state.feeds.put("feed:doors", earlier)) == rule
   expect broken_by(state => state.feeds.remove("feed:doors")) == rule
+}
+
+// Only the routes look at roles, and the caller here is the doors.
+test "a retirement can't be undone, redone, backdated or put in another's name" {
+  rule = "a retirement has its caller's name and its time, and is never altered"
+  proper = retired("feed:doors", now)
+  expect broken_by(state => state.feed_register.put("feed:doors", proper)) is none
+  for (id, feed) in [
+    ("feed:fax", RegisteredFeed {}),
+    ("feed:fax", proper),
+    ("feed:doors", retired("feed:doors", earlier)),
+    ("feed:doors", retired("officer:mori", now)),
+  ] {
+    expect broken_by(state => state.feed_register.put(id, feed)) == rule
+  }
 }

@@ -137,7 +137,9 @@ pub PaymentIndexes is store.Indexes<(Text, Text), Payment> {
 
 pub data ListedDay { is_working: Bool, note: Label }
 
-pub data RegisteredFeed {}
+// An officer's word that absences needn't wait for a feed any more.
+pub data Retirement { at: Moment, by: Text, reason: Label }
+pub data RegisteredFeed { retired: Retirement? = none }
 
 pub type State {
   pub calendar: store.Table<Date, ListedDay> = store.Table(),
@@ -214,6 +216,11 @@ pub State is saved_state.Stored {
       evidence.is_vouched_properly(before, after, tx.user_id, tx.now),
     )
     proved require vouched
+    retired = tx.keeps_rule(
+      "a retirement has its caller's name and its time, and is never altered",
+      evidence.is_retired_properly(before, after, tx.user_id, tx.now),
+    )
+    proved require retired
 
     // Only the tests that break a rule on purpose skip the proof, as package.stet ensures.
     if not tx.skips_proof {

@@ -5,7 +5,8 @@ import server/request_search
 import server/scenarios
 import ./office {
   approve, auditor, bring_back, by_token, enter_payment, hire, holders, officer, open_account,
-  put_day, record, report, send_away, sign_in, try_sending_away, with_server,
+  put_day, record, report, restart_with, send_away, sign_in, try_retiring, try_sending_away,
+  with_server,
 }
 
 with scenarios
@@ -68,14 +69,24 @@ fn set_up_desk(name: Str) -> Customer {
   _ = enter_payment(entering, name)
   _ = put_day("2027-03-22", is_working: false)
   _ = report([record(name, enterer, "2027-03-01T12:00:00+09:00", name)])
+  _ = auditor().get("/feeds")
+  _ = try_retiring("fax")
   _ = bring_back(send_away(enterer))
   _ = send_away(spare)
   Customer { people: [officer(), entering, checking, by_token("doors"), auditor()] }
 }
 
+fn with_dropped_feeds(scene: fn()) {
+  with_server(() => {
+    restart_with(["doors", "fax", "telex"])
+    restart_with(["doors"])
+    scene()
+  })
+}
+
 test "no sequence of requests breaks a rule, panics or gets a 500" (seed: request_search.Seed) {
   set_time_limit(5m)
-  request_search.run(with_server, seed, set_up_desk)
+  request_search.run(with_dropped_feeds, seed, set_up_desk)
 }
 
 // Each code is a prefix of the next, so their rows are neighbors in an index.

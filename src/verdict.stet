@@ -11,9 +11,10 @@ pub Verdict is Json
 
 pub data Finding {
   verdict: Verdict,
-  working_days: Int,    // since the latest action
-  restarted_on: Date?,  // the day of that action
-  completed_on: Date?,  // the day on which the count first reached what's required
+  working_days: Int,          // since the latest action
+  restarted_on: Date?,        // the day of that action
+  completed_on: Date?,        // the day on which the count first reached what's required
+  missing_feeds: List<Text>,  // those that haven't vouched for that day
 }
 
 pub fn judge(state: State, absence: Absence, now: Moment) -> Finding {
@@ -38,7 +39,8 @@ fn weigh(state: State, absence: Absence, actions: [Moment], now: Moment) -> Find
   spec span = Span { from: absence.started_at, until: absence.returned_at else now }
   spec all = date_in_japan(span.from).through(date_in_japan(span.until))
 
-  // It counts exactly if it has two clear weeks, and every feed has vouched for them.
+  // It counts exactly if it has two clear weeks, and every feed that isn't retired has vouched for
+  // them.
   claim (result.verdict is :counted) == any last, date in all {
     is_complete_on(state, span, actions, all, last) and is_vouched_for(state, date)
   }
@@ -68,6 +70,11 @@ fn weigh(state: State, absence: Absence, actions: [Moment], now: Moment) -> Find
     == (result.completed_on is none and absence.returned_at is none)
   claim (result.verdict is :did_not_count)
     == (result.completed_on is none and absence.returned_at is not none)
+
+  claim every id: Text {
+    result.missing_feeds.has(id)
+      == (result.completed_on is some(date) and is_missing(state, absence, id, date))
+  }
 
   away = Span { from: absence.started_at, until: absence.returned_at else now }
   dates = japan.date(away.from).through(japan.date(away.until))
@@ -102,7 +109,8 @@ fn weigh(state: State, absence: Absence, actions: [Moment], now: Moment) -> Find
   }
 
   restarted_on = if tally.counting_from > 0 { dates[tally.counting_from - 1] } else { none }
-  Finding { verdict, working_days: tally.count, restarted_on, completed_on }
+  missing_feeds = completed_on.map(date => feeds_missing(state, absence, date)) else []
+  Finding { verdict, working_days: tally.count, restarted_on, completed_on, missing_feeds }
 }
 
 data Span { from: Moment, until: Moment }
@@ -121,9 +129,29 @@ fn classify(state: State, away: Span, action_dates: Set<Date>, date: Date) -> Da
 fn has_every_record(state: State, through: Date) -> Bool {
   claim result == is_vouched_for(state, through)
 
-  state.feed_register.all().keys().all(feed => {
-    state.feeds.get(feed) is some(sent) and sent >= japan.end_of(through)
+  state.feed_register.all().all(row => {
+    row.value().retired is not none or has_sent_all(state, row.key(), through)
   })
+}
+
+// The feeds that an absence is waiting for, and those that it would be if they hadn't been retired
+// since it began. They're in order, as the register is.
+fn feeds_missing(state: State, absence: Absence, through: Date) -> List<Text> {
+  claim every id: Text { result.has(id) == is_missing(state, absence, id, through) }
+
+  state.feed_register.all().keys().filter(id => {
+    if state.feed_register.get(id)?.retired is some(retired) and retired.at < absence.started_at {
+      return false
+    }
+
+    not has_sent_all(state, id, through)
+  })
+}
+
+fn has_sent_all(state: State, feed: Str, through: Date) -> Bool {
+  claim result == has_vouched(state, feed, through)
+
+  state.feeds.get(feed) is some(sent) and sent >= japan.end_of(through)
 }
 
 // Whether two clear weeks end on `dates[last]`.
@@ -159,11 +187,21 @@ spec fn is_whole_working_day(state: State, away: Span, date: Date) -> Bool {
 }
 
 spec fn is_vouched_for(state: State, date: Date) -> Bool {
-  every feed: Text {
-    if state.feed_register.row(feed) is not none {
-      state.feeds.row(feed) is some(sent) and sent.micros() >= midnight_micros(date, 1)
+  every id: Text {
+    if state.feed_register.row(id) is some(feed) and feed.retired is none {
+      has_vouched(state, id, date)
     }
   }
+}
+
+spec fn is_missing(state: State, absence: Absence, id: Str, date: Date) -> Bool {
+  state.feed_register.row(id) is some(feed)
+    and not has_vouched(state, id, date)
+    and not (feed.retired is some(retired) and retired.at < absence.started_at)
+}
+
+spec fn has_vouched(state: State, feed: Str, date: Date) -> Bool {
+  state.feeds.row(feed) is some(sent) and sent.micros() >= midnight_micros(date, 1)
 }
 
 proof fn days_match(state: State, away: Span, actions: [Moment], dates: [Date], days: [Day]) {
