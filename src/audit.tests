@@ -133,3 +133,44 @@ test "a clerk who is hired again owes nothing for a year that they spent elsewhe
     expect owing(2027).has("abe") and owing(2028) == ["ito", "sato"] and owing(2029).has("abe")
   })
 }
+
+test "a long absence clears each later year that holds ten of its working days" {
+  office.with_four_clerks(() => {
+    office.go_to("2027-11-01")
+    absence = send_away("sato")
+    office.go_to("2029-01-09")
+    _ = bring_back(absence)
+    vouch("2029-01-09T00:00:00+09:00")
+    expect auditor().get(absence).text_at("completed_on") == "2027-11-15"
+    expect [2027, 2028, 2029].filter(year => owing(year).has("sato")) == [2029]
+  })
+}
+
+// The tenth working day of 2028 is January 14.
+table LongLeave   | back_on: Str | is_seen: Bool | mail_through: Str | owes_2028: Bool {
+  a_day_short     | "2028-01-14" | false         | "2028-01-17"      | true
+  long_enough     | "2028-01-15" | false         | "2028-01-17"      | false
+  broken          | "2028-01-15" | true          | "2028-01-17"      | true
+  not_vouched_for | "2028-01-15" | false         | "2028-01-14"      | true
+}
+
+test "a later year needs ten whole days of its own, with no action, that the feeds vouch for" {
+  leave = each(LongLeave.all)
+  office.with_four_clerks(() => {
+    office.go_to("2027-11-01")
+    absence = send_away("sato")
+    office.go_to(leave.back_on)
+    _ = bring_back(absence)
+    office.go_to("2028-01-18")
+    records: List<office.Record> = if leave.is_seen {
+      [record("1", "sato", "2028-01-05T09:00:00+09:00")]
+    } else {
+      []
+    }
+
+    expect report(records, "doors", "2028-01-17T09:00:00+09:00").status() == 200
+    expect report([], "mail", "{leave.mail_through}T09:00:00+09:00").status() == 200
+    expect auditor().get(absence).text_at("verdict") == "counted"
+    expect not owing(2027).has("sato") and owing(2028).has("sato") == leave.owes_2028
+  })
+}
