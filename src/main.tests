@@ -12,6 +12,7 @@ type BookId = a | b | c
 type Skill = yen | fx
 type Feed = doors | mail | ledger  // The ledger has no token at first, and the doors always have.
 type Days = Int where 1 <= it <= 20
+type ManyDays = Int where 1 <= it <= 366
 type Hours = Int where 0 <= it < 24
 data Ago { days: Int, hours: Hours } where 0 <= days <= 20
 type DaysFromToday = Int where -15 <= it <= 15
@@ -30,6 +31,7 @@ type Step =
   | list_day(DaysFromToday, Bool)
   | pass(Days, Hours)
   | pass_months
+  | pass_days(ManyDays)
   | crash
   | restart(has_mail: Bool, has_ledger: Bool)
   | retire(Feed)
@@ -207,6 +209,7 @@ fn Run.apply(edit self, step: Step) {
     :list_day(offset, is_working) => @list_day(offset, is_working)
     :pass(days, hours) => @pass(days * day + hours * hour)
     :pass_months => @pass(150 * day)
+    :pass_days(days) => @pass(days * day)
     :crash => {
       kill()
       start([])
@@ -352,6 +355,45 @@ fn FeedStep.in_full(self) -> List<Step> {
     :retire(feed) => [:retire(feed)]
     :vouch(feed) => [:vouch(feed, Ago { days: 0, hours: 0 })]
     :take_two_weeks => [:leave_or_return(:endo), :pass(16, 0), :leave_or_return(:endo)]
+  }
+}
+
+type LeaveStep =
+  | pass(Days)
+  | pass_a_year
+  | seen(Ago)
+  | close(DaysFromToday)
+  | vouch(Feed, Ago)
+  | drop_mail
+  | leave_or_return
+
+type LeaveSteps = List<LeaveStep> where 4 <= it.size <= 12
+type DayInDecember = Int where 1 <= it <= 31
+
+test "the server agrees with the model as an absence runs into later years" (
+  leaves_on: DayInDecember,
+  drawn: LeaveSteps,
+) with scenarios {
+  set_time_limit(5m)
+  to_new_year: List<Step> = [
+    :pass_days(274 + leaves_on),
+    :leave_or_return(:sato),
+    :pass_days(32 - leaves_on),
+    :feeds_catch_up,
+  ]
+
+  run_history(to_new_year + drawn.flat_map(step => step.in_full()))
+}
+
+fn LeaveStep.in_full(self) -> List<Step> {
+  match self {
+    :pass(days) => [:pass(days, 0)]
+    :pass_a_year => [:pass_days(355)]
+    :seen(ago) => [:seen(:sato, ago)]
+    :close(offset) => [:list_day(offset, false)]
+    :vouch(feed, ago) => [:vouch(feed, ago)]
+    :drop_mail => [:restart(has_mail: false, has_ledger: false), :retire(:mail)]
+    :leave_or_return => [:leave_or_return(:sato)]
   }
 }
 

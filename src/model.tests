@@ -136,10 +136,14 @@ pub data Outcome {
   missing: List<Text>,
 }
 
-pub fn Model.outcome(self, trip: Trip) -> Outcome {
-  action_days = @deeds
+fn Model.action_days(self, trip: Trip) -> List<Int> {
+  @deeds
     .filter(deed => deed.clerk == trip.clerk and trip.from <= deed.at < (trip.until else @now + 1))
     .map(deed => deed.at / day)
+}
+
+pub fn Model.outcome(self, trip: Trip) -> Outcome {
+  action_days = @action_days(trip)
   (first_day, last_day) = (trip.from / day, (trip.until else @now) / day)
   var count = 0, completed_on: Int? = none
   for number in first_day..=last_day {
@@ -173,9 +177,25 @@ fn Model.has_vouched(self, feed: Str, number: Int) -> Bool {
 }
 
 pub fn Model.owes_absence(self, clerk: Str, year: Int) -> Bool {
-  @payroll.has((clerk, year)) and not @trips.any(trip => {
-    if trip.clerk != clerk { return false }
-    Outcome { verdict, completed_on, .. } = @outcome(trip)
-    verdict == "counted" and completed_on is some(number) and date_of(number).year == year
-  })
+  @payroll.has((clerk, year))
+    and not @trips.any(trip => trip.clerk == clerk and @clears(trip, year))
+}
+
+fn Model.clears(self, trip: Trip, year: Int) -> Bool {
+  Outcome { verdict, completed_on, .. } = @outcome(trip)
+  first_year = date_of(completed_on else return false).year
+  if year <= first_year { return year == first_year and verdict == "counted" }
+
+  action_days = @action_days(trip)
+  var count = 0
+  for number in trip.from / day + 1..(trip.until else @now) / day {
+    if date_of(number).year != year { continue }
+    if @is_working_day(number) { count += 1 }
+    if action_days.has(number) { count = 0 }
+    if count == 10 {
+      return @feeds().all(feed => @retired.has(feed) or @has_vouched(feed, number))
+    }
+  }
+
+  false
 }
