@@ -22,9 +22,6 @@ The spec is silent on these. Each has the answer that the service gives today.
 - **Is taking over a borrowed right cover for the stand-in too?** No, only for its owner. So if Abe has
   covered for Doi, and goes away while holding Sato's right, Doi may be given it. Forbidding that
   would refuse more absences in a small office.
-- **Which years does an absence clear?** Only that of its tenth day. So nine days in December and one
-  in January clear the new year, and a clerk who stays away for all of the next year still owes it.
-  The alternative is to ask for ten days inside each year.
 - **Does an absence run on after its clerk leaves the firm?** Yes, until an officer ends it, and it can
   count. The alternative is to end it on the day that they leave.
 
@@ -43,6 +40,8 @@ The spec is silent on these. Each has the answer that the service gives today.
 9. Nothing that a clerk or a feed piles up can stop a right from being moved.
 10. No change of settings alone makes an absence count. A retirement is never removed or altered, and
     auditors can see which absences it let through.
+11. A year is cleared for a clerk only by ten working days in a row with no action, whose tenth falls
+    in that year.
 
 ## Other rules
 **Stand-ins**
@@ -63,6 +62,9 @@ The spec is silent on these. Each has the answer that the service gives today.
 - An action on a closed day restarts the count too.
 - No holidays are built in, so officers list them. A day that's over can be closed, but not opened.
 - A verdict is never final. A late record or closure can undo it, and a new feed has to vouch for it.
+- An absence clears the year of its tenth day, so nine days in December and one in January clear the
+  new year. It also clears each later year that holds ten of its working days in a row, wholly inside
+  that year and with no action, once the feeds have vouched to the end of those ten.
 - A clerk owes an absence for each year in which they were with the firm, however briefly. One
   who was hired again before gaps were recorded also owes the years in between.
 - A batch is refused whole if a record names an unknown clerk, is in the future or reuses an id for

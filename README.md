@@ -72,7 +72,7 @@ A `?` marks a field that may be left out. Officers and auditors may also call ev
 | `POST /accounts/:id/payments/:payment_id/check` | its checker or stand-in | `is_approved` |
 | `GET /accounts/:id/payments` | either holder | All of them, or `?unchecked=true` |
 | `GET /audit/:year/accounts` | | The accounts that no fresh eyes have handled, and why |
-| `GET /audit/:year/clerks` | | The clerks with no absence that counted |
+| `GET /audit/:year/clerks` | | The clerks whom no absence has cleared for that year |
 | `GET /healthz` | anyone | Whether it's up |
 
 A verdict is `in_progress`, `awaiting_records`, `counted` or `did_not_count`. An absence that's long

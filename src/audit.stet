@@ -58,7 +58,7 @@ fn unseen(state: State, id: Str, account: Account, year: Year) -> UnseenAccount?
 
 data OwingClerk is Json { id: Text, name: Text, has_left: Bool, is_away: Bool }
 
-// The clerks who worked here in that year, and have no absence that counted for it.
+// The clerks who worked here in that year, and have no absence that cleared it.
 fn list_clerks(_: Overseer, request: Request, year: Year, wanted: Wanted) -> Page<OwingClerk> {
   now = Clock.now()
   database.read(request, state => {
@@ -83,8 +83,8 @@ fn was_employed(clerk: Clerk, year: Year) -> Bool {
 }
 
 fn has_stayed_away(state: State, clerk: Str, year: Year, now: Moment) -> Bool {
-  state.absences.all_with_key(it => it.clerk, clerk).values().any(absence => {
-    finding = verdict.judge(state, absence, now)
-    finding.verdict is :counted and finding.completed_on?.year == year
-  })
+  state.absences
+    .all_with_key(it => it.clerk, clerk)
+    .values()
+    .any(absence => { verdict.clears(state, absence, year, now) })
 }

@@ -32,6 +32,12 @@ pub fn tally(days: [Day]) -> Tally {
     stretch.first < stretch.end <= days.size and is_two_weeks_away(days[stretch.first..stretch.end])
   }
 
+  // The stretch ends on its tenth working day.
+  claim if result.completed is some(stretch) {
+    days[stretch.end - 1] is :quiet
+      and days[stretch.first..stretch.end].count(day => day is :quiet) == 10
+  }
+
   // Nobody who has stayed away for long enough is kept away for a day more.
   claim every end in 0..=days.size {
     every first in 0..end {
@@ -46,6 +52,7 @@ pub fn tally(days: [Day]) -> Tally {
     invariant counting_from <= at and (counting_from == 0 or days[counting_from - 1] is :action)
     invariant count == days[counting_from..at].count(earlier => earlier is :quiet)
     invariant if completed is some(stretch) { stretch.end <= at }
+    invariant completed is not none or count < required_days
 
     match day {
       :quiet => count += 1

@@ -1,8 +1,8 @@
 // Decides whether an absence counted. Nothing here is stored, so a record or a closure that arrives
 // late changes the answer.
 import json { Json }
-import time { Date }
-import ./count { Day }
+import time { Date, Year }
+import ./count { Day, Tally }
 import ./japan { date_in_japan, midnight_micros }
 import ./state { Absence, State }
 
@@ -19,6 +19,11 @@ pub data Finding {
 
 pub fn judge(state: State, absence: Absence, now: Moment) -> Finding {
   weigh(state, absence, first_action_of_each_day(state, absence, now), now)
+}
+
+// Whether the absence takes its clerk off that year's list.
+pub fn clears(state: State, absence: Absence, year: Year, now: Moment) -> Bool {
+  weigh_for_year(state, absence, first_action_of_each_day(state, absence, now), year, now)
 }
 
 // A proof can't know that an index on disk misses no row, so this part is only tested. Keep every
@@ -45,13 +50,10 @@ fn weigh(state: State, absence: Absence, actions: [Moment], now: Moment) -> Find
     is_complete_on(state, span, actions, all, last) and is_vouched_for(state, date)
   }
 
-  // The day that it's completed on, which says what year it's for, is the first that will do.
+  // The day that it's completed on, which says what year it clears first, is the first that will
+  // do.
   claim match result.completed_on {
-    some(date) => any last in 0..all.size {
-      all[last] == date
-        and is_complete_on(state, span, actions, all, last)
-        and every earlier in 0..last { not is_complete_on(state, span, actions, all, earlier) }
-    }
+    some(date) => is_first_complete_on(state, span, actions, all, date)
     none => every last in 0..all.size { not is_complete_on(state, span, actions, all, last) }
   }
 
@@ -78,28 +80,8 @@ fn weigh(state: State, absence: Absence, actions: [Moment], now: Moment) -> Find
 
   away = Span { from: absence.started_at, until: absence.returned_at else now }
   dates = japan.date(away.from).through(japan.date(away.until))
-  action_dates = Set.of(actions.map(at => japan.date(at)))
-  days = dates.map(date => classify(state, away, action_dates, date))
   prove dates == all
-  prove every date: Date { action_dates.has(date) == has_action(actions, date) }
-  prove every end in 0..=dates.size {
-    every first in 0..=end {
-      is_two_clear_weeks(state, span, actions, dates[first..end])
-        == count.is_two_weeks_away(days[first..end])
-    }
-  } by {
-    days_match(state, span, actions, dates[first..end], days[first..end])
-  }
-
-  tally = count.tally(days)
-  prove if tally.completed is some(stretch) {
-    is_complete_on(state, span, actions, all, stretch.end - 1)
-      and every earlier in 0..stretch.end - 1 {
-        not is_complete_on(state, span, actions, all, earlier)
-      }
-  }
-
-  proof days_match(state, span, actions, dates[tally.counting_from..], days[tally.counting_from..])
+  tally = count_days(state, away, actions, dates)
   completed_on = tally.completed.map(stretch => dates[stretch.end - 1])
   verdict: Verdict = match completed_on {
     some(date) if has_every_record(state, date) => :counted
@@ -113,7 +95,111 @@ fn weigh(state: State, absence: Absence, actions: [Moment], now: Moment) -> Find
   Finding { verdict, working_days: tally.count, restarted_on, completed_on, missing_feeds }
 }
 
+fn weigh_for_year(
+  state: State,
+  absence: Absence,
+  actions: [Moment],
+  year: Year,
+  now: Moment,
+) -> Bool {
+  spec span = Span { from: absence.started_at, until: absence.returned_at else now }
+  spec all = date_in_japan(span.from).through(date_in_japan(span.until))
+  spec whole_year = Date { year, month: 1, day: 1 }.through(Date { year, month: 12, day: 31 })
+
+  // It clears the year that it's completed in, and each later one with two clear weeks of its own.
+  claim result == any completed_on: Date {
+    is_first_complete_on(state, span, actions, all, completed_on)
+      and if year <= completed_on.year {
+        year == completed_on.year and is_vouched_for(state, completed_on)
+      } else {
+        any last, date in whole_year {
+          is_complete_on(state, span, actions, whole_year, last) and is_vouched_for(state, date)
+        }
+      }
+  }
+
+  // Nobody is let off a year without ten clear working days in a row whose tenth is in it.
+  claim if result {
+    any tenth: Date {
+      tenth.year == year and is_tenth_clear_day(state, span, actions, tenth)
+    }
+  }
+
+  away = Span { from: absence.started_at, until: absence.returned_at else now }
+  dates = japan.date(away.from).through(japan.date(away.until))
+  prove dates == all
+  completed_on = tenth_day(state, away, actions, dates) else return false
+  if year <= completed_on.year {
+    return year == completed_on.year and has_every_record(state, completed_on)
+  }
+
+  // Most absences are over long before, so this saves counting a whole year for each of them.
+  (new_year, year_end) = (Date { year, month: 1, day: 1 }, Date { year, month: 12, day: 31 })
+  if away.until < japan.start_of(new_year) {
+    prove every date in whole_year { not is_whole_working_day(state, away, date) }
+    return false
+  }
+
+  tenth_day(state, away, actions, new_year.through(year_end)) is some(tenth)
+    and has_every_record(state, tenth)
+}
+
 data Span { from: Moment, until: Moment }
+
+fn tenth_day(state: State, away: Span, actions: [Moment], dates: [Date]) -> Date? {
+  proved require every at, date in dates { time.epoch_day(date) == time.epoch_day(dates[0]) + at }
+  claim match result {
+    some(date) => is_first_complete_on(state, away, actions, dates, date)
+      and is_tenth_clear_day(state, away, actions, date)
+    none => every last in 0..dates.size { not is_complete_on(state, away, actions, dates, last) }
+  }
+
+  stretch = try count_days(state, away, actions, dates).completed
+  prove dates[stretch.first].through(dates[stretch.end - 1]) == dates[stretch.first..stretch.end]
+  dates[stretch.end - 1]
+}
+
+fn count_days(state: State, away: Span, actions: [Moment], dates: [Date]) -> Tally {
+  claim match result.completed {
+    some(stretch) => stretch.first < stretch.end <= dates.size
+      and is_ten_clear_days(state, away, actions, dates[stretch.first..stretch.end])
+      and is_complete_on(state, away, actions, dates, stretch.end - 1)
+      and every earlier in 0..stretch.end - 1 {
+        not is_complete_on(state, away, actions, dates, earlier)
+      }
+    none => every last in 0..dates.size { not is_complete_on(state, away, actions, dates, last) }
+  }
+
+  spec from = result.counting_from
+  claim from <= dates.size
+    and result.count == dates[from..].count(date => is_whole_working_day(state, away, date))
+    and every date in dates[from..] { not has_action(actions, date) }
+    and (from == 0 or has_action(actions, dates[from - 1]))
+
+  action_dates = Set.of(actions.map(at => japan.date(at)))
+  days = dates.map(date => classify(state, away, action_dates, date))
+  prove every date: Date { action_dates.has(date) == has_action(actions, date) }
+  prove every end in 0..=dates.size {
+    every first in 0..=end {
+      is_two_clear_weeks(state, away, actions, dates[first..end])
+        == count.is_two_weeks_away(days[first..end])
+    }
+  } by {
+    days_match(state, away, actions, dates[first..end], days[first..end])
+  }
+
+  tally = count.tally(days)
+  spec found = tally.completed else count.Stretch { first: 0, end: 0 }
+  proof days_match(
+    state,
+    away,
+    actions,
+    dates[found.first..found.end],
+    days[found.first..found.end],
+  )
+  proof days_match(state, away, actions, dates[tally.counting_from..], days[tally.counting_from..])
+  tally
+}
 
 fn classify(state: State, away: Span, action_dates: Set<Date>, date: Date) -> Day {
   claim (result is :action) == action_dates.has(date)
@@ -152,6 +238,34 @@ fn has_sent_all(state: State, feed: Str, through: Date) -> Bool {
   claim result == has_vouched(state, feed, through)
 
   state.feeds.get(feed) is some(sent) and sent >= japan.end_of(through)
+}
+
+spec fn is_first_complete_on(
+  state: State,
+  away: Span,
+  actions: [Moment],
+  dates: [Date],
+  date: Date,
+) -> Bool {
+  any last in 0..dates.size {
+    dates[last] == date
+      and is_complete_on(state, away, actions, dates, last)
+      and every earlier in 0..last { not is_complete_on(state, away, actions, dates, earlier) }
+  }
+}
+
+spec fn is_tenth_clear_day(state: State, away: Span, actions: [Moment], tenth: Date) -> Bool {
+  any first: Date {
+    is_ten_clear_days(state, away, actions, first.through(tenth))
+  }
+}
+
+// Whether they have no action, and just ten working days, of which the last date is one.
+spec fn is_ten_clear_days(state: State, away: Span, actions: [Moment], dates: [Date]) -> Bool {
+  dates.count(date => is_whole_working_day(state, away, date)) == 10
+    and dates.last() is some(last)
+    and is_whole_working_day(state, away, last)
+    and every date in dates { not has_action(actions, date) }
 }
 
 // Whether two clear weeks end on `dates[last]`.
