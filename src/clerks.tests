@@ -62,3 +62,17 @@ test "an absent clerk has no rights, and a stand-in's say whose they are" {
     expect doors.get("/clerks/sato/rights").json_at("items.0.borrowed_from") == "null"
   })
 }
+
+test "leaving the firm ends an absence, however short it is" {
+  office.with_four_clerks(() => {
+    absence = send_away("doi")
+    office.go_to("2027-03-04")
+    expect put_clerk("doi", has_left: true).json_at("is_away") == "false"
+
+    office.go_to("2027-03-16")
+    office.vouch("2027-03-16T00:00:00+09:00")
+    expect office.progress(absence) == "did_not_count 2" and office.owing(2027).has("doi")
+    expect auditor().get(absence).text_at("returned_at").starts_with("2027-03-04T00:00:")
+    expect put_clerk("doi").json_at("is_away") == "false"
+  })
+}
