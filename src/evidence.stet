@@ -50,6 +50,20 @@ fn has_true_gaps(was: Clerk?, clerk: Clerk, now: Moment) -> Bool {
   }
 }
 
+// Days after a clerk has left the firm mustn't count. Older data may have an absence that has
+// already outlasted its clerk, and that's left for an officer to end.
+pub fn keeps_no_leaver_away(before: State, after: State) -> Bool {
+  after.clerks.all_changes(before.clerks, (id, was, row) => {
+    was?.left_at is not none
+      or row?.left_at is none
+      or after.absences.count_by(it => it.away, id) == 0
+  })
+    and after.absences.all_changes(before.absences, (_, _, row) => {
+      row is some(absence)
+        and (absence.returned_at is not none or after.clerks.get(absence.clerk)?.left_at is none)
+    })
+}
+
 // A missing right would make a former owner look like fresh eyes.
 pub fn keeps_ended_rights(before: State, after: State, now: Moment) -> Bool {
   after.accounts.all_changes(before.accounts, (id, was, row) => {

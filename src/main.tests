@@ -96,6 +96,7 @@ fn Run.resign(edit self, clerk: Str) {
   person = @model.people.get(clerk) else return
   var proposed = copy @model
   proposed.people[clerk] = Person { ..person, has_left: true }
+  if @model.open_trip(clerk) is some(trip) { proposed.trips[trip].until = @model.now }
   @settle(proposed, office.put_clerk(clerk, person.skills, has_left: true))
 }
 

@@ -2,6 +2,7 @@
 // one.
 import time { Date }
 import server/saved_state
+import ./evidence
 import ./rights { Terms }
 import ./state {
   Absence, Action, Clerk, Decision, Gap, ListedDay, PastRight, RegisteredFeed, Retirement,
@@ -153,6 +154,27 @@ fn may_become(was: Clerk, clerk: Clerk) -> Bool {
   after.clerks.put("doi", clerk)
   saved_state.run_rules(before, after, edit tx)
   tx.broken_rule is none
+}
+
+test "nobody who leaves the firm stays away, or is sent away" {
+  rule = "no absence runs on after its clerk leaves the firm"
+  expect broken_by(state => _ = state.clerks.update("sato", sato => sato.left_at = now)) == rule
+  expect broken_by(state => {
+    _ = state.clerks.update("doi", doi => doi.left_at = now)
+    state.absences.put("second", Absence { clerk: "doi", started_at: now })
+  }) == rule
+
+  var before = State {}
+  before.clerks.put("doi", Clerk {
+    name: "Doi",
+    qualifications: [],
+    joined_at: earlier,
+    left_at: earlier,
+  })
+
+  var after = copy before
+  after.absences.put("first", Absence { clerk: "doi", started_at: now })
+  expect not evidence.keeps_no_leaver_away(before, after)
 }
 
 test "a right that ends goes into the history, and nothing else does" {

@@ -197,6 +197,11 @@ pub State is saved_state.Stored {
       evidence.has_true_dates(before, after, tx.now),
     )
     proved require true_dates
+    no_leaver_away = tx.keeps_rule(
+      "no absence runs on after its clerk leaves the firm",
+      evidence.keeps_no_leaver_away(before, after),
+    )
+    proved require no_leaver_away
     in_history = tx.keeps_rule(
       "a right that ends goes into its account's history",
       evidence.keeps_ended_rights(before, after, tx.now),
