@@ -22,8 +22,6 @@ The spec is silent on these. Each has the answer that the service gives today.
 - **Is taking over a borrowed right cover for the stand-in too?** No, only for its owner. So if Abe has
   covered for Doi, and goes away while holding Sato's right, Doi may be given it. Forbidding that
   would refuse more absences in a small office.
-- **Does an absence run on after its clerk leaves the firm?** Yes, until an officer ends it, and it can
-  count. The alternative is to end it on the day that they leave.
 
 ## What must always hold
 1. A clerk who is away can do nothing on any account, and each of their duties is with a qualified
@@ -42,6 +40,8 @@ The spec is silent on these. Each has the answer that the service gives today.
     auditors can see which absences it let through.
 11. A year is cleared for a clerk only by ten working days in a row with no action, whose tenth falls
     in that year.
+12. An absence ends at the moment that its clerk is recorded as having left the firm, however short it
+    is. One that older data has running for a past leaver goes on until an officer ends it.
 
 ## Other rules
 **Stand-ins**

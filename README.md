@@ -52,7 +52,7 @@ A `?` marks a field that may be left out. Officers and auditors may also call ev
 
 | Route | Who | What it takes or does |
 |-|-|-|
-| `PUT /clerks/:id` | officer | `name`, `qualifications`, `has_left?` |
+| `PUT /clerks/:id` | officer | `name`, `qualifications`, `has_left?`. Leaving ends their absence |
 | `POST`, `DELETE /clerks/:id/key` | officer | Issues or revokes the clerk's bearer token |
 | `GET /clerks` | | The register, with who is away |
 | `GET /clerks/:id/rights` | feed, that clerk | The rights that they hold now |

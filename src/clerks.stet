@@ -9,7 +9,7 @@ import ./access { Officer, Overseer, RightsReader }
 import ./fields { Code, Label }
 import ./paging { Page, Wanted }
 import ./rights
-import ./state { Clerk, Duty, Gap, State, database }
+import ./state { Absence, Clerk, Duty, Gap, State, database }
 
 pub fn add_routes(edit router: http.Router<Text>) {
   router.read("GET /clerks", list)
@@ -43,24 +43,34 @@ fn list(_: Overseer, request: Request, wanted: Wanted) -> Page<ClerkView> {
 
 fn put(officer: Officer, request: Request, id: Code, form: ClerkForm) -> Response {
   database.write(request, officer.by, (state, tx) => {
-    ClerkForm { name, qualifications, has_left } = form
-    var clerk = state.clerks.get(id) else Clerk { name, qualifications, joined_at: tx.now }
-    clerk.name = name
-    clerk.qualifications = qualifications
-    match (has_left, clerk.left_at) {
-      (some(true), none) => clerk.left_at = tx.now
-      (some(false), some(left_at)) => {
-        clerk.gaps.push(Gap { left_at, rehired_at: tx.now })
-        clerk.left_at = none
-      }
-      else => {}
-    }
-
-    state.clerks.put(id, clerk)
-    if clerk.has_left() { state.key_hashes.remove(id) }
-    rights.settle(edit state, id, tx.now)
+    clerk = save(edit state, id, form, tx.now)
     http.json_of(200, view(state, id, clerk))
   })
+}
+
+fn save(edit state: State, id: Str, form: ClerkForm, now: Moment) -> Clerk {
+  ClerkForm { name, qualifications, has_left } = form
+  var clerk = state.clerks.get(id) else Clerk { name, qualifications, joined_at: now }
+  clerk.name = name
+  clerk.qualifications = qualifications
+  match (has_left, clerk.left_at) {
+    (some(true), none) => {
+      clerk.left_at = now
+      if state.absences.find(it => it.away, id) is some((absence_id, absence)) {
+        state.absences.put(absence_id, Absence { ..absence, returned_at: now })
+      }
+    }
+    (some(false), some(left_at)) => {
+      clerk.gaps.push(Gap { left_at, rehired_at: now })
+      clerk.left_at = none
+    }
+    else => {}
+  }
+
+  state.clerks.put(id, clerk)
+  if clerk.has_left() { state.key_hashes.remove(id) }
+  rights.settle(edit state, id, now)
+  clerk
 }
 
 // A new key replaces the clerk's old one.

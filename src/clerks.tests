@@ -1,4 +1,5 @@
 import server/scenarios
+import ./evidence
 import ./office {
   auditor, bring_back, by_token, hire, officer, open_account, put_clerk, refusal, send_away,
   sign_in, with_server,
@@ -75,4 +76,24 @@ test "leaving the firm ends an absence, however short it is" {
     expect auditor().get(absence).text_at("returned_at").starts_with("2027-03-04T00:00:")
     expect put_clerk("doi").json_at("is_away") == "false"
   })
+}
+
+test "an absent clerk who still has an account can't leave, and stays away" {
+  office.with_four_clerks(() => {
+    absence = send_away("sato")
+    expect refusal(put_clerk("sato", has_left: true)) == "409 not_qualified"
+    expect office.progress(absence) == "in_progress 0" and office.holders("acme") == "abe ito"
+  })
+}
+
+test "in older data, an absence that has outlasted its clerk waits for an officer" {
+  var state = State {}
+  (then, now) = (Moment.epoch(), Moment.epoch() + 48h)
+  state.clerks.put("doi", Clerk { name: "Doi", qualifications: [], joined_at: then, left_at: then })
+  state.absences.put("first", Absence { clerk: "doi", started_at: then })
+  before = copy state
+
+  has_left: Bool? = each(none, some(true), some(false))
+  _ = save(edit state, "doi", ClerkForm { name: "Dōi", qualifications: [], has_left }, now)
+  expect state.is_away("doi") and evidence.keeps_no_leaver_away(before, state)
 }
