@@ -81,6 +81,24 @@ test "an account's former clerk isn't fresh eyes for a year" {
   })
 }
 
+test "an account goes to someone new before its former owner" {
+  (has_doi, is_away_first) = (each(true, false), each(false, true))
+  with_server(() => {
+    hire(["abe", "ito", "sato"])
+    if has_doi { hire(["doi"]) }
+    open_account("acme", "abe", "ito")
+    office.go_to("2027-03-02")
+    if is_away_first { _ = send_away("sato") }
+    open_account("acme", "sato", "ito")
+    if not is_away_first { _ = send_away("sato") }
+
+    stand_in = if has_doi { "doi" } else { "abe" }
+    expect holders("acme") == "{stand_in} ito"
+    _ = enter_payment(sign_in(stand_in), "acme")
+    expect reason(2027) == if has_doi { "not listed" } else { "not_lent_to_fresh_eyes" }
+  })
+}
+
 test "an absence clears its clerk for the year of its tenth day, once the feeds have vouched" {
   with_acme(() => {
     move_clock(day * 300)
