@@ -235,7 +235,7 @@ fn lines(listed: Reply, describe: fn(Str) -> Text) -> List<Text> {
 fn Run.check_holders(edit self) {
   for id, book in copy @model.books {
     holders = office.holders(id).split(' ').map(clerk => "{clerk}")
-    expect @model.allows(book, holders)
+    expect @model.allows(book, holders) and not @model.has_better_holders(id, book, holders)
     for duty, holder in holders {
       @model.hand_over(Held { book: id, duty, owner: book.owners[duty], holder, from: @model.now })
     }
@@ -396,6 +396,27 @@ fn LeaveStep.in_full(self) -> List<Step> {
     :drop_mail => [:restart(has_mail: false, has_ledger: false), :retire(:mail)]
     :leave_or_return => [:leave_or_return(:sato)]
   }
+}
+
+// The account is given to two clerks, who may then go away or come back, and so may anyone else.
+data Round { enterer: Who, checker: Who, moves: (Bool, Bool), other: Who?, is_long: Bool }
+  where enterer != checker
+
+type Rounds = List<Round> where 4 <= it.size <= 8
+
+test "the server agrees with the model as an account changes hands" (rounds: Rounds)
+    with scenarios {
+  set_time_limit(5m)
+  run_history([Step.qualify(:fuji, none)] + rounds.flat_map(round => round.in_full()))
+}
+
+fn Round.in_full(self) -> List<Step> {
+  var steps: List<Step> = [:transfer(:a, @enterer, @checker, :yen)]
+  if @moves.0 { steps.push(:leave_or_return(@enterer)) }
+  if @moves.1 { steps.push(:leave_or_return(@checker)) }
+  if @other is some(who) { steps.push(:leave_or_return(who)) }
+  if @is_long { steps.push(:pass_days(200)) }
+  steps + [:enter(:a, none)]
 }
 
 // Generated histories seldom put these together.

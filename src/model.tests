@@ -101,16 +101,48 @@ pub fn Model.hand_over(edit self, right: Held) {
   @rights.push(right)
 }
 
+fn Model.has_fresh_eyes(self, clerk: Str, book: Str, at: Int) -> Bool {
+  not @rights.any(held => {
+    held.book == book
+      and held.owner == clerk
+      and held.from <= at
+      and (held.until else @now) > at - 365 * day
+  })
+}
+
+// How many of the account's loans these holders would leave where they are, and then how many of
+// its absent owners they would stand in for with fresh eyes.
+fn Model.merit(self, id: Str, book: Book, holders: [Text]) -> (Int, Int) {
+  var kept = 0, fresh = 0
+  for duty, holder in holders {
+    if holder == book.owners[duty] { continue }
+    if @rights.last_where(held => held.book == id and held.duty == duty) is some(last)
+        and last.holder == holder
+        and last.owner != holder {
+      kept += 1
+    }
+
+    if @has_fresh_eyes(holder, id, @now) { fresh += 1 }
+  }
+
+  (kept, fresh)
+}
+
+// Call this before the rights are handed over.
+pub fn Model.has_better_holders(self, id: Str, book: Book, holders: [Text]) -> Bool {
+  (clerks, merit) = (@people.keys(), @merit(id, book, holders))
+  clerks.any(enterer => clerks.any(checker => {
+    @allows(book, [enterer, checker]) and @merit(id, book, [enterer, checker]) > merit
+  }))
+}
+
 // Why the account is on that year's list, if it is.
 pub fn Model.reason(self, book: Str, year: Int) -> Text? {
   if year_of(try @books.get(book)?.opened_at) > year { return none }
-  history = @rights.filter(held => held.book == book)
-  fresh_loans = history.filter(loan => {
-    year_of(loan.from) <= year <= year_of(loan.until else @now) and not history.any(held => {
-      held.owner == loan.holder
-        and held.from <= loan.from
-        and (held.until else @now) > loan.from - 365 * day
-    })
+  fresh_loans = @rights.filter(loan => {
+    loan.book == book
+      and year_of(loan.from) <= year <= year_of(loan.until else @now)
+      and @has_fresh_eyes(loan.holder, book, loan.from)
   })
 
   if fresh_loans.is_empty() { return "not_lent_to_fresh_eyes" }
