@@ -17,8 +17,6 @@ The spec is silent on these. Each has the answer that the service gives today.
   nothing can be saved. The alternative is that any use of their key restarts the count.
 - **Can a stand-in's eyes go stale?** No, only an owner's. One who covers the same account every year,
   or for years on end, clears it each year. The alternative is to treat earlier loans like ownership.
-- **Should fresh eyes be preferred as stand-ins?** They aren't. An account's former owner may be chosen
-  though someone new is free, and the account then stays on the auditors' list.
 - **Is taking over a borrowed right cover for the stand-in too?** No, only for its owner. So if Abe has
   covered for Doi, and goes away while holding Sato's right, Doi may be given it. Forbidding that
   would refuse more absences in a small office.
@@ -42,9 +40,13 @@ The spec is silent on these. Each has the answer that the service gives today.
     in that year.
 12. An absence ends at the moment that its clerk is recorded as having left the firm, however short it
     is. One that older data has running for a past leaver goes on until an officer ends it.
+13. Preferring fresh eyes never refuses an absence whose accounts could be staffed.
 
 ## Other rules
 **Stand-ins**
+- A right that's lent or passed on goes to someone with fresh eyes for its account if any may hold it,
+  even from outside the team, unless that leaves the account's other right with nobody.
+- A right that's already lent isn't moved for that, even if it's given to another absent clerk.
 - A clerk's duties are shared evenly in a small team: one stand-in if up to three qualified colleagues
   are at work, two if up to seven, and otherwise three. More join only where an account needs them.
   A wider spread would leave nobody who may cover for the last clerks to go.

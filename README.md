@@ -146,5 +146,6 @@ each clerk's rights, every verdict, and both of the auditors' lists for this yea
 built server is tried with 1,000 clerks, one of whom has 2,000 accounts, and with the return of a clerk
 who has 20,000. slow/backlog.stet, which is run by hand, tries it with 300,000 unchecked payments.
 
-Lending gets one second of CPU time, and a return gets 20. By hand, lending 10,000 accounts at once
-took 0.7 seconds, so a clerk with many more can't be sent away until some are given to others.
+Starting an absence gets three seconds of CPU time, a return gets 20, and any other change gets one. By
+hand, lending 35,000 accounts at once took 1.3 seconds and 60,000 ran out of time, so a clerk with that
+many can't be sent away until some are given to others.

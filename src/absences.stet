@@ -16,10 +16,12 @@ pub fn add_routes(edit router: http.Router<Text>) {
   router.read("GET /clerks/:id/absences", list)
   router.read("GET /absences/:id", show)
   router.read("GET /absences/:id/actions", list_actions)
-  router.write("POST /clerks/:id/absences", start)
 
-  // A return that ran out of time would leave the rights on loan, so it gets far more than the one
-  // second that lending them had.
+  // Looking for fresh eyes reads each account's history, which mustn't get an absence refused.
+  router.with(http.Options { cpu: 3s }, group => group.write("POST /clerks/:id/absences", start))
+
+  // A return that ran out of time would leave the rights on loan, so it gets far more than lending
+  // them had.
   router.with(http.Options { cpu: 20s }, group => group.write("POST /absences/:id/return", end))
 }
 

@@ -60,11 +60,33 @@ fn tenures_of(state: State, id: Str) -> List<Tenure> {
 }
 
 fn is_lent_to_fresh_eyes(right: Right, tenures: [Tenure]) -> Bool {
-  right.is_borrowed() and not tenures.any(tenure => {
-    tenure.right.owner == right.holder
-      and tenure.right.since <= right.since
-      and right.since - (tenure.until else right.since) < time_to_forget
-  })
+  right.is_borrowed()
+    and not tenures.any(
+      tenure => tenure.right.owner == right.holder and is_recent(tenure, right.since)
+    )
+}
+
+// The clerks who wouldn't have fresh eyes for the account, if it were lent to them now.
+pub fn recent_owners(state: State, id: Str, now: Moment) -> List<Text> {
+  claim every clerk: Text { result.has(clerk) != has_fresh_eyes(state, id, clerk, now) }
+
+  tenures = tenures_of(state, id)
+  var owners = List<Text>()
+  for at, tenure in tenures {
+    invariant every clerk: Text {
+      owners.has(clerk)
+        == any earlier in tenures[..at] { earlier.right.owner == clerk and is_recent(earlier, now) }
+    }
+
+    if is_recent(tenure, now) { owners.push_unique(tenure.right.owner) }
+  }
+
+  owners
+}
+
+// Whether the right's owner still knew the account too well at that time.
+fn is_recent(tenure: Tenure, at: Moment) -> Bool {
+  tenure.right.since <= at and at - (tenure.until else at) < time_to_forget
 }
 
 // A proof doesn't know what an index on disk finds, so this tests the record too.
@@ -110,11 +132,14 @@ spec fn is_fresh_loan(state: State, id: Str, loan: Tenure, year: Year) -> Bool {
 }
 
 spec fn has_fresh_holder(state: State, id: Str, loan: Right) -> Bool {
-  loan.holder != loan.owner and every owned: Tenure {
-    if has_tenure(state, id, owned) and owned.right.owner == loan.holder {
-      owned.right.since > loan.since
-        or (owned.until is some(until)
-          and until.micros() + 365 * 86_400_000_000 <= loan.since.micros())
+  loan.holder != loan.owner and has_fresh_eyes(state, id, loan.holder, loan.since)
+}
+
+spec fn has_fresh_eyes(state: State, id: Str, clerk: Str, at: Moment) -> Bool {
+  every owned: Tenure {
+    if has_tenure(state, id, owned) and owned.right.owner == clerk {
+      owned.right.since > at
+        or (owned.until is some(until) and until.micros() + 365 * 86_400_000_000 <= at.micros())
     }
   }
 }

@@ -5,6 +5,7 @@ import json { Json }
 import ./cover { could_be_returned, is_noted, is_one_way, returns_no_favor }
 import ./evidence { is_restaffed }
 import ./fields { Code, Label }
+import ./fresh_eyes
 import ./japan
 import ./staffing { are_all_well_staffed, involves, is_absent, is_well_staffed }
 import ./stand_ins { Colleague, Post }
@@ -138,11 +139,17 @@ fn assign(edit state: State, edit colleagues: List<Colleague>, id: Str, terms: T
 
   check_owners(state, id, terms)
   previous = state.accounts.get(id)
-  entering = post(state, terms.enterer, terms.qualification, previous?.entering)
+  var entering = post(state, terms.enterer, terms.qualification, previous?.entering)
   var checking = post(state, terms.checker, terms.qualification, previous?.checking)
   checking.barred = state.clerks_awaiting_checks(id)
   if checking.barred.has(terms.checker) {
     fail refusal(id, "has unchecked payments that this checker entered", "own_payment")
+  }
+
+  if entering.is_owner_away or checking.is_owner_away {
+    recent_owners = fresh_eyes.recent_owners(state, id, now)
+    if entering.is_owner_away { entering.recent_owners = recent_owners }
+    if checking.is_owner_away { checking.recent_owners = recent_owners }
   }
 
   holders = stand_ins.staff(colleagues, entering, checking)
@@ -158,7 +165,13 @@ fn assign(edit state: State, edit colleagues: List<Colleague>, id: Str, terms: T
 }
 
 fn post(state: State, owner: Str, qualification: Code, current: Right?) -> Post {
-  Post { owner, is_owner_away: state.is_away(owner), qualification, holder: current?.holder }
+  Post {
+    owner,
+    is_owner_away: state.is_away(owner),
+    qualification,
+    holder: current?.holder,
+    is_lent: current is some(right) and right.is_borrowed(),
+  }
 }
 
 spec fn is_at_work(state: State, colleague: Colleague) -> Bool {

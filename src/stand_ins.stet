@@ -16,7 +16,9 @@ pub data Post {
   is_owner_away: Bool,
   qualification: Code,
   holder: Text? = none,
-  barred: List<Text> = [],  // those who would have their own payments to check
+  is_lent: Bool = false,           // to that holder
+  recent_owners: List<Text> = [],  // those who would stand in without fresh eyes
+  barred: List<Text> = [],         // those who would have their own payments to check
 }
 
 // Returns who is to enter payments and who is to check them.
@@ -38,14 +40,43 @@ pub fn staff(colleagues: [Colleague], entering: Post, checking: Post) -> (Text, 
     }
   }
 
-  // A holder who can stay is only moved if the other post couldn't be filled without them.
-  if colleagues.any(colleague => colleague.holds(entering) and colleague.may_hold(entering)) {
-    fill_in_order(colleagues, entering, checking)
-      else swapped(fill_in_order(colleagues, checking, entering))
-  } else {
-    swapped(fill_in_order(colleagues, checking, entering))
-      else fill_in_order(colleagues, entering, checking)
+  // No other two would leave more loans where they are, or as many and bring more fresh eyes.
+  claim every enterer in colleagues {
+    every checker in colleagues {
+      if result is some(chosen)
+          and enterer.id != checker.id
+          and is_proper(enterer, entering)
+          and is_proper(checker, checking) {
+        merit(entering, enterer.id) + merit(checking, checker.id)
+          <= merit(entering, chosen.0) + merit(checking, chosen.1)
+      }
+    }
   }
+
+  // A post whose holder can stay is filled first.
+  is_entering_first =
+    colleagues.any(colleague => colleague.holds(entering) and colleague.may_hold(entering))
+  usual = fill(colleagues, entering, checking, is_entering_first)
+    else return fill(colleagues, entering, checking, not is_entering_first)
+
+  // The other order can only do better if one post took a clerk whom the other would rather have.
+  if entering.drawbacks(usual.0) <= entering.drawbacks(usual.1)
+      and checking.drawbacks(usual.1) <= checking.drawbacks(usual.0) {
+    return usual
+  }
+
+  other = fill(colleagues, entering, checking, not is_entering_first) else return usual
+  if drawbacks(entering, checking, other) < drawbacks(entering, checking, usual) {
+    other
+  } else {
+    usual
+  }
+}
+
+// Keeping one loan outweighs fresh eyes on both posts.
+spec fn merit(post: Post, holder: Str) -> Int {
+  (if post.is_lent and post.holder == holder { 3 } else { 0 })
+    + (if post.recent_owners.has(holder) { 0 } else { 1 })
 }
 
 // A holder is proper if none of these harms would follow.
@@ -57,9 +88,15 @@ spec fn is_proper(holder: Colleague, post: Post) -> Bool {
   not (is_unqualified or checks_own_payment or returns_a_favor or outstays_the_absence)
 }
 
-fn swapped(take pair: (Text, Text)?) -> (Text, Text)? {
-  (first, second) = try pair
-  (second, first)
+fn fill(
+  colleagues: [Colleague],
+  entering: Post,
+  checking: Post,
+  is_entering_first: Bool,
+) -> (Text, Text)? {
+  if is_entering_first { return fill_in_order(colleagues, entering, checking) }
+  (checker, enterer) = try fill_in_order(colleagues, checking, entering)
+  (enterer, checker)
 }
 
 fn fill_in_order(colleagues: [Colleague], first: Post, second: Post) -> (Text, Text)? {
@@ -77,9 +114,25 @@ fn choose(colleagues: [Colleague], post: Post, taken: Text?) -> Text? {
     every colleague in colleagues { taken == colleague.id or not is_proper(colleague, post) }
   }
 
+  claim every colleague in colleagues {
+    if result is some(id) and taken != colleague.id and is_proper(colleague, post) {
+      merit(post, colleague.id) <= merit(post, id)
+    }
+  }
+
   team = team_for(colleagues, post)
   var best: (Size, Rank)? = none
   for at, colleague in colleagues {
+    invariant if best is some((chosen, best_rank)) {
+      chosen < colleagues.size and best_rank.drawbacks == post.drawbacks(colleagues[chosen].id)
+    }
+
+    invariant every earlier in colleagues[..at] {
+      if taken != earlier.id and is_proper(earlier, post) {
+        best is some((chosen, _)) and merit(post, earlier.id) <= merit(post, colleagues[chosen].id)
+      }
+    }
+
     if taken == colleague.id or not colleague.may_hold(post) { continue }
     rank = colleague.rank(post, is_in_team: team.has(at))
     if best is some((_, best_rank)) and best_rank <= rank { continue }
@@ -139,11 +192,35 @@ fn team_for(colleagues: [Colleague], post: Post) -> List<Size> {
   candidates.first_items(team_size(qualified)).map(((_, at)) => at)
 }
 
+// What matters most in a choice. Moving a loan is worse than having no fresh eyes.
+data Drawbacks { moved_loans: Int, recent_owners: Int }
+Drawbacks is Ordered
+
+fn Post.drawbacks(self, holder: Text) -> Drawbacks {
+  Drawbacks {
+    moved_loans: if @is_lent and @holder != holder { 1 } else { 0 },
+    recent_owners: if @recent_owners.has(holder) { 1 } else { 0 },
+  }
+}
+
+fn drawbacks(entering: Post, checking: Post, holders: (Text, Text)) -> Drawbacks {
+  (first, second) = (entering.drawbacks(holders.0), checking.drawbacks(holders.1))
+  Drawbacks {
+    moved_loans: first.moved_loans + second.moved_loans,
+    recent_owners: first.recent_owners + second.recent_owners,
+  }
+}
+
 // The lowest rank is chosen. The team's members have no cost, so they share the work evenly.
-data Rank { is_a_move: Bool, cost: Cost, borrowed_rights: Int }
+data Rank { drawbacks: Drawbacks, is_a_move: Bool, cost: Cost, borrowed_rights: Int }
 Rank is Ordered
 
 fn Colleague.rank(self, post: Post, is_in_team: Bool) -> Rank {
   cost = if is_in_team { Cost {} } else { @cost(post) }
-  Rank { is_a_move: not @holds(post), cost, borrowed_rights: @borrowed_rights }
+  Rank {
+    drawbacks: post.drawbacks(@id),
+    is_a_move: not @holds(post),
+    cost,
+    borrowed_rights: @borrowed_rights,
+  }
 }

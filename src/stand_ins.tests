@@ -28,7 +28,7 @@ test "a team is filled from those who have covered least, and then shares the wo
 }
 
 test "a stand-in only changes posts if the other one can't be filled without them" {
-  checking = Post { ..lent_post("ito"), holder: "abe" }
+  checking = Post { ..lent_post("ito"), holder: "abe", is_lent: true }
   expect staff([clerk("abe"), clerk("doi")], lent_post("sato"), checking) == ("doi", "abe")
 
   indebted = Colleague { ..clerk("doi"), covered_by: ["sato"] }
@@ -39,4 +39,37 @@ test "with both owners away, someone who is barred from checking enters" {
   checking = Post { ..lent_post("ito"), barred: ["abe"] }
   expect staff([clerk("abe"), clerk("doi")], lent_post("sato"), checking) == ("abe", "doi")
   expect staff([clerk("doi")], lent_post("sato"), checking) is none
+}
+
+// A post of an account that these clerks have lately owned.
+fn post_after(owner: Str, recent_owners: List<Text>) -> Post {
+  Post { ..lent_post(owner), recent_owners }
+}
+
+test "fresh eyes are chosen even from outside the team" {
+  in_team = Colleague { ..clerk("abe"), has_covered: ["sato"] }
+  outsider = Colleague { ..clerk("doi"), has_covered: ["endo"], borrowed_rights: 9 }
+  colleagues = [in_team, outsider, clerk("ito")]
+  expect staff(colleagues, post_after("sato", ["ito"]), own_post("ito")) == ("abe", "ito")
+  expect staff(colleagues, post_after("sato", ["abe", "ito"]), own_post("ito")) == ("doi", "ito")
+}
+
+test "both posts get fresh eyes if they can, and neither is left empty for the other's sake" {
+  (entering, checking) = (post_after("sato", ["abe"]), post_after("ito", ["abe"]))
+  only_checks = Colleague { ..clerk("endo"), covered_by: ["sato"], borrowed_rights: 9 }
+  expect staff([clerk("abe"), clerk("doi"), only_checks], entering, checking) == ("doi", "endo")
+
+  only_checks_again = Colleague { ..only_checks, id: "abe" }
+  expect staff([only_checks_again, clerk("doi")], entering, checking) == ("doi", "abe")
+}
+
+test "a loan isn't moved for fresh eyes, on its own post or the other" {
+  colleagues = [clerk("abe"), clerk("doi")]
+  with_abe = Post { ..post_after("sato", ["abe"]), holder: "abe", is_lent: true }
+  expect staff(colleagues + [clerk("ito")], with_abe, own_post("ito")) == ("abe", "ito")
+
+  was_abes_own = Post { ..with_abe, is_lent: false }
+  with_doi = Post { ..post_after("ito", ["abe"]), holder: "doi", is_lent: true }
+  only_checks = Colleague { ..clerk("endo"), covered_by: ["sato"] }
+  expect staff(colleagues + [only_checks], was_abes_own, with_doi) == ("abe", "doi")
 }
