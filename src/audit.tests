@@ -81,6 +81,22 @@ test "an account's former clerk isn't fresh eyes for a year" {
   })
 }
 
+test "only the first 365 days of a loan are fresh eyes" {
+  has_worked_in_june = each(false, true)
+  office.with_four_clerks(() => {
+    office.go_to("2027-11-01")
+    _ = send_away("sato")
+    abe = sign_in("abe")
+    for date in ["2028-06-01", "2028-12-01", "2029-01-08"] {
+      office.go_to(date)
+      if has_worked_in_june or date != "2028-06-01" { _ = enter_payment(abe, "acme") }
+    }
+
+    expect reason(2028) == if has_worked_in_june { "not listed" } else { "lent_but_not_handled" }
+    expect reason(2029) == "not_lent_to_fresh_eyes"
+  })
+}
+
 test "an account goes to someone new before its former owner" {
   (has_doi, is_away_first) = (each(true, false), each(false, true))
   with_server(() => {
