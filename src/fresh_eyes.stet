@@ -25,7 +25,7 @@ pub fn scrutiny(state: State, id: Str, year: Year) -> Scrutiny {
 
     from = max(tenure.right.since, year_start)
     end = min(tenure.until else year_end, year_end)
-    prove (from < end) == overlaps(tenure, year)
+    prove (from < end) == is_new_in(tenure, year)
     if from >= end or not is_lent_to_fresh_eyes(tenure.right, tenures) { continue }
     if has_worked(state, id, tenure.right.holder, from, end) { return :handled }
     found = :lent_but_not_handled
@@ -108,8 +108,8 @@ fn has_worked(state: State, id: Str, clerk: Str, from: Moment, end: Moment) -> B
   work.clerk == clerk and work.account == id and from <= work.at < end
 }
 
-// Whether there's a record of a stand-in with fresh eyes working on the account, during their loan
-// and in that year.
+// Whether there's a record of a stand-in with fresh eyes working on the account, during the first
+// 365 days of their loan and in that year.
 pub spec fn is_really_handled(state: State, id: Str, year: Year) -> Bool {
   any loan: Tenure {
     is_fresh_loan(state, id, loan, year) and any key: (Text, Text) {
@@ -118,6 +118,7 @@ pub spec fn is_really_handled(state: State, id: Str, year: Year) -> Bool {
         and work.account == id
         and loan.right.since <= work.at
         and (loan.until is none or loan.until is some(until) and work.at < until)
+        and work.at.micros() < stale_micros(loan)
         and first_micros(year) <= work.at.micros() < end_micros(year)
     }
   }
@@ -128,7 +129,7 @@ pub spec fn is_freshly_lent(state: State, id: Str, year: Year) -> Bool {
 }
 
 spec fn is_fresh_loan(state: State, id: Str, loan: Tenure, year: Year) -> Bool {
-  has_tenure(state, id, loan) and overlaps(loan, year) and has_fresh_holder(state, id, loan.right)
+  has_tenure(state, id, loan) and is_new_in(loan, year) and has_fresh_holder(state, id, loan.right)
 }
 
 spec fn has_fresh_holder(state: State, id: Str, loan: Right) -> Bool {
@@ -144,9 +145,11 @@ spec fn has_fresh_eyes(state: State, id: Str, clerk: Str, at: Moment) -> Bool {
   }
 }
 
-spec fn overlaps(tenure: Tenure, year: Year) -> Bool {
+// Whether any of its first 365 days is in that year.
+spec fn is_new_in(tenure: Tenure, year: Year) -> Bool {
   since = tenure.right.since.micros()
   since < end_micros(year)
+    and stale_micros(tenure) > first_micros(year)
     and if tenure.until is some(until) {
       until.micros() > since and until.micros() > first_micros(year)
     } else {
@@ -154,5 +157,6 @@ spec fn overlaps(tenure: Tenure, year: Year) -> Bool {
     }
 }
 
+spec fn stale_micros(loan: Tenure) -> Int { loan.right.since.micros() + 365 * 86_400_000_000 }
 spec fn first_micros(year: Year) -> Int { midnight_micros(Date { year, month: 1, day: 1 }, 0) }
 spec fn end_micros(year: Year) -> Int { midnight_micros(Date { year, month: 12, day: 31 }, 1) }

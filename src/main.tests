@@ -362,6 +362,7 @@ fn FeedStep.in_full(self) -> List<Step> {
 type LeaveStep =
   | pass(Days)
   | pass_a_year
+  | stand_in_works
   | seen(Ago)
   | close(DaysFromToday)
   | vouch(Feed, Ago)
@@ -390,6 +391,7 @@ fn LeaveStep.in_full(self) -> List<Step> {
   match self {
     :pass(days) => [:pass(days, 0)]
     :pass_a_year => [:pass_days(355)]
+    :stand_in_works => [:enter(:a, none)]
     :seen(ago) => [:seen(:sato, ago)]
     :close(offset) => [:list_day(offset, false)]
     :vouch(feed, ago) => [:vouch(feed, ago)]

@@ -136,21 +136,23 @@ pub fn Model.has_better_holders(self, id: Str, book: Book, holders: [Text]) -> B
   }))
 }
 
+fn Model.fresh_until(self, loan: Held) -> Int {
+  min(loan.until else @now + 1, loan.from + 365 * day)
+}
+
 // Why the account is on that year's list, if it is.
 pub fn Model.reason(self, book: Str, year: Int) -> Text? {
   if year_of(try @books.get(book)?.opened_at) > year { return none }
   fresh_loans = @rights.filter(loan => {
     loan.book == book
-      and year_of(loan.from) <= year <= year_of(loan.until else @now)
+      and year_of(loan.from) <= year <= year_of(@fresh_until(loan) - 1)
       and @has_fresh_eyes(loan.holder, book, loan.from)
   })
 
   if fresh_loans.is_empty() { return "not_lent_to_fresh_eyes" }
   work = @deeds.filter(deed => deed.book == book and year_of(deed.at) == year)
   is_handled = fresh_loans.any(loan => {
-    work.any(
-      deed => deed.clerk == loan.holder and loan.from <= deed.at < (loan.until else @now + 1)
-    )
+    work.any(deed => deed.clerk == loan.holder and loan.from <= deed.at < @fresh_until(loan))
   })
 
   if is_handled { none } else { "lent_but_not_handled" }
