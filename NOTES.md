@@ -15,8 +15,6 @@ The spec is silent on these. Each has the answer that the service gives today.
   even by a screen that they left open. Looking at their own rights isn't. Nor is a request that's
   refused for its role or its size, such as trying to record their own return, or one that comes while
   nothing can be saved. The alternative is that any use of their key restarts the count.
-- **Can a stand-in's eyes go stale?** No, only an owner's. One who covers the same account every year,
-  or for years on end, clears it each year. The alternative is to treat earlier loans like ownership.
 - **Is taking over a borrowed right cover for the stand-in too?** No, only for its owner. So if Abe has
   covered for Doi, and goes away while holding Sato's right, Doi may be given it. Forbidding that
   would refuse more absences in a small office.
@@ -79,9 +77,11 @@ The spec is silent on these. Each has the answer that the service gives today.
 
 **Fresh eyes**
 - They belong to a stand-in who didn't own either of the account's duties in the 365 days before the
-  loan.
-- The stand-in has handled the account if, during the loan and in that year, they entered or checked
-  one of its payments, or a feed's record has them working on it.
+  loan, and they last for the loan's first 365 days. That also decides the reason on an account's line.
+- Each loan starts afresh, even to a clerk who has stood in before. A right that's given to another
+  absent clerk is a new loan.
+- The stand-in has handled the account if, while their eyes were fresh and in that year, they entered
+  or checked one of its payments, or a feed's record has them working on it.
 
 **Codes and keys**
 - The code of a clerk, an account or a qualification has 1 to 64 lower-case letters, digits, hyphens

@@ -117,9 +117,9 @@ rules, and it's only tested that a proper request is accepted, such as an owner'
   completed are proved too. Finding the actions is only tested, against a scan of all the records,
   since a proof can't follow an index on disk.
 - An account that was open in a year has no line on that year's list only if there's a record of a
-  stand-in with fresh eyes working on it, during their loan and in that year. The record that the
-  index finds is checked on every call. A line's reason says truly whether there was such a loan.
-  It's only tested that such a record is always found, and that the pages have every line.
+  stand-in with fresh eyes working on it, during the first 365 days of their loan and in that year.
+  The record that the index finds is checked on every call. A line's reason says truly whether there
+  was such a loan. It's only tested that such a record is always found, and that the pages have every line.
 - Given the clerks who are at work, two proper holders for an account are found whenever there are
   any. That nobody at work is overlooked or wrongly ruled out is only tested.
 

@@ -1,3 +1,4 @@
+import time
 import server/scenarios { day, move_clock }
 import ./office {
   approve, auditor, bring_back, enter_payment, hire, holders, open_account, owing, record, report,
@@ -206,5 +207,22 @@ test "a later year needs ten whole days of its own, with no action, that the fee
     expect report([], "mail", "{leave.mail_through}T09:00:00+09:00").status() == 200
     expect auditor().get(absence).text_at("verdict") == "counted"
     expect not owing(2027).has("sato") and owing(2028).has("sato") == leave.owes_2028
+  })
+}
+
+test "a loan's 365 days are counted from the moment that it began" {
+  office.with_four_clerks(() => {
+    office.go_to("2027-11-01")
+    _ = send_away("sato")
+    since = time.parse(auditor().get("/accounts/acme").text_at("entering.since"))
+      else panic("that's a time")
+    office.go_to("2028-12-01")
+    for (id, at, expected) in [
+      ("1", since + day * 365, "lent_but_not_handled"),
+      ("2", since + day * 365 - 1ms, "not listed"),
+    ] {
+      expect report([record(id, "abe", time.format(at), "acme")]).status() == 200
+      expect reason(2028) == expected
+    }
   })
 }

@@ -8,6 +8,9 @@ import ./state { Account, Duty, Right, State, Tenure }
 // A clerk's eyes aren't fresh until this long after an account stopped being theirs.
 const time_to_forget = 24h * 365
 
+// Nor are a stand-in's once their loan is this old.
+const time_to_go_stale = 24h * 365
+
 pub type Scrutiny = handled | lent_but_not_handled | not_lent_to_fresh_eyes
 pub Scrutiny is Json
 
@@ -24,7 +27,8 @@ pub fn scrutiny(state: State, id: Str, year: Year) -> Scrutiny {
       == any earlier in tenures[..at] { is_fresh_loan(state, id, earlier, year) }
 
     from = max(tenure.right.since, year_start)
-    end = min(tenure.until else year_end, year_end)
+    stale_at = tenure.right.since + time_to_go_stale
+    end = min(tenure.until else stale_at, min(stale_at, year_end))
     prove (from < end) == is_new_in(tenure, year)
     if from >= end or not is_lent_to_fresh_eyes(tenure.right, tenures) { continue }
     if has_worked(state, id, tenure.right.holder, from, end) { return :handled }
