@@ -1,23 +1,11 @@
 # Notes
 
 ## Open questions
-The spec is silent on these. Each has the answer that the service gives today.
+Each has the answer that the service gives today.
 
-- **Which year is meant?** The calendar year in Japan, and not a fiscal year from April.
-- **Does an action undo ten days that were already complete?** No. It restarts the count, but the
-  finished stretch stands. Otherwise a clerk would lose it by walking in on the morning of their
-  return, before an officer had recorded that.
-- **What if an account has no possible stand-in?** The whole absence is refused, and the reply names
-  the account. No rule is bent, and no account is left without a clerk.
-- **Do fresh eyes count if the absence didn't?** Yes, since someone else did see the books. The clerk
-  is still listed as owing an absence. So one payment during a minute's absence clears an account.
-- **Which requests are actions?** An absent clerk's refused attempt to enter, check or read payments,
-  even by a screen that they left open. Looking at their own rights isn't. Nor is a request that's
-  refused for its role or its size, such as trying to record their own return, or one that comes while
-  nothing can be saved. The alternative is that any use of their key restarts the count.
-- **Is taking over a borrowed right cover for the stand-in too?** No, only for its owner. So if Abe has
-  covered for Doi, and goes away while holding Sato's right, Doi may be given it. Forbidding that
-  would refuse more absences in a small office.
+- **Should `missing_feeds` cover an absence's later years?** It's about the first ten days alone. If a
+  feed vouched for those and was then retired, the retirement can clear a later year of a long absence
+  while `missing_feeds` is empty. Auditors can only tell that from the feed's `complete_through`.
 
 ## What must always hold
 1. A clerk who is away can do nothing on any account, and each of their duties is with a qualified
@@ -42,6 +30,7 @@ The spec is silent on these. Each has the answer that the service gives today.
 
 ## Other rules
 **Stand-ins**
+- If an account has no possible stand-in, the whole absence is refused, and the reply names the account.
 - A right that's lent or passed on goes to someone with fresh eyes for its account if any may hold it,
   even from outside the team, unless that leaves the account's other right with nobody.
 - A right that's already lent isn't moved for that, even if it's given to another absent clerk.
@@ -51,6 +40,8 @@ The spec is silent on these. Each has the answer that the service gives today.
 - The team is drawn from those who have already been covered this year, and then from those who have
   covered for the fewest. In a very small office, a late absence may still find no stand-in.
 - Any loan is cover, however short, and one that runs over New Year is cover in both years.
+- Taking over a borrowed right is cover for its owner alone. So if Abe has covered for Doi, and goes
+  away while holding Sato's right, Doi may be given it.
 - A stand-in who goes away, leaves or loses the qualification passes the right on. If nobody can take
   it, that change is refused. Their key can still be revoked.
 - Nobody holds both rights of an account, or becomes its checker while a payment of theirs is waiting.
@@ -58,8 +49,12 @@ The spec is silent on these. Each has the answer that the service gives today.
 - A clerk's accounts have to be given to others before they leave or lose the qualification.
 
 **The count**
+- A year is the calendar year in Japan.
 - Only whole days count, from midnight to midnight in Japan, so the days of leaving and return don't.
-- An action on a closed day restarts the count too.
+- An action on a closed day restarts the count too. No action undoes ten days that were complete.
+- An absent clerk's refused attempt to enter, check or read payments is an action, even by a screen that
+  they left open. Looking at their own rights isn't. Nor is a request that's refused for its role or its
+  size, such as trying to record their own return, or one that comes while nothing can be saved.
 - No holidays are built in, so officers list them. A day that's over can be closed, but not opened.
 - A verdict is never final. A late record or closure can undo it, and a new feed has to vouch for it.
 - An absence clears the year of its tenth day, so nine days in December and one in January clear the
@@ -74,10 +69,12 @@ The spec is silent on these. Each has the answer that the service gives today.
 - Once the service has started with a feed, that feed has to vouch, with a token or without, until an
   officer retires it. In older data, that's every feed that has vouched or sent a record.
 - A retired feed's records still count. Its name can't be used again.
+- A feed is registered before the service listens, so a start that then fails still registers it.
 
 **Fresh eyes**
 - They belong to a stand-in who didn't own either of the account's duties in the 365 days before the
   loan, and they last for the loan's first 365 days. That also decides the reason on an account's line.
+- They count even if the absence didn't, though its clerk still owes one.
 - Each loan starts afresh, even to a clerk who has stood in before. A right that's given to another
   absent clerk is a new loan.
 - The stand-in has handled the account if, while their eyes were fresh and in that year, they entered

@@ -80,8 +80,8 @@ enough awaits records until every feed's `complete_through` has reached the end 
 Once it's long enough, its `missing_feeds` lists those that haven't.
 
 To stop waiting for a feed, restart without its token, and then have an officer retire it. `/feeds`
-shows that as `retired`, with `at`, `by` (such as `officer:mori`) and `reason`. The feed stays in the
-`missing_feeds` of absences that had begun by then, and the service won't start with a token for it.
+shows that as `retired`, with `at`, `by` (such as `officer:mori`) and `reason`. An absence that had begun
+by then still lists the feed if it hadn't vouched. The service won't start with a retired feed's token.
 
 Lists other than `/feeds` come as `{"items": […], "next": …}`, and take `?limit=` (up to 1,000) and
 `?from=` (the last page's `next`). An error has an `error` code and a `message`. A write that repeats
@@ -99,8 +99,11 @@ They say nothing of a request that runs out of CPU time or disk space, which is 
 - A payment is saved as entered by the holder of that right, and then checked at most once, by the
   holder of the other, who isn't the clerk who entered it. That the name saved is the caller's is
   only tested.
-- No clerk, account or absence is removed, and no activity record, past right or finished absence is
-  altered. A right that ends goes into its account's history.
+- No clerk, account, absence or feed is removed, and no activity record, past right, finished absence or
+  retirement is altered. A right that ends goes into its account's history.
+- A retirement has the caller's name and the time of the request. That only an officer can make one,
+  and only of a feed with no token, is only tested.
+- A clerk isn't away once their leaving the firm is saved, and no absence begins for one who has left.
 - An absence or a right begins and ends at the time of the request, and its start is never moved.
   Nor is the day that a clerk joined or an account was opened, and a clerk who is hired again keeps
   the day that they left. No record is dated in the future.
@@ -111,17 +114,23 @@ rereads the data that earlier versions saved. A server that refused everything w
 rules, and it's only tested that a proper request is accepted, such as an owner's return.
 
 **Proved of the answers:**
-- Given the times of the clerk's actions and the list of feeds, an absence is `counted` exactly when
-  it has ten whole working days with no action on or between them, and every feed has vouched to the
-  end of the tenth. The other verdicts, the count, and the days on which it restarted and was
-  completed are proved too. Finding the actions is only tested, against a scan of all the records,
-  since a proof can't follow an index on disk.
+- Given the times of the clerk's actions, an absence is `counted` exactly when it has ten whole working
+  days with no action on or between them, and every registered feed that isn't retired has vouched to
+  the end of the tenth. The other verdicts, the count, the days on which it restarted and was completed,
+  and which feeds are missing are proved too. Finding the actions is only tested, against a scan of all
+  the records, since a proof can't follow an index on disk.
+- Given those times, an absence clears just the year in which it was completed and each later year with
+  ten such days of its own, once the feeds have vouched for them. So the tenth is always in that year.
 - An account that was open in a year has no line on that year's list only if there's a record of a
-  stand-in with fresh eyes working on it, during the first 365 days of their loan and in that year.
-  The record that the index finds is checked on every call. A line's reason says truly whether there
-  was such a loan. It's only tested that such a record is always found, and that the pages have every line.
+  stand-in with fresh eyes working on it, during the first 365 days of their loan and in that year. The
+  record that the index finds is checked on every call. A line's reason says truly whether there was
+  such a loan. It's only tested that such a record is always found, and that the pages have every line.
 - Given the clerks who are at work, two proper holders for an account are found whenever there are
-  any. That nobody at work is overlooked or wrongly ruled out is only tested.
+  any. No other two would leave more of its loans where they are, or as many and bring more fresh eyes.
+  Who has fresh eyes is proved too. It's only tested that the choice is given these facts, and that
+  nobody at work is overlooked or wrongly ruled out.
+- Registering feeds at a start only adds them, and changes nothing else. It's only tested that a start
+  registers the right ones, and refuses a retired feed's token.
 
 These stop short of the handlers, so it's only tested that a reply has these answers.
 
@@ -141,10 +150,11 @@ on every change too.
 - recovery from crashes and a failing disk
 
 Generated histories are compared with a plain model of the rules. They have two qualifications, hires,
-leavers, holidays, late records and feeds that lag. After every step, the model checks the holders,
-each clerk's rights, every verdict, and both of the auditors' lists for this year and the last. The
-built server is tried with 1,000 clerks, one of whom has 2,000 accounts, and with the return of a clerk
-who has 20,000. slow/backlog.stet, which is run by hand, tries it with 300,000 unchecked payments.
+leavers, holidays, late records, absences that last for years, and feeds that lag, lose their tokens or
+are retired. After every step, the model checks the holders and that there were none better, each clerk's
+rights, every verdict, and both of the auditors' lists for this year and the last. The built server is
+tried with 1,000 clerks, one of whom has 2,000 accounts, and with the return of a clerk who has 20,000.
+slow/backlog.stet, which is run by hand, tries it with 300,000 unchecked payments.
 
 Starting an absence gets three seconds of CPU time, a return gets 20, and any other change gets one. By
 hand, lending 35,000 accounts at once took 1.3 seconds and 60,000 ran out of time, so a clerk with that
