@@ -67,7 +67,8 @@ Each has the answer that the service gives today.
 
 **Feeds**
 - Once the service has started with a feed, that feed has to vouch, with a token or without, until an
-  officer retires it. In older data, that's every feed that has vouched or sent a record.
+  officer retires it. In older data, that's every feed that has vouched or sent a record. It has
+  no trace of a silent one, so keep that one's token for the first start of this version.
 - A retired feed's records still count. Its name can't be used again.
 - A feed is registered before the service listens, so a start that then fails still registers it.
 

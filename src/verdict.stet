@@ -185,6 +185,7 @@ fn count_days(state: State, away: Span, actions: [Moment], dates: [Date]) -> Tal
         == count.is_two_weeks_away(days[first..end])
     }
   } by {
+    // Any run of `days` says the same as its dates do.
     days_match(state, away, actions, dates[first..end], days[first..end])
   }
 
@@ -197,7 +198,6 @@ fn count_days(state: State, away: Span, actions: [Moment], dates: [Date]) -> Tal
     dates[found.first..found.end],
     days[found.first..found.end],
   )
-  proof days_match(state, away, actions, dates[tally.counting_from..], days[tally.counting_from..])
   tally
 }
 
