@@ -3,9 +3,9 @@
 ## Open questions
 Each has the answer that the service gives today.
 
-- **Should `missing_feeds` cover an absence's later years?** It's about the first ten days alone. If a
-  feed vouched for those and was then retired, the retirement can clear a later year of a long absence
-  while `missing_feeds` is empty. Auditors can only tell that from the feed's `complete_through`.
+- **Should an absence that starts on another day use up the clerk's booking?** It doesn't. One that
+  starts a day early leaves the booking `blocked` and then `missed`, and ignores its `back_on`. So
+  auditors see a missed or cancelled booking for a clerk who did go.
 
 ## What must always hold
 1. A clerk who is away can do nothing on any account, and each of their duties is with a qualified
@@ -27,6 +27,13 @@ Each has the answer that the service gives today.
 12. An absence ends at the moment that its clerk is recorded as having left the firm, however short it
     is. One that older data has running for a past leaver goes on until an officer ends it.
 13. Preferring fresh eyes never refuses an absence whose accounts could be staffed.
+14. The forecast is true. If its steps are taken as it supposes, each ready booking starts with exactly
+    the stand-ins shown, and each blocked one is refused as shown.
+15. A booking or a forecast never moves a right, counts as cover, or changes a verdict or who is on an
+    auditors' list. Only a new booking can be refused for another's sake.
+16. A clerk who does nothing while away, and returns on the absence's `back_on`, is never `too_early`.
+17. No booking is ever removed, and one that's no longer open is never altered. A clerk has at most one
+    open, and a leaver has none.
 
 ## Other rules
 **Stand-ins**
@@ -65,7 +72,21 @@ Each has the answer that the service gives today.
 - A batch is refused whole if a record names an unknown clerk, is in the future or reuses an id for
   something else. A record that's sent again is ignored, and one may name an unknown account.
 
+**Bookings**
+- Either date may be a closed day. The default `back_on` may fall after the end of next year.
+- A new booking is checked for its dates (400), and then for `has_left`, `already_booked`, `too_short`,
+  its own refusal and `blocks_booking`, in that order.
+- A new booking may change a ready one's stand-ins, or the problem of one that's already blocked.
+- A blocked booking is `started` too, if an absence does start on its day.
+- A booking that's no longer open keeps the `back_on` that it had then. Its absence's goes on moving.
+- Being hired again doesn't bring back a booking that leaving cancelled.
+- An absence's `back_on` stays in the past while its clerk is overdue. On the day itself, the forecast
+  still expects them.
+- `booked_for` is the same on every year's list.
+
 **Feeds**
+- `missing_feeds` covers the first ten days, and the ten that would clear each later year once those
+  are over. The verdict is about the first ten alone, so a `counted` absence may be waiting for a feed.
 - Once the service has started with a feed, that feed has to vouch, with a token or without, until an
   officer retires it. In older data, that's every feed that has vouched or sent a record. It has
   no trace of a silent one, so keep that one's token for the first start of this version.
