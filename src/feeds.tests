@@ -107,6 +107,25 @@ test "a feed that was retired before an absence began isn't missing from it" {
   })
 }
 
+test "a feed that hasn't vouched for a later year's ten days is missing, even once it's retired" {
+  office.with_three_clerks(() => {
+    go_to("2027-11-01")
+    absence = send_away("sato")
+    go_to("2028-01-14")  // the year's tenth working day
+    office.vouch("2027-12-01T09:00:00+09:00")
+    expect standing(absence) == "counted []"
+
+    go_to("2028-01-17")
+    expect bring_back(absence).json_at("missing_feeds") == `["feed:doors","feed:mail"]`
+    expect report([], through: "2028-01-17T09:00:00+09:00").status() == 200
+    expect standing(absence) == `counted ["feed:mail"]` and owing(2028).has("sato")
+
+    restart_with(["doors"])
+    expect try_retiring("mail").status() == 200
+    expect standing(absence) == `counted ["feed:mail"]` and not owing(2028).has("sato")
+  })
+}
+
 test "a retired feed's records still count" {
   with_four_clerks(() => {
     absence = send_away("sato")

@@ -186,14 +186,21 @@ pub fn Model.outcome(self, trip: Trip) -> Outcome {
     if count == 10 and completed_on is none { completed_on = number }
   }
 
+  var tenth_days = List<Int>()
+  if completed_on is some(number) {
+    tenth_days.push(number)
+    for year in date_of(number).year + 1..=year_of(@now) {
+      if @tenth_day_in(trip, year) is some(tenth) { tenth_days.push(tenth) }
+    }
+  }
+
   missing = @feeds().filter(feed => {
-    completed_on is some(number)
-      and not @has_vouched(feed, number)
+    tenth_days.any(number => not @has_vouched(feed, number))
       and not (@retired.get(feed) is some(at) and at < trip.from)
   })
 
   verdict = match completed_on {
-    some(_) if missing.all(feed => @retired.has(feed)) => "counted"
+    some(number) if @has_every_record(number) => "counted"
     some(_) => "awaiting_records"
     none => if trip.until is none { "in_progress" } else { "did_not_count" }
   }
@@ -210,6 +217,10 @@ fn Model.has_vouched(self, feed: Str, number: Int) -> Bool {
   @vouched.any(((by, through)) => by == feed and through.floor_div(day) > number)
 }
 
+fn Model.has_every_record(self, number: Int) -> Bool {
+  @feeds().all(feed => @retired.has(feed) or @has_vouched(feed, number))
+}
+
 pub fn Model.owes_absence(self, clerk: Str, year: Int) -> Bool {
   @payroll.has((clerk, year))
     and not @trips.any(trip => trip.clerk == clerk and @clears(trip, year))
@@ -219,17 +230,18 @@ fn Model.clears(self, trip: Trip, year: Int) -> Bool {
   Outcome { verdict, completed_on, .. } = @outcome(trip)
   first_year = date_of(completed_on else return false).year
   if year <= first_year { return year == first_year and verdict == "counted" }
+  @tenth_day_in(trip, year) is some(number) and @has_every_record(number)
+}
 
+fn Model.tenth_day_in(self, trip: Trip, year: Int) -> Int? {
   action_days = @action_days(trip)
   var count = 0
   for number in trip.from / day + 1..(trip.until else @now) / day {
     if date_of(number).year != year { continue }
     if @is_working_day(number) { count += 1 }
     if action_days.has(number) { count = 0 }
-    if count == 10 {
-      return @feeds().all(feed => @retired.has(feed) or @has_vouched(feed, number))
-    }
+    if count == 10 { return number }
   }
 
-  false
+  none
 }

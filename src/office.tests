@@ -39,6 +39,16 @@ pub fn with_four_clerks(scene: fn()) {
   })
 }
 
+// Starts on the morning of Monday February 1, with the same account and without Doi.
+pub fn with_three_clerks(scene: fn()) {
+  with_server(() => {
+    go_to("2027-02-01")
+    hire(["abe", "ito", "sato"])
+    open_account("acme", "sato", "ito")
+    scene()
+  })
+}
+
 pub fn by_token(name: Str) -> TestClient {
   as_user(name).with_header("authorization", "Bearer token-of-{name}-for-tests")
 }

@@ -14,7 +14,7 @@ pub data Finding {
   working_days: Int,          // since the latest action
   restarted_on: Date?,        // the day of that action
   completed_on: Date?,        // the day on which the count first reached what's required
-  missing_feeds: List<Text>,  // those that haven't vouched for that day
+  missing_feeds: List<Text>,  // those that haven't vouched for it, or for a later year's tenth day
 }
 
 pub fn judge(state: State, absence: Absence, now: Moment) -> Finding {
@@ -75,7 +75,12 @@ fn weigh(state: State, absence: Absence, actions: [Moment], now: Moment) -> Find
 
   claim every id: Text {
     result.missing_feeds.has(id)
-      == (result.completed_on is some(date) and is_missing(state, absence, id, date))
+      == (result.completed_on is some(date)
+        and (is_missing(state, absence, id, date) or any tenth: Date {
+          tenth.year > date.year
+            and is_tenth_of_its_year(state, span, actions, tenth)
+            and is_missing(state, absence, id, tenth)
+        }))
   }
 
   away = Span { from: absence.started_at, until: absence.returned_at else now }
@@ -91,7 +96,11 @@ fn weigh(state: State, absence: Absence, actions: [Moment], now: Moment) -> Find
   }
 
   restarted_on = if tally.counting_from > 0 { dates[tally.counting_from - 1] } else { none }
-  missing_feeds = completed_on.map(date => feeds_missing(state, absence, date)) else []
+  missing_feeds = match completed_on {
+    some(date) => feeds_missing(state, absence, last_tenth_day(state, away, actions, date))
+    none => []
+  }
+
   Finding { verdict, working_days: tally.count, restarted_on, completed_on, missing_feeds }
 }
 
@@ -145,6 +154,25 @@ fn weigh_for_year(
 }
 
 data Span { from: Moment, until: Moment }
+
+// The tenth day of the last year that the absence would clear. A feed that has vouched for it has
+// vouched for those of the earlier years too.
+fn last_tenth_day(state: State, away: Span, actions: [Moment], completed_on: Date) -> Date {
+  claim result == completed_on
+    or (result.year > completed_on.year and is_tenth_of_its_year(state, away, actions, result))
+  claim every tenth: Date {
+    if tenth.year > completed_on.year and is_tenth_of_its_year(state, away, actions, tenth) {
+      time.epoch_day(tenth) <= time.epoch_day(result)
+    }
+  }
+
+  for year in reverse completed_on.year + 1..japan.year(away.until) + 1 {
+    dates = Date { year, month: 1, day: 1 }.through(Date { year, month: 12, day: 31 })
+    if tenth_day(state, away, actions, dates) is some(tenth) { return tenth }
+  }
+
+  completed_on
+}
 
 fn tenth_day(state: State, away: Span, actions: [Moment], dates: [Date]) -> Date? {
   proved require every at, date in dates { time.epoch_day(date) == time.epoch_day(dates[0]) + at }
@@ -252,6 +280,13 @@ spec fn is_first_complete_on(
       and is_complete_on(state, away, actions, dates, last)
       and every earlier in 0..last { not is_complete_on(state, away, actions, dates, earlier) }
   }
+}
+
+// Whether it ends the first two clear weeks that are wholly inside its year.
+spec fn is_tenth_of_its_year(state: State, away: Span, actions: [Moment], tenth: Date) -> Bool {
+  year = tenth.year
+  whole_year = Date { year, month: 1, day: 1 }.through(Date { year, month: 12, day: 31 })
+  is_first_complete_on(state, away, actions, whole_year, tenth)
 }
 
 spec fn is_tenth_clear_day(state: State, away: Span, actions: [Moment], tenth: Date) -> Bool {
