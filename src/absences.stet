@@ -10,7 +10,7 @@ import ./fields { Code }
 import ./paging { Page, Wanted }
 import ./rights
 import ./state { Absence, State, database }
-import ./verdict { Finding, Verdict, judge }
+import ./verdict { Finding, Verdict, first_day_back, judge }
 
 pub fn add_routes(edit router: http.Router<Text>) {
   router.read("GET /clerks/:id/absences", list)
@@ -30,6 +30,7 @@ data AbsenceView {
   clerk: Text,
   started_at: Moment,
   returned_at: Moment?,
+  back_on: Date?,
   verdict: Verdict,
   working_days: Int,
   restarted_on: Date?,
@@ -49,6 +50,7 @@ fn view(state: State, id: Str, now: Moment) -> AbsenceView {
     clerk,
     started_at,
     returned_at,
+    back_on: if returned_at is none { first_day_back(state, absence) } else { none },
     verdict,
     working_days,
     restarted_on,

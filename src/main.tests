@@ -289,6 +289,7 @@ fn Run.compare_verdicts(self) {
     expect shown.int_at("working_days") == expected.count
     expect shown.json_at("restarted_on") == date_json(expected.restarted_on)
     expect shown.json_at("completed_on") == date_json(expected.completed_on)
+    expect shown.json_at("back_on") == date_json(@model.back_on(trip))
     expect shown.json_at("missing_feeds")
       == json.encode(expected.missing.map(feed => "feed:{feed}"))
   }

@@ -208,6 +208,23 @@ pub fn Model.outcome(self, trip: Trip) -> Outcome {
   Outcome { verdict, count, restarted_on: action_days.max(), completed_on, missing }
 }
 
+// When the clerk is due back, if they're still away.
+pub fn Model.back_on(self, trip: Trip) -> Int? {
+  if trip.until is not none { return none }
+  action_days = @action_days(trip)
+  var number = trip.from / day, count = 0
+  loop {
+    number += 1
+    if count == 10 {
+      if @is_working_day(number) { return number }
+    } else if action_days.has(number) {
+      count = 0
+    } else if @is_working_day(number) {
+      count += 1
+    }
+  }
+}
+
 // Every feed that the service has started with.
 pub fn Model.feeds(self) -> List<Text> { Set.of(@starts.flat_map(feeds => feeds)).keys().sorted() }
 

@@ -129,6 +129,9 @@ pub fn progress(absence: Str) -> Text {
   "{shown.text_at("verdict")} {shown.int_at("working_days")}"
 }
 
+// Of an absence or a booking.
+pub fn back_on(path: Str) -> Text { auditor().get(path).text_at("back_on") }
+
 // The clerks on that year's list.
 pub fn owing(year: Int) -> List<Text> {
   listed = auditor().get("/audit/{year}/clerks")

@@ -262,6 +262,17 @@ pub fn State.is_working_day(self, date: Date) -> Bool {
   @calendar.get(date)?.is_working else (date.weekday() <= 5)
 }
 
+// With a `count` of 1, it's the next working day.
+pub fn State.working_day_after(self, date: Date, count: Int) -> Date {
+  var day = date, found = 0
+  while found < count {
+    day = day.plus_days(1) else panic("the office opens again before the year 10000")
+    if @is_working_day(day) { found += 1 }
+  }
+
+  day
+}
+
 pub fn State.holds_right(self, clerk: Str, account_id: Str, duty: Duty) -> Bool {
   @accounts.get(account_id) is some(account) and account.right(duty).holder == clerk
 }

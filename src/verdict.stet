@@ -2,7 +2,7 @@
 // late changes the answer.
 import json { Json }
 import time { Date, Year }
-import ./count { Day, Tally }
+import ./count { Day, Tally, required_days }
 import ./japan { date_in_japan, midnight_micros }
 import ./state { Absence, State }
 
@@ -24,6 +24,14 @@ pub fn judge(state: State, absence: Absence, now: Moment) -> Finding {
 // Whether the absence takes its clerk off that year's list.
 pub fn clears(state: State, absence: Absence, year: Year, now: Moment) -> Bool {
   weigh_for_year(state, absence, first_action_of_each_day(state, absence, now), year, now)
+}
+
+// The first working day after a running absence's ten are complete, if its clerk does nothing more.
+pub fn first_day_back(state: State, absence: Absence) -> Date {
+  // A record can be dated now or, if the clock was set back, later. It will still restart the
+  // count.
+  (_, end_of_time) = japan.bounds_of(9999)
+  day_after_tenth(state, absence.started_at, first_action_of_each_day(state, absence, end_of_time))
 }
 
 // A proof can't know that an index on disk misses no row, so this part is only tested. Keep every
@@ -151,6 +159,14 @@ fn weigh_for_year(
 
   tenth_day(state, away, actions, new_year.through(year_end)) is some(tenth)
     and has_every_record(state, tenth)
+}
+
+fn day_after_tenth(state: State, started_at: Moment, actions: [Moment]) -> Date {
+  complete_by = state.working_day_after(japan.date(actions.last() else started_at), required_days)
+  away = Span { from: started_at, until: japan.end_of(complete_by) }
+  tenth = tenth_day(state, away, actions, japan.date(started_at).through(complete_by))
+    else panic("ten clear working days follow the last action")
+  state.working_day_after(tenth, 1)
 }
 
 data Span { from: Moment, until: Moment }

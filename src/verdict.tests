@@ -2,10 +2,10 @@
 // Monday March 15.
 import server/scenarios { day, move_clock }
 import ./office {
-  auditor, bring_back, hire, officer, progress, put_day, record, refusal, report, send_away, vouch,
-  with_server,
+  auditor, back_on, bring_back, hire, officer, progress, put_day, record, refusal, report,
+  send_away, vouch, with_server,
 }
-import ./state { Action }
+import ./state { Action, ListedDay }
 
 with scenarios
 
@@ -90,6 +90,31 @@ test "only the clerk's own actions during the absence matter, even if they're re
   })
 }
 
+test "the day back moves with actions and closures, until the ten days are complete" {
+  with_sato_away(absence => {
+    expect back_on(absence) == "2027-03-16"
+    move_clock(day * 3)
+    _ = report([record("1", "sato", "2027-03-04T10:00:00+09:00")])
+    expect back_on(absence) == "2027-03-19"
+    _ = put_day("2027-03-19", is_working: false)
+    expect back_on(absence) == "2027-03-22"
+
+    move_clock(day * 20)
+    _ = report([record("2", "sato", "2027-03-23T10:00:00+09:00")])
+    expect back_on(absence) == "2027-03-22"
+    expect bring_back(absence).json_at("back_on") == "null"
+  })
+}
+
+test "the day back allows for a record that a clock set back puts in the future" {
+  with_sato_away(absence => {
+    move_clock(day * 3)
+    _ = report([record("1", "sato", "2027-03-04T10:00:00+09:00")])
+    move_clock(-day * 2)
+    expect back_on(absence) == "2027-03-19"
+  })
+}
+
 test "two short absences don't add up" {
   with_sato_away(first => {
     move_clock(day * 8)
@@ -153,4 +178,33 @@ test "the lookup finds every day on which a scan of all the records has an actio
   now = if has_returned { end.moment() + 48h } else { end.moment() }
   absence = Absence { clerk: "sato", started_at: start.moment(), returned_at }
   expect first_action_of_each_day(state, absence, now) == expected
+}
+
+type DayOffset = Int where 0 <= it < 40
+
+test "a return at the start of the day back is never too early, and one a working day sooner is" (
+  start: Time,
+  action_days: List<DayOffset>,
+  listed_days: List<(DayOffset, Bool)>,
+) {
+  var state = State {}
+  for id, offset in action_days {
+    at = start.moment() + 24h * offset
+    state.activity.put(("doors", "{id}"), Action { clerk: "sato", at, what: "came in" })
+  }
+
+  for (offset, is_working) in listed_days {
+    date = japan.date(Moment.epoch() + 24h * offset)
+    state.calendar.put(date, ListedDay { is_working, note: "By order" })
+  }
+
+  absence = Absence { clerk: "sato", started_at: start.moment() }
+  day_back = first_day_back(state, absence)
+  expect state.is_working_day(day_back)
+  var returned_at = japan.start_of(day_back)
+  expect judge(state, Absence { ..absence, returned_at }, returned_at).verdict is :counted
+
+  returned_at -= 1us
+  while not state.is_working_day(japan.date(returned_at)) { returned_at -= 24h }
+  expect judge(state, Absence { ..absence, returned_at }, returned_at).verdict is :did_not_count
 }
