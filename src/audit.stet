@@ -1,6 +1,6 @@
 // The auditors' lists of what a year still lacks.
 import json { Json }
-import time { Year }
+import time { Date, Year }
 import server/http { Request }
 import server/verbs { Verbs }
 import ./access { Overseer }
@@ -56,7 +56,8 @@ fn unseen(state: State, id: Str, account: Account, year: Year) -> UnseenAccount?
   UnseenAccount { id, customer: account.customer, enterer, checker, reason }
 }
 
-data OwingClerk is Json { id: Text, name: Text, has_left: Bool, is_away: Bool }
+data OwingClerk { id: Text, name: Text, has_left: Bool, is_away: Bool, booked_for: Date? }
+OwingClerk is Json { writes_null = true }
 
 // The clerks who worked here in that year, and have no absence that cleared it.
 fn list_clerks(_: Overseer, request: Request, year: Year, wanted: Wanted) -> Page<OwingClerk> {
@@ -70,6 +71,7 @@ fn list_clerks(_: Overseer, request: Request, year: Year, wanted: Wanted) -> Pag
         name: clerk.name,
         has_left: clerk.has_left(),
         is_away: state.is_away(id),
+        booked_for: state.open_booking(id, now).map(((_, booking)) => booking.leaves_on),
       })
     }))
   })

@@ -5,6 +5,7 @@ import time { Date }
 import server/http { Request, Response }
 import server/verbs { Verbs }
 import ./access { Officer, Overseer }
+import ./bookings
 import ./fields { Label }
 import ./japan
 import ./paging { Page, Wanted }
@@ -38,6 +39,7 @@ fn put(officer: Officer, request: Request, date: Date, form: DayForm) -> Respons
 
     day = ListedDay { is_working: form.is_working, note: form.note }
     state.calendar.put(date, day)
+    bookings.follow_calendar(edit state, tx.now)
     http.json_of(200, view(date, day))
   })
 }

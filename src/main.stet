@@ -13,6 +13,7 @@ import ./clerks
 import ./accounts
 import ./calendar
 import ./absences
+import ./bookings
 import ./activity
 import ./feeds
 import ./payments
@@ -24,6 +25,7 @@ fn add_routes(edit router: http.Router<Text>) {
   accounts.add_routes(edit router)
   calendar.add_routes(edit router)
   absences.add_routes(edit router)
+  bookings.add_routes(edit router)
   activity.add_routes(edit router)
   feeds.add_routes(edit router)
   payments.add_routes(edit router)

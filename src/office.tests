@@ -103,6 +103,18 @@ pub fn bring_back(absence: Str) -> Reply {
   ended
 }
 
+pub fn try_booking(clerk: Str, leaves_on: Str, asked_back_on: Text? = none) -> Reply {
+  form = json.object().put("leaves_on", leaves_on).put("back_on", asked_back_on)
+  officer().post("/clerks/{clerk}/bookings", form.finish())
+}
+
+// Returns the booking's path.
+pub fn book(clerk: Str, leaves_on: Str, asked_back_on: Text? = none) -> Text {
+  booked = try_booking(clerk, leaves_on, asked_back_on)
+  expect booked.status() == 201
+  "/bookings/{booked.text_at("id")}"
+}
+
 pub data Record is json.Json { id: Text, clerk: Text, at: Text, action: Text, account: Text? }
 data Batch is json.Json { records: List<Record>, complete_through: Text? }
 

@@ -14,6 +14,7 @@ pub fn enforce(before: State, after: State, edit tx: Tx) {
     accounts,
     past_rights: _,
     absences,
+    bookings: _,
     covers: _,
     activity: _,
     feed_register: _,

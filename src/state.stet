@@ -7,6 +7,7 @@ import server/store
 import ./cover
 import ./evidence
 import ./fields { Code, Label }
+import ./japan
 import ./policy
 import ./staffing
 
@@ -87,6 +88,34 @@ pub AbsenceIndexes is store.Indexes<Text, Absence> {
   }
 }
 
+// An absence that an officer has planned.
+pub data Booking {
+  clerk: Text,
+  leaves_on: Date,
+  asked_back_on: Date?,
+  back_on: Date,  // It follows the calendar while the booking is open.
+  outcome: Outcome? = none,
+}
+
+// A booking is missed as soon as its day is over, though that's only saved when it has to be.
+pub type Outcome = missed
+
+pub fn Booking.is_open(self, now: Moment) -> Bool {
+  @outcome is none and @leaves_on >= japan.date(now)
+}
+
+pub data BookingIndexes {
+  schedule: store.Index<(Date, Text)>,  // by the day of leaving, and the clerk
+  pending: store.Index<Text>,           // by clerk, those with no outcome saved
+}
+
+pub BookingIndexes is store.Indexes<Text, Booking> {
+  fn add_keys(edit self, _id: Text, booking: Booking) {
+    @schedule.add((booking.leaves_on, booking.clerk))
+    if booking.outcome is none { @pending.add_unique(booking.clerk) }
+  }
+}
+
 pub data CoverIndexes { owner: store.Index<Text> }
 
 pub CoverIndexes is store.Indexes<(Text, Text), Year> {
@@ -150,6 +179,7 @@ pub type State {
   // By account, and then in the order that they ended.
   pub past_rights: store.Table<(Text, Int), PastRight> = store.Table(),
   pub absences: store.Table<Text, Absence, store.InMemory, AbsenceIndexes> = store.Table(),
+  pub bookings: store.Table<Text, Booking, store.InMemory, BookingIndexes> = store.Table(),
 
   // By stand-in and owner, the latest year in which a loan between them began or ended.
   pub covers: store.Table<(Text, Text), Year, store.InMemory, CoverIndexes> = store.Table(),
@@ -281,6 +311,17 @@ pub fn State.is_away(self, clerk: Str) -> Bool {
   claim result == staffing.is_absent(self, clerk)
 
   @absences.count_by(it => it.away, clerk) > 0
+}
+
+pub fn State.open_booking(self, clerk: Str, now: Moment) -> (Text, Booking)? {
+  (id, booking) = try @bookings.find(it => it.pending, clerk)
+  if booking.is_open(now) { (id, booking) } else { none }
+}
+
+// Each has its id. They're in order of the day of leaving, and then of the clerk.
+pub fn State.open_bookings(self, now: Moment) -> List<(Text, Booking)> {
+  coming = @bookings.all_by(it => it.schedule).from(japan.date(now)).to_list()
+  coming.filter(((_, booking)) => booking.is_open(now))
 }
 
 // A loan from last year that's still running doesn't show until it ends. Its owner is away till

@@ -73,6 +73,7 @@ fn set_up_desk(name: Str) -> Customer {
   _ = try_retiring("fax")
   _ = bring_back(send_away(enterer))
   _ = send_away(spare)
+  _ = office.book(spare, "2027-06-01", "2027-07-01")
   Customer { people: [officer(), entering, checking, by_token("doors"), auditor()] }
 }
 

@@ -1,0 +1,96 @@
+// Each of these starts on Monday February 1. Sato enters acme's payments, and Ito checks them.
+import tasks
+import server/scenarios { move_clock }
+import ./office {
+  auditor, back_on, go_to, holders, put_day, refusal, try_booking, with_three_clerks,
+}
+
+with scenarios
+
+fn status(booking: Str) -> Text { auditor().get(booking).text_at("status") }
+
+// Each clerk on the auditors' list for 2027, with the day that they're booked for.
+fn booked_for() -> List<Text> {
+  listed = auditor().get("/audit/2027/clerks")
+  List.filled_by(listed.int_at("items.size"), at => {
+    "{listed.text_at("items.{at}.id")} {listed.json_at("items.{at}.booked_for")}"
+  })
+}
+
+test "a clerk is booked once, for long enough, and keeps their rights meanwhile" {
+  with_three_clerks(() => {
+    for date in ["2027-01-31", "2029-01-01"] {
+      expect try_booking("sato", date).status() == 400
+      expect try_booking("sato", "2027-03-01", date).status() == 400
+    }
+
+    expect refusal(try_booking("sato", "2027-03-01", "2027-03-15")) == "409 too_short"
+    expect refusal(try_booking("sato", "2027-03-01", "2027-02-01")) == "409 too_short"
+    expect auditor().post("/clerks/sato/bookings", `{"leaves_on":"2027-03-01"}`).status() == 403
+    expect try_booking("doi", "2027-03-01").status() == 404
+
+    booking = office.book("sato", "2027-03-01")
+    expect status(booking) == "ready" and back_on(booking) == "2027-03-16"
+    expect holders("acme") == "sato ito"
+    expect booked_for() == ["abe null", "ito null", `sato "2027-03-01"`]
+    expect refusal(try_booking("sato", "2027-06-01")) == "409 already_booked"
+
+    _ = put_day("2027-03-10", is_working: false)
+    expect back_on(booking) == "2027-03-17"
+  })
+}
+
+test "a booking can be for today, a closed day or the last day of next year" {
+  (leaves_on, expected) =
+    each(("2027-02-01", "2027-02-16"), ("2027-02-06", "2027-02-22"), ("2028-12-31", "2029-01-15"))
+  with_three_clerks(() => { expect back_on(office.book("sato", leaves_on)) == expected })
+}
+
+test "an open booking shows the later of the earliest day back and the one that was asked for" {
+  with_three_clerks(() => {
+    booking = office.book("sato", "2027-03-01", "2027-03-16")
+    _ = put_day("2027-03-10", is_working: false)
+    expect back_on(booking) == "2027-03-17"
+    for date in ["2027-03-06", "2027-03-10"] { _ = put_day(date, is_working: true) }
+    expect back_on(booking) == "2027-03-16"
+  })
+}
+
+test "a booking is missed at midnight in Japan, and stays as it was when another is made" {
+  with_three_clerks(() => {
+    first = office.book("sato", "2027-03-01")
+    go_to("2027-03-01")
+    move_clock(15h - 1m)
+    expect status(first) == "ready"
+    move_clock(1m)
+    expect status(first) == "missed" and booked_for().has("sato null")
+    _ = put_day("2027-03-10", is_working: false)
+    expect back_on(first) == "2027-03-16"
+
+    second = office.book("sato", "2027-04-01")
+    go_to("2027-03-01")
+    expect status(first) == "missed" and status(second) == "ready"
+  })
+}
+
+test "bookings are listed by their day and then their clerk, a page at a time" {
+  with_three_clerks(() => {
+    office.hire(["doi"])
+    for (clerk, date) in [("doi", "2027-06-01"), ("sato", "2027-03-01"), ("abe", "2027-06-01")] {
+      _ = office.book(clerk, date)
+    }
+
+    first = auditor().get("/bookings?limit=2")
+    expect [0, 1].map(at => first.text_at("items.{at}.clerk")) == ["sato", "abe"]
+    second = auditor().get("/bookings?from={first.text_at("next")}")
+    expect second.text_at("items.0.clerk") == "doi" and second.json_at("next") == "null"
+  })
+}
+
+test "a clerk who is booked twice at once gets one booking" {
+  with_three_clerks(() => {
+    statuses =
+      simulate(only: [], () => tasks.map_index(2, _ => try_booking("sato", "2027-03-01").status()))
+    expect statuses.sorted() == [201, 409]
+  })
+}
