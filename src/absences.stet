@@ -5,12 +5,13 @@ import time { Date }
 import server/http { Created, Reply, Request, Response }
 import server/verbs { Verbs }
 import ./access { Officer, Overseer }
+import ./bookings
 import ./count { required_days }
 import ./fields { Code }
 import ./paging { Page, Wanted }
 import ./rights
 import ./state { Absence, State, database }
-import ./verdict { Finding, Verdict, first_day_back, judge }
+import ./verdict { Finding, Verdict, due_back_on, judge }
 
 pub fn add_routes(edit router: http.Router<Text>) {
   router.read("GET /clerks/:id/absences", list)
@@ -50,7 +51,7 @@ fn view(state: State, id: Str, now: Moment) -> AbsenceView {
     clerk,
     started_at,
     returned_at,
-    back_on: if returned_at is none { first_day_back(state, absence) } else { none },
+    back_on: if returned_at is none { due_back_on(state, id, absence) } else { none },
     verdict,
     working_days,
     restarted_on,
@@ -97,6 +98,7 @@ fn start(officer: Officer, request: Request, id: Code) -> Response {
   database.write(request, officer.by, (state, tx) => {
     absence_id = tx.new_id()
     rights.send_away(edit state, absence_id, id, tx.now)
+    bookings.note_start(edit state, id, absence_id, tx.now)
     Created(view(state, absence_id, tx.now)).respond()
   })
 }

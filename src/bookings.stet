@@ -6,26 +6,41 @@ import server/http { Created, Reply, Request, Response }
 import server/verbs { Verbs }
 import ./access { Officer, Overseer }
 import ./count { required_days }
-import ./fields { Code }
+import ./fields { Code, Label }
 import ./japan
 import ./paging { Page, Wanted }
-import ./state { Booking, State, database }
+import ./state { Booking, Cancellation, Outcome, State, database }
 
 pub fn add_routes(edit router: http.Router<Text>) {
   router.read("GET /bookings", list)
   router.read("GET /bookings/:id", show)
   router.write("POST /clerks/:id/bookings", book)
+  router.write("POST /bookings/:id/cancel", cancel)
 }
 
-type Status = ready | missed
+type Status = ready | started | missed | cancelled
 
-data BookingView { id: Text, clerk: Text, leaves_on: Date, back_on: Date, status: Status }
+data BookingView {
+  id: Text,
+  clerk: Text,
+  leaves_on: Date,
+  back_on: Date,
+  status: Status = :missed,
+  absence: Text? = none,
+  cancelled: Cancellation? = none,
+}
+
 BookingView is Json { writes_null = true }
 
 fn view(id: Str, booking: Booking, now: Moment) -> BookingView {
   Booking { clerk, leaves_on, back_on, .. } = booking
-  status: Status = if booking.is_open(now) { :ready } else { :missed }
-  BookingView { id, clerk, leaves_on, back_on, status }
+  shown = BookingView { id, clerk, leaves_on, back_on }
+  match booking.outcome {
+    none if booking.is_open(now) => BookingView { ..shown, status: :ready }
+    none | some(:missed) => shown
+    some(:started(absence)) => BookingView { ..shown, status: :started, absence }
+    some(:cancelled(cancelled)) => BookingView { ..shown, status: :cancelled, cancelled }
+  }
 }
 
 fn list(_: Overseer, request: Request, wanted: Wanted) -> Page<BookingView> {
@@ -68,11 +83,7 @@ fn add(edit state: State, id: Str, clerk: Str, form: BookingForm, now: Moment) -
     )
   }
 
-  // Saving this keeps a clock that's set back from giving the clerk two open bookings.
-  if state.bookings.find(it => it.pending, clerk) is some((missed_id, missed)) {
-    state.bookings.put(missed_id, Booking { ..missed, outcome: :missed })
-  }
-
+  close(edit state, clerk, :missed, now)
   booking = Booking { clerk, leaves_on, asked_back_on, back_on }
   state.bookings.insert(id, booking)
   booking
@@ -89,6 +100,43 @@ fn check_range(field: Str, date: Date, now: Moment) {
 fn day_back(state: State, leaves_on: Date, asked: Date?) -> Date {
   earliest = state.working_day_after(leaves_on, required_days + 1)
   max(earliest, asked else earliest)
+}
+
+data CancellationForm is Json { reason: Label }
+
+fn cancel(officer: Officer, request: Request, id: Str, form: CancellationForm) -> Response {
+  database.write(request, officer.by, (state, tx) => {
+    var booking = error.found(state.bookings.get(id))
+    if not booking.is_open(tx.now) {
+      fail error.conflict("This booking is no longer open.", code: "not_open")
+    }
+
+    booking.outcome = :cancelled(Cancellation { at: tx.now, by: tx.user_id, reason: form.reason })
+    state.bookings.put(id, booking)
+    http.json_of(200, view(id, booking, tx.now))
+  })
+}
+
+// Call this when an absence has started.
+pub fn note_start(edit state: State, clerk: Str, absence_id: Str, now: Moment) {
+  if state.open_booking(clerk, now) is some((_, booking)) and booking.leaves_on == japan.date(now) {
+    close(edit state, clerk, :started(absence_id), now)
+  }
+}
+
+// Call this when an officer records that a clerk has left the firm.
+pub fn note_leaving(edit state: State, clerk: Str, by: Str, now: Moment) {
+  close(edit state, clerk, :cancelled(Cancellation { at: now, by, reason: "Left the firm" }), now)
+}
+
+// Gives the clerk's open booking this outcome. One whose day is over is saved as missed, so that a
+// clock that's set back can't open it again.
+fn close(edit state: State, clerk: Str, outcome: Outcome, now: Moment) {
+  (id, booking) = state.bookings.find(it => it.pending, clerk) else return
+  state.bookings.put(id, Booking {
+    ..booking,
+    outcome: if booking.is_open(now) { outcome } else { Outcome.missed },
+  })
 }
 
 // Call this whenever the calendar has changed.

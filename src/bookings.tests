@@ -1,8 +1,9 @@
 // Each of these starts on Monday February 1. Sato enters acme's payments, and Ito checks them.
 import tasks
-import server/scenarios { move_clock }
+import server/scenarios { kill, move_clock, start }
 import ./office {
-  auditor, back_on, go_to, holders, put_day, refusal, try_booking, with_three_clerks,
+  auditor, back_on, go_to, holders, put_clerk, put_day, refusal, send_away, try_booking,
+  try_cancelling, with_three_clerks,
 }
 
 with scenarios
@@ -92,5 +93,80 @@ test "a clerk who is booked twice at once gets one booking" {
     statuses =
       simulate(only: [], () => tasks.map_index(2, _ => try_booking("sato", "2027-03-01").status()))
     expect statuses.sorted() == [201, 409]
+  })
+}
+
+test "an absence that starts on the booked day starts the booking, and keeps a longer stay" {
+  with_three_clerks(() => {
+    booking = office.book("sato", "2027-03-01", "2027-04-01")
+    go_to("2027-03-01")
+    absence = send_away("sato")
+    expect status(booking) == "started" and booked_for().has("sato null")
+    expect "/absences/{auditor().get(booking).text_at("absence")}" == absence
+    expect back_on(absence) == "2027-04-01"
+    expect refusal(try_cancelling(booking)) == "409 not_open"
+
+    go_to("2027-03-26")
+    _ = office.report([office.record("1", "sato", "2027-03-11T09:00:00+09:00")])
+    _ = office.report([office.record("2", "sato", "2027-03-25T09:00:00+09:00")])
+    expect back_on(absence) == "2027-04-09"
+    expect status(booking) == "started" and back_on(booking) == "2027-04-01"
+  })
+}
+
+test "an absence that starts on another day leaves the booking alone" {
+  (date, expected) = each(("2027-02-28", "2027-03-15"), ("2027-03-02", "2027-03-17"))
+  with_three_clerks(() => {
+    booking = office.book("sato", "2027-03-01", "2027-04-01")
+    go_to(date)
+    expect back_on(send_away("sato")) == expected
+    go_to("2027-03-02")
+    expect status(booking) == "missed" and auditor().get(booking).json_at("absence") == "null"
+    expect refusal(try_cancelling(booking)) == "409 not_open"
+  })
+}
+
+test "a cancelled booking stays on record, with when, by whom and why" {
+  with_three_clerks(() => {
+    first = office.book("sato", "2027-03-01")
+    expect office.officer().post("{first}/cancel", `{"reason":" "}`).status() == 400
+    expect try_cancelling(first).text_at("status") == "cancelled"
+    expect refusal(try_cancelling(first)) == "409 not_open"
+    expect try_cancelling("/bookings/none").status() == 404
+
+    expect status(office.book("abe", "2027-04-01")) == "ready"
+    expect put_clerk("abe", has_left: true).status() == 200
+    expect refusal(try_booking("abe", "2027-04-01")) == "409 has_left"
+
+    kill()
+    start([])
+    listed = auditor().get("/bookings")
+    expect listed.int_at("items.size") == 2
+    for at, reason in ["Year end", "Left the firm"] {
+      expect listed.text_at("items.{at}.status") == "cancelled"
+      expect listed.text_at("items.{at}.cancelled.at").starts_with("2027-02-01T00:00:")
+      expect listed.text_at("items.{at}.cancelled.by") == "officer:mori"
+      expect listed.text_at("items.{at}.cancelled.reason") == reason
+    }
+
+    expect booked_for() == ["abe null", "ito null", "sato null"]
+  })
+}
+
+test "leaving cancels nothing if it's refused, or if the booking was missed" {
+  with_three_clerks(() => {
+    (refused, missed) = (office.book("sato", "2027-06-01"), office.book("abe", "2027-02-01"))
+    expect put_clerk("sato", has_left: true).status() == 409 and status(refused) == "ready"
+    go_to("2027-02-02")
+    expect put_clerk("abe", has_left: true).status() == 200 and status(missed) == "missed"
+  })
+}
+
+test "a booking that's started and cancelled at once has one outcome" {
+  with_three_clerks(() => {
+    booking = office.book("sato", "2027-02-01")
+    (_, cancelled) =
+      simulate(only: [], () => tasks.all(() => send_away("sato"), () => try_cancelling(booking)))
+    expect (cancelled.status(), status(booking)) is (200, "cancelled") | (409, "started")
   })
 }

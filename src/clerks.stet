@@ -6,6 +6,7 @@ import server/auth
 import server/http { Request, Response }
 import server/verbs { Verbs }
 import ./access { Officer, Overseer, RightsReader }
+import ./bookings
 import ./fields { Code, Label }
 import ./paging { Page, Wanted }
 import ./rights
@@ -43,12 +44,12 @@ fn list(_: Overseer, request: Request, wanted: Wanted) -> Page<ClerkView> {
 
 fn put(officer: Officer, request: Request, id: Code, form: ClerkForm) -> Response {
   database.write(request, officer.by, (state, tx) => {
-    clerk = save(edit state, id, form, tx.now)
+    clerk = save(edit state, id, form, tx.user_id, tx.now)
     http.json_of(200, view(state, id, clerk))
   })
 }
 
-fn save(edit state: State, id: Str, form: ClerkForm, now: Moment) -> Clerk {
+fn save(edit state: State, id: Str, form: ClerkForm, by: Str, now: Moment) -> Clerk {
   ClerkForm { name, qualifications, has_left } = form
   var clerk = state.clerks.get(id) else Clerk { name, qualifications, joined_at: now }
   clerk.name = name
@@ -56,6 +57,7 @@ fn save(edit state: State, id: Str, form: ClerkForm, now: Moment) -> Clerk {
   match (has_left, clerk.left_at) {
     (some(true), none) => {
       clerk.left_at = now
+      bookings.note_leaving(edit state, id, by, now)
       if state.absences.find(it => it.away, id) is some((absence_id, absence)) {
         state.absences.put(absence_id, Absence { ..absence, returned_at: now })
       }

@@ -94,6 +94,12 @@ test "in older data, an absence that has outlasted its clerk waits for an office
   before = copy state
 
   has_left: Bool? = each(none, some(true), some(false))
-  _ = save(edit state, "doi", ClerkForm { name: "Dōi", qualifications: [], has_left }, now)
+  _ = save(
+    edit state,
+    "doi",
+    ClerkForm { name: "Dōi", qualifications: [], has_left },
+    "officer:mori",
+    now,
+  )
   expect state.is_away("doi") and evidence.keeps_no_leaver_away(before, state)
 }

@@ -115,6 +115,10 @@ pub fn book(clerk: Str, leaves_on: Str, asked_back_on: Text? = none) -> Text {
   "/bookings/{booked.text_at("id")}"
 }
 
+pub fn try_cancelling(booking: Str) -> Reply {
+  officer().post("{booking}/cancel", `{"reason":"Year end"}`)
+}
+
 pub data Record is json.Json { id: Text, clerk: Text, at: Text, action: Text, account: Text? }
 data Batch is json.Json { records: List<Record>, complete_through: Text? }
 

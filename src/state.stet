@@ -98,7 +98,8 @@ pub data Booking {
 }
 
 // A booking is missed as soon as its day is over, though that's only saved when it has to be.
-pub type Outcome = missed
+pub type Outcome = started(absence: Text) | cancelled(Cancellation) | missed
+pub data Cancellation { at: Moment, by: Text, reason: Label }
 
 pub fn Booking.is_open(self, now: Moment) -> Bool {
   @outcome is none and @leaves_on >= japan.date(now)
@@ -107,12 +108,14 @@ pub fn Booking.is_open(self, now: Moment) -> Bool {
 pub data BookingIndexes {
   schedule: store.Index<(Date, Text)>,  // by the day of leaving, and the clerk
   pending: store.Index<Text>,           // by clerk, those with no outcome saved
+  absence: store.Index<Text>,
 }
 
 pub BookingIndexes is store.Indexes<Text, Booking> {
   fn add_keys(edit self, _id: Text, booking: Booking) {
     @schedule.add((booking.leaves_on, booking.clerk))
     if booking.outcome is none { @pending.add_unique(booking.clerk) }
+    if booking.outcome is some(:started(absence)) { @absence.add_unique(absence) }
   }
 }
 

@@ -72,6 +72,8 @@ fn set_up_desk(name: Str) -> Customer {
   _ = auditor().get("/feeds")
   _ = try_retiring("fax")
   _ = bring_back(send_away(enterer))
+  _ = office.try_cancelling(office.book(spare, "2027-05-01"))
+  _ = office.book(spare, "2027-03-01")
   _ = send_away(spare)
   _ = office.book(spare, "2027-06-01", "2027-07-01")
   Customer { people: [officer(), entering, checking, by_token("doors"), auditor()] }

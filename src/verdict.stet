@@ -26,8 +26,15 @@ pub fn clears(state: State, absence: Absence, year: Year, now: Moment) -> Bool {
   weigh_for_year(state, absence, first_action_of_each_day(state, absence, now), year, now)
 }
 
+// When a running absence's clerk is due back.
+pub fn due_back_on(state: State, id: Str, absence: Absence) -> Date {
+  earliest = first_day_back(state, absence)
+  (_, booking) = state.bookings.find(it => it.absence, id) else return earliest
+  max(earliest, booking.asked_back_on else earliest)
+}
+
 // The first working day after a running absence's ten are complete, if its clerk does nothing more.
-pub fn first_day_back(state: State, absence: Absence) -> Date {
+fn first_day_back(state: State, absence: Absence) -> Date {
   // A record can be dated now or, if the clock was set back, later. It will still restart the
   // count.
   (_, end_of_time) = japan.bounds_of(9999)
