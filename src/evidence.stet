@@ -2,12 +2,13 @@
 // the stored data before and after one change, and none calls a helper that a route decides by.
 import time { Date }
 import ./japan
-import ./state { Absence, Account, Clerk, Duty, Gap, ListedDay, PastRight, Right, State }
+import ./state { Absence, Account, Booking, Clerk, Duty, Gap, ListedDay, PastRight, Right, State }
 
 pub fn stays_on_record(before: State, after: State) -> Bool {
   after.clerks.all_changes(before.clerks, (_, _, clerk) => clerk is not none)
     and after.accounts.all_changes(before.accounts, (_, _, account) => account is not none)
     and after.feed_register.all_changes(before.feed_register, (_, _, feed) => feed is not none)
+    and after.bookings.all_changes(before.bookings, (_, _, booking) => booking is not none)
     and after.past_rights.all_old_rows(before.past_rights, _ => false)
     and after.activity.all_old_rows(before.activity, _ => false)
     and after.absences.all_old_rows(before.absences, absence => absence.returned_at is none)
@@ -116,6 +117,42 @@ pub fn is_retired_properly(before: State, after: State, caller: Str, now: Moment
     was?.retired is none
       and (row?.retired is none or row?.retired is some(new) and new.by == caller and new.at == now)
   })
+}
+
+// Auditors look for repeated cancelling, so a booking can't be moved, reopened or passed off as
+// started.
+pub fn are_bookings_true(before: State, after: State, caller: Str, now: Moment) -> Bool {
+  after.bookings.all_changes(before.bookings, (_, was, row) => {
+    row is some(booking) and match was {
+      none => booking.outcome is none and booking.leaves_on >= japan.date(now)
+      some(earlier) => earlier.outcome is none and may_become(after, earlier, booking, caller, now)
+    }
+  })
+}
+
+fn may_become(after: State, earlier: Booking, booking: Booking, caller: Str, now: Moment) -> Bool {
+  is_over = earlier.leaves_on < japan.date(now)
+  outcome = booking.outcome
+    else return not is_over and booking == Booking { ..earlier, back_on: booking.back_on }
+  booking == Booking { ..earlier, outcome } and match outcome {
+    :missed => is_over
+    :cancelled(cancelled) => not is_over and cancelled.by == caller and cancelled.at == now
+    :started(id) => earlier.leaves_on == japan.date(now)
+      and after.absences.get(id) == Absence { clerk: earlier.clerk, started_at: now }
+  }
+}
+
+pub fn keeps_no_leaver_booked(before: State, after: State) -> Bool {
+  after.clerks.all_changes(before.clerks, (id, was, row) => {
+    was?.left_at is not none
+      or row?.left_at is none
+      or after.bookings.count_by(it => it.pending, id) == 0
+  })
+    and after.bookings.all_new_values(
+      before.bookings,
+      booking => booking.clerk,
+      clerk => { after.clerks.get(clerk)?.left_at is none },
+    )
 }
 
 pub spec fn is_recorded(state: State, account: Str, past: PastRight) -> Bool {

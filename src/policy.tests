@@ -5,7 +5,8 @@ import server/saved_state
 import ./evidence
 import ./rights { Terms }
 import ./state {
-  Absence, Action, Clerk, Decision, Gap, ListedDay, PastRight, RegisteredFeed, Retirement,
+  Absence, Action, Booking, Cancellation, Clerk, Decision, Gap, ListedDay, Outcome, PastRight,
+  RegisteredFeed, Retirement,
 }
 
 // The office is set up on Thursday, January 1, 1970, and the edit is made on the next Monday.
@@ -26,6 +27,14 @@ fn retired(by: Str, at: Moment) -> RegisteredFeed {
 
 fn january(day: Int) -> Date { Date.of(1970, 1, day) else panic("that's a date") }
 
+fn booking(clerk: Str, day: Int, outcome: Outcome? = none) -> Booking {
+  Booking { clerk, leaves_on: january(day), asked_back_on: none, back_on: january(30), outcome }
+}
+
+fn cancelled(by: Str, at: Moment) -> Outcome {
+  :cancelled(Cancellation { at, by, reason: "Year end" })
+}
+
 // Returns the rule that this edit breaks. It starts with Abe entering payments for Sato, who is
 // away, and with one of them waiting for Ito to check it.
 fn broken_by(make_edit: fn(edit State)) -> Text? {
@@ -44,6 +53,10 @@ fn broken_by(make_edit: fn(edit State)) -> Text? {
   before.feed_register.put("feed:fax", retired("officer:mori", earlier))
   before.feeds.put("feed:doors", earlier + 1h)
   before.feeds.put("feed:mail", earlier + 1h)
+  before.clerks.put("endo", Clerk { name: "Clerk", qualifications: [], joined_at: earlier })
+  before.bookings.put("today", booking("endo", 5))
+  before.bookings.put("past", booking("ito", 2))
+  before.bookings.put("closed", booking("abe", 9, cancelled("officer:mori", earlier)))
 
   var after = copy before, tx = saved_state.fake_tx("feed:doors", now)
   make_edit(edit after)
@@ -108,6 +121,7 @@ test "evidence can't be removed" {
   expect broken_by(state => state.covers.remove(("abe", "sato"))) == rule
   expect broken_by(state => state.past_rights.remove(("acme", 0))) == rule
   expect broken_by(state => state.clerks.remove("doi")) == rule
+  expect broken_by(state => state.bookings.remove("closed")) == rule
   expect broken_by(state => state.feed_register.remove("feed:doors")) == rule
 }
 
@@ -234,4 +248,39 @@ test "a retirement can't be undone, redone, backdated or put in another's name" 
   ] {
     expect broken_by(state => state.feed_register.put(id, feed)) == rule
   }
+}
+
+test "a booking can't be moved, reopened, or given an outcome that isn't true" {
+  proper = cancelled("feed:doors", now)
+  expect broken_by(state => state.bookings.put("today", booking("endo", 5, proper))) is none
+  expect broken_by(state => state.bookings.put("past", booking("ito", 2, :missed))) is none
+  for (id, row) in [
+    ("new", booking("doi", 4)),
+    ("new", booking("doi", 9, proper)),
+    ("today", booking("endo", 6)),
+    ("today", booking("doi", 5)),
+    ("today", booking("endo", 5, :missed)),
+    ("today", booking("endo", 5, :started("first"))),
+    ("today", booking("endo", 5, cancelled("feed:doors", earlier))),
+    ("today", booking("endo", 5, cancelled("officer:mori", now))),
+    ("past", booking("ito", 2, proper)),
+    ("past", Booking { ..booking("ito", 2), back_on: january(29) }),
+    ("closed", booking("abe", 9)),
+    ("closed", booking("abe", 9, proper)),
+  ] {
+    expect broken_by(state => state.bookings.put(id, row))
+      == "a booking is never moved, and gets one outcome, which is true"
+  }
+}
+
+test "nobody who leaves the firm stays booked, or is booked" {
+  rule = "no booking stays open after its clerk leaves the firm"
+  expect broken_by(state => _ = state.clerks.update("endo", endo => endo.left_at = now)) == rule
+
+  var before = State {}
+  gone = Clerk { name: "Doi", qualifications: [], joined_at: earlier, left_at: earlier }
+  before.clerks.put("doi", gone)
+  var after = copy before
+  after.bookings.put("new", booking("doi", 9))
+  expect not evidence.keeps_no_leaver_booked(before, after)
 }

@@ -259,6 +259,16 @@ pub State is saved_state.Stored {
       evidence.is_retired_properly(before, after, tx.user_id, tx.now),
     )
     proved require retired
+    true_bookings = tx.keeps_rule(
+      "a booking is never moved, and gets one outcome, which is true",
+      evidence.are_bookings_true(before, after, tx.user_id, tx.now),
+    )
+    proved require true_bookings
+    no_leaver_booked = tx.keeps_rule(
+      "no booking stays open after its clerk leaves the firm",
+      evidence.keeps_no_leaver_booked(before, after),
+    )
+    proved require no_leaver_booked
 
     // Only the tests that break a rule on purpose skip the proof, as package.stet ensures.
     if not tx.skips_proof {
