@@ -7,18 +7,27 @@ import server/verbs { Verbs }
 import ./access { Officer, Overseer }
 import ./count { required_days }
 import ./fields { Code, Label }
+import ./forecast { Outlook }
 import ./japan
 import ./paging { Page, Wanted }
+import ./rights
 import ./state { Booking, Cancellation, Outcome, State, database }
 
 pub fn add_routes(edit router: http.Router<Text>) {
-  router.read("GET /bookings", list)
-  router.read("GET /bookings/:id", show)
-  router.write("POST /clerks/:id/bookings", book)
   router.write("POST /bookings/:id/cancel", cancel)
+
+  // A forecast does the work of every start and return that it supposes.
+  router.with(http.Options { cpu: 20s }, group => {
+    group.read("GET /bookings", list)
+    group.read("GET /bookings/:id", show)
+    group.write("POST /clerks/:id/bookings", book)
+  })
 }
 
-type Status = ready | started | missed | cancelled
+type Status = ready | blocked | started | missed | cancelled
+
+data Problem { error: Text, account: Text? }
+Problem is Json { writes_null = true }
 
 data BookingView {
   id: Text,
@@ -26,18 +35,27 @@ data BookingView {
   leaves_on: Date,
   back_on: Date,
   status: Status = :missed,
+  stand_ins: List<Text> = [],
+  problem: Problem? = none,
   absence: Text? = none,
   cancelled: Cancellation? = none,
 }
 
 BookingView is Json { writes_null = true }
 
-fn view(id: Str, booking: Booking, now: Moment) -> BookingView {
+// Only an open booking has an outlook.
+fn view(id: Str, booking: Booking, outlook: Outlook?) -> BookingView {
   Booking { clerk, leaves_on, back_on, .. } = booking
   shown = BookingView { id, clerk, leaves_on, back_on }
   match booking.outcome {
-    none if booking.is_open(now) => BookingView { ..shown, status: :ready }
-    none | some(:missed) => shown
+    none | some(:missed) => match outlook {
+      none => shown
+      some(:ready(stand_ins)) => BookingView { ..shown, status: :ready, stand_ins }
+      some(:blocked(refusal)) => {
+        problem = Problem { error: refusal.code, account: rights.account_named_by(refusal) }
+        BookingView { ..shown, status: :blocked, problem }
+      }
+    }
     some(:started(absence)) => BookingView { ..shown, status: :started, absence }
     some(:cancelled(cancelled)) => BookingView { ..shown, status: :cancelled, cancelled }
   }
@@ -47,13 +65,18 @@ fn list(_: Overseer, request: Request, wanted: Wanted) -> Page<BookingView> {
   now = Clock.now()
   database.read(request, state => {
     schedule = state.bookings.all_by(it => it.schedule)
-    Page(schedule.page(wanted.from, wanted.limit, (id, booking) => view(id, booking, now)))
+    outlooks = forecast.outlooks(state, now)
+    Page(schedule.page(wanted.from, wanted.limit, (id, row) => view(id, row, outlooks.get(id))))
   })
 }
 
 fn show(_: Overseer, request: Request, id: Str) -> BookingView {
   now = Clock.now()
-  database.read(request, state => view(id, error.found(state.bookings.get(id)), now))
+  database.read(request, state => {
+    booking = error.found(state.bookings.get(id))
+    if not booking.is_open(now) { return view(id, booking, outlook: none) }
+    view(id, booking, forecast.outlooks(state, now).get(id))
+  })
 }
 
 data BookingForm is Json { leaves_on: Date, back_on: Date? }
@@ -62,7 +85,8 @@ fn book(officer: Officer, request: Request, id: Code, form: BookingForm) -> Resp
   database.write(request, officer.by, (state, tx) => {
     booking_id = tx.new_id()
     booking = add(edit state, booking_id, id, form, tx.now)
-    Created(view(booking_id, booking, tx.now)).respond()
+    outlooks = forecast.outlooks(state, tx.now)
+    Created(view(booking_id, booking, outlooks.get(booking_id))).respond()
   })
 }
 
@@ -113,7 +137,7 @@ fn cancel(officer: Officer, request: Request, id: Str, form: CancellationForm) -
 
     booking.outcome = :cancelled(Cancellation { at: tx.now, by: tx.user_id, reason: form.reason })
     state.bookings.put(id, booking)
-    http.json_of(200, view(id, booking, tx.now))
+    http.json_of(200, view(id, booking, outlook: none))
   })
 }
 

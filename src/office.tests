@@ -115,6 +115,12 @@ pub fn book(clerk: Str, leaves_on: Str, asked_back_on: Text? = none) -> Text {
   "/bookings/{booked.text_at("id")}"
 }
 
+// A booking's status, stand-ins and problem, as in `ready ["abe"] null`.
+pub fn outlook(booking: Str) -> Text {
+  shown = auditor().get(booking)
+  "{shown.text_at("status")} {shown.json_at("stand_ins")} {shown.json_at("problem")}"
+}
+
 pub fn try_cancelling(booking: Str) -> Reply {
   officer().post("{booking}/cancel", `{"reason":"Year end"}`)
 }

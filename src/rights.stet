@@ -246,6 +246,11 @@ fn refusal(account: Str, take reason: error.Sentence, code: error.Sentence) -> e
   error.with_field(error.conflict(reason, code), "accounts/{account}")
 }
 
+// The account that a refusal is about, if any.
+pub fn account_named_by(failure: error.Error) -> Text? {
+  try error.field_of(failure).strip_prefix("accounts/")
+}
+
 // Saves the account with these holders, and adds each right that this ends to its history.
 fn save(edit state: State, id: Str, terms: Terms, holders: (Text, Text), now: Moment) {
   claim is_restaffed(old state, state, now)

@@ -1,0 +1,129 @@
+// Each of these starts on Monday February 1. Sato enters acme's payments, and Ito checks them.
+import json
+import server/scenarios
+import ./office {
+  auditor, back_on, book, go_to, hire, holders, open_account, outlook, put_clerk, send_away,
+  with_three_clerks,
+}
+
+with scenarios
+
+fn ready(stand_ins: List<Text>) -> Text { "ready {json.encode(stand_ins)} null" }
+
+fn no_stand_in(account: Str) -> Text {
+  `blocked [] {"error":"no_stand_in","account":"` + account + `"}`
+}
+
+test "a ready booking names its stand-ins, and lends them nothing" {
+  with_three_clerks(() => {
+    booked = office.try_booking("sato", "2027-03-01")
+    id = booked.text_at("id")
+    expect booked.body
+      == `{"id":"`
+        + id
+        + `","clerk":"sato","leaves_on":"2027-03-01","back_on":"2027-03-16",`
+        + `"status":"ready","stand_ins":["abe"],"problem":null,"absence":null,"cancelled":null}`
+    expect auditor().get("/bookings/{id}").body == booked.body
+    expect auditor().get("/bookings").json_at("items.0") == booked.body
+    expect outlook(book("abe", "2027-04-01")) == ready([])
+
+    expect holders("acme") == "sato ito"
+    expect auditor().get("/accounts/acme/past-rights").int_at("items.size") == 0
+    expect auditor().get("/clerks/sato/absences").int_at("items.size") == 0
+  })
+}
+
+test "a booking is blocked while nobody may stand in" {
+  with_three_clerks(() => {
+    booking = book("sato", "2027-03-05")
+    expect back_on(booking) == "2027-03-22"
+    expect put_clerk("abe", ["fx"]).status() == 200 and outlook(booking) == no_stand_in("acme")
+    expect auditor().get("/audit/2027/clerks").text_at("items.2.booked_for") == "2027-03-05"
+    hire(["doi"])
+    expect outlook(booking) == ready(["doi"])
+  })
+}
+
+test "a real absence isn't refused or staffed for a booking's sake" {
+  with_three_clerks(() => {
+    open_account("beta", "abe", "ito")
+    booking = book("sato", "2027-03-01")
+    go_to("2027-02-02")
+    _ = send_away("abe")
+    expect holders("beta") == "sato ito" and outlook(booking) == no_stand_in("acme")
+  })
+}
+
+test "a restarted count blocks the next booking, which can be made again once it's missed" {
+  with_three_clerks(() => {
+    (sato, ito) = (book("sato", "2027-03-01"), book("ito", "2027-03-16"))
+    go_to("2027-03-01")
+    absence = send_away("sato")
+    expect outlook(sato) == "started [] null" and back_on(absence) == "2027-03-16"
+    expect outlook(ito) == ready(["abe"])
+
+    go_to("2027-03-04")
+    _ = office.report([office.record("1", "sato", "2027-03-03T09:00:00+09:00")])
+    expect back_on(absence) == "2027-03-18" and outlook(ito) == no_stand_in("acme")
+
+    go_to("2027-03-17")
+    expect outlook(ito) == "missed [] null" and outlook(book("ito", "2027-03-18")) == ready(["abe"])
+    go_to("2027-03-18")
+    returned = office.officer().post("{absence}/return", "")
+    expect returned.status() == 200 and returned.json_at("back_on") == "null"
+  })
+}
+
+test "a booking is blocked if its clerk has gone early" {
+  with_three_clerks(() => {
+    booking = book("sato", "2027-02-08")
+    _ = send_away("sato")
+    expect outlook(booking) == `blocked [] {"error":"already_away","account":null}`
+  })
+}
+
+test "the forecast goes on without a blocked booking, and without the loans that it got as far as" {
+  with_three_clerks(() => {
+    for id in ["abe", "ito", "sato"] { _ = put_clerk(id, ["yen", "fx"]) }
+    expect office.put_account("zeta", "sato", "ito", "fx").status() == 200
+    sato = book("sato", "2027-03-01")
+    _ = put_clerk("abe", ["yen"])
+    open_account("beta", "abe", "ito")
+    expect outlook(sato) == no_stand_in("zeta")
+    expect outlook(book("abe", "2027-03-02")) == ready(["sato"])
+  })
+}
+
+test "a start's stand-ins include whoever is passed a borrowed right" {
+  with_three_clerks(() => {
+    hire(["doi"])
+    expect outlook(book("sato", "2027-03-01")) == ready(["abe"])
+    expect outlook(book("abe", "2027-03-02")) == ready(["doi"])
+  })
+}
+
+test "a start's stand-ins include a clerk who changes posts to make room" {
+  with_three_clerks(() => {
+    hire(["doi"])
+    _ = office.enter_payment(office.sign_in("sato"), "acme")
+    open_account("acme", "doi", "ito")
+    expect outlook(book("doi", "2027-03-01")) == ready(["abe"])
+    expect outlook(book("ito", "2027-03-02")) == ready(["abe", "sato"])
+  })
+}
+
+// Abe stops owning acme at 09:30 on February 1, so has fresh eyes from that time next year.
+test "a day's steps are at 09:00, or now if that's later" {
+  with_three_clerks(() => {
+    hire(["doi"])
+    open_account("acme", "abe", "ito")
+    scenarios.move_clock(30m)
+    open_account("acme", "sato", "ito")
+    booking = book("sato", "2028-02-01")
+    expect outlook(booking) == ready(["doi"])
+    go_to("2028-02-01")
+    expect outlook(booking) == ready(["doi"])
+    scenarios.move_clock(1h)
+    expect outlook(booking) == ready(["abe"])
+  })
+}
