@@ -85,8 +85,7 @@ fn book(officer: Officer, request: Request, id: Code, form: BookingForm) -> Resp
   database.write(request, officer.by, (state, tx) => {
     booking_id = tx.new_id()
     booking = add(edit state, booking_id, id, form, tx.now)
-    outlooks = forecast.outlooks(state, tx.now)
-    Created(view(booking_id, booking, outlooks.get(booking_id))).respond()
+    Created(view(booking_id, booking, forecast.admit(state, booking_id, tx.now))).respond()
   })
 }
 

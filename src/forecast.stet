@@ -9,10 +9,38 @@ import ./verdict
 
 pub type Outlook = ready(stand_ins: List<Text>) | blocked(refusal: error.Error)
 
-// By the booking's id, in the order that they would start.
+// Each open booking's outlook, by its id.
 pub fn outlooks(state: State, now: Moment) -> Map<Text, Outlook> {
+  follow(state, state.open_bookings(now), now)
+}
+
+// Returns the outlook of a booking that has just been added. Fails if it's blocked, or if it blocks
+// one that would be ready without it.
+pub fn admit(state: State, new_id: Str, now: Moment) -> Outlook {
+  schedule = state.open_bookings(now)
+  with_it = follow(state, schedule, now)
+  outlook = with_it.get(new_id) else panic("a new booking is open")
+  if outlook is :blocked(refusal) { fail refusal }
+
+  // A second forecast is only needed as far as the last booking that it might have blocked.
+  last = schedule.find_last_where(((id, _)) => id == new_id or with_it.get(id) is some(:blocked(_)))
+    else panic("a new booking is open")
+  if schedule[last].0 == new_id { return outlook }
+  others = schedule[..last + 1].filter(((id, _)) => id != new_id)
+  without_it = follow(state, others, now)
+  for (id, booking) in others {
+    if without_it.get(id) is some(:ready(_)) and with_it.get(id) is some(:blocked(_)) {
+      refusal = error.conflict("has a ready booking that this one would block", "blocks_booking")
+      fail error.with_field(refusal, "clerks/{booking.clerk}")
+    }
+  }
+
+  outlook
+}
+
+fn follow(state: State, schedule: [(Text, Booking)], now: Moment) -> Map<Text, Outlook> {
   var office = Office.new(copy state, now), found = Map<Text, Outlook>()
-  for (id, booking) in state.open_bookings(now) {
+  for (id, booking) in schedule {
     // allow(lost-edit): a forecast saves nothing
     office.take_returns(booking.leaves_on, now)
     found[id] = office.depart(id, booking, now)

@@ -1,9 +1,10 @@
 // Each of these starts on Monday February 1. Sato enters acme's payments, and Ito checks them.
 import json
+import tasks
 import server/scenarios
 import ./office {
   auditor, back_on, book, go_to, hire, holders, open_account, outlook, put_clerk, send_away,
-  with_three_clerks,
+  try_booking, with_three_clerks,
 }
 
 with scenarios
@@ -16,7 +17,7 @@ fn no_stand_in(account: Str) -> Text {
 
 test "a ready booking names its stand-ins, and lends them nothing" {
   with_three_clerks(() => {
-    booked = office.try_booking("sato", "2027-03-01")
+    booked = try_booking("sato", "2027-03-01")
     id = booked.text_at("id")
     expect booked.body
       == `{"id":"`
@@ -125,5 +126,78 @@ test "a day's steps are at 09:00, or now if that's later" {
     expect outlook(booking) == ready(["doi"])
     scenarios.move_clock(1h)
     expect outlook(booking) == ready(["abe"])
+  })
+}
+
+// As in "409 no_stand_in accounts/acme".
+fn refusal_of_booking(clerk: Str, leaves_on: Str) -> Text {
+  refused = try_booking(clerk, leaves_on)
+  "{office.refusal(refused)} {refused.text_at("field")}"
+}
+
+test "a booking that would be blocked is refused, and one for the day of a return isn't" {
+  with_three_clerks(() => {
+    _ = book("sato", "2027-03-01")
+    expect refusal_of_booking("ito", "2027-03-08") == "409 no_stand_in accounts/acme"
+    expect auditor().get("/bookings").int_at("items.size") == 1
+
+    ito = book("ito", "2027-03-16")
+    expect outlook(ito) == ready(["abe"]) and back_on(ito) == "2027-03-31"
+    listed = auditor().get("/bookings")
+    expect [0, 1].map(at => listed.text_at("items.{at}.clerk")) == ["sato", "ito"]
+  })
+}
+
+test "a booking can't return a favor in the same year, or make a ready one do that" {
+  with_three_clerks(() => {
+    open_account("beta", "abe", "ito")
+    _ = book("sato", "2027-03-01")
+    expect refusal_of_booking("abe", "2027-04-01") == "409 no_stand_in accounts/beta"
+    expect refusal_of_booking("abe", "2027-02-02") == "409 blocks_booking clerks/sato"
+    expect outlook(book("abe", "2028-01-11")) == ready(["sato"])
+  })
+}
+
+test "the first ready booking that would be blocked is named, and one that's blocked is no bar" {
+  with_three_clerks(() => {
+    (sato, ito) = (book("sato", "2027-03-01"), book("ito", "2027-04-01"))
+    expect try_booking("abe", "2027-02-02", "2027-05-01").text_at("field") == "clerks/sato"
+
+    expect put_clerk("abe", ["fx"]).status() == 200
+    _ = book("abe", "2027-02-02", "2027-05-01")
+    expect outlook(sato) == no_stand_in("acme") and outlook(ito) == no_stand_in("acme")
+  })
+}
+
+test "a clerk is expected on their day back, and stays away once it's past" {
+  with_three_clerks(() => {
+    _ = book("sato", "2027-03-01", "2027-04-01")
+    go_to("2027-03-01")
+    absence = send_away("sato")
+    expect back_on(absence) == "2027-04-01"
+    expect office.refusal(try_booking("sato", "2027-03-22")) == "409 already_away"
+
+    go_to("2027-04-01")
+    scenarios.move_clock(14h)
+    expect office.try_cancelling(book("ito", "2027-04-01")).status() == 200
+
+    go_to("2027-04-02")
+    expect refusal_of_booking("ito", "2027-06-01") == "409 no_stand_in accounts/acme"
+    expect office.officer().post("{absence}/return", "").status() == 200
+    expect outlook(book("ito", "2027-06-01")) == ready(["abe"])
+  })
+}
+
+test "of two bookings that clash and are made at once, one is refused" {
+  with_three_clerks(() => {
+    statuses = simulate(
+      only: [],
+      () => tasks.all(
+        () => try_booking("sato", "2027-03-01").status(),
+        () => try_booking("ito", "2027-03-08").status(),
+      ),
+    )
+    expect statuses == (201, 409) or statuses == (409, 201)
+    expect auditor().get("/bookings").text_at("items.0.status") == "ready"
   })
 }
