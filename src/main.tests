@@ -3,7 +3,7 @@
 import json
 import time
 import server/scenarios { Reply, TestClient, kill, move_clock, start }
-import ./model { Book, Deed, Held, Model, Pending, Person, Trip, day, hour, year_of }
+import ./model { Book, Deed, Held, Model, Pending, Person, Plan, Trip, day, hour, year_of }
 import ./office { auditor, refusal }
 
 // Fuji and the third account aren't registered until a step does that.
@@ -15,6 +15,7 @@ type Days = Int where 1 <= it <= 20
 type ManyDays = Int where 1 <= it <= 366
 type Hours = Int where 0 <= it < 24
 data Ago { days: Int, hours: Hours } where 0 <= days <= 20
+type DaysAhead = Int where -1 <= it <= 45
 type DaysFromToday = Int where -15 <= it <= 15
 
 type Step =
@@ -35,6 +36,10 @@ type Step =
   | crash
   | restart(has_mail: Bool, has_ledger: Bool)
   | retire(Feed)
+  // With a stay, it asks to be back ten days more than that.
+  | book(Who, DaysAhead, stay: Days?)
+  | book_far(Who, ManyDays)
+  | cancel(Who)
 
 // Each step takes a minute, and what feeds say is on the hour, so the two are never tied.
 type Steps = List<Step> where 15 <= it.size <= 40
@@ -72,14 +77,19 @@ fn Run.leave_or_return(edit self, clerk: Str) {
     return
   }
 
-  reply = office.try_sending_away(clerk)
+  @note_leaving(clerk, office.try_sending_away(clerk))
+}
+
+fn Run.note_leaving(edit self, clerk: Str, reply: Reply) {
   if not @model.is_employed(clerk) {
     expect reply.status() == if @model.people.has(clerk) { 409 } else { 404 }
     return
   }
 
   path: Text = if reply.status() == 201 { "/absences/{reply.text_at("id")}" } else { "" }
-  @settle(Model { ..@model, trips: @model.trips + [Trip { clerk, path, from: @model.now }] }, reply)
+  var proposed = copy @model
+  proposed.start_trip(clerk, path)
+  @settle(proposed, reply)
 }
 
 // This also hires the clerk, or hires them again.
@@ -97,6 +107,7 @@ fn Run.resign(edit self, clerk: Str) {
   var proposed = copy @model
   proposed.people[clerk] = Person { ..person, has_left: true }
   if @model.open_trip(clerk) is some(trip) { proposed.trips[trip].until = @model.now }
+  if @model.open_plan(clerk) is some(plan) { proposed.plans[plan].ending = "cancelled" }
   @settle(proposed, office.put_clerk(clerk, person.skills, has_left: true))
 }
 
@@ -185,6 +196,106 @@ fn Run.list_day(edit self, offset: DaysFromToday, is_working: Bool) {
   } else {
     expect reply.status() == 200
     @model.calendar[number] = is_working
+    @model.update_plans()
+  }
+}
+
+// The model has no forecast, since it doesn't choose stand-ins. `follow_forecast` checks that.
+fn Run.book(edit self, clerk: Str, offset: Int, stay: Days?) {
+  leaves_on = @model.now / day + offset
+  asked = stay.map(days => leaves_on + 10 + days)
+  before = forecast()
+  reply = office.try_booking(
+    clerk,
+    "{model.date_of(leaves_on)}",
+    asked.map(number => "{model.date_of(number)}"),
+  )
+  if @model.booking_refusal(clerk, leaves_on, asked) is some(expected) {
+    expect refusal(reply) == expected
+  } else if reply.status() == 201 {
+    path = "/bookings/{reply.text_at("id")}"
+    @model.plans.push(Plan { clerk, path, leaves_on, asked })
+    @model.update_plans()
+    after = forecast()
+    expect after.get(clerk)?.refusal is none
+    expect before.all((id, was) => was.refusal is not none or after.get(id)?.refusal is none)
+    return
+  } else if refusal(reply) == "409 blocks_booking" {
+    expect before.get(reply.text_at("field").trim_prefix("clerks/")) is some(named)
+      and named.refusal is none
+  } else {
+    expect refusal(reply) is "409 no_stand_in" | "409 already_away"
+  }
+
+  expect forecast() == before
+}
+
+fn Run.cancel(edit self, clerk: Str) {
+  plan = @model.plans.find_last_where(plan => plan.clerk == clerk) else return
+  reply = office.try_cancelling(@model.plans[plan].path)
+  if @model.open_plan(clerk) == plan {
+    expect reply.status() == 200
+    @model.plans[plan].ending = "cancelled"
+  } else {
+    expect refusal(reply) == "409 not_open"
+  }
+}
+
+// What the server says of an open booking. A refusal is as in `no_stand_in "a"`.
+data Shown { stand_ins: Text, refusal: Text? }
+
+// By clerk.
+fn forecast() -> Map<Text, Shown> {
+  listed = auditor().get("/bookings")
+  var shown = Map<Text, Shown>()
+  for item in lines(listed, item => item) {
+    refusal: Text? = match listed.text_at("{item}.status") {
+      "ready" => none
+      "blocked" =>
+        "{listed.text_at("{item}.problem.error")} {listed.json_at("{item}.problem.account")}"
+      else => continue
+    }
+
+    stand_ins = listed.json_at("{item}.stand_ins")
+    shown[listed.text_at("{item}.clerk")] = Shown { stand_ins, refusal }
+  }
+
+  shown
+}
+
+// Takes every step that the forecast supposes, and expects each to go as it said at the outset.
+// These are on the hour, and could tie with what a feed says, so they end a history.
+fn Run.follow_forecast(edit self) {
+  shown = forecast()
+  while @model.next_step() is some((number, is_departure, clerk)) {
+    @pass(max(number * day + 9 * hour - @model.now, 0))
+    if not is_departure {
+      trip = @model.open_trip(clerk) else panic("they're due back")
+      expect office.officer().post("{@model.trips[trip].path}/return", "").status() == 200
+      @model.trips[trip].until = @model.now
+      @check_holders()
+      continue
+    }
+
+    expected = shown.get(clerk) else panic("their booking is open")
+    reply = office.try_sending_away(clerk)
+    if reply.status() == 201 {
+      @note_leaving(clerk, reply)
+      issued_before = @model.rights.size
+      @check_holders()
+      given = Set.of(@model.rights[issued_before..].map(held => held.holder)).keys().sorted()
+      expect expected == Shown { stand_ins: json.encode(given), refusal: none }
+    } else {
+      code = reply.text_at("error")
+      account: Text = if code == "already_away" {
+        "null"
+      } else {
+        json.quote(reply.text_at("field").trim_prefix("accounts/"))
+      }
+
+      expect expected == Shown { stand_ins: "[]", refusal: "{code} {account}" }
+      @cancel(clerk)
+    }
   }
 }
 
@@ -217,6 +328,9 @@ fn Run.apply(edit self, step: Step) {
     }
     :restart(has_mail, has_ledger) => @restart(has_mail, has_ledger)
     :retire(feed) => @retire(feed.name)
+    :book(who, offset, stay) => @book(who.name, offset, stay)
+    :book_far(who, days) => @book(who.name, 2 * days, none)
+    :cancel(who) => @cancel(who.name)
   }
 }
 
@@ -272,12 +386,16 @@ fn Run.compare_unseen_accounts(self, year: Int) {
 fn Run.compare_owing_clerks(self, year: Int) {
   listed = auditor().get("/audit/{year}/clerks")
   shown = lines(listed, item => {
-    ["id", "has_left", "is_away"].map(field => listed.json_at("{item}.{field}")).join(" ")
+    ["id", "has_left", "is_away", "booked_for"]
+      .map(field => listed.json_at("{item}.{field}"))
+      .join(" ")
   })
 
   owing = @model.people.keys().sorted().filter(clerk => @model.owes_absence(clerk, year))
-  expect shown
-    == owing.map(clerk => "\"{clerk}\" {not @model.is_employed(clerk)} {@model.is_away(clerk)}")
+  expect shown == owing.map(clerk => {
+    booked_for = date_json(@model.open_plan(clerk).map(plan => @model.plans[plan].leaves_on))
+    "\"{clerk}\" {not @model.is_employed(clerk)} {@model.is_away(clerk)} {booked_for}"
+  })
 }
 
 fn date_json(number: Int?) -> Text { "\"{model.date_of(number else return "null")}\"" }
@@ -295,12 +413,27 @@ fn Run.compare_verdicts(self) {
   }
 }
 
+fn Run.compare_bookings(self) {
+  listed = auditor().get("/bookings")
+  shown = lines(listed, item => {
+    status = listed.text_at("{item}.status")
+    dates = ["leaves_on", "back_on"].map(field => listed.json_at("{item}.{field}")).join(" ")
+    "/bookings/{listed.text_at("{item}.id")} {dates} "
+      + if status is "ready" | "blocked" { "open" } else { status }
+  })
+
+  expect shown == @model.plans.sorted_by(plan => (plan.leaves_on, plan.clerk[..])).map(plan => {
+    "{plan.path} {date_json(plan.leaves_on)} {date_json(plan.back_on)} {@model.status(plan)}"
+  })
+}
+
 fn Run.take_step(edit self, step: Step) {
   @pass(1)
   @apply(step)
   @check_holders()
   @compare_rights()
   @compare_verdicts()
+  @compare_bookings()
   this_year = year_of(@model.now)
   for year in [this_year - 1, this_year] {
     @compare_unseen_accounts(year)
@@ -319,6 +452,7 @@ fn run_history(steps: List<Step>) {
     run.check_holders()
 
     for step in steps + [:feeds_catch_up] { run.take_step(step) }
+    run.follow_forecast()
   })
 }
 
@@ -420,6 +554,20 @@ fn Round.in_full(self) -> List<Step> {
   if @other is some(who) { steps.push(:leave_or_return(who)) }
   if @is_long { steps.push(:pass_days(200)) }
   steps + [:enter(:a, none)]
+}
+
+data Wish { who: Who, in_days: DaysAhead, stay: Days?, then: Step }
+type Wishes = List<Wish> where 3 <= it.size <= 8
+
+// Here several bookings are open at the end, with other steps between the making of them.
+test "the forecast comes true" (first_day: ManyDays, wishes: Wishes) with scenarios {
+  set_time_limit(5m)
+  run_history([Step.pass_days(first_day)] + wishes.flat_map(wish => wish.in_full()))
+}
+
+fn Wish.in_full(self) -> List<Step> {
+  booking = Step.book(@who, @in_days, @stay)
+  if @then is :pass_months | :pass_days(_) { [booking] } else { [booking, @then] }
 }
 
 // Generated histories seldom put these together.

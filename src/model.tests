@@ -13,9 +13,19 @@ pub fn date_of(number: Int) -> Date {
 pub fn year_of(at: Int) -> Int { date_of(at.floor_div(day)).year }
 
 pub data Person { skills: List<Text>, has_left: Bool = false }
-pub data Trip { clerk: Text, path: Text, from: Int, until: Int? = none }
+pub data Trip { clerk: Text, path: Text, from: Int, until: Int? = none, asked: Int? = none }
 pub data Deed { clerk: Text, at: Int, book: Text? = none }
 pub data Pending { path: Text, entered_by: Text }
+
+// A booking. Its dates are the numbers of days, and `asked` is the day back that was asked for.
+pub data Plan {
+  clerk: Text,
+  path: Text,
+  leaves_on: Int,
+  asked: Int?,
+  back_on: Int = 0,
+  ending: Text? = none,
+}
 
 // An account. Duty 0 is entering, and duty 1 is checking.
 pub data Book { skill: Text, owners: List<Text>, opened_at: Int, pending: List<Pending> = [] }
@@ -29,6 +39,7 @@ pub data Model {
   books: Map<Text, Book> = Map(),
   rights: List<Held> = [],
   trips: List<Trip> = [],
+  plans: List<Plan> = [],
   deeds: List<Deed> = [],
   calendar: Map<Int, Bool> = Map(),                // by day
   vouched: List<(Text, Int)> = [],                 // each feed's word, however stale
@@ -216,7 +227,7 @@ pub fn Model.back_on(self, trip: Trip) -> Int? {
   loop {
     number += 1
     if count == 10 {
-      if @is_working_day(number) { return number }
+      if @is_working_day(number) { return max(number, trip.asked else number) }
     } else if action_days.has(number) {
       count = 0
     } else if @is_working_day(number) {
@@ -261,4 +272,65 @@ fn Model.tenth_day_in(self, trip: Trip, year: Int) -> Int? {
   }
 
   none
+}
+
+pub fn Model.status(self, plan: Plan) -> Text {
+  plan.ending else if plan.leaves_on < @now / day { "missed" } else { "open" }
+}
+
+pub fn Model.open_plan(self, clerk: Str) -> Size? {
+  @plans.find_where(plan => plan.clerk == clerk and @status(plan) == "open")
+}
+
+fn Model.earliest_back(self, leaves_on: Int) -> Int {
+  List
+    .filled_by(100, offset => leaves_on + 1 + offset)
+    .filter(number => @is_working_day(number))[10]
+}
+
+// Call this whenever a plan is added or the calendar has changed.
+pub fn Model.update_plans(edit self) {
+  for at, plan in copy @plans {
+    if @status(plan) != "open" { continue }
+    @plans[at].back_on = max(@earliest_back(plan.leaves_on), plan.asked else 0)
+  }
+}
+
+// Why a booking is refused, whatever the forecast says.
+pub fn Model.booking_refusal(self, clerk: Str, leaves_on: Int, asked: Int?) -> Text? {
+  for number in [leaves_on, asked else leaves_on] {
+    if number < @now / day or date_of(number).year > year_of(@now) + 1 { return "400 out_of_range" }
+  }
+
+  if not @people.has(clerk) { return "404 not_found" }
+  if not @is_employed(clerk) { return "409 has_left" }
+  if @open_plan(clerk) is not none { return "409 already_booked" }
+  if asked is some(number) and number < @earliest_back(leaves_on) { return "409 too_short" }
+  none
+}
+
+pub fn Model.start_trip(edit self, clerk: Str, path: Str) {
+  var trip = Trip { clerk, path, from: @now }
+  if @open_plan(clerk) is some(plan) and @plans[plan].leaves_on == @now / day {
+    @plans[plan].ending = "started"
+    trip.asked = @plans[plan].asked
+  }
+
+  @trips.push(trip)
+}
+
+// The next step that the forecast supposes: its day, whether it's a departure, and its clerk.
+pub fn Model.next_step(self) -> (Int, Bool, Text)? {
+  var steps = List<(Int, Bool, Text)>()
+  for trip in @trips {
+    if @back_on(trip) is some(number) and number >= @now / day {
+      steps.push((number, false, trip.clerk))
+    }
+  }
+
+  for plan in @plans {
+    if @status(plan) == "open" { steps.push((plan.leaves_on, true, plan.clerk)) }
+  }
+
+  steps.min()
 }
