@@ -1,11 +1,15 @@
 // Each of these starts on Monday February 1. Sato enters acme's payments, and Ito checks them.
 import json
+import random
 import tasks
 import server/scenarios
 import ./office {
   auditor, back_on, book, go_to, hire, holders, open_account, outlook, put_clerk, send_away,
   try_booking, with_three_clerks,
 }
+import ./rights { Terms }
+import ./state { Clerk, Duty, Payment }
+import ./fields
 
 with scenarios
 
@@ -199,5 +203,110 @@ test "of two bookings that clash and are made at once, one is refused" {
     )
     expect statuses == (201, 409) or statuses == (409, 201)
     expect auditor().get("/bookings").text_at("items.0.status") == "ready"
+  })
+}
+
+// The forecast done the slow way, by the functions that the routes use, on a copy of the state.
+fn replay(real: State, now: Moment) -> Map<Text, Outlook> {
+  var state = copy real, found = Map<Text, Outlook>(), steps = List<(Date, Bool, Text, Text)>()
+  for (id, absence) in state.absences.all().to_list() {
+    if absence.returned_at is not none { continue }
+    on = verdict.due_back_on(state, id, absence)
+    if on >= japan.date(now) { steps.push((on, false, absence.clerk, id)) }
+  }
+
+  for (id, booking) in state.bookings.all().to_list() {
+    steps.push((booking.leaves_on, true, booking.clerk, id))
+    steps.push((booking.back_on, false, booking.clerk, id))
+  }
+
+  for (day, is_departure, clerk, id) in steps.sorted() {
+    at = max(day.start_of_day(), now)  // Midnight in UTC is 09:00 in Japan.
+    if not is_departure {
+      // allow(lost-edit): it's a dry run
+      if state.absences.has(id) { rights.bring_back(edit state, id, at) }
+      continue
+    }
+
+    var after = copy state
+    rights.send_away(edit after, id, clerk, at) catch e {
+      found[id] = :blocked(e)
+      continue
+    }
+
+    var given = Set<Text>()
+    for (account_id, account) in after.accounts.all().to_list() {
+      for duty in Duty.all {
+        holder = account.right(duty).holder
+        if not state.holds_right(holder, account_id, duty) { given.add(holder) }
+      }
+    }
+
+    found[id] = :ready(given.keys().sorted())
+    state = after
+  }
+
+  found
+}
+
+// Makes a change that's refused whole if it fails.
+fn State.attempt(edit self, change: fn(edit State) fails error.Error) {
+  var after = copy self
+  change(edit after) catch _ { return }
+  self = after
+}
+
+type Headcount = Int where 3 <= it <= 16
+
+// An office with a past of transfers, payments and absences, some of which are still running.
+fn draw_office(edit rng: random.Rng, size: Headcount, edit now: Moment) -> State {
+  var state = State {}
+  for clerk in 0..size {
+    qualifications: List<fields.Code> = if rng.below(4) == 0 { ["yen"] } else { ["yen", "fx"] }
+    state.clerks.put("{clerk}", Clerk { name: "Clerk", qualifications, joined_at: now })
+  }
+
+  for step in 0..8 * size {
+    now += 1h * rng.below(2_000 / size)
+    (clerk, other, account) = ("{rng.below(size)}", "{rng.below(size)}", "{rng.below(2 * size)}")
+    match rng.below(8) {
+      0 => state.attempt(next => rights.send_away(edit next, "{step}", clerk, now))
+      1 | 2 => if state.absences.all_by(it => it.away).keys().first() is some(absence) {
+        rights.bring_back(edit state, absence, now)
+      }
+      3 => if state.accounts.get(account)?.entering.holder is some(entered_by) {
+        payment = Payment { reference: "Invoice", yen: 1, entered_by, entered_at: now }
+        state.payments.put((account, "{step}"), payment)
+      }
+      else => {
+        qualification: fields.Code = if rng.below(4) == 0 { "fx" } else { "yen" }
+        terms = Terms { customer: "Acme", qualification, enterer: clerk, checker: other }
+        state.attempt(next => rights.set_terms(edit next, account, terms, now))
+      }
+    }
+  }
+
+  state
+}
+
+test "the forecast is what the routes' own functions would do" (size: Headcount, seed: u64) {
+  set_time_limit(5m)
+  var rng = random.new(seed), now = Moment.epoch()
+  var state = draw_office(edit rng, size, edit now)
+  days = [1, 20, 120, 700][rng.below(4)]
+  for clerk in 0..size {
+    leaves_on = japan.date(now + 24h * rng.below(days))
+    back_on = state.working_day_after(leaves_on, 11 + rng.below(3) * rng.below(100))
+    booking = Booking { clerk: "{clerk}", leaves_on, asked_back_on: back_on, back_on }
+    state.bookings.put("booking-{clerk}", booking)
+  }
+
+  expect in_words(outlooks(state, now)) == in_words(replay(state, now))
+}
+
+fn in_words(found: Map<Text, Outlook>) -> List<Text> {
+  found.map((id, outlook) => match outlook {
+    :ready(stand_ins) => "{id} {stand_ins}"
+    :blocked(refusal) => "{id} {refusal.code} {error.field_of(refusal)}"
   })
 }

@@ -36,10 +36,7 @@ pub fn send_away(edit state: State, absence_id: Str, clerk: Str, now: Moment) {
   }
 
   state.check_employed(clerk)
-  if state.is_away(clerk) {
-    fail error.conflict("This clerk is already away.", code: "already_away")
-  }
-
+  if state.is_away(clerk) { fail already_away() }
   state.absences.insert(absence_id, Absence { clerk, started_at: now })
   settle(edit state, clerk, now)
 }
@@ -152,8 +149,7 @@ fn assign(edit state: State, edit colleagues: List<Colleague>, id: Str, terms: T
     if checking.is_owner_away { checking.recent_owners = recent_owners }
   }
 
-  holders = stand_ins.staff(colleagues, entering, checking)
-    else fail refusal(id, "has no colleague who may stand in", "no_stand_in")
+  holders = stand_ins.staff(colleagues, entering, checking) else fail no_stand_in(id)
   save(edit state, id, terms, holders, now)
 
   affected: List<Text?> = [entering.holder, checking.holder, holders.0, holders.1]
@@ -164,7 +160,7 @@ fn assign(edit state: State, edit colleagues: List<Colleague>, id: Str, terms: T
   }
 }
 
-fn post(state: State, owner: Str, qualification: Code, current: Right?) -> Post {
+pub fn post(state: State, owner: Str, qualification: Code, current: Right?) -> Post {
   Post {
     owner,
     is_owner_away: state.is_away(owner),
@@ -208,7 +204,7 @@ fn at_work(state: State, now: Moment) -> List<Colleague> {
   })
 }
 
-fn describe(state: State, id: Str, now: Moment) -> Colleague {
+pub fn describe(state: State, id: Str, now: Moment) -> Colleague {
   claim result.id == id and state.clerks.row(id)?.qualifications == result.qualifications
   claim knows_helpers(state, result, now)
 
@@ -240,6 +236,14 @@ fn check_owners(state: State, id: Str, terms: Terms) {
   ) {
     fail refusal(id, "has to belong to current clerks who have its qualification", "not_qualified")
   }
+}
+
+pub fn already_away() -> error.Error {
+  error.conflict("This clerk is already away.", code: "already_away")
+}
+
+pub fn no_stand_in(account: Str) -> error.Error {
+  refusal(account, "has no colleague who may stand in", "no_stand_in")
 }
 
 fn refusal(account: Str, take reason: error.Sentence, code: error.Sentence) -> error.Error {

@@ -1,0 +1,158 @@
+// Takes departures and returns in memory, and saves nothing. It makes the same choices as
+// `rights.settle`, which is too slow for a year of them, since it keeps histories and indexes. The
+// two have to change together, and forecast.tests compares them.
+import time { Year }
+import ./fresh_eyes
+import ./japan
+import ./rights
+import ./stand_ins { Colleague, Post }
+import ./state { Account, Duty, State }
+
+// The office as it would be after some steps, which have to come in order of time.
+pub type Office {
+  state: read State,
+  year: Year,
+  clerks: List<Colleague>,  // all those with the firm, in order of code
+  away: Set<Text>,
+  desks: List<Desk>,  // one for each account, in order
+}
+
+// No step changes an account's owners or its payments, so what follows from those is read from the
+// real state, once it's needed.
+data Desk {
+  id: Text,
+  entering: Post,
+  checking: Post,
+  recent_owners: List<Text> = [],
+  read_at: Moment? = none,
+}
+
+// One right that changes hands.
+data Move { desk: Size, duty: Duty, owner: Text, from: Text, to: Text }
+
+pub fn Office.new(state: State, now: Moment) -> Office {
+  ids = state.clerks.all().filter_map(row => if row.value().has_left() { none } else { row.key() })
+  desks = state.accounts.all().map(row => {
+    Account { qualification, entering, checking, .. } = row.value()
+    Desk {
+      id: row.key(),
+      entering: rights.post(state, entering.owner, qualification, entering),
+      checking: rights.post(state, checking.owner, qualification, checking),
+    }
+  })
+
+  Office {
+    state,
+    year: japan.year(now),
+    clerks: ids.map(id => rights.describe(state, id, now)),
+    away: Set.of(ids.filter(id => state.is_away(id))),
+    desks,
+  }
+}
+
+// Returns those who are given a right, sorted. If it's refused, nobody and nothing has moved.
+pub fn Office.send_away(edit self, clerk: Str, now: Moment) -> List<Text> {
+  if @away.has(clerk) { fail rights.already_away() }
+  @away.add(clerk)
+  moves = @settle(clerk, now) catch e {
+    _ = @away.swap_remove(clerk)
+    fail e
+  }
+
+  Set.of(moves.map(move => move.to)).keys().sorted()
+}
+
+pub fn Office.bring_back(edit self, clerk: Str, now: Moment) {
+  _ = @away.swap_remove(clerk)
+  _ = @settle(clerk, now)
+}
+
+// No right moves until every account has its holders.
+fn Office.settle(edit self, clerk: Str, now: Moment) -> List<Move> {
+  if japan.year(now) != @year { @begin_year(now) }
+  var at_work = @clerks.filter(colleague => not @away.has(colleague.id)), moves = List<Move>()
+  for at in @desks_of(clerk) {
+    edit desk = @desks[at]
+    desk.prepare(@state, @away, now)
+    (enterer, checker) =
+      stand_ins.staff(at_work, desk.entering, desk.checking) else fail rights.no_stand_in(desk.id)
+    for duty in Duty.all {
+      post = if duty is :entering { desk.entering } else { desk.checking }
+      to = if duty is :entering { enterer } else { checker }
+      from = post.holder else panic("an open account's rights are held")
+      if from == to { continue }
+      move = Move { desk: at, duty, owner: post.owner, from, to }
+      note_move(edit at_work, move)
+      moves.push(move)
+    }
+  }
+
+  for move in moves {
+    note_move(edit @clerks, move)
+    edit desk = @desks[move.desk]
+    edit post = if move.duty is :entering { desk.entering } else { desk.checking }
+    post.holder = move.to
+    post.is_lent = move.to != move.owner
+  }
+
+  moves
+}
+
+// The cover that was rehearsed so far belongs to earlier years.
+fn Office.begin_year(edit self, now: Moment) {
+  @year = japan.year(now)
+  for edit colleague in @clerks {
+    borrowed_rights = colleague.borrowed_rights
+    colleague = Colleague { ..rights.describe(@state, colleague.id, now), borrowed_rights }
+  }
+}
+
+// The accounts that the clerk owns come before those that they only cover.
+fn Office.desks_of(self, clerk: Str) -> List<Size> {
+  var owned = List<Size>(), covered = List<Size>()
+  for at, Desk { entering, checking, .. } in @desks {
+    if entering.owner == clerk or checking.owner == clerk {
+      owned.push(at)
+    } else if entering.holder == clerk or checking.holder == clerk {
+      covered.push(at)
+    }
+  }
+
+  owned + covered
+}
+
+fn Desk.prepare(edit self, state: State, away: Set<Text>, now: Moment) {
+  if @read_at is none { @checking.barred = state.clerks_awaiting_checks(@id) }
+  if @read_at != now { @recent_owners = fresh_eyes.recent_owners(state, @id, now) }
+  @read_at = now
+  prepare_post(edit @entering, away, @recent_owners)
+  prepare_post(edit @checking, away, @recent_owners)
+}
+
+fn prepare_post(edit post: Post, away: Set<Text>, recent_owners: List<Text>) {
+  post.is_owner_away = away.has(post.owner)
+  post.recent_owners = if post.is_owner_away { recent_owners } else { [] }
+}
+
+// A loan is cover in the year that it begins, and in the year that it ends.
+fn note_move(edit colleagues: List<Colleague>, move: Move) {
+  if move.from != move.owner {
+    note_loan(edit colleagues, move.from, move.owner, change: -1)
+  }
+
+  if move.to != move.owner { note_loan(edit colleagues, move.to, move.owner, change: 1) }
+}
+
+fn note_loan(edit colleagues: List<Colleague>, stand_in: Text, owner: Text, change: Int) {
+  if position(colleagues, stand_in) is some(at) {
+    colleagues[at].borrowed_rights += change
+    colleagues[at].has_covered.push_unique(owner)
+  }
+
+  if position(colleagues, owner) is some(at) { colleagues[at].covered_by.push_unique(stand_in) }
+}
+
+fn position(colleagues: [Colleague], id: Text) -> Size? {
+  at = colleagues.partition_point(colleague => colleague.id < id)
+  if at < colleagues.size and colleagues[at].id == id { at } else { none }
+}
