@@ -160,8 +160,10 @@ fn Colleague.may_hold(self, post: Post) -> Bool {
 table team_size(qualified_colleagues: Size) -> Size {
   0..=3 => 1
   4..=7 => 2
-  else  => 3
+  else  => largest_team
 }
+
+const largest_team = 3
 
 // How much it would narrow the choice for later absences if a colleague covered for this owner.
 // Lower is better, and an earlier field outweighs a later one.
@@ -185,10 +187,15 @@ fn team_for(colleagues: [Colleague], post: Post) -> List<Size> {
   for at, colleague in colleagues {
     if not colleague.qualifications.has(post.qualification) { continue }
     qualified += 1
-    if not colleague.covered_by.has(post.owner) { candidates.push((colleague.cost(post), at)) }
+    candidate = (colleague.cost(post), at)
+    if candidates.size == largest_team and candidates[largest_team - 1] < candidate { continue }
+    if colleague.covered_by.has(post.owner) { continue }
+
+    // Only the cheapest few are kept, since a forecast does this for every right that it moves.
+    candidates.insert(candidates.partition_point(other => other < candidate), candidate)
+    candidates.truncate(largest_team)
   }
 
-  candidates.sort()
   candidates.first_items(team_size(qualified)).map(((_, at)) => at)
 }
 
