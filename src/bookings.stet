@@ -90,6 +90,9 @@ fn book(officer: Officer, request: Request, id: Code, form: BookingForm) -> Resp
 }
 
 fn add(edit state: State, id: Str, clerk: Str, form: BookingForm, now: Moment) -> Booking {
+  // It moves no right, and is no cover or absence.
+  claim identical(state, State { ..old state, bookings: state.bookings })
+
   (leaves_on, asked_back_on) = (form.leaves_on, form.back_on)
   check_range("leaves_on", leaves_on, now)
   if asked_back_on is some(date) { check_range("back_on", date, now) }
@@ -129,14 +132,15 @@ data CancellationForm is Json { reason: Label }
 
 fn cancel(officer: Officer, request: Request, id: Str, form: CancellationForm) -> Response {
   database.write(request, officer.by, (state, tx) => {
-    var booking = error.found(state.bookings.get(id))
+    booking = error.found(state.bookings.get(id))
     if not booking.is_open(tx.now) {
       fail error.conflict("This booking is no longer open.", code: "not_open")
     }
 
-    booking.outcome = :cancelled(Cancellation { at: tx.now, by: tx.user_id, reason: form.reason })
-    state.bookings.put(id, booking)
-    http.json_of(200, view(id, booking, outlook: none))
+    cancellation = Cancellation { at: tx.now, by: tx.user_id, reason: form.reason }
+    close(edit state, booking.clerk, :cancelled(cancellation), tx.now)
+    closed = state.bookings.get(id) else panic("it was just saved")
+    http.json_of(200, view(id, closed, outlook: none))
   })
 }
 
@@ -155,6 +159,8 @@ pub fn note_leaving(edit state: State, clerk: Str, by: Str, now: Moment) {
 // Gives the clerk's open booking this outcome. One whose day is over is saved as missed, so that a
 // clock that's set back can't open it again.
 fn close(edit state: State, clerk: Str, outcome: Outcome, now: Moment) {
+  claim identical(state, State { ..old state, bookings: state.bookings })
+
   (id, booking) = state.bookings.find(it => it.pending, clerk) else return
   state.bookings.put(id, Booking {
     ..booking,

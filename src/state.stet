@@ -307,8 +307,13 @@ pub fn State.is_working_day(self, date: Date) -> Bool {
 
 // With a `count` of 1, it's the next working day.
 pub fn State.working_day_after(self, date: Date, count: Int) -> Date {
+  require count >= 1
+  claim time.epoch_day(result) > time.epoch_day(date)
+
   var day = date, found = 0
   while found < count {
+    invariant 0 <= found <= time.epoch_day(day) - time.epoch_day(date)
+
     day = day.plus_days(1) else panic("the office opens again before the year 10000")
     if @is_working_day(day) { found += 1 }
   }

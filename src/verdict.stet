@@ -3,7 +3,7 @@
 import json { Json }
 import time { Date, Year }
 import ./count { Day, Tally, required_days }
-import ./japan { date_in_japan, midnight_micros }
+import ./japan { date_in_japan, midnight_micros, year_in_japan }
 import ./state { Absence, State }
 
 pub type Verdict = in_progress | awaiting_records | counted | did_not_count
@@ -87,6 +87,7 @@ fn weigh(state: State, absence: Absence, actions: [Moment], now: Moment) -> Find
     == (result.completed_on is none and absence.returned_at is none)
   claim (result.verdict is :did_not_count)
     == (result.completed_on is none and absence.returned_at is not none)
+  claim if is_long_enough(state, span, actions) { result.verdict is not :did_not_count }
 
   claim every id: Text {
     result.missing_feeds.has(id)
@@ -169,10 +170,26 @@ fn weigh_for_year(
 }
 
 fn day_after_tenth(state: State, started_at: Moment, actions: [Moment]) -> Date {
+  // A return on that day or any later one isn't too early, if there are no other actions.
+  claim every until: Moment {
+    if until.micros() >= midnight_micros(result, 0) {
+      is_long_enough(state, Span { from: started_at, until }, actions)
+    }
+  }
+
   complete_by = state.working_day_after(japan.date(actions.last() else started_at), required_days)
   away = Span { from: started_at, until: japan.end_of(complete_by) }
-  tenth = tenth_day(state, away, actions, japan.date(started_at).through(complete_by))
+  dates = japan.date(started_at).through(complete_by)
+  tenth = tenth_day(state, away, actions, dates)
     else panic("ten clear working days follow the last action")
+  prove every until: Moment {
+    if until.micros() >= midnight_micros(tenth, 1) {
+      is_long_enough(state, Span { from: started_at, until }, actions)
+    }
+  } by {
+    stays_complete(state, away, actions, dates, tenth, until)
+  }
+
   state.working_day_after(tenth, 1)
 }
 
@@ -189,7 +206,25 @@ fn last_tenth_day(state: State, away: Span, actions: [Moment], completed_on: Dat
     }
   }
 
+  prove every tenth: Date {
+    if is_tenth_of_its_year(state, away, actions, tenth) { tenth.year <= year_in_japan(away.until) }
+  } by {
+    spec whole_year = Date { year: tenth.year, month: 1, day: 1 }.through(Date {
+      year: tenth.year,
+      month: 12,
+      day: 31,
+    })
+
+    prove if tenth.year > year_in_japan(away.until) {
+      every date in whole_year { not is_whole_working_day(state, away, date) }
+    }
+  }
+
   for year in reverse completed_on.year + 1..japan.year(away.until) + 1 {
+    invariant every tenth: Date {
+      if tenth.year >= year { not is_tenth_of_its_year(state, away, actions, tenth) }
+    }
+
     dates = Date { year, month: 1, day: 1 }.through(Date { year, month: 12, day: 31 })
     if tenth_day(state, away, actions, dates) is some(tenth) { return tenth }
   }
@@ -289,6 +324,12 @@ fn has_sent_all(state: State, feed: Str, through: Date) -> Bool {
   claim result == has_vouched(state, feed, through)
 
   state.feeds.get(feed) is some(sent) and sent >= japan.end_of(through)
+}
+
+// `weigh` claims that an absence like this is never `did_not_count`, and so never too early to end.
+spec fn is_long_enough(state: State, away: Span, actions: [Moment]) -> Bool {
+  all = date_in_japan(away.from).through(date_in_japan(away.until))
+  any last in 0..all.size { is_complete_on(state, away, actions, all, last) }
 }
 
 spec fn is_first_complete_on(
@@ -392,4 +433,49 @@ proof fn days_match(state: State, away: Span, actions: [Moment], dates: [Date], 
   if dates.size > 0 {
     days_match(state, away, actions, dates[..dates.size - 1], days[..days.size - 1])
   }
+}
+
+// Ten days that are complete stay so, whenever after them the absence ends.
+proof fn stays_complete(
+  state: State,
+  away: Span,
+  actions: [Moment],
+  dates: [Date],
+  tenth: Date,
+  until: Moment,
+) {
+  require every at, date in dates {
+    time.epoch_day(date) == time.epoch_day(date_in_japan(away.from)) + at
+  }
+
+  require is_first_complete_on(state, away, actions, dates, tenth)
+  claim if until.micros() >= midnight_micros(tenth, 1) {
+    is_long_enough(state, Span { from: away.from, until }, actions)
+  }
+
+  if until.micros() < midnight_micros(tenth, 1) { return }
+  ended = Span { from: away.from, until }
+  all = date_in_japan(away.from).through(date_in_japan(until))
+  last = time.epoch_day(tenth) - time.epoch_day(date_in_japan(away.from))
+  prove 0 <= last < dates.size and last < all.size and dates[last] == tenth
+  prove is_complete_on(state, away, actions, dates, last)
+  prove every first in 0..=last {
+    if is_two_clear_weeks(state, away, actions, dates[first..last + 1]) {
+      is_two_clear_weeks(state, ended, actions, all[first..last + 1])
+    }
+  } by {
+    prove dates[first..last + 1] == all[first..last + 1]
+    counts_as_many(state, away, ended, dates[first..last + 1])
+  }
+
+  prove is_complete_on(state, ended, actions, all, last)
+}
+
+proof fn counts_as_many(state: State, away: Span, ended: Span, dates: [Date]) {
+  require ended.from == away.from
+  require every date in dates { midnight_micros(date, 1) <= ended.until.micros() }
+  claim dates.count(date => is_whole_working_day(state, ended, date))
+    >= dates.count(date => is_whole_working_day(state, away, date))
+
+  if dates.size > 0 { counts_as_many(state, away, ended, dates[..dates.size - 1]) }
 }
