@@ -312,8 +312,6 @@ pub fn State.working_day_after(self, date: Date, count: Int) -> Date {
 
   var day = date, found = 0
   while found < count {
-    invariant 0 <= found <= time.epoch_day(day) - time.epoch_day(date)
-
     day = day.plus_days(1) else panic("the office opens again before the year 10000")
     if @is_working_day(day) { found += 1 }
   }

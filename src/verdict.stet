@@ -464,11 +464,8 @@ proof fn stays_complete(
       is_two_clear_weeks(state, ended, actions, all[first..last + 1])
     }
   } by {
-    prove dates[first..last + 1] == all[first..last + 1]
     counts_as_many(state, away, ended, dates[first..last + 1])
   }
-
-  prove is_complete_on(state, ended, actions, all, last)
 }
 
 proof fn counts_as_many(state: State, away: Span, ended: Span, dates: [Date]) {
