@@ -6,8 +6,8 @@ colleagues, and checks that the absence was real.
 Each customer account has one clerk who enters its payments and another who checks them. When an
 officer sends a clerk away, the clerk's rights go to qualified stand-ins until the officer records
 their return. The absence counts if it has ten working days in a row with no action by the clerk.
-Auditors can list the accounts that no fresh eyes have handled. NOTES.md has the rules in full, and
-the open questions.
+Auditors can list the accounts that no fresh eyes have handled. Officers can book absences ahead, and
+see who would stand in. NOTES.md has the rules in full, and the open questions.
 
 ## Running it
 
@@ -46,13 +46,17 @@ If Sato comes to the office, the count restarts:
     call example-doors-token POST /activity '{"records": [{"id": "1", "clerk": "sato", "at": "'$now'", "action": "came in"}], "complete_through": "'$now'"}'
     call $officer GET /clerks/sato/absences
 
+This books Ito for June of next year, and shows who would stand in:
+
+    call $officer POST /clerks/ito/bookings '{"leaves_on": "'$(($(date +%Y) + 1))'-06-01"}'
+
 ## Routes
 
 A `?` marks a field that may be left out. Officers and auditors may also call every GET.
 
 | Route | Who | What it takes or does |
 |-|-|-|
-| `PUT /clerks/:id` | officer | `name`, `qualifications`, `has_left?`. Leaving ends their absence |
+| `PUT /clerks/:id` | officer | `name`, `qualifications`, `has_left?`. Leaving ends their absence, and cancels their booking |
 | `POST`, `DELETE /clerks/:id/key` | officer | Issues or revokes the clerk's bearer token |
 | `GET /clerks` | | The register, with who is away |
 | `GET /clerks/:id/rights` | feed, that clerk | The rights that they hold now |
@@ -63,8 +67,11 @@ A `?` marks a field that may be left out. Officers and auditors may also call ev
 | `GET /calendar` | | The exceptions to Monday to Friday |
 | `POST /clerks/:id/absences` | officer | Starts an absence now |
 | `POST /absences/:id/return` | officer | Ends it. If it's too short, that takes `?early=true` |
-| `GET /clerks/:id/absences`, `/absences/:id` | | The count of `working_days`, the `verdict` and the `missing_feeds` |
+| `GET /clerks/:id/absences`, `/absences/:id` | | The count of `working_days`, the `verdict`, the `missing_feeds` and `back_on` |
 | `GET /absences/:id/actions` | | What the clerk did while away |
+| `POST /clerks/:id/bookings` | officer | `leaves_on`, `back_on?`, each between today and the end of next year |
+| `POST /bookings/:id/cancel` | officer | `reason` |
+| `GET /bookings`, `/bookings/:id` | | Each booking with its forecast, by `leaves_on` and then clerk |
 | `POST /activity` | feed | `complete_through?`, and up to 1,000 `records` of `id`, `clerk`, `at`, `action`, `account?` |
 | `GET /feeds` | | Every feed, with its `complete_through`, `has_token` and `retired` |
 | `POST /feeds/:id/retire` | officer | `reason`. The id is as in `/feeds`, such as `feed:mail` |
@@ -72,17 +79,39 @@ A `?` marks a field that may be left out. Officers and auditors may also call ev
 | `POST /accounts/:id/payments/:payment_id/check` | its checker or stand-in | `is_approved` |
 | `GET /accounts/:id/payments` | either holder | All of them, or `?unchecked=true` |
 | `GET /audit/:year/accounts` | | The accounts that no fresh eyes have handled, and why |
-| `GET /audit/:year/clerks` | | The clerks whom no absence has cleared for that year |
+| `GET /audit/:year/clerks` | | The clerks whom no absence has cleared for that year, with `booked_for` |
 | `GET /healthz` | anyone | Whether it's up |
 
 A verdict is `in_progress`, `awaiting_records`, `counted` or `did_not_count`. An absence that's long
 enough awaits records until every feed's `complete_through` has reached the end of its tenth day.
-Once it's long enough, its `missing_feeds` lists those that haven't.
+Once it's long enough, its `missing_feeds` lists those that haven't, and those that haven't vouched for
+the ten days that would clear a later year. A running absence's `back_on` is the first working day after
+its ten are complete, if the clerk does nothing more, or the one asked for in its booking if that's later.
 
 To stop waiting for a feed, restart without its token, and then have an officer retire it. `/feeds`
 shows that as `retired`, with `at`, `by` (such as `officer:mori`) and `reason`. An absence that had begun
 by then still lists the feed if it hadn't vouched. The service won't start with a retired feed's token.
 
+### Bookings
+A booking starts nothing, so an officer still starts and ends the absence. Its `back_on` is the eleventh
+working day after `leaves_on`, or a later one that was asked for. A clerk may have one that's open.
+
+| `status` | Meaning |
+|-|-|
+| `ready` | Open, and its start would be accepted. `stand_ins` lists who would be given a right |
+| `blocked` | Open, and its start would be refused. `problem` has that `error`, and its `account` or null |
+| `started` | An absence began on `leaves_on`. `absence` has its id |
+| `missed` | That day ended first |
+| `cancelled` | By an officer, or by leaving the firm. `cancelled` has `at`, `by` and `reason` |
+
+The forecast is worked out for each request. It supposes that every open booking starts on its day, that
+everyone returns on their `back_on` unless that's already past, and that nothing else changes. A day's
+steps are at 09:00, or now if that's later, with returns before departures, each in order of clerk code.
+
+A new booking gets 409 `has_left`, `already_booked` or `too_short`, or the refusal that its start would.
+One that would block a ready booking gets 409 `blocks_booking`, with a `field` such as `clerks/sato`.
+
+### Lists and errors
 Lists other than `/feeds` come as `{"items": […], "next": …}`, and take `?limit=` (up to 1,000) and
 `?from=` (the last page's `next`). An error has an `error` code and a `message`. A write that repeats
 an `Idempotency-Key` header is done only once.
@@ -104,6 +133,9 @@ They say nothing of a request that runs out of CPU time or disk space, which is 
 - A retirement has the caller's name and the time of the request. That only an officer can make one,
   and only of a feed with no token, is only tested.
 - A clerk isn't away once their leaving the firm is saved, and no absence begins for one who has left.
+- No booking is removed or moved to another clerk or day, and one that's no longer open keeps its dates
+  and its outcome. A cancellation has the caller's name and the time of the request. A `started` one has
+  an absence of its clerk that began on its day. Nobody stays booked on leaving the firm, or is booked after.
 - An absence or a right begins and ends at the time of the request, and its start is never moved.
   Nor is the day that a clerk joined or an account was opened, and a clerk who is hired again keeps
   the day that they left. No record is dated in the future.
@@ -121,6 +153,10 @@ rules, and it's only tested that a proper request is accepted, such as an owner'
   the records, since a proof can't follow an index on disk.
 - Given those times, an absence clears just the year in which it was completed and each later year with
   ten such days of its own, once the feeds have vouched for them. So the tenth is always in that year.
+- Given those times, an absence is long enough if it ends on the day back that's worked out from them, or
+  later. It's only tested that no earlier working day would do, and that `back_on` is the later of that
+  day and any that was booked.
+- Adding or closing a booking changes nothing but the bookings, and a forecast can only read.
 - An account that was open in a year has no line on that year's list only if there's a record of a
   stand-in with fresh eyes working on it, during the first 365 days of their loan and in that year. The
   record that the index finds is checked on every call. A line's reason says truly whether there was
@@ -135,15 +171,16 @@ rules, and it's only tested that a proper request is accepted, such as an owner'
 These stop short of the handlers, so it's only tested that a reply has these answers.
 
 **Checked on every change,** which saves nothing if it fails: nobody is given their own payment to
-check, and nothing goes into an account's history but a right that has just ended. The first relies
-on an index of waiting payments, which is only tested. The proved rules about stored data are checked
-on every change too.
+check, and nothing goes into an account's history but a right that has just ended. The first relies on
+an index of waiting payments, which is only tested. A clerk has at most one open booking. The proved
+rules about stored data are checked on every change too.
 
 **Only tested:**
 - that an absent clerk's attempt is recorded, and that each activity record is one that a feed sent or
   a clerk caused
 - the list of clerks who owe an absence, the rights that other systems read, and how work is shared
   among stand-ins
+- that the forecast is true, a booking's dates, and which new bookings are refused
 - who may call what, and that a payment's details don't reach a feed or a clerk with no right on its
   account
 - that piles of payments or records don't slow the moving of a right
@@ -151,11 +188,21 @@ on every change too.
 
 Generated histories are compared with a plain model of the rules. They have two qualifications, hires,
 leavers, holidays, late records, absences that last for years, and feeds that lag, lose their tokens or
-are retired. After every step, the model checks the holders and that there were none better, each clerk's
-rights, every verdict, and both of the auditors' lists for this year and the last. The built server is
-tried with 1,000 clerks, one of whom has 2,000 accounts, and with the return of a clerk who has 20,000.
+are retired. After every step, the model checks the holders and that there were none better, each
+clerk's rights, every verdict, every booking, and both of the auditors' lists for this year and the
+last. Each history ends by taking the forecast's steps on the server, and checking that they go as it
+said. For speed, the forecast shares the routes' choice of stand-ins but keeps its own books, so it's
+also compared with the routes' own functions in generated offices of up to 16 clerks.
+
+The built server is tried with 1,000 clerks, one of whom has 2,000 accounts, with the return of a clerk
+who has 20,000, and with a forecast for 200 booked clerks and 5,000 accounts.
 slow/backlog.stet, which is run by hand, tries it with 300,000 unchecked payments.
 
-Starting an absence gets three seconds of CPU time, a return gets 20, and any other change gets one. By
-hand, lending 35,000 accounts at once took 1.3 seconds and 60,000 ran out of time, so a clerk with that
-many can't be sent away until some are given to others.
+Starting an absence gets three seconds of CPU time, a return or a forecast gets 20, and any other change
+gets one. By hand, lending 35,000 accounts at once took 1.3 seconds and 60,000 ran out of time, so a
+clerk with that many can't be sent away until some are given to others. The forecast doesn't foresee
+that refusal.
+
+With 200 booked clerks and 5,000 accounts, a request for a forecast took 0.1 to 0.8 seconds by hand. The
+slowest case found was 2.6 seconds, with two clerks owning every account and everyone leaving on one day.
+Other changes wait while a new booking is checked.

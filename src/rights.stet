@@ -1,5 +1,6 @@
 // Gives each right to the clerk who should hold it. Every change to an account goes through here.
 // A function that fails may leave edits behind, so call it inside a change, which discards them.
+// rehearsal.stet has to make the same choices, or the forecast won't be true.
 import error
 import json { Json }
 import ./cover { could_be_returned, is_noted, is_one_way, returns_no_favor }
