@@ -3,9 +3,9 @@
 ## Open questions
 Each has the answer that the service gives today.
 
-- **Should an absence that starts on another day use up the clerk's booking?** It doesn't. One that
-  starts a day early leaves the booking `blocked` and then `missed`, and ignores its `back_on`. So
-  auditors see a missed or cancelled booking for a clerk who did go.
+- **May an officer's handover break rule 3 or 4?** It may not, though its ticket lists no such refusal.
+  It gets 409 if the colleague would hold both of an account's rights, would have their own payment to
+  check, or has been covered by the absent clerk this year. So an officer can't always relieve a stand-in.
 
 ## What must always hold
 1. A clerk who is away can do nothing on any account, and each of their duties is with a qualified
@@ -34,12 +34,14 @@ Each has the answer that the service gives today.
 16. A clerk who does nothing while away, and returns on the absence's `back_on`, is never `too_early`.
 17. No booking is ever removed, and one that's no longer open is never altered. A clerk has at most one
     open, and a leaver has none.
+18. An accepted handover leaves each listed right with the named colleague, and moves no other right.
+19. A refused handover changes nothing.
 
 ## Other rules
 **Stand-ins**
 - If an account has no possible stand-in, the whole absence is refused, and the reply names the account.
-- A right that's lent or passed on goes to someone with fresh eyes for its account if any may hold it,
-  even from outside the team, unless that leaves the account's other right with nobody.
+- When the service lends a right or passes it on, it goes to someone with fresh eyes for its account if
+  any may hold it, even from outside the team, unless that leaves the account's other right with nobody.
 - A right that's already lent isn't moved for that, even if it's given to another absent clerk.
 - A clerk's duties are shared evenly in a small team: one stand-in if up to three qualified colleagues
   are at work, two if up to seven, and otherwise three. More join only where an account needs them.
@@ -54,6 +56,11 @@ Each has the answer that the service gives today.
 - Nobody holds both rights of an account, or becomes its checker while a payment of theirs is waiting.
 - An account that's given to an absent clerk is lent out at once.
 - A clerk's accounts have to be given to others before they leave or lose the qualification.
+
+**Handovers**
+- A `to` or an account that isn't spelled as a code gets 400, before the absence is looked up.
+- The clerk who is relieved has still covered for the owner that year, and may be picked again later.
+- A handover is accepted even if it blocks a ready booking, as the next forecast shows.
 
 **The count**
 - A year is the calendar year in Japan.
@@ -78,6 +85,7 @@ Each has the answer that the service gives today.
   its own refusal and `blocks_booking`, in that order.
 - A new booking may change a ready one's stand-ins, or the problem of one that's already blocked.
 - A blocked booking is `started` too, if an absence does start on its day.
+- An absence that starts on another day doesn't use up the booking, and ignores its `back_on`.
 - A booking that's no longer open keeps the `back_on` that it had then. Its absence's goes on moving.
 - Being hired again doesn't bring back a booking that leaving cancelled.
 - An absence's `back_on` stays in the past while its clerk is overdue. On the day itself, the forecast
