@@ -104,6 +104,9 @@ working day after `leaves_on`, or a later one that was asked for. A clerk may ha
 | `missed` | That day ended first |
 | `cancelled` | By an officer, or by leaving the firm. `cancelled` has `at`, `by` and `reason` |
 
+An absence that starts on another day doesn't use up the booking. If a clerk goes early, or will go late,
+cancel the booking and say why in its `reason`. Do that before `leaves_on` is over, or it stays `missed`.
+
 The forecast is worked out for each request. It supposes that every open booking starts on its day, that
 everyone returns on their `back_on` unless that's already past, and that nothing else changes. A day's
 steps are at 09:00, or now if that's later, with returns before departures, each in order of clerk code.
