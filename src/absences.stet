@@ -1,4 +1,4 @@
-// The routes that send a clerk away and bring them back.
+// The routes that send a clerk away, hand their rights to a colleague and bring them back.
 import error
 import json { Json }
 import time { Date }
@@ -24,6 +24,12 @@ pub fn add_routes(edit router: http.Router<Text>) {
   // A return that ran out of time would leave the rights on loan, so it gets far more than lending
   // them had.
   router.with(http.Options { cpu: 20s }, group => group.write("POST /absences/:id/return", end))
+
+  // A full list of the longest codes is over the usual limit on a body.
+  router.with(
+    http.Options { max_body: 1 << 20 },
+    group => group.write("POST /absences/:id/handover", hand_over),
+  )
 }
 
 data AbsenceView {
@@ -119,5 +125,16 @@ fn end(officer: Officer, request: Request, id: Str, wanted: Return) -> Response 
     }
 
     http.json_of(200, ended)
+  })
+}
+
+type Accounts = List<Code> where 1 <= it.size <= 1_000
+data Handover is Json { to: Code, accounts: Accounts }
+data Receipt is Json { moved: Int }
+
+fn hand_over(officer: Officer, request: Request, id: Str, form: Handover) -> Response {
+  database.write(request, officer.by, (state, tx) => {
+    moved = rights.hand_over(edit state, id, form.to, form.accounts, tx.now)
+    http.json_of(200, Receipt { moved })
   })
 }

@@ -103,6 +103,21 @@ pub fn bring_back(absence: Str) -> Reply {
   ended
 }
 
+pub fn handover_form(to: Str, accounts: List<Text>) -> Text {
+  json.object().put("to", to).put("accounts", accounts).finish()
+}
+
+pub fn try_handing_over(absence: Str, to: Str, accounts: List<Text>) -> Reply {
+  officer().post("{absence}/handover", handover_form(to, accounts))
+}
+
+// Returns how many rights moved.
+pub fn hand_over(absence: Str, to: Str, accounts: List<Text>) -> Int {
+  handed = try_handing_over(absence, to, accounts)
+  expect handed.status() == 200
+  handed.int_at("moved")
+}
+
 pub fn try_booking(clerk: Str, leaves_on: Str, asked_back_on: Text? = none) -> Reply {
   form = json.object().put("leaves_on", leaves_on).put("back_on", asked_back_on)
   officer().post("/clerks/{clerk}/bookings", form.finish())

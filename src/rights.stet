@@ -48,13 +48,55 @@ pub fn bring_back(edit state: State, absence_id: Str, now: Moment) {
     is_one_way(state)
   }
 
-  absence = error.found(state.absences.get(absence_id))
+  absence = running_absence(state, absence_id)
+  state.absences.put(absence_id, Absence { ..absence, returned_at: now })
+  settle(edit state, absence.clerk, now)
+}
+
+fn running_absence(state: State, id: Str) -> Absence {
+  absence = error.found(state.absences.get(id))
   if absence.returned_at is not none {
     fail error.conflict("This absence has already ended.", code: "already_back")
   }
 
-  state.absences.put(absence_id, Absence { ..absence, returned_at: now })
-  settle(edit state, absence.clerk, now)
+  absence
+}
+
+// Lends the absent clerk's right on each account to a colleague whom an officer has chosen. Returns
+// how many rights changed hands.
+pub fn hand_over(
+  edit state: State,
+  absence_id: Str,
+  to: Str,
+  accounts: [Code],
+  now: Moment,
+) -> Int {
+  owner = running_absence(state, absence_id).clerk
+  if state.is_away(to) { fail already_away() }
+  var moved = 0
+  for id in accounts {
+    if lend(edit state, id, owner, to, now) { moved += 1 }
+  }
+
+  moved
+}
+
+// Returns false if `to` already holds the owner's right on this account.
+fn lend(edit state: State, id: Str, owner: Str, to: Str, now: Moment) -> Bool {
+  account = state.accounts.get(id) else fail not_lent(id)
+  duty = account.duty_of(owner) else fail not_lent(id)
+  if not state.is_qualified(to, account.qualification) {
+    fail refusal(id, "has to go to a current clerk who has its qualification", "not_qualified")
+  }
+
+  if account.right(duty).holder == to { return false }
+  holders: (Text, Text) = match duty {
+    :entering => (to, account.checking.holder)
+    :checking => (account.entering.holder, to)
+  }
+
+  save(edit state, id, terms_of(account), holders, now)
+  true
 }
 
 // Brings the accounts that a clerk owns or covers into line, after something about them has
@@ -245,6 +287,10 @@ pub fn already_away() -> error.Error {
 
 pub fn no_stand_in(account: Str) -> error.Error {
   refusal(account, "has no colleague who may stand in", "no_stand_in")
+}
+
+fn not_lent(account: Str) -> error.Error {
+  refusal(account, "isn't one of this absent clerk's accounts", "not_lent")
 }
 
 fn refusal(account: Str, take reason: error.Sentence, code: error.Sentence) -> error.Error {

@@ -54,6 +54,12 @@ pub fn Account.right(self, duty: Duty) -> read Right {
   }
 }
 
+// The duty that this clerk owns, whoever holds its right.
+pub fn Account.duty_of(self, owner: Str) -> Duty? {
+  if @entering.owner == owner { return :entering }
+  if @checking.owner == owner { :checking } else { none }
+}
+
 pub data AccountIndexes {
   owner: store.Index<Text>,
   holder: store.Index<Text>,

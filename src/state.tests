@@ -71,7 +71,10 @@ fn set_up_desk(name: Str) -> Customer {
   _ = report([record(name, enterer, "2027-03-01T12:00:00+09:00", name)])
   _ = auditor().get("/feeds")
   _ = try_retiring("fax")
-  _ = bring_back(send_away(enterer))
+  absence = send_away(enterer)
+  hire(["{name}-4"])
+  _ = office.hand_over(absence, "{name}-4", [name])
+  _ = bring_back(absence)
   _ = office.try_cancelling(office.book(spare, "2027-05-01"))
   _ = office.book(spare, "2027-03-01")
   _ = send_away(spare)

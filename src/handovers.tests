@@ -1,0 +1,186 @@
+// An officer hands an absent clerk's rights to a named colleague.
+import server/scenarios { kill, start }
+import ./office {
+  auditor, go_to, hand_over, handover_form, hire, holders, officer, open_account, outlook,
+  put_clerk, refusal, send_away, sign_in, try_entering, try_handing_over,
+}
+
+with scenarios
+
+// Starts on the morning of Monday March 1, and gives the scene the path of Sato's absence. Abe
+// holds Sato's rights to enter acme's payments and to check beta's. Ito has the other two.
+fn with_sato_away(scene: fn(Str)) {
+  office.with_server(() => {
+    go_to("2027-03-01")
+    hire(["abe", "ito", "sato"])
+    open_account("acme", "sato", "ito")
+    open_account("beta", "ito", "sato")
+    absence = send_away("sato")
+    hire(["doi"])
+    expect put_clerk("eto", ["fx"]).status() == 200
+    scene(absence)
+  })
+}
+
+// Each is as in `acme entering "sato"`, which ends with whom it's borrowed from.
+fn rights_of(clerk: Str) -> List<Text> {
+  listed = auditor().get("/clerks/{clerk}/rights")
+  List.filled_by(listed.int_at("items.size"), at => {
+    (account, duty) = (listed.text_at("items.{at}.account"), listed.text_at("items.{at}.duty"))
+    "{account} {duty} {listed.json_at("items.{at}.borrowed_from")}"
+  })
+}
+
+// Every present right, and the past ones of acme and beta.
+fn records() -> List<Text> {
+  paths: List<Text> = ["/accounts", "/accounts/acme/past-rights", "/accounts/beta/past-rights"]
+  paths.map(path => auditor().get(path).body)
+}
+
+// As in "409 not_lent accounts/acme". It also expects nothing to have changed.
+fn objection(absence: Str, to: Str, accounts: List<Text>) -> Text {
+  before = records()
+  reply = try_handing_over(absence, to, accounts)
+  expect records() == before
+  "{refusal(reply)} {reply.text_at("field")}"
+}
+
+test "a handover is a new loan, and the old one goes into the account's past rights" {
+  with_sato_away(absence => {
+    go_to("2027-03-03")
+    itos = auditor().get("/clerks/ito/rights").body
+    expect try_handing_over(absence, "doi", ["acme"]).body == `{"moved":1}`
+    expect rights_of("doi") == [`acme entering "sato"`]
+    expect rights_of("abe") == [`beta checking "sato"`]
+    expect auditor().get("/clerks/ito/rights").body == itos
+
+    past = auditor().get("/accounts/acme/past-rights")
+    expect past.int_at("items.size") == 2 and past.text_at("items.1.holder") == "abe"
+    expect past.text_at("items.1.since").starts_with("2027-03-01")
+    expect past.text_at("items.1.until").starts_with("2027-03-03")
+    expect auditor().get("/accounts/acme").text_at("entering.since")
+      == past.text_at("items.1.until")
+
+    expect try_entering(sign_in("doi"), "acme").status() == 201
+    expect refusal(try_entering(sign_in("abe"), "acme")) == "403 no_right"
+    expect office.back_on(absence) == "2027-03-16"
+  })
+}
+
+test "an account that's listed twice counts once, and a right that's already there stays as it is" {
+  with_sato_away(absence => {
+    expect hand_over(absence, "doi", ["acme", "acme", "beta"]) == 2
+    expect rights_of("doi") == [`acme entering "sato"`, `beta checking "sato"`]
+
+    go_to("2027-03-02")
+    before = records()
+    expect hand_over(absence, "doi", ["acme", "acme", "beta"]) == 0
+    expect records() == before
+  })
+}
+
+test "a handover needs an officer, a running absence and a qualified clerk who is at work" {
+  with_sato_away(absence => {
+    for caller in [auditor(), sign_in("abe")] {
+      expect caller.post("{absence}/handover", handover_form("doi", ["acme"])).status() == 403
+    }
+
+    expect try_handing_over("/absences/none", "sato", ["acme"]).status() == 404
+    expect refusal(try_handing_over(absence, "sato", ["acme"])) == "409 already_away"
+    expect refusal(try_handing_over(absence, "sato", ["nowhere"])) == "409 already_away"
+
+    expect put_clerk("doi", has_left: true).status() == 200
+    for to in ["eto", "zed", "doi"] {
+      expect objection(absence, to, ["beta", "acme"]) == "409 not_qualified accounts/beta"
+    }
+  })
+}
+
+test "a handover takes 1 to 1,000 codes, however long they are" {
+  with_sato_away(absence => {
+    longest = "a".repeat(64)
+    open_account(longest, "sato", "ito")
+    for accounts in [List<Text>(), ["Acme"], List.filled(1_001, longest)] {
+      expect try_handing_over(absence, "ito", accounts).status() == 400
+    }
+
+    expect try_handing_over("/absences/none", "Abe", ["acme"]).status() == 400
+    expect hand_over(absence, "doi", List.filled(1_000, longest)) == 1
+  })
+}
+
+test "a handover is refused whole, and names the first account that can't be handed over" {
+  with_sato_away(absence => {
+    open_account("gamma", "abe", "ito")
+    expect objection(absence, "doi", ["acme", "gamma"]) == "409 not_lent accounts/gamma"
+    expect objection(absence, "doi", ["acme", "nowhere"]) == "409 not_lent accounts/nowhere"
+    expect holders("acme") == "abe ito" and rights_of("doi").is_empty()
+
+    expect objection(absence, "eto", ["gamma", "acme"]) == "409 not_lent accounts/gamma"
+    expect objection(absence, "eto", ["acme", "gamma"]) == "409 not_qualified accounts/acme"
+  })
+}
+
+test "a right that was handed over outlasts a restart, and ends when its owner returns" {
+  with_sato_away(absence => {
+    expect hand_over(absence, "doi", ["acme"]) == 1
+    kill()
+    start([])
+    expect holders("acme") == "doi ito"
+
+    go_to("2027-03-16")
+    expect officer().post("{absence}/return", "").status() == 200
+    expect rights_of("sato") == ["acme entering null", "beta checking null"]
+    expect rights_of("abe").is_empty() and rights_of("doi").is_empty()
+    expect refusal(try_handing_over(absence, "doi", ["acme"])) == "409 already_back"
+
+    _ = send_away("sato")
+    expect refusal(try_handing_over(absence, "sato", ["acme"])) == "409 already_back"
+  })
+}
+
+test "a right that was handed over is passed on as the forecast says" {
+  with_sato_away(absence => {
+    booking = office.book("doi", "2027-03-08")
+    expect outlook(booking) == "ready [] null"
+    expect hand_over(absence, "doi", ["acme"]) == 1
+    expect outlook(booking) == `ready ["abe"] null`
+
+    go_to("2027-03-08")
+    dois = send_away("doi")
+    expect holders("acme") == "abe ito"
+    expect refusal(try_handing_over(absence, "doi", ["beta"])) == "409 already_away"
+    expect objection(dois, "abe", ["acme"]) == "409 not_lent accounts/acme"
+  })
+}
+
+// The lines of 2027's list, as in "acme lent_but_not_handled".
+fn unseen() -> List<Text> {
+  listed = auditor().get("/audit/2027/accounts")
+  List.filled_by(listed.int_at("items.size"), at => {
+    "{listed.text_at("items.{at}.id")} {listed.text_at("items.{at}.reason")}"
+  })
+}
+
+test "an account that was handed over is on the auditors' list until it has been worked on" {
+  with_sato_away(absence => {
+    expect hand_over(absence, "doi", ["acme"]) == 1
+    expect unseen() == ["acme lent_but_not_handled", "beta lent_but_not_handled"]
+    _ = office.enter_payment(sign_in("doi"), "acme")
+    expect unseen() == ["beta lent_but_not_handled"]
+  })
+}
+
+test "a recent owner may be chosen and keeps the right, but doesn't bring fresh eyes" {
+  with_sato_away(absence => {
+    open_account("gamma", "doi", "ito")
+    open_account("gamma", "sato", "ito")
+    expect hand_over(absence, "doi", ["gamma"]) == 1
+
+    hire(["doi", "ito", "sato"])
+    open_account("gamma", "sato", "ito")
+    expect holders("gamma") == "doi ito"
+    _ = office.enter_payment(sign_in("doi"), "gamma")
+    expect unseen().has("gamma lent_but_not_handled")
+  })
+}
