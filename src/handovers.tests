@@ -184,3 +184,64 @@ test "a recent owner may be chosen and keeps the right, but doesn't bring fresh 
     expect unseen().has("gamma lent_but_not_handled")
   })
 }
+
+test "nobody is handed one right of an account while they hold the other" {
+  with_sato_away(absence => {
+    expect objection(absence, "ito", ["acme"]) == "409 same_clerk accounts/acme"
+    expect objection(absence, "ito", ["beta", "nowhere"]) == "409 same_clerk accounts/beta"
+
+    itos = send_away("ito")
+    expect holders("acme") == "abe doi"
+    expect objection(absence, "doi", ["acme"]) == "409 same_clerk accounts/acme"
+    expect objection(itos, "abe", ["acme"]) == "409 same_clerk accounts/acme"
+  })
+}
+
+test "nobody is handed their own payment to check" {
+  with_sato_away(absence => {
+    open_account("beta", "doi", "sato")
+    payment = office.enter_payment(sign_in("doi"), "beta")
+    open_account("beta", "ito", "sato")
+    expect objection(absence, "doi", ["acme", "beta"]) == "409 own_payment accounts/beta"
+
+    expect office.approve(sign_in("abe"), payment).status() == 200
+    expect hand_over(absence, "doi", ["acme", "beta"]) == 2
+  })
+}
+
+test "a clerk whose payment is waiting may be handed the right to enter more" {
+  with_sato_away(absence => {
+    _ = office.enter_payment(sign_in("abe"), "acme")
+    expect hand_over(absence, "doi", ["acme"]) == 1
+    expect hand_over(absence, "abe", ["acme"]) == 1
+  })
+}
+
+test "a handover can't return a favor until the next year" {
+  with_sato_away(absence => {
+    expect hand_over(absence, "doi", ["acme"]) == 1
+    _ = office.bring_back(absence)
+
+    // The service chose Abe and the officer chose Doi, and both have covered for Sato.
+    owner = each("abe", "doi")
+    hire(["fuji"])
+    open_account("gamma", owner, "ito")
+    later = send_away(owner)
+    go_to("2027-12-31")
+    expect objection(later, "sato", ["gamma"]) == "409 mutual_cover accounts/gamma"
+    go_to("2028-01-01")
+    expect hand_over(later, "sato", ["gamma"]) == 1
+  })
+}
+
+test "a handover is accepted even if it blocks a booking" {
+  with_sato_away(absence => {
+    for id in ["doi", "ito", "sato"] { expect put_clerk(id, ["yen", "bonds"]).status() == 200 }
+    expect office.put_account("gamma", "doi", "ito", "bonds").status() == 200
+    booking = office.book("doi", "2027-06-01")
+    expect outlook(booking) == `ready ["sato"] null`
+
+    expect hand_over(absence, "doi", ["acme"]) == 1
+    expect outlook(booking) == `blocked [] {"error":"no_stand_in","account":"gamma"}`
+  })
+}

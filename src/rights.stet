@@ -95,6 +95,13 @@ fn lend(edit state: State, id: Str, owner: Str, to: Str, now: Moment) -> Bool {
     :checking => (account.entering.holder, to)
   }
 
+  // An officer may ignore the team and fresh eyes, but not the rules that keep the books honest.
+  if holders.0 == holders.1 { fail same_clerk(id) }
+  if duty is :checking and state.clerks_awaiting_checks(id).has(to) { fail own_payment(id) }
+  if state.has_covered(owner, to, japan.year(now)) {
+    fail refusal(id, "can't go to a clerk whom its owner has covered for this year", "mutual_cover")
+  }
+
   save(edit state, id, terms_of(account), holders, now)
   true
 }
@@ -182,9 +189,7 @@ fn assign(edit state: State, edit colleagues: List<Colleague>, id: Str, terms: T
   var entering = post(state, terms.enterer, terms.qualification, previous?.entering)
   var checking = post(state, terms.checker, terms.qualification, previous?.checking)
   checking.barred = state.clerks_awaiting_checks(id)
-  if checking.barred.has(terms.checker) {
-    fail refusal(id, "has unchecked payments that this checker entered", "own_payment")
-  }
+  if checking.barred.has(terms.checker) { fail own_payment(id) }
 
   if entering.is_owner_away or checking.is_owner_away {
     recent_owners = fresh_eyes.recent_owners(state, id, now)
@@ -270,9 +275,7 @@ pub fn describe(state: State, id: Str, now: Moment) -> Colleague {
 }
 
 fn check_owners(state: State, id: Str, terms: Terms) {
-  if terms.enterer == terms.checker {
-    fail refusal(id, "needs one clerk to enter payments and another to check them", "same_clerk")
-  }
+  if terms.enterer == terms.checker { fail same_clerk(id) }
 
   if not [terms.enterer, terms.checker].all(
     owner => state.is_qualified(owner, terms.qualification)
@@ -287,6 +290,14 @@ pub fn already_away() -> error.Error {
 
 pub fn no_stand_in(account: Str) -> error.Error {
   refusal(account, "has no colleague who may stand in", "no_stand_in")
+}
+
+fn same_clerk(account: Str) -> error.Error {
+  refusal(account, "needs one clerk to enter payments and another to check them", "same_clerk")
+}
+
+fn own_payment(account: Str) -> error.Error {
+  refusal(account, "has unchecked payments that this checker entered", "own_payment")
 }
 
 fn not_lent(account: Str) -> error.Error {
