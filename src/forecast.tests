@@ -258,7 +258,7 @@ fn State.attempt(edit self, change: fn(edit State) fails error.Error) {
 
 type Headcount = Int where 3 <= it <= 16
 
-// An office with a past of transfers, payments and absences, some of which are still running.
+// An office with a past of transfers, payments, handovers and absences, some still running.
 fn draw_office(edit rng: random.Rng, size: Headcount, edit now: Moment) -> State {
   var state = State {}
   for clerk in 0..size {
@@ -266,10 +266,10 @@ fn draw_office(edit rng: random.Rng, size: Headcount, edit now: Moment) -> State
     state.clerks.put("{clerk}", Clerk { name: "Clerk", qualifications, joined_at: now })
   }
 
-  for step in 0..8 * size {
+  for step in 0..9 * size {
     now += 1h * rng.below(2_000 / size)
     (clerk, other, account) = ("{rng.below(size)}", "{rng.below(size)}", "{rng.below(2 * size)}")
-    match rng.below(8) {
+    match rng.below(9) {
       0 => state.attempt(next => rights.send_away(edit next, "{step}", clerk, now))
       1 | 2 => if state.absences.all_by(it => it.away).keys().first() is some(absence) {
         rights.bring_back(edit state, absence, now)
@@ -277,6 +277,11 @@ fn draw_office(edit rng: random.Rng, size: Headcount, edit now: Moment) -> State
       3 => if state.accounts.get(account)?.entering.holder is some(entered_by) {
         payment = Payment { reference: "Invoice", yen: 1, entered_by, entered_at: now }
         state.payments.put((account, "{step}"), payment)
+      }
+      4 => for (id, absence) in state.absences.all_by(it => it.away).to_list() {
+        for owned in state.accounts.all_with_key(it => it.owner, absence.clerk).keys() {
+          state.attempt(next => _ = rights.hand_over(edit next, id, other, [owned], now))
+        }
       }
       else => {
         qualification: fields.Code = if rng.below(4) == 0 { "fx" } else { "yen" }

@@ -1,4 +1,5 @@
 // An officer hands an absent clerk's rights to a named colleague.
+import tasks
 import server/scenarios { kill, start }
 import ./office {
   auditor, go_to, hand_over, handover_form, hire, holders, officer, open_account, outlook,
@@ -243,5 +244,49 @@ test "a handover is accepted even if it blocks a booking" {
 
     expect hand_over(absence, "doi", ["acme"]) == 1
     expect outlook(booking) == `blocked [] {"error":"no_stand_in","account":"gamma"}`
+  })
+}
+
+test "a clerk who is handed both of an account's rights at once gets one" {
+  with_sato_away(absence => {
+    itos = send_away("ito")
+    hire(["fuji"])
+    statuses = simulate(
+      only: [],
+      () => tasks.all(
+        () => try_handing_over(absence, "fuji", ["acme"]).status(),
+        () => try_handing_over(itos, "fuji", ["acme"]).status(),
+      ),
+    )
+    expect statuses == (200, 409) or statuses == (409, 200)
+    expect holders("acme") == if statuses.0 == 200 { "fuji doi" } else { "abe fuji" }
+  })
+}
+
+test "a handover that races a return, or its colleague's leaving, leaves them no right" {
+  with_sato_away(absence => {
+    is_return = each(true, false)
+    path: Text = if is_return { "{absence}/return?early=true" } else { "/clerks/doi/absences" }
+    (handed, status) = simulate(
+      only: [],
+      () => tasks.all(
+        () => try_handing_over(absence, "doi", ["acme"]),
+        () => officer().post(path, "").status(),
+      ),
+    )
+    expect status == if is_return { 200 } else { 201 }
+    expect handed.status() == 200
+      or refusal(handed) == if is_return { "409 already_back" } else { "409 already_away" }
+    expect holders("acme") == if is_return { "sato ito" } else { "abe ito" }
+  })
+}
+
+test "whatever fails, a handover is saved whole or not at all" {
+  set_time_limit(5m)
+  with_sato_away(absence => {
+    handed = simulate(() => try_handing_over(absence, "doi", ["acme", "beta"]))
+    is_saved = holders("acme") == "doi ito"
+    expect rights_of(if is_saved { "doi" } else { "abe" }).size == 2
+    if handed.end is :status(200) { expect is_saved }
   })
 }

@@ -40,6 +40,7 @@ type Step =
   | book(Who, DaysAhead, stay: Days?)
   | book_far(Who, ManyDays)
   | cancel(Who)
+  | hand_over(owner: Who, to: Who, BookId, BookId?)  // It's for the owner's latest absence.
 
 // Each step takes a minute, and what feeds say is on the hour, so the two are never tied.
 type Steps = List<Step> where 15 <= it.size <= 40
@@ -241,6 +242,30 @@ fn Run.cancel(edit self, clerk: Str) {
   }
 }
 
+fn Run.hand_over(edit self, owner: Text, to: Text, ids: List<Text>) {
+  trip = @model.trips.last_where(trip => trip.clerk == owner) else return
+  reply = office.try_handing_over(trip.path, to, ids)
+  objections = ids.filter_map(id => (id, try @model.handover_objection(id, owner, to)))
+  if trip.until is not none {
+    expect refusal(reply) == "409 already_back"
+  } else if @model.is_away(to) {
+    expect refusal(reply) == "409 already_away"
+  } else if objections.first() is some((id, code)) {
+    expect refusal(reply) == "409 {code}" and reply.text_at("field") == "accounts/{id}"
+  } else {
+    issued_before = @model.rights.size
+    for id in ids {
+      duty = @model.books.get(id)?.owners.find(owner) else panic("nothing objected")
+      @model.hand_over(Held { book: id, duty, owner, holder: to, from: @model.now })
+    }
+
+    expect reply.status() == 200 and reply.int_at("moved") == @model.rights.size - issued_before
+  }
+
+  // The server has no choice here, so this comes before the model takes up its holders.
+  @compare_rights()
+}
+
 // What the server says of an open booking. A refusal is as in `no_stand_in "a"`.
 data Shown { stand_ins: Text, refusal: Text? }
 
@@ -331,6 +356,11 @@ fn Run.apply(edit self, step: Step) {
     :book(who, offset, stay) => @book(who.name, offset, stay)
     :book_far(who, days) => @book(who.name, 2 * days, none)
     :cancel(who) => @cancel(who.name)
+    :hand_over(owner, to, first, second) => {
+      var ids: List<Text> = [first.name]
+      if second is some(id) { ids.push(id.name) }
+      @hand_over(owner.name, to.name, ids)
+    }
   }
 }
 
@@ -554,6 +584,35 @@ fn Round.in_full(self) -> List<Step> {
   if @other is some(who) { steps.push(:leave_or_return(who)) }
   if @is_long { steps.push(:pass_days(200)) }
   steps + [:enter(:a, none)]
+}
+
+// Sato and Ito own the first two accounts, and whoever holds their rights enters payments.
+data Relief { is_for_sato: Bool, to: Who, also: BookId?, then: Step? }
+type Reliefs = List<Relief> where 6 <= it.size <= 12
+
+test "the server agrees with the model as an officer hands rights over" (
+  is_ito_away: Bool,
+  reliefs: Reliefs,
+) with scenarios {
+  set_time_limit(5m)
+  var steps: List<Step> = [
+    :qualify(:fuji, none),
+    :leave_or_return(:abe),
+    :hand_over(:abe, :sato, :b, none),  // so that Abe may not cover for Sato this year
+    :leave_or_return(:abe),
+    :transfer(:b, :ito, :sato, :yen),
+    :leave_or_return(:sato),
+  ]
+
+  if is_ito_away { steps.push(:leave_or_return(:ito)) }
+  run_history(steps + reliefs.flat_map(relief => relief.in_full()))
+}
+
+fn Relief.in_full(self) -> List<Step> {
+  (owner, id) = if @is_for_sato { (Who.sato, BookId.a) } else { (Who.ito, BookId.b) }
+  var steps: List<Step> = [:hand_over(owner, @to, id, @also), :enter(id, none)]
+  if @then is some(step) { steps.push(step) }
+  steps
 }
 
 data Wish { who: Who, in_days: DaysAhead, stay: Days?, then: Step }

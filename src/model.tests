@@ -112,6 +112,22 @@ pub fn Model.hand_over(edit self, right: Held) {
   @rights.push(right)
 }
 
+// Why an officer can't hand the owner's right on this account to that clerk, who isn't away.
+pub fn Model.handover_objection(self, id: Str, owner: Text, to: Text) -> Text? {
+  book = @books.get(id) else return "not_lent"
+  duty = book.owners.find(owner) else return "not_lent"
+  if not @can_do(to, book.skill) { return "not_qualified" }
+  holders = List.filled_by(2, at => {
+    if at == duty { to } else { @holder(id, at) else panic("its rights are held") }
+  })
+
+  if @allows(book, holders) { return none }
+  if holders[0] == holders[1] { return "same_clerk" }
+  if book.pending.any(payment => payment.entered_by == holders[1]) { return "own_payment" }
+
+  "mutual_cover"
+}
+
 fn Model.has_fresh_eyes(self, clerk: Str, book: Str, at: Int) -> Bool {
   not @rights.any(held => {
     held.book == book

@@ -63,6 +63,10 @@ test "nothing that a clerk or a feed piles up makes it slow to move a right" {
     pile_up(each(Pile.all))
     change_quickly((state, now) => rights.send_away(edit state, "first", "sato", now))
     change_quickly((state, now) => rights.bring_back(edit state, "first", now))
+    change_quickly((state, now) => rights.send_away(edit state, "second", "ito", now))
+    expect database.state().holds_right("doi", "acme", :checking)
+    change_quickly((state, now) => _ = rights.hand_over(edit state, "second", "abe", ["acme"], now))
+    change_quickly((state, now) => rights.bring_back(edit state, "second", now))
     change_quickly((state, now) => rights.settle(edit state, "ito", now))
     change_quickly((state, now) => rights.set_terms(edit state, "acme", terms("abe", "doi"), now))
     expect database.state().holds_right("doi", "acme", :checking)
