@@ -71,18 +71,71 @@ pub fn hand_over(
   accounts: [Code],
   now: Moment,
 ) -> Int {
+  claim if succeeds {
+    old state.absences.row(absence_id) is some(absence) and every id: Text {
+      if accounts.any(listed => listed == id) {
+        is_handed_to(old state.accounts.row(id), state.accounts.row(id), absence.clerk, to, now)
+      } else {
+        state.accounts.row(id) == old state.accounts.row(id)
+      }
+    }
+  }
+
+  claim if succeeds { is_restaffed(old state, state, now) }
+  claim if succeeds and are_all_well_staffed(old state) { are_all_well_staffed(state) }
+  claim if succeeds and is_one_way(old state) { is_one_way(state) }
+
   owner = running_absence(state, absence_id).clerk
   if state.is_away(to) { fail already_away() }
   var moved = 0
-  for id in accounts {
+  for at, id in accounts {
+    invariant is_restaffed(old state, state, now)
+    invariant if are_all_well_staffed(old state) { are_all_well_staffed(state) }
+    invariant if is_one_way(old state) { is_one_way(state) }
+    invariant every key: Text {
+      if accounts[..at].any(listed => listed == key) {
+        is_handed_to(old state.accounts.row(key), state.accounts.row(key), owner, to, now)
+      } else {
+        state.accounts.row(key) == old state.accounts.row(key)
+      }
+    }
+
     if lend(edit state, id, owner, to, now) { moved += 1 }
   }
 
   moved
 }
 
+// Whether the owner's right on an account is now with `to`, and the rest of it is as it was.
+spec fn is_handed_to(before: Account?, after: Account?, owner: Str, to: Str, now: Moment) -> Bool {
+  before is some(was)
+    and after is some(account)
+    and (was.entering.owner == owner or was.checking.owner == owner)
+    and (account.customer, account.qualification) == (was.customer, was.qualification)
+    and is_left_with(was.entering, account.entering, owner, to, now)
+    and is_left_with(was.checking, account.checking, owner, to, now)
+}
+
+spec fn is_left_with(was: Right, right: Right, owner: Str, to: Str, now: Moment) -> Bool {
+  if was.owner == owner and was.holder != to {
+    right.owner == owner and right.holder == to and right.since == now
+  } else {
+    right == was
+  }
+}
+
 // Returns false if `to` already holds the owner's right on this account.
 fn lend(edit state: State, id: Str, owner: Str, to: Str, now: Moment) -> Bool {
+  proved require is_absent(state, owner) and not is_absent(state, to)
+  claim if succeeds {
+    state.accounts.differs_only_at(old state.accounts, id)
+      and is_handed_to(old state.accounts.row(id), state.accounts.row(id), owner, to, now)
+  }
+
+  claim if succeeds { is_restaffed(old state, state, now) }
+  claim if succeeds and are_all_well_staffed(old state) { are_all_well_staffed(state) }
+  claim if succeeds and is_one_way(old state) { is_one_way(state) }
+
   account = state.accounts.get(id) else fail not_lent(id)
   duty = account.duty_of(owner) else fail not_lent(id)
   if not state.is_qualified(to, account.qualification) {
@@ -318,13 +371,19 @@ fn save(edit state: State, id: Str, terms: Terms, holders: (Text, Text), now: Mo
   claim is_restaffed(old state, state, now)
   claim state.accounts.differs_only_at(old state.accounts, id)
   claim state.accounts.row(id) is some(saved)
-    and saved.qualification == terms.qualification
+    and (saved.customer, saved.qualification) == (terms.customer, terms.qualification)
     and (saved.entering.owner, saved.checking.owner) == (terms.enterer, terms.checker)
     and (saved.entering.holder, saved.checking.holder) == holders
 
+  spec was = old state.accounts.row(id)
+  spec keeps_entering = is_unmoved(was?.entering, terms.enterer, holders.0)
+  spec keeps_checking = is_unmoved(was?.checking, terms.checker, holders.1)
+  claim if keeps_entering { state.accounts.row(id)?.entering == was?.entering }
+  claim if keeps_checking { state.accounts.row(id)?.checking == was?.checking }
+
   // The second part keeps `knows_helpers` true of the colleagues who aren't described again.
-  spec is_fair = returns_no_favor(old state, terms.enterer, holders.0, now)
-    and returns_no_favor(old state, terms.checker, holders.1, now)
+  spec is_fair = (keeps_entering or returns_no_favor(old state, terms.enterer, holders.0, now))
+    and (keeps_checking or returns_no_favor(old state, terms.checker, holders.1, now))
   claim if is_fair and is_one_way(old state) {
     is_one_way(state) and every pair: (Text, Text) {
       if could_be_returned(state, pair.0, pair.1) {
@@ -361,6 +420,10 @@ fn save(edit state: State, id: Str, terms: Terms, holders: (Text, Text), now: Mo
 
   prove if is_fair { cover.are_loans_moved(old state, state, now) }
   proof cover.stays_one_way(old state, state, now)
+}
+
+spec fn is_unmoved(current: Right?, owner: Str, holder: Str) -> Bool {
+  current is some(right) and right.owner == owner and right.holder == holder
 }
 
 fn note_cover(edit state: State, right: Right, now: Moment) {
