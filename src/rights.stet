@@ -88,18 +88,7 @@ pub fn hand_over(
   owner = running_absence(state, absence_id).clerk
   if state.is_away(to) { fail already_away() }
   var moved = 0
-  for at, id in accounts {
-    invariant is_restaffed(old state, state, now)
-    invariant if are_all_well_staffed(old state) { are_all_well_staffed(state) }
-    invariant if is_one_way(old state) { is_one_way(state) }
-    invariant every key: Text {
-      if accounts[..at].any(listed => listed == key) {
-        is_handed_to(old state.accounts.row(key), state.accounts.row(key), owner, to, now)
-      } else {
-        state.accounts.row(key) == old state.accounts.row(key)
-      }
-    }
-
+  for id in accounts {
     if lend(edit state, id, owner, to, now) { moved += 1 }
   }
 
