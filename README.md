@@ -7,7 +7,8 @@ Each customer account has one clerk who enters its payments and another who chec
 officer sends a clerk away, the clerk's rights go to qualified stand-ins until the officer records
 their return. The absence counts if it has ten working days in a row with no action by the clerk.
 Auditors can list the accounts that no fresh eyes have handled. Officers can book absences ahead, and
-see who would stand in. NOTES.md has the rules in full, and the open questions.
+see who would stand in. They can also hand a stand-in's accounts to someone else. NOTES.md has the rules
+in full, and the open questions.
 
 ## Running it
 
@@ -67,6 +68,7 @@ A `?` marks a field that may be left out. Officers and auditors may also call ev
 | `GET /calendar` | | The exceptions to Monday to Friday |
 | `POST /clerks/:id/absences` | officer | Starts an absence now |
 | `POST /absences/:id/return` | officer | Ends it. If it's too short, that takes `?early=true` |
+| `POST /absences/:id/handover` | officer | `to`, and 1 to 1,000 `accounts`. Answers with how many rights `moved` |
 | `GET /clerks/:id/absences`, `/absences/:id` | | The count of `working_days`, the `verdict`, the `missing_feeds` and `back_on` |
 | `GET /absences/:id/actions` | | What the clerk did while away |
 | `POST /clerks/:id/bookings` | officer | `leaves_on`, `back_on?`, each between today and the end of next year |
@@ -91,6 +93,23 @@ its ten are complete, if the clerk does nothing more, or the one asked for in it
 To stop waiting for a feed, restart without its token, and then have an officer retire it. `/feeds`
 shows that as `retired`, with `at`, `by` (such as `officer:mori`) and `reason`. An absence that had begun
 by then still lists the feed if it hadn't vouched. The service won't start with a retired feed's token.
+
+### Handovers
+A handover lends the absent clerk's right on each listed account to the clerk `to`, at once. They needn't
+be in the usual team, or have fresh eyes. It's a new loan like any other, and the old one goes into the
+account's past rights. A right that `to` already holds is left as it is, and isn't counted in `moved`.
+
+An absence that has ended gets 409 `already_back`, and then a `to` who is away gets 409 `already_away`.
+The accounts are then checked in order. The first that can't be handed over refuses them all, with a 409
+whose `field` is like `accounts/acme`, and the first of these errors that applies:
+
+| `error` | Meaning |
+|-|-|
+| `not_lent` | The account is unknown, or the absent clerk owns neither of its rights |
+| `not_qualified` | `to` isn't a current clerk with its qualification |
+| `same_clerk` | `to` holds its other right |
+| `own_payment` | `to` would be its checker, and entered a payment that's still unchecked |
+| `mutual_cover` | The absent clerk has covered for `to` this year |
 
 ### Bookings
 A booking starts nothing, so an officer still starts and ends the absence. Its `back_on` is the eleventh
@@ -159,6 +178,9 @@ rules, and it's only tested that a proper request is accepted, such as an owner'
 - Given those times, an absence is long enough if it ends on the day back that's worked out from them, or
   later. It's only tested that no earlier working day would do, and that `back_on` is the later of that
   day and any that was booked.
+- An accepted handover leaves the absent clerk's right on each listed account with the named colleague.
+  Every other right stays as it was, and so does one that they already held. It's only tested which
+  handovers are refused, that a refused one saves nothing, and that `moved` is right.
 - Adding or closing a booking changes nothing but the bookings, and a forecast can only read.
 - An account that was open in a year has no line on that year's list only if there's a record of a
   stand-in with fresh eyes working on it, during the first 365 days of their loan and in that year. The
@@ -190,21 +212,21 @@ rules about stored data are checked on every change too.
 - recovery from crashes and a failing disk
 
 Generated histories are compared with a plain model of the rules. They have two qualifications, hires,
-leavers, holidays, late records, absences that last for years, and feeds that lag, lose their tokens or
-are retired. After every step, the model checks the holders and that there were none better, each
-clerk's rights, every verdict, every booking, and both of the auditors' lists for this year and the
-last. Each history ends by taking the forecast's steps on the server, and checking that they go as it
-said. For speed, the forecast shares the routes' choice of stand-ins but keeps its own books, so it's
+leavers, holidays, late records, handovers, absences that last for years, and feeds that lag, lose their
+tokens or are retired. After every step, the model checks the holders and that the service had none better
+to pick, each clerk's rights, every verdict, every booking, and both of the auditors' lists for this year
+and the last. Each history ends by taking the forecast's steps on the server, and checking that they go as
+it said. For speed, the forecast shares the routes' choice of stand-ins but keeps its own books, so it's
 also compared with the routes' own functions in generated offices of up to 16 clerks.
 
 The built server is tried with 1,000 clerks, one of whom has 2,000 accounts, with the return of a clerk
-who has 20,000, and with a forecast for 200 booked clerks and 5,000 accounts.
+who has 20,000, with a handover of 1,000, and with a forecast for 200 booked clerks and 5,000 accounts.
 slow/backlog.stet, which is run by hand, tries it with 300,000 unchecked payments.
 
 Starting an absence gets three seconds of CPU time, a return or a forecast gets 20, and any other change
 gets one. By hand, lending 35,000 accounts at once took 1.3 seconds and 60,000 ran out of time, so a
 clerk with that many can't be sent away until some are given to others. The forecast doesn't foresee
-that refusal.
+that refusal. Handing over 1,000 accounts took 0.05 seconds, or 0.2 with 20 clerks' payments waiting on each.
 
 With 200 booked clerks and 5,000 accounts, a request for a forecast took 0.1 to 0.8 seconds by hand. The
 slowest case found was 2.6 seconds, with two clerks owning every account and everyone leaving on one day.
