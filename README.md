@@ -140,65 +140,67 @@ an `Idempotency-Key` header is done only once.
 
 ## How sure it is
 
-The proofs take the store library's word for what it saves and finds, and the machine's for the time.
-They say nothing of a request that runs out of CPU time or disk space, which is refused whole.
+The proofs trust the store library and the machine's clock. They say nothing of a request that runs out
+of CPU time or disk space, which is refused whole.
 
 **Proved of every route,** including any that's added later:
 - A clerk who is away holds no right. Each holder is qualified and still with the firm, and a right
   is on loan exactly while its owner is away.
-- If two clerks have each covered for the other, one loan ended in a year before the other began.
-- A payment is saved as entered by the holder of that right, and then checked at most once, by the
-  holder of the other, who isn't the clerk who entered it. That the name saved is the caller's is
-  only tested.
-- No clerk, account, absence or feed is removed, and no activity record, past right, finished absence or
-  retirement is altered. A right that ends goes into its account's history.
-- A retirement has the caller's name and the time of the request. That only an officer can make one,
-  and only of a feed with no token, is only tested.
-- A clerk isn't away once their leaving the firm is saved, and no absence begins for one who has left.
-- No booking is removed or moved to another clerk or day, and one that's no longer open keeps its dates
-  and its outcome. A cancellation has the caller's name and the time of the request. A `started` one has
-  an absence of its clerk that began on its day. Nobody stays booked on leaving the firm, or is booked after.
+- Two clerks never cover for each other in the same year.
+- A payment is entered by the clerk who holds that right. It's checked at most once, by the clerk who
+  holds the other, and never by the one who entered it. This is proved of the names that are saved, and
+  it's only tested that each is the caller's.
+- No clerk, account, absence or feed is removed. No activity record, past right, finished absence or
+  feed's retirement is removed or altered. A right that ends goes into its account's history.
+- A feed's retirement has the caller's name and the time of the request. It's only tested that a feed
+  with a token can't be retired.
+- Leaving the firm ends a clerk's absence and closes their booking. A leaver can't be sent away or booked.
+- No booking is removed or moved to another clerk or day, and one that's no longer open never changes.
+  A cancellation has the caller's name and the time of the request. A booking is `started` only if its
+  clerk's absence began on its day. It's only tested that such an absence always starts it.
 - An absence or a right begins and ends at the time of the request, and its start is never moved.
   Nor is the day that a clerk joined or an account was opened, and a clerk who is hired again keeps
-  the day that they left. No record is dated in the future.
-- A day that's over is never opened. A feed vouches only for its own past, and is never set back.
+  the day that they left. No activity record is dated in the future.
+- A day that's over is never made a working day. A feed can't vouch for the future or for another feed,
+  or take its word back.
 
-The first two are proved of a new store, and of each change to a store in which they hold. Nothing
-rereads the data that earlier versions saved. A server that refused everything would keep all of these
-rules, and it's only tested that a proper request is accepted, such as an owner's return.
+Data that earlier versions saved isn't checked again, so it may break these rules. For example, a clerk
+who left back then may still be away. The first two rules are proved only of a store that's new, or in
+which they already hold. A server that refused everything would keep every rule, so it's only tested
+that a proper request is accepted, such as an owner's return.
 
-**Proved of the answers:**
-- Given the times of the clerk's actions, an absence is `counted` exactly when it has ten whole working
-  days with no action on or between them, and every registered feed that isn't retired has vouched to
-  the end of the tenth. The other verdicts, the count, the days on which it restarted and was completed,
-  and which feeds are missing are proved too. Finding the actions is only tested, against a scan of all
-  the records, since a proof can't follow an index on disk.
-- Given those times, an absence clears just the year in which it was completed and each later year with
-  ten such days of its own, once the feeds have vouched for them. So the tenth is always in that year.
-- Given those times, an absence is long enough if it ends on the day back that's worked out from them, or
-  later. It's only tested that no earlier working day would do, and that `back_on` is the later of that
-  day and any that was booked.
+**Proved of the functions that the routes call.** It's only tested that a route gives them what was
+asked, saves nothing else, and replies with their answer.
+- An absence is `counted` exactly when it has ten whole working days with no action on or between them,
+  and every feed that isn't retired has vouched to the end of the tenth. The other verdicts are proved
+  too, as are `working_days`, `restarted_on`, `completed_on` and `missing_feeds`.
+- An absence clears the year of its tenth day, and each later year with ten such days of its own, once
+  the feeds have vouched for them. It clears no other year.
+- A running absence will be long enough by its earliest day back, unless there's a new action or closure.
+  It's only tested that this is the first working day that will do, and that `back_on` is the later of
+  that day and any that was booked.
 - An accepted handover leaves the absent clerk's right on each listed account with the named colleague.
-  Every other right stays as it was, and so does one that they already held. It's only tested which
-  handovers are refused, that a refused one saves nothing, and that `moved` is right.
-- Adding or closing a booking changes nothing but the bookings, and a forecast can only read.
-- An account that was open in a year has no line on that year's list only if there's a record of a
-  stand-in with fresh eyes working on it, during the first 365 days of their loan and in that year. The
-  record that the index finds is checked on every call. A line's reason says truly whether there was
-  such a loan. It's only tested that such a record is always found, and that the pages have every line.
-- Given the clerks who are at work, two proper holders for an account are found whenever there are
-  any. No other two would leave more of its loans where they are, or as many and bring more fresh eyes.
-  Who has fresh eyes is proved too. It's only tested that the choice is given these facts, and that
-  nobody at work is overlooked or wrongly ruled out.
+  Every other right stays as it was, and so does one that the colleague already held. It's only tested
+  which handovers are refused, that a refused one saves nothing, and that `moved` is right.
+- Adding or cancelling a booking changes nothing but the bookings, and a forecast changes nothing.
+- An account leaves a year's list only if a stand-in with fresh eyes is on record as working on it in that
+  year. Their eyes are fresh for the loan's first 365 days, if they owned neither of its duties in the
+  365 before it. The record is checked on every call, and the `reason` on an account's line is proved.
+  It's only tested that such a record is always found, and that the pages have every line.
+- If any two clerks may hold an account's rights, two who may are chosen. The choice moves as few loans
+  as it can, and then brings as many fresh eyes as it can. Who has fresh eyes is proved too. It's only
+  tested that the choice is given those facts, and that nobody at work is overlooked or wrongly ruled out.
 - Registering feeds at a start only adds them, and changes nothing else. It's only tested that a start
   registers the right ones, and refuses a retired feed's token.
 
-These stop short of the handlers, so it's only tested that a reply has these answers.
+The first three are proved of the actions that were found in the activity records. Finding them is only
+tested, against a scan of all the records.
 
-**Checked on every change,** which saves nothing if it fails: nobody is given their own payment to
-check, and nothing goes into an account's history but a right that has just ended. The first relies on
-an index of waiting payments, which is only tested. A clerk has at most one open booking. The proved
-rules about stored data are checked on every change too.
+**Checked on every change,** which saves nothing if a check fails:
+- Nobody is given their own payment to check. Finding their unchecked payments is only tested.
+- Nothing goes into an account's history but a right that has just ended.
+- A clerk has at most one open booking.
+- The rules that are proved of every route are checked too.
 
 **Only tested:**
 - that an absent clerk's attempt is recorded, and that each activity record is one that a feed sent or
