@@ -1,11 +1,7 @@
 # Notes
 
 ## Open questions
-Each has the answer that the service gives today.
-
-- **May an officer's handover break rule 3 or 4?** It may not, though its ticket lists no such refusal.
-  It gets 409 if the colleague would hold both of an account's rights, would have their own payment to
-  check, or has been covered by the absent clerk this year. So an officer can't always relieve a stand-in.
+None.
 
 ## What must always hold
 1. A clerk who is away can do nothing on any account, and each of their duties is with a qualified
@@ -58,6 +54,7 @@ Each has the answer that the service gives today.
 - A clerk's accounts have to be given to others before they leave or lose the qualification.
 
 **Handovers**
+- A handover may not break rule 3 or 4, so an officer can't always relieve a stand-in.
 - A `to` or an account that isn't spelled as a code gets 400, before the absence is looked up.
 - The clerk who is relieved has still covered for the owner that year, and may be picked again later.
 - A handover is accepted even if it blocks a ready booking, as the next forecast shows.
