@@ -1,4 +1,5 @@
-import server/scenarios { DiskFault, day, move_clock, set_disk_fault }
+import json
+import server/scenarios { DiskFault, TestClient, day, move_clock, set_disk_fault, start }
 import server/two_worlds
 import ./office {
   by_token, approve, auditor, bring_back, enter_payment, hire, holders, open_account, progress,
@@ -123,5 +124,31 @@ test "an absent owner, a former stand-in and a feed learn nothing of an account'
       () => doi.post("/accounts/acme/payments", `{"reference":"Wheat","yen":50000}`),
     )
     worlds.also_get(["/accounts/acme/payments?unchecked=true"])
+  })
+}
+
+fn enter_under(clerk: TestClient, key: Str, yen: Int = 120_000) -> scenarios.Reply {
+  form = json.object().put("reference", "Invoice 7").put("yen", yen).finish()
+  clerk.with_header("idempotency-key", key).post("/accounts/acme/payments", form)
+}
+
+fn payment_count() -> Int {
+  auditor().get("/accounts/acme/payments").int_at("items.size")
+}
+
+test "a payment that's retried days later is entered once" {
+  with_server(() => {
+    hire(["abe", "ito", "sato"])
+    open_account("acme", "sato", "ito")
+    sato = sign_in("sato")
+    first = enter_under(sato, "invoice-7").text_at("id")
+    move_clock(25h)
+    expect enter_under(sato, "invoice-7").text_at("id") == first
+
+    move_clock(day * 29 - 25h)
+    start([])
+    expect enter_under(sato, "invoice-7").text_at("id") == first and payment_count() == 1
+    expect refusal(enter_under(sato, "invoice-7", yen: 5)) == "409 key_reused"
+    expect enter_under(sato, "invoice-8").text_at("id") != first and payment_count() == 2
   })
 }
