@@ -1,4 +1,5 @@
 import json
+import tasks
 import server/scenarios { DiskFault, TestClient, day, move_clock, set_disk_fault, start }
 import server/two_worlds
 import ./office {
@@ -150,5 +151,40 @@ test "a payment that's retried days later is entered once" {
     expect enter_under(sato, "invoice-7").text_at("id") == first and payment_count() == 1
     expect refusal(enter_under(sato, "invoice-7", yen: 5)) == "409 key_reused"
     expect enter_under(sato, "invoice-8").text_at("id") != first and payment_count() == 2
+  })
+}
+
+type HoursLater = Int where 0 <= it <= 30 * 24
+type Interruption = restart | power_cut | new_key
+data Retry { hours_later: HoursLater, after: Interruption? }
+type Retries = List<Retry> where 1 <= it.size <= 5
+
+test "however a payment is retried within 30 days, it's entered once" (retries: Retries) {
+  set_time_limit(5m)
+  with_server(() => {
+    hire(["ito", "sato"])
+    open_account("acme", "sato", "ito")
+    var sato = sign_in("sato"), hours_passed = 0
+    first = enter_under(sato, "invoice-7")
+    for retry in retries.sorted_by(retry => retry.hours_later) {
+      move_clock(1h * (retry.hours_later - hours_passed))
+      hours_passed = retry.hours_later
+      match retry.after {
+        some(:restart) => start([])
+        some(:power_cut) => {
+          scenarios.power_loss()
+          start([])
+        }
+        some(:new_key) => sato = sign_in("sato")
+        none => {}
+      }
+
+      // Two copies of the request race each other.
+      for repeat in tasks.map_index(2, _ => enter_under(sato, "invoice-7")) {
+        expect repeat.status() == 201 and repeat.body == first.body
+      }
+    }
+
+    expect payment_count() == 1
   })
 }
