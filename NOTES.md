@@ -32,6 +32,7 @@ None.
     open, and a leaver has none.
 18. An accepted handover leaves each listed right with the named colleague, and moves no other right.
 19. A refused handover changes nothing.
+20. A payment that's repeated under its key within 30 days is entered once.
 
 ## Other rules
 **Stand-ins**

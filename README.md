@@ -135,8 +135,11 @@ One that would block a ready booking gets 409 `blocks_booking`, with a `field` s
 
 ### Lists and errors
 Lists other than `/feeds` come as `{"items": […], "next": …}`, and take `?limit=` (up to 1,000) and
-`?from=` (the last page's `next`). An error has an `error` code and a `message`. A write that repeats
-an `Idempotency-Key` header is done only once.
+`?from=` (the last page's `next`). An error has an `error` code and a `message`.
+
+A write that repeats an `Idempotency-Key` header within 31 days is done only once, and a different request
+under that key gets 409 `key_reused`. After that, the key is forgotten. Each caller has their own keys,
+and may use any number.
 
 ## How sure it is
 

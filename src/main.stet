@@ -33,6 +33,13 @@ fn add_routes(edit router: http.Router<Text>) {
   router.health("/healthz", () => true)
 }
 
+// A payment's key has to hold for 30 days. A busy feed uses any number of keys in that time, and
+// they're kept on disk.
+const store_options = saved_state.Options {
+  idempotency_key_ttl: 24h * 31,
+  max_idempotency_keys_per_caller: system.no_limit,
+}
+
 pub fn main() {
   system.private_file_modes()  // so that this machine's other users can't read what it saves
   host = settings.host("HOST") else "127.0.0.1"
@@ -42,7 +49,7 @@ pub fn main() {
 
   // Check the settings first, since opening the data may upgrade it, and that can't be undone.
   http_config.validate(host)
-  with saved_state.Store = saved_state_disk.open(database),
+  with saved_state.Store = saved_state_disk.open(database, store_options),
       settings.Given = settings.give(tokens.feed_ids()) {
     feeds.register_at_start(tokens.feed_ids().ids)
     cores.each(config.core_count(port), _ => {
