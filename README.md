@@ -139,7 +139,7 @@ Lists other than `/feeds` come as `{"items": […], "next": …}`, and take `?li
 
 A write that repeats an `Idempotency-Key` header within 31 days is done only once, and a different request
 under that key gets 409 `key_reused`. After that, the key is forgotten. Each caller has their own keys,
-and may use any number.
+and may use any number. A key that an earlier version of the service saved still lasts only a day.
 
 ## How sure it is
 
