@@ -170,3 +170,37 @@ test "a booking that's started and cancelled at once has one outcome" {
     expect (cancelled.status(), status(booking)) is (200, "cancelled") | (409, "started")
   })
 }
+
+// Sato's `booked_for` on the lists of 2027, 2028 and 2029.
+fn satos_lines() -> List<Text> {
+  List.filled_by(3, later => {
+    listed = auditor().get("/audit/{2027 + later}/clerks")
+    expect listed.text_at("items.2.id") == "sato"
+    listed.json_at("items.2.booked_for")
+  })
+}
+
+test "a booking in December shows on the list of the year that its tenth day is in" {
+  with_three_clerks(() => {
+    booking = office.book("sato", "2027-12-20")
+    expect status(booking) == "ready" and back_on(booking) == "2028-01-04"
+    expect satos_lines() == ["null", `"2027-12-20"`, "null"]
+
+    _ = try_cancelling(booking)
+    _ = office.book("sato", "2027-12-17")
+    expect satos_lines() == [`"2027-12-17"`, "null", "null"]
+    _ = put_day("2027-12-31", is_working: false)
+    expect satos_lines() == ["null", `"2027-12-17"`, "null"]
+  })
+}
+
+test "a long booking shows on the next year's list too, if it has ten whole working days there" {
+  with_three_clerks(() => {
+    booking = office.book("sato", "2027-12-01", "2028-01-17")
+    expect satos_lines() == [`"2027-12-01"`, `"2027-12-01"`, "null"]
+
+    _ = try_cancelling(booking)
+    _ = office.book("sato", "2027-12-01", "2028-01-14")
+    expect satos_lines() == [`"2027-12-01"`, "null", "null"]
+  })
+}
