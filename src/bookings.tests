@@ -1,5 +1,6 @@
 // Each of these starts on Monday February 1. Sato enters acme's payments, and Ito checks them.
 import tasks
+import time { Date }
 import server/scenarios { kill, move_clock, start }
 import ./office {
   auditor, back_on, go_to, holders, put_clerk, put_day, refusal, send_away, try_booking,
@@ -202,5 +203,47 @@ test "a long booking shows on the next year's list too, if it has ten whole work
     _ = try_cancelling(booking)
     _ = office.book("sato", "2027-12-01", "2028-01-14")
     expect satos_lines() == [`"2027-12-01"`, "null", "null"]
+  })
+}
+
+// A day near New Year, as a number of days from 2028-01-01.
+type NearNewYear = Int where -25 <= it <= 25
+type Closures = List<NearNewYear> where it.size <= 6
+
+fn day_near_new_year(offset: NearNewYear) -> Text {
+  "{Date { year: 2028, month: 1, day: 1 }.plus_days(offset) else panic("that's a date")}"
+}
+
+test "a booking shows on a year's list exactly if taking it as booked clears that year" (
+  leaves_on: NearNewYear,
+  back_on_if_later: NearNewYear,
+  closed: Closures,
+  opened: NearNewYear?,
+  is_blocked: Bool,
+) {
+  set_time_limit(5m)
+  with_three_clerks(() => {
+    first_day = day_near_new_year(leaves_on)
+    asked = try_booking("sato", first_day, day_near_new_year(back_on_if_later))
+    booking: Text = if asked.status() == 201 {
+      "/bookings/{asked.text_at("id")}"
+    } else {
+      office.book("sato", first_day)
+    }
+
+    for day in closed { _ = put_day(day_near_new_year(day), is_working: false) }
+    if opened is some(day) { _ = put_day(day_near_new_year(day), is_working: true) }
+    if is_blocked { expect put_clerk("abe", ["fx"]).status() == 200 }
+    (shown, day_back) = (satos_lines(), back_on(booking))
+
+    office.hire(["doi"])
+    go_to(first_day)
+    absence = send_away("sato")
+    go_to(day_back)
+    expect office.officer().post("{absence}/return", "").status() == 200
+    office.vouch("{day_back}T09:00:00+09:00")
+    for later, line in shown {
+      expect line == if office.owing(2027 + later).has("sato") { "null" } else { "\"{first_day}\"" }
+    }
   })
 }
