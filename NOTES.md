@@ -33,6 +33,8 @@ None.
 18. An accepted handover leaves each listed right with the named colleague, and moves no other right.
 19. A refused handover changes nothing.
 20. A payment that's repeated under its key within 30 days is entered once.
+21. An owing clerk's open booking shows on a year's list exactly when taking it as booked would clear
+    that year.
 
 ## Other rules
 **Stand-ins**
@@ -88,7 +90,6 @@ None.
 - Being hired again doesn't bring back a booking that leaving cancelled.
 - An absence's `back_on` stays in the past while its clerk is overdue. On the day itself, the forecast
   still expects them.
-- `booked_for` is the same on every year's list.
 
 **Feeds**
 - `missing_feeds` covers the first ten days, and the ten that would clear each later year once those

@@ -126,6 +126,10 @@ working day after `leaves_on`, or a later one that was asked for. A clerk may ha
 An absence that starts on another day doesn't use up the booking. If a clerk goes early, or will go late,
 cancel the booking and say why in its `reason`. Do that before `leaves_on` is over, or it stays `missed`.
 
+A year's list of clerks has `leaves_on` as `booked_for` only if the open booking would clear that year,
+and otherwise null. That supposes that the clerk leaves and returns as booked and does nothing meanwhile,
+that the calendar stays as it is, and that the feeds vouch. The booking may be ready or blocked.
+
 The forecast is worked out for each request. It supposes that every open booking starts on its day, that
 everyone returns on their `back_on` unless that's already past, and that nothing else changes. A day's
 steps are at 09:00, or now if that's later, with returns before departures, each in order of clerk code.
@@ -210,7 +214,9 @@ tested, against a scan of all the records.
   a clerk caused
 - the list of clerks who owe an absence, the rights that other systems read, and how work is shared
   among stand-ins
-- that the forecast is true, a booking's dates, and which new bookings are refused
+- that the forecast is true, a booking's dates, which new bookings are refused, and which years' lists
+  show a booking
+- that a write which is repeated under its key is done once
 - who may call what, and that a payment's details don't reach a feed or a clerk with no right on its
   account
 - that piles of payments or records don't slow the moving of a right

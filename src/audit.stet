@@ -71,10 +71,16 @@ fn list_clerks(_: Overseer, request: Request, year: Year, wanted: Wanted) -> Pag
         name: clerk.name,
         has_left: clerk.has_left(),
         is_away: state.is_away(id),
-        booked_for: state.open_booking(id, now).map(((_, booking)) => booking.leaves_on),
+        booked_for: booked_for(state, id, year, now),
       })
     }))
   })
+}
+
+// The day that the clerk's open booking begins, if it would clear that year.
+fn booked_for(state: State, clerk: Str, year: Year, now: Moment) -> Date? {
+  (_, booking) = try state.open_booking(clerk, now)
+  if verdict.would_clear(state, booking, year) { booking.leaves_on } else { none }
 }
 
 // Whether the clerk was with the firm for any part of that year.

@@ -423,7 +423,7 @@ fn Run.compare_owing_clerks(self, year: Int) {
 
   owing = @model.people.keys().sorted().filter(clerk => @model.owes_absence(clerk, year))
   expect shown == owing.map(clerk => {
-    booked_for = date_json(@model.open_plan(clerk).map(plan => @model.plans[plan].leaves_on))
+    booked_for = date_json(@model.booked_for(clerk, year))
     "\"{clerk}\" {not @model.is_employed(clerk)} {@model.is_away(clerk)} {booked_for}"
   })
 }

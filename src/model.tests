@@ -298,6 +298,20 @@ pub fn Model.open_plan(self, clerk: Str) -> Size? {
   @plans.find_where(plan => plan.clerk == clerk and @status(plan) == "open")
 }
 
+// The day of leaving in the clerk's open booking, if taking it as booked would clear that year.
+pub fn Model.booked_for(self, clerk: Str, year: Int) -> Int? {
+  plan = @plans[try @open_plan(clerk)]
+  days_away = List
+    .filled_by(plan.back_on - plan.leaves_on - 1, offset => plan.leaves_on + 1 + offset)
+    .filter(number => @is_working_day(number))
+  if date_of(days_away[9]).year == year
+      or days_away.count(number => date_of(number).year == year) >= 10 {
+    plan.leaves_on
+  } else {
+    none
+  }
+}
+
 fn Model.earliest_back(self, leaves_on: Int) -> Int {
   List
     .filled_by(100, offset => leaves_on + 1 + offset)

@@ -4,7 +4,7 @@ import json { Json }
 import time { Date, Year }
 import ./count { Day, Tally, required_days }
 import ./japan { date_in_japan, midnight_micros, year_in_japan }
-import ./state { Absence, State }
+import ./state { Absence, Booking, State }
 
 pub type Verdict = in_progress | awaiting_records | counted | did_not_count
 pub Verdict is Json
@@ -24,6 +24,17 @@ pub fn judge(state: State, absence: Absence, now: Moment) -> Finding {
 // Whether the absence takes its clerk off that year's list.
 pub fn clears(state: State, absence: Absence, year: Year, now: Moment) -> Bool {
   weigh_for_year(state, absence, first_action_of_each_day(state, absence, now), year, now)
+}
+
+// Whether it would, if the clerk took this booking, did nothing while away, and the feeds vouched.
+pub fn would_clear(state: State, booking: Booking, year: Year) -> Bool {
+  // Neither the day of leaving nor the day back counts, so any time of day will do.
+  away = Span {
+    from: japan.start_of(booking.leaves_on) + 9h,
+    until: japan.start_of(booking.back_on) + 9h,
+  }
+
+  clearing_day(state, away, [], year) is not none
 }
 
 // When a running absence's clerk is due back.
@@ -151,22 +162,48 @@ fn weigh_for_year(
   }
 
   away = Span { from: absence.started_at, until: absence.returned_at else now }
+  clearing_day(state, away, actions, year) is some(tenth) and has_every_record(state, tenth)
+}
+
+// The tenth of the days that would clear that year, once the feeds have vouched for it.
+fn clearing_day(state: State, away: Span, actions: [Moment], year: Year) -> Date? {
+  spec all = date_in_japan(away.from).through(date_in_japan(away.until))
+  spec whole_year = Date { year, month: 1, day: 1 }.through(Date { year, month: 12, day: 31 })
+  claim match result {
+    some(tenth) => tenth.year == year
+      and is_tenth_clear_day(state, away, actions, tenth)
+      and any completed_on: Date {
+        is_first_complete_on(state, away, actions, all, completed_on)
+          and if year <= completed_on.year {
+            tenth == completed_on
+          } else {
+            is_first_complete_on(state, away, actions, whole_year, tenth)
+          }
+      }
+    none => every completed_on: Date {
+      if is_first_complete_on(state, away, actions, all, completed_on)
+          and year >= completed_on.year {
+        year > completed_on.year and every last in 0..whole_year.size {
+          not is_complete_on(state, away, actions, whole_year, last)
+        }
+      }
+    }
+  }
+
   dates = japan.date(away.from).through(japan.date(away.until))
   prove dates == all
-  completed_on = tenth_day(state, away, actions, dates) else return false
-  if year <= completed_on.year {
-    return year == completed_on.year and has_every_record(state, completed_on)
-  }
+  completed_on = try tenth_day(state, away, actions, dates)
+  if year < completed_on.year { return none }
+  if year == completed_on.year { return completed_on }
 
   // Most absences are over long before, so this saves counting a whole year for each of them.
   (new_year, year_end) = (Date { year, month: 1, day: 1 }, Date { year, month: 12, day: 31 })
   if away.until < japan.start_of(new_year) {
     prove every date in whole_year { not is_whole_working_day(state, away, date) }
-    return false
+    return none
   }
 
-  tenth_day(state, away, actions, new_year.through(year_end)) is some(tenth)
-    and has_every_record(state, tenth)
+  tenth_day(state, away, actions, new_year.through(year_end))
 }
 
 fn day_after_tenth(state: State, started_at: Moment, actions: [Moment]) -> Date {
