@@ -91,3 +91,42 @@ test "an account that's given to an absent clerk is lent at once, until it's tak
     expect put_account("a", "doi", "ito").text_at("entering.holder") == "doi"
   })
 }
+
+// How many borrowed rights each of these clerks holds, most first, leaving out those with none.
+fn shares(clerks: [Text]) -> List<Int> {
+  counts = clerks.map(clerk => {
+    auditor().get("/clerks/{clerk}/rights?limit=1000").body.count(`"borrowed_from":"`)
+  })
+
+  counts.filter(count => count > 0).sorted().reversed()
+}
+
+test "a clerk who always works with one colleague still gets two stand-ins in an office of five" {
+  (enterer, checker) = each(("sato", "abe"), ("sato", "doi"), ("sato", "ito"), ("abe", "sato"))
+  with_server(() => {
+    clerks: List<Text> = ["abe", "doi", "eto", "ito", "sato"]
+    for clerk in clerks { hire([clerk]) }
+    for number in 0..6 { open_account("{number}", enterer, checker) }
+    booking = auditor().get(office.book("sato", "2027-03-01"))
+    expect booking.int_at("stand_ins.size") == 2
+
+    _ = send_away("sato")
+    expect shares(clerks) == [3, 3]
+    expect shares([0, 1].map(at => booking.text_at("stand_ins.{at}"))) == [3, 3]
+  })
+}
+
+test "three stand-ins share 90 accounts evenly in an office of 40, whoever checks them" {
+  set_time_limit(5m)
+  (checker, odd_one) = each(("c01", none), ("c39", none), ("c01", some(0)), ("c01", some(89)))
+  with_server(() => {
+    clerks = List.filled_by(40, number => "c{number.zero_pad(2)}")
+    for clerk in clerks { hire([clerk]) }
+    for number in 0..90 {
+      open_account(number.zero_pad(2), "c00", if odd_one == number { "c39" } else { checker })
+    }
+
+    _ = send_away("c00")
+    expect shares(clerks) == [30, 30, 30]
+  })
+}
