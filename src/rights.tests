@@ -1,5 +1,5 @@
 import random
-import ./state { Clerk }
+import ./state { Clerk, Payment }
 
 // An office in which every two clerks share an account, which leaves the fewest stand-ins.
 fn office_of(size: Size) -> State {
@@ -56,4 +56,108 @@ test "the tightest office gets away in every order" {
 
     send_each_away(order)
   }
+}
+
+// Clerk 0 is the one who goes away.
+fn code(clerk: Int) -> Text { clerk.zero_pad(2) }
+
+fn office_with_no_accounts(size: Int) -> State {
+  var state = State {}
+  for clerk in 0..size {
+    hired = Clerk { name: "Clerk", qualifications: ["yen"], joined_at: Moment.epoch() }
+    state.clerks.put(code(clerk), hired)
+  }
+
+  state
+}
+
+fn State.give(edit self, account: Int, enterer: Int, checker: Int) {
+  terms = Terms {
+    customer: "Acme",
+    qualification: "yen",
+    enterer: code(enterer),
+    checker: code(checker),
+  }
+
+  set_terms(edit self, code(account), terms, Moment.epoch())
+}
+
+// How many of clerk 0's rights each stand-in holds, fewest first.
+fn State.shares(self) -> List<Int> {
+  var held = Map<Text, Int>()
+  for account in @accounts.all().values() {
+    held.increment(account.right(account.duty_of(code(0)) else continue).holder)
+  }
+
+  held.values().sorted()
+}
+
+// Each reason why a qualified colleague wouldn't be given an account's right of checking.
+type Obstacle = enters_it | enters_it_as_stand_in | has_payment_waiting | owned_it_lately
+type Headcount = Int where 6 <= it <= 20
+type Workload = Int where 6 <= it <= 30
+type Pick = Int where 0 <= it < 30
+
+test "a full team shares the work evenly, whatever keeps one colleague from most of it" (
+  size: Headcount,
+  accounts: Workload,
+  obstacle: Obstacle,
+  picks: (Pick, Pick, Pick),
+) {
+  var state = office_with_no_accounts(size)
+  (hindered, partner) = (1 + picks.0 % 4, size - 1)
+  unhindered = if obstacle is :enters_it_as_stand_in { 0 } else { picks.1 % (accounts / 2) }
+  for account in 0..accounts {
+    if (account + picks.2) % accounts < unhindered {
+      state.give(account, partner, 0)
+      continue
+    }
+
+    if obstacle is :enters_it | :owned_it_lately { state.give(account, hindered, 0) }
+    if obstacle is not :enters_it { state.give(account, partner, 0) }
+    if obstacle is :has_payment_waiting {
+      (entered_by, entered_at) = (code(hindered), Moment.epoch())
+      payment = Payment { reference: "Invoice", yen: 1, entered_by, entered_at }
+      state.payments.put((code(account), "1"), payment)
+    }
+  }
+
+  if obstacle is :enters_it_as_stand_in {
+    send_away(edit state, "partner's", code(partner), Moment.epoch())
+    all: List<Code> = List.filled_by(accounts, account => code(account))
+    _ = hand_over(edit state, "partner's", code(hindered), all, Moment.epoch())
+  }
+
+  send_away(edit state, "first", code(0), Moment.epoch())
+  at_work = size - state.absences.size()
+  shares = state.shares()
+  expect shares.size == if at_work <= 7 { 2 } else { 3 }
+  expect shares[shares.size - 1] - shares[0] <= 1
+}
+
+test "a team is full and no larger, however its rights come to be lent" {
+  var state = office_with_no_accounts(20)
+  (checker, now) = (each(1..6), Moment.epoch())
+  send_away(edit state, "first", code(0), now)
+  for account in 0..12 { state.give(account, 0, checker) }
+  expect state.shares() == [4, 4, 4]
+
+  stand_in = state.accounts.get(code(0))?.entering.holder else panic("it's open")
+  send_away(edit state, "stand-in's", stand_in, now)
+  expect state.shares() == [4, 4, 4]
+
+  // A member keeps their place, though they can't take this one.
+  member = state.accounts.get(code(0))?.entering.holder.to_int() else panic("it's a number")
+  state.give(12, 0, member)
+  expect state.shares() == [4, 4, 5]
+}
+
+test "a former stand-in who has become the clerk's checker leaves their place to another" {
+  var state = office_with_no_accounts(20)
+  for account in 0..12 { state.give(account, 0, 19) }
+  send_away(edit state, "first", code(0), Moment.epoch())
+  bring_back(edit state, "first", Moment.epoch())
+  for account in 1..12 { state.give(account, 0, 1) }
+  send_away(edit state, "second", code(0), Moment.epoch())
+  expect state.shares() == [4, 4, 4]
 }
