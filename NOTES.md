@@ -1,7 +1,11 @@
 # Notes
 
 ## Open questions
-None.
+Each has the answer that the service gives today.
+
+- **Should an office of five use one stand-in where two would leave a later clerk with none?** It always
+  uses two. Five clerks have only ten pairs, so where each works with one partner, a late absence is
+  often refused: in a quarter or more of the orders that were tried. With six or more, none was.
 
 ## What must always hold
 1. A clerk who is away can do nothing on any account, and each of their duties is with a qualified
@@ -47,6 +51,11 @@ None.
   A wider spread would leave nobody who may cover for the last clerks to go.
 - The team is drawn from those who have already been covered this year, and then from those who have
   covered for the fewest. In a very small office, a late absence may still find no stand-in.
+- A colleague who could take fewer than half of the rights that are being lent is drawn last, unless
+  they already hold one of that clerk's. The further short they are, the later they come. Only rights that
+  they're qualified for count, and they can't take one for which they lack fresh eyes.
+- Accounts are taken in order of code, and each goes to the least busy member who can take it. So a
+  member who can't take some may end up with fewer.
 - Any loan is cover, however short, and one that runs over New Year is cover in both years.
 - Taking over a borrowed right is cover for its owner alone. So if Abe has covered for Doi, and goes
   away while holding Sato's right, Doi may be given it.

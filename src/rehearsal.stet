@@ -5,7 +5,7 @@ import time { Year }
 import ./fresh_eyes
 import ./japan
 import ./rights
-import ./stand_ins { Colleague, Post }
+import ./stand_ins { Colleague, Post, Vacancies }
 import ./state { Account, Duty, State }
 
 // The office as it would be after some steps, which have to come in order of time.
@@ -14,7 +14,8 @@ pub type Office {
   year: Year,
   clerks: List<Colleague>,  // all those with the firm, in order of code
   away: Set<Text>,
-  desks: List<Desk>,  // one for each account, in order
+  desks: List<Desk>,              // one for each account, in order
+  loans: Map<(Text, Text), Int>,  // by holder and owner, how many rights are lent
 }
 
 // No step changes an account's owners or its payments, so what follows from those is read from the
@@ -41,12 +42,20 @@ pub fn Office.new(state: State, now: Moment) -> Office {
     }
   })
 
+  var loans = Map<(Text, Text), Int>()
+  for Desk { entering, checking, .. } in desks {
+    for post in [entering, checking] {
+      if post.is_lent and post.holder is some(holder) { loans.increment((holder, post.owner)) }
+    }
+  }
+
   Office {
     state,
     year: japan.year(now),
     clerks: ids.map(id => rights.describe(state, id, now)),
     away: Set.of(ids.filter(id => state.is_away(id))),
     desks,
+    loans,
   }
 }
 
@@ -71,9 +80,20 @@ pub fn Office.bring_back(edit self, clerk: Str, now: Moment) {
 fn Office.settle(edit self, clerk: Str, now: Moment) -> List<Move> {
   if japan.year(now) != @year { @begin_year(now) }
   var at_work = @clerks.filter(colleague => not @away.has(colleague.id)), moves = List<Move>()
-  for at in @desks_of(clerk) {
+  desks = @desks_of(clerk)
+  var vacancies = Vacancies()
+  for at in desks {
     edit desk = @desks[at]
     desk.prepare(@state, @away, now)
+    vacancies.add(at_work, desk.entering, desk.checking)
+  }
+
+  shortfalls =
+    vacancies.shortfalls(at_work, (stand_in, owner) => (@loans.get((stand_in, owner)) else 0) > 0)
+  for at in desks {
+    edit desk = @desks[at]
+    desk.entering.shortfalls = shortfalls.get(desk.entering.owner) else []
+    desk.checking.shortfalls = shortfalls.get(desk.checking.owner) else []
     (enterer, checker) =
       stand_ins.staff(at_work, desk.entering, desk.checking) else fail rights.no_stand_in(desk.id)
     for duty in Duty.all {
@@ -89,6 +109,8 @@ fn Office.settle(edit self, clerk: Str, now: Moment) -> List<Move> {
 
   for move in moves {
     note_move(edit @clerks, move)
+    if move.from != move.owner { @loans.get_or_insert((move.from, move.owner), 0) -= 1 }
+    if move.to != move.owner { @loans.increment((move.to, move.owner)) }
     edit desk = @desks[move.desk]
     edit post = if move.duty is :entering { desk.entering } else { desk.checking }
     post.holder = move.to

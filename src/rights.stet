@@ -9,7 +9,7 @@ import ./fields { Code, Label }
 import ./fresh_eyes
 import ./japan
 import ./staffing { are_all_well_staffed, involves, is_absent, is_well_staffed }
-import ./stand_ins { Colleague, Post }
+import ./stand_ins { Colleague, Post, Shortfall, Vacancies }
 import ./state { Absence, Account, Duty, PastRight, Right, State, Tenure }
 
 // What an officer decides about an account. Who holds its rights follows from this.
@@ -26,8 +26,9 @@ fn terms_of(account: Account) -> Terms {
 
 // Opens an account or changes its terms.
 pub fn set_terms(edit state: State, id: Str, terms: Terms, now: Moment) {
-  var colleagues = at_work(state, now)
-  assign(edit state, edit colleagues, id, terms, now)
+  var colleagues = at_work(state, now), vacancies = Vacancies()
+  note_vacancies(edit vacancies, state, colleagues, id, terms, now)
+  assign(edit state, edit colleagues, shortfalls_of(vacancies, state, colleagues), id, terms, now)
 }
 
 // Suspends a clerk, and lends out every right that they hold.
@@ -164,7 +165,12 @@ pub fn settle(edit state: State, clerk: Str, now: Moment) {
   claim if succeeds and is_one_way(old state) { is_one_way(state) }
 
   accounts = accounts_of(state, clerk)
-  var colleagues = at_work(state, now)
+  var colleagues = at_work(state, now), vacancies = Vacancies()
+  for id, account in accounts {
+    note_vacancies(edit vacancies, state, colleagues, id, terms_of(account), now)
+  }
+
+  shortfalls = shortfalls_of(vacancies, state, colleagues)
   for id, account in accounts {
     invariant is_restaffed(old state, state, now)
     invariant every colleague in colleagues { is_at_work(state, colleague) }
@@ -177,7 +183,7 @@ pub fn settle(edit state: State, clerk: Str, now: Moment) {
       }
     }
 
-    assign(edit state, edit colleagues, id, terms_of(account), now)
+    assign(edit state, edit colleagues, shortfalls, id, terms_of(account), now)
   }
 }
 
@@ -208,8 +214,42 @@ fn accounts_of(state: State, clerk: Str) -> Map<Text, Account> {
   accounts
 }
 
+fn note_vacancies(
+  edit vacancies: Vacancies,
+  state: State,
+  colleagues: [Colleague],
+  id: Str,
+  terms: Terms,
+  now: Moment,
+) {
+  // This saves reading each account's payments twice on a return.
+  if not state.is_away(terms.enterer) and not state.is_away(terms.checker) { return }
+  (entering, checking) = posts_of(state, id, terms, now)
+  vacancies.add(colleagues, entering, checking)
+}
+
+fn shortfalls_of(
+  vacancies: Vacancies,
+  state: State,
+  colleagues: [Colleague],
+) -> Map<Text, List<Shortfall>> {
+  vacancies.shortfalls(colleagues, (clerk, owner) => {
+    state.accounts.all_with_key(it => it.borrower, clerk).any(row => {
+      account = row.value()
+      account.duty_of(owner) is some(duty) and account.right(duty).holder == clerk
+    })
+  })
+}
+
 // Staffs one account, and keeps `colleagues` up to date for the next.
-fn assign(edit state: State, edit colleagues: List<Colleague>, id: Str, terms: Terms, now: Moment) {
+fn assign(
+  edit state: State,
+  edit colleagues: List<Colleague>,
+  shortfalls: Map<Text, List<Shortfall>>,
+  id: Str,
+  terms: Terms,
+  now: Moment,
+) {
   proved require every colleague in colleagues { is_at_work(state, colleague) }
   claim if succeeds { is_restaffed(old state, state, now) }
   claim if succeeds {
@@ -227,18 +267,10 @@ fn assign(edit state: State, edit colleagues: List<Colleague>, id: Str, terms: T
   }
 
   check_owners(state, id, terms)
-  previous = state.accounts.get(id)
-  var entering = post(state, terms.enterer, terms.qualification, previous?.entering)
-  var checking = post(state, terms.checker, terms.qualification, previous?.checking)
-  checking.barred = state.clerks_awaiting_checks(id)
+  var (entering, checking) = posts_of(state, id, terms, now)
   if checking.barred.has(terms.checker) { fail own_payment(id) }
-
-  if entering.is_owner_away or checking.is_owner_away {
-    recent_owners = fresh_eyes.recent_owners(state, id, now)
-    if entering.is_owner_away { entering.recent_owners = recent_owners }
-    if checking.is_owner_away { checking.recent_owners = recent_owners }
-  }
-
+  entering.shortfalls = shortfalls.get(terms.enterer) else []
+  checking.shortfalls = shortfalls.get(terms.checker) else []
   holders = stand_ins.staff(colleagues, entering, checking) else fail no_stand_in(id)
   save(edit state, id, terms, holders, now)
 
@@ -248,6 +280,30 @@ fn assign(edit state: State, edit colleagues: List<Colleague>, id: Str, terms: T
       colleague = describe(state, colleague.id, now)
     }
   }
+}
+
+// The account's posts of entering and checking.
+fn posts_of(state: State, id: Str, terms: Terms, now: Moment) -> (Post, Post) {
+  claim is_post_of(state, result.0, terms.enterer, terms.qualification)
+  claim is_post_of(state, result.1, terms.checker, terms.qualification)
+
+  previous = state.accounts.get(id)
+  var entering = post(state, terms.enterer, terms.qualification, previous?.entering)
+  var checking = post(state, terms.checker, terms.qualification, previous?.checking)
+  checking.barred = state.clerks_awaiting_checks(id)
+  if entering.is_owner_away or checking.is_owner_away {
+    recent_owners = fresh_eyes.recent_owners(state, id, now)
+    if entering.is_owner_away { entering.recent_owners = recent_owners }
+    if checking.is_owner_away { checking.recent_owners = recent_owners }
+  }
+
+  (entering, checking)
+}
+
+spec fn is_post_of(state: State, post: Post, owner: Str, qualification: Code) -> Bool {
+  post.owner == owner
+    and post.qualification == qualification
+    and post.is_owner_away == is_absent(state, owner)
 }
 
 pub fn post(state: State, owner: Str, qualification: Code, current: Right?) -> Post {

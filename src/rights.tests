@@ -161,3 +161,25 @@ test "a former stand-in who has become the clerk's checker leaves their place to
   send_away(edit state, "second", code(0), Moment.epoch())
   expect state.shares() == [4, 4, 4]
 }
+
+test "clerks who work in pairs all get away, in an office of six or more" (
+  size: Headcount,
+  seed: u64,
+) {
+  var state = office_with_no_accounts(size), rng = random.new(seed)
+  var order: List<Int> = List.filled_by(size, clerk => clerk)
+  rng.shuffle(edit order)
+  for seat in 0..size by 2 {
+    for number in 0..6 {
+      state.give(6 * seat + number, order[seat], order[(seat + 1) % size])
+    }
+  }
+
+  rng.shuffle(edit order)
+  for clerk in order {
+    send_away(edit state, "of-{clerk}", code(clerk), Moment.epoch())
+    bring_back(edit state, "of-{clerk}", Moment.epoch())
+  }
+
+  expect state.absences.size() == size
+}

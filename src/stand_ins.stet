@@ -19,7 +19,12 @@ pub data Post {
   is_lent: Bool = false,           // to that holder
   recent_owners: List<Text> = [],  // those who would stand in without fresh eyes
   barred: List<Text> = [],         // those who would have their own payments to check
+  shortfalls: List<Shortfall> = [],
 }
+
+// A colleague who could take fewer than half of an owner's rights. `margin` is how many more of
+// them they couldn't take than could.
+pub data Shortfall { colleague: Text, margin: Int }
 
 // Returns who is to enter payments and who is to check them.
 pub fn staff(colleagues: [Colleague], entering: Post, checking: Post) -> (Text, Text)? {
@@ -179,15 +184,82 @@ fn Colleague.cost(self, post: Post) -> Cost {
   }
 }
 
-// Returns the positions of the team's members. It ignores who is ruled out on this one account, or
-// a costly colleague would join just because the account came up first.
+// The rights that one change has to find stand-ins for, by owner and then by qualification.
+pub type Vacancies { by_owner: Map<Text, Map<Code, Demand>> = Map() }
+
+// A number of rights, and how many of them each clerk couldn't take.
+data Demand { count: Int = 0, ruled_out: Map<Text, Int> = Map() }
+
+pub fn Vacancies.new() -> Vacancies { Vacancies {} }
+
+// Call this for every account that the change will staff, before it staffs any.
+pub fn Vacancies.add(edit self, colleagues: [Colleague], entering: Post, checking: Post) {
+  (enterer, checker) = (entering.keeper(colleagues), checking.keeper(colleagues))
+  if enterer is none { @add_post(entering, other_holder: checker) }
+  if checker is none { @add_post(checking, other_holder: enterer) }
+}
+
+fn Vacancies.add_post(edit self, post: Post, other_holder: Text?) {
+  edit demands = @by_owner.get_or_insert(post.owner, Map())
+  edit demand = demands.get_or_insert(post.qualification, Demand {})
+  demand.count += 1
+  var clerks = copy post.recent_owners
+  for clerk in post.barred { clerks.push_unique(clerk) }
+  if other_holder is some(clerk) { clerks.push_unique(clerk) }
+  for clerk in clerks { demand.ruled_out.increment(clerk) }
+}
+
+// By owner. A colleague is judged on just the rights that they're qualified for. One who is
+// standing in for the owner already has no shortfall, or the team would outgrow its size.
+pub fn Vacancies.shortfalls(
+  self,
+  colleagues: [Colleague],
+  is_standing_in: fn(Str, Str) -> Bool,
+) -> Map<Text, List<Shortfall>> {
+  var found = Map<Text, List<Shortfall>>()
+  for owner, demands in @by_owner {
+    for id in Set.of(demands.values().flat_map(demand => demand.ruled_out.keys())) {
+      colleague = colleagues.first_where(colleague => colleague.id == id) else continue
+      var margin = 0
+      for qualification, Demand { count, ruled_out } in demands {
+        if not colleague.qualifications.has(qualification) { continue }
+        cannot_take = ruled_out.get(id) else 0
+        margin += cannot_take - (count - cannot_take)
+      }
+
+      if margin > 0 and not is_standing_in(id, owner) {
+        found.get_or_insert(owner, []).push(Shortfall { colleague: id, margin })
+      }
+    }
+  }
+
+  found
+}
+
+// Who is to hold the post, unless it needs a new stand-in.
+fn Post.keeper(self, colleagues: [Colleague]) -> Text? {
+  if not @is_owner_away { return @owner }
+  if @is_lent and colleagues.any(it => it.holds(self) and it.may_hold(self)) {
+    @holder
+  } else {
+    none
+  }
+}
+
+fn Colleague.shortfall(self, post: Post) -> Int {
+  post.shortfalls.first_where(it => it.colleague == @id)?.margin else 0
+}
+
+// Returns the positions of the team's members. Those with a shortfall are drawn last. It ignores
+// who is ruled out on this one account, or a costly colleague would join just because the account
+// came up first.
 fn team_for(colleagues: [Colleague], post: Post) -> List<Size> {
   if not post.is_owner_away { return [] }
-  var qualified: Size = 0, candidates = List<(Cost, Size)>()
+  var qualified: Size = 0, candidates = List<(Int, Cost, Size)>()
   for at, colleague in colleagues {
     if not colleague.qualifications.has(post.qualification) { continue }
     qualified += 1
-    candidate = (colleague.cost(post), at)
+    candidate = (colleague.shortfall(post), colleague.cost(post), at)
     if candidates.size == largest_team and candidates[largest_team - 1] < candidate { continue }
     if colleague.covered_by.has(post.owner) { continue }
 
@@ -196,7 +268,7 @@ fn team_for(colleagues: [Colleague], post: Post) -> List<Size> {
     candidates.truncate(largest_team)
   }
 
-  candidates.first_items(team_size(qualified)).map(((_, at)) => at)
+  candidates.first_items(team_size(qualified)).map(((_, _, at)) => at)
 }
 
 // What matters most in a choice. Moving a loan is worse than having no fresh eyes.
@@ -218,8 +290,16 @@ fn drawbacks(entering: Post, checking: Post, holders: (Text, Text)) -> Drawbacks
   }
 }
 
-// The lowest rank is chosen. The team's members have no cost, so they share the work evenly.
-data Rank { drawbacks: Drawbacks, is_a_move: Bool, cost: Cost, borrowed_rights: Int }
+// The lowest rank is chosen. The team's members have no cost or shortfall, so they share the work
+// evenly.
+data Rank {
+  drawbacks: Drawbacks,
+  is_a_move: Bool,
+  cost: Cost,
+  shortfall: Int,
+  borrowed_rights: Int,
+}
+
 Rank is Ordered
 
 fn Colleague.rank(self, post: Post, is_in_team: Bool) -> Rank {
@@ -228,6 +308,7 @@ fn Colleague.rank(self, post: Post, is_in_team: Bool) -> Rank {
     drawbacks: post.drawbacks(@id),
     is_a_move: not @holds(post),
     cost,
+    shortfall: if is_in_team { 0 } else { @shortfall(post) },
     borrowed_rights: @borrowed_rights,
   }
 }
