@@ -1,0 +1,68 @@
+// The store's clock stands still for a while when the machine's is set back a little. So these can
+// put any number of requests into one millisecond.
+import server/scenarios { move_clock, start }
+import ./office { auditor, hire, sign_in, try_entering }
+
+with scenarios
+
+type Account = a | b | c
+
+type Step =
+  | leave_or_return
+  | sato_tries(Account)
+  | holder_pays(Account)
+  | hand_over(Account)
+  | restart
+
+type Steps = List<Step> where 5 <= it.size <= 25
+
+data Trip { path: Text, attempts: Int = 0, is_over: Bool = false }
+
+test "requests count in the order that they were made, however close together" (steps: Steps) {
+  set_time_limit(5m)
+  office.with_server(() => {
+    hire(["abe", "doi", "ito", "sato"])
+    for account in Account.all { office.open_account(account.name, "sato", "ito") }
+    (abe, doi, sato) = (sign_in("abe"), sign_in("doi"), sign_in("sato"))
+    move_clock(-50s)
+
+    var trips = List<Trip>(), unhandled: List<Account> = copy Account.all[..]
+    for step in [Step.leave_or_return] + steps {
+      running = trips.find_where(trip => not trip.is_over)
+      match (step, running) {
+        (:leave_or_return, none) => trips.push(Trip { path: office.send_away("sato") })
+        (:leave_or_return, some(at)) => {
+          _ = office.bring_back(trips[at].path)
+          trips[at].is_over = true
+        }
+        (:sato_tries(account) | :holder_pays(account), none) => {
+          _ = office.enter_payment(sato, account.name)
+        }
+        (:sato_tries(account), some(at)) => {
+          expect office.refusal(try_entering(sato, account.name)) == "403 suspended"
+          trips[at].attempts += 1
+        }
+        (:holder_pays(account), some(_)) => {
+          holder = if office.holders(account.name) == "abe ito" { abe } else { doi }
+          _ = office.enter_payment(holder, account.name)
+          unhandled.retain(other => other != account)
+        }
+        (:hand_over(account), some(at)) => {
+          to: Text = if office.holders(account.name) == "abe ito" { "doi" } else { "abe" }
+          expect office.hand_over(trips[at].path, to, [account.name]) == 1
+        }
+        (:hand_over(_), none) => {}
+        (:restart, _) => start([])
+      }
+    }
+
+    for trip in trips {
+      expect auditor().get("{trip.path}/actions").int_at("items.size") == trip.attempts
+      expect (auditor().get(trip.path).json_at("restarted_on") == "null") == (trip.attempts == 0)
+    }
+
+    listed = auditor().get("/audit/2027/accounts")
+    expect List.filled_by(listed.int_at("items.size"), at => listed.text_at("items.{at}.id"))
+      == unhandled.map(account => "{account.name}")
+  })
+}
