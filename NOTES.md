@@ -39,6 +39,7 @@ Each has the answer that the service gives today.
 20. A payment that's repeated under its key within 30 days is entered once.
 21. An owing clerk's open booking shows on a year's list exactly when taking it as booked would clear
     that year.
+22. A clerk's request counts on the side of a start, handover or return where it really happened.
 
 ## Other rules
 **Stand-ins**
@@ -117,6 +118,13 @@ Each has the answer that the service gives today.
   absent clerk is a new loan.
 - The stand-in has handled the account if, while their eyes were fresh and in that year, they entered
   or checked one of its payments, or a feed's record has them working on it.
+
+**Time**
+- Times are to the microsecond, and each change's is later than the one before. If the clock is set back
+  by up to a minute, the service's time all but stands still until it has caught up.
+- A larger step back is followed, since it may be a fast clock being put right. Rule 22 doesn't hold
+  across one.
+- A tie that an earlier version saved stays as it is, by rule 7.
 
 **Codes and keys**
 - The code of a clerk, an account or a qualification has 1 to 64 lower-case letters, digits, hyphens

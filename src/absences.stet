@@ -67,8 +67,9 @@ fn view(state: State, id: Str, now: Moment) -> AbsenceView {
 }
 
 fn list(_: Overseer, request: Request, id: Code, wanted: Wanted) -> Page<AbsenceView> {
-  now = Clock.now()
+  clock = Clock.now()
   database.read(request, state => {
+    now = state.time_at(clock)
     _ = error.found(state.clerks.get(id))
     absences = state.absences.all_with_key(it => it.clerk, id)
     Page(absences.page(wanted.from, wanted.limit, (key, _) => view(state, key, now)))
@@ -76,8 +77,8 @@ fn list(_: Overseer, request: Request, id: Code, wanted: Wanted) -> Page<Absence
 }
 
 fn show(_: Overseer, request: Request, id: Str) -> AbsenceView {
-  now = Clock.now()
-  database.read(request, state => view(state, id, now))
+  clock = Clock.now()
+  database.read(request, state => view(state, id, state.time_at(clock)))
 }
 
 data ActionView is Json { source: Text, id: Text, at: Moment, action: Text, account: Text? }
@@ -102,10 +103,11 @@ fn list_actions(_: Overseer, request: Request, id: Str, wanted: Wanted) -> Page<
 
 fn start(officer: Officer, request: Request, id: Code) -> Response {
   database.write(request, officer.by, (state, tx) => {
+    now = state.take_time(tx)
     absence_id = tx.new_id()
-    rights.send_away(edit state, absence_id, id, tx.now)
-    bookings.note_start(edit state, id, absence_id, tx.now)
-    Created(view(state, absence_id, tx.now)).respond()
+    rights.send_away(edit state, absence_id, id, now)
+    bookings.note_start(edit state, id, absence_id, now)
+    Created(view(state, absence_id, now)).respond()
   })
 }
 
@@ -115,8 +117,9 @@ data Return is http.Query { early: Bool = false }
 
 fn end(officer: Officer, request: Request, id: Str, wanted: Return) -> Response {
   database.write(request, officer.by, (state, tx) => {
-    rights.bring_back(edit state, id, tx.now)
-    ended = view(state, id, tx.now)
+    now = state.take_time(tx)
+    rights.bring_back(edit state, id, now)
+    ended = view(state, id, now)
     if ended.verdict is :did_not_count and not wanted.early {
       fail error.conflict(
         "The count is at {ended.working_days} of {required_days} working days. To end the absence anyway, add ?early=true.",
@@ -134,7 +137,8 @@ data Receipt is Json { moved: Int }
 
 fn hand_over(officer: Officer, request: Request, id: Str, form: Handover) -> Response {
   database.write(request, officer.by, (state, tx) => {
-    moved = rights.hand_over(edit state, id, form.to, form.accounts, tx.now)
+    now = state.take_time(tx)
+    moved = rights.hand_over(edit state, id, form.to, form.accounts, now)
     http.json_of(200, Receipt { moved })
   })
 }

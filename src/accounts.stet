@@ -58,7 +58,8 @@ fn list_past_rights(
 
 fn put(officer: Officer, request: Request, id: Code, terms: Terms) -> Response {
   database.write(request, officer.by, (state, tx) => {
-    rights.set_terms(edit state, id, terms, tx.now)
+    now = state.take_time(tx)
+    rights.set_terms(edit state, id, terms, now)
     http.json_of(200, view(id, state.accounts.get(id) else panic("it was just saved")))
   })
 }

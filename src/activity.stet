@@ -22,9 +22,10 @@ data Receipt is Json { added: Int }
 
 fn receive(feed: Feed, request: Request, batch: Batch) -> Response {
   database.write(request, feed.by, (state, tx) => {
+    now = state.take_time(tx)
     var added = 0
     for at, record in batch.records {
-      is_new = add(edit state, tx.user_id, record, tx.now) catch e {
+      is_new = add(edit state, tx.user_id, record, now) catch e {
         fail error.with_field(e, "records[{at}]")
       }
 
@@ -32,7 +33,7 @@ fn receive(feed: Feed, request: Request, batch: Batch) -> Response {
     }
 
     if batch.complete_through is some(through) {
-      error.check(through <= tx.now, "complete_through is in the future", code: "in_the_future")
+      error.check(through <= now, "complete_through is in the future", code: "in_the_future")
       state.feeds.put(tx.user_id, max(through, state.feeds.get(tx.user_id) else through))
     }
 

@@ -61,8 +61,9 @@ OwingClerk is Json { writes_null = true }
 
 // The clerks who worked here in that year, and have no absence that cleared it.
 fn list_clerks(_: Overseer, request: Request, year: Year, wanted: Wanted) -> Page<OwingClerk> {
-  now = Clock.now()
+  clock = Clock.now()
   database.read(request, state => {
+    now = state.time_at(clock)
     Page(state.clerks.all().page(wanted.from, wanted.limit, (id, clerk) => {
       if not was_employed(clerk, year) { return none }
       if has_stayed_away(state, id, year, now) { return none }

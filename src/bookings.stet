@@ -62,8 +62,9 @@ fn view(id: Str, booking: Booking, outlook: Outlook?) -> BookingView {
 }
 
 fn list(_: Overseer, request: Request, wanted: Wanted) -> Page<BookingView> {
-  now = Clock.now()
+  clock = Clock.now()
   database.read(request, state => {
+    now = state.time_at(clock)
     schedule = state.bookings.all_by(it => it.schedule)
     outlooks = forecast.outlooks(state, now)
     Page(schedule.page(wanted.from, wanted.limit, (id, row) => view(id, row, outlooks.get(id))))
@@ -71,8 +72,9 @@ fn list(_: Overseer, request: Request, wanted: Wanted) -> Page<BookingView> {
 }
 
 fn show(_: Overseer, request: Request, id: Str) -> BookingView {
-  now = Clock.now()
+  clock = Clock.now()
   database.read(request, state => {
+    now = state.time_at(clock)
     booking = error.found(state.bookings.get(id))
     if not booking.is_open(now) { return view(id, booking, outlook: none) }
     view(id, booking, forecast.outlooks(state, now).get(id))
@@ -83,9 +85,10 @@ data BookingForm is Json { leaves_on: Date, back_on: Date? }
 
 fn book(officer: Officer, request: Request, id: Code, form: BookingForm) -> Response {
   database.write(request, officer.by, (state, tx) => {
+    now = state.take_time(tx)
     booking_id = tx.new_id()
-    booking = add(edit state, booking_id, id, form, tx.now)
-    Created(view(booking_id, booking, forecast.admit(state, booking_id, tx.now))).respond()
+    booking = add(edit state, booking_id, id, form, now)
+    Created(view(booking_id, booking, forecast.admit(state, booking_id, now))).respond()
   })
 }
 
@@ -132,13 +135,14 @@ data CancellationForm is Json { reason: Label }
 
 fn cancel(officer: Officer, request: Request, id: Str, form: CancellationForm) -> Response {
   database.write(request, officer.by, (state, tx) => {
+    now = state.take_time(tx)
     booking = error.found(state.bookings.get(id))
-    if not booking.is_open(tx.now) {
+    if not booking.is_open(now) {
       fail error.conflict("This booking is no longer open.", code: "not_open")
     }
 
-    cancellation = Cancellation { at: tx.now, by: tx.user_id, reason: form.reason }
-    close(edit state, booking.clerk, :cancelled(cancellation), tx.now)
+    cancellation = Cancellation { at: now, by: tx.user_id, reason: form.reason }
+    close(edit state, booking.clerk, :cancelled(cancellation), now)
     closed = state.bookings.get(id) else panic("it was just saved")
     http.json_of(200, view(id, closed, outlook: none))
   })

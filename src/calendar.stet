@@ -33,13 +33,14 @@ fn list(_: Overseer, request: Request, wanted: Wanted) -> Page<DayView> {
 // could make an absence count that was too short.
 fn put(officer: Officer, request: Request, date: Date, form: DayForm) -> Response {
   database.write(request, officer.by, (state, tx) => {
-    if form.is_working and not state.is_working_day(date) and date < japan.date(tx.now) {
+    now = state.take_time(tx)
+    if form.is_working and not state.is_working_day(date) and date < japan.date(now) {
       fail error.conflict("A day that's over can't be made a working day.", code: "day_is_over")
     }
 
     day = ListedDay { is_working: form.is_working, note: form.note }
     state.calendar.put(date, day)
-    bookings.follow_calendar(edit state, tx.now)
+    bookings.follow_calendar(edit state, now)
     http.json_of(200, view(date, day))
   })
 }

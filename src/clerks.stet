@@ -44,7 +44,8 @@ fn list(_: Overseer, request: Request, wanted: Wanted) -> Page<ClerkView> {
 
 fn put(officer: Officer, request: Request, id: Code, form: ClerkForm) -> Response {
   database.write(request, officer.by, (state, tx) => {
-    clerk = save(edit state, id, form, tx.user_id, tx.now)
+    now = state.take_time(tx)
+    clerk = save(edit state, id, form, tx.user_id, now)
     http.json_of(200, view(state, id, clerk))
   })
 }
@@ -77,7 +78,8 @@ fn save(edit state: State, id: Str, form: ClerkForm, by: Str, now: Moment) -> Cl
 
 // A new key replaces the clerk's old one.
 fn issue_key(officer: Officer, request: Request, id: Code) -> Response {
-  database.write(request, officer.by, (state, _) => {
+  database.write(request, officer.by, (state, tx) => {
+    _ = state.take_time(tx)
     state.check_employed(id)
     token = auth.new_token()
     state.key_hashes.put(id, codec.hex(token.hash))
@@ -86,7 +88,8 @@ fn issue_key(officer: Officer, request: Request, id: Code) -> Response {
 }
 
 fn revoke_key(officer: Officer, request: Request, id: Code) -> Response {
-  database.write(request, officer.by, (state, _) => {
+  database.write(request, officer.by, (state, tx) => {
+    _ = state.take_time(tx)
     _ = error.found(state.clerks.get(id))
     state.key_hashes.remove(id)
     http.empty(204)

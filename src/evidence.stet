@@ -18,6 +18,21 @@ pub fn stays_on_record(before: State, after: State) -> Bool {
     )
 }
 
+// Which side of a move an action is on is told by their times alone, so no two changes may tie.
+pub fn has_own_time(before: State, after: State, clock: Moment) -> Bool {
+  (earlier, now) = (before.changed_at, after.changed_at)
+  is_set_back = earlier > clock + 1m
+  if now <= earlier and not is_set_back { return false }
+  now == clock or (now > clock and now == earlier + 1us and not is_set_back)
+}
+
+// Only a feed says when something happened, and its records are saved under its own name.
+pub fn dates_own_records(before: State, after: State, caller: Str, now: Moment) -> Bool {
+  after.activity.all_changes(before.activity, ((source, _), _, row) => {
+    source == caller or row?.at == now
+  })
+}
+
 // A moved date could lengthen an absence, or take a clerk or an account off a year's list.
 pub fn has_true_dates(before: State, after: State, now: Moment) -> Bool {
   after.absences.all_changes(before.absences, (_, was, row) => {

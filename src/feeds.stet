@@ -17,14 +17,17 @@ pub fn add_routes(edit router: http.Router<Text>) {
 
 // Call this before serving, with the feeds that have tokens.
 pub fn register_at_start(with_tokens: List<Text>) {
-  database.change(rules.no_caller(), (state, _) => {
+  database.change(rules.no_caller(), (state, tx) => {
+    _ = state.take_time(tx)
     for id in with_tokens {
       if state.feed_register.get(id)?.retired is not none {
         fail settings.invalid("FEED_TOKENS", "has a token for {id}, which is retired")
       }
     }
 
+    known = state.feed_register.size()
     register(edit state, with_tokens + heard_from(state))
+    if state.feed_register.size() == known { tx.rollback() }  // so that a full disk is no bar
   })
 }
 
@@ -78,6 +81,7 @@ data RetirementForm is Json { reason: Label }
 fn retire(officer: Officer, request: Request, id: WithSlashes, form: RetirementForm) -> Response {
   with_tokens = access.feeds_with_tokens()
   database.write(request, officer.by, (state, tx) => {
+    now = state.take_time(tx)
     var feed = error.found(state.feed_register.get(id.text))
     if with_tokens.has(id.text) {
       fail error.conflict("Restart the service without this feed's token first.", code: "has_token")
@@ -87,7 +91,7 @@ fn retire(officer: Officer, request: Request, id: WithSlashes, form: RetirementF
       fail error.conflict("This feed has already been retired.", code: "already_retired")
     }
 
-    feed.retired = Retirement { at: tx.now, by: tx.user_id, reason: form.reason }
+    feed.retired = Retirement { at: now, by: tx.user_id, reason: form.reason }
     state.feed_register.put(id.text, feed)
     http.json_of(200, view(state, id.text, with_tokens))
   })

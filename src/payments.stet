@@ -61,9 +61,10 @@ fn enter(clerk: SignedInClerk, request: Request, id: Str, body: Later<NewPayment
   refuse_if_away(clerk, "tried to enter a payment")
   NewPayment { reference, yen } = body.read()
   database.write(request, clerk.by, (state, tx) => {
-    use_right(edit state, edit tx, clerk.id, id, :entering)
+    now = state.take_time(tx)
+    use_right(edit state, edit tx, clerk.id, id, :entering, now)
     payment_id = tx.new_id()
-    payment = Payment { reference, yen, entered_by: clerk.id, entered_at: tx.now }
+    payment = Payment { reference, yen, entered_by: clerk.id, entered_at: now }
     state.payments.insert((id, payment_id), payment)
     Created(view(payment_id, payment)).respond()
   })
@@ -81,7 +82,8 @@ fn check_payment(
   refuse_if_away(clerk, "tried to check a payment")
   NewDecision { is_approved } = body.read()
   database.write(request, clerk.by, (state, tx) => {
-    use_right(edit state, edit tx, clerk.id, id, :checking)
+    now = state.take_time(tx)
+    use_right(edit state, edit tx, clerk.id, id, :checking, now)
     var payment = error.found(state.payments.get((id, payment_id)))
     if payment.decision is not none {
       fail error.conflict("This payment has already been checked.", code: "already_checked")
@@ -91,7 +93,7 @@ fn check_payment(
       fail error.forbidden("You can't check a payment that you entered.", code: "own_payment")
     }
 
-    payment.decision = Decision { checked_by: clerk.id, checked_at: tx.now, is_approved }
+    payment.decision = Decision { checked_by: clerk.id, checked_at: now, is_approved }
     state.payments.put((id, payment_id), payment)
     http.json_of(200, view(payment_id, payment))
   })
@@ -104,8 +106,9 @@ fn refuse_if_away(clerk: SignedInClerk, attempt: Str) {
   if not database.state().is_away(clerk.id) { return }
 
   is_away = database.change(clerk.by, (state, tx) => {
+    now = state.take_time(tx)
     if not state.is_away(clerk.id) { return false }
-    record(edit state, edit tx, clerk.id, attempt, account: none)
+    record(edit state, edit tx, clerk.id, attempt, account: none, now)
     true
   })
 
@@ -118,15 +121,15 @@ fn refuse_if_away(clerk: SignedInClerk, attempt: Str) {
 }
 
 // Refuses anyone but the right's holder, and records their work on the account.
-fn use_right(edit state: State, edit tx: Tx, clerk: Str, account: Str, duty: Duty) {
+fn use_right(edit state: State, edit tx: Tx, clerk: Str, account: Str, duty: Duty, now: Moment) {
   _ = error.found(state.accounts.get(account))
   if not state.holds_right(clerk, account, duty) {
     fail error.forbidden("You don't hold this account's right of {duty}.", code: "no_right")
   }
 
-  record(edit state, edit tx, clerk, "{duty.name} a payment", account)
+  record(edit state, edit tx, clerk, "{duty.name} a payment", account, now)
 }
 
-fn record(edit state: State, edit tx: Tx, clerk: Str, what: Str, account: Text?) {
-  state.activity.insert(("service", tx.new_id()), Action { clerk, at: tx.now, what, account })
+fn record(edit state: State, edit tx: Tx, clerk: Str, what: Str, account: Text?, now: Moment) {
+  state.activity.insert(("service", tx.new_id()), Action { clerk, at: now, what, account })
 }

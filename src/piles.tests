@@ -16,7 +16,10 @@ type Pile = unchecked_payments | checked_payments | records
 const pile_size = 5_000
 
 fn change(make_edit: fn(edit State, Moment)) {
-  database.change(rules.no_caller(), (state, tx) => make_edit(edit state, tx.now))
+  database.change(rules.no_caller(), (state, tx) => {
+    now = state.take_time(tx)
+    make_edit(edit state, now)
+  })
 }
 
 // In a test, CPU time is a count of steps, so this doesn't depend on the machine.

@@ -20,6 +20,7 @@ pub fn enforce(before: State, after: State, edit tx: Tx) {
     feed_register: _,
     feeds: _,
     payments: _,
+    changed_at,
   } = after
 
   rights_are_placed = accounts.all_new_values(
@@ -34,7 +35,7 @@ pub fn enforce(before: State, after: State, edit tx: Tx) {
 
   tx.guard_rule("each right is with a clerk who may hold it", rights_are_placed)
 
-  year = japan.year(tx.now)
+  year = japan.year(changed_at)
   cover_is_one_way = accounts.all_changes(before.accounts, (_, was, now) => {
     is_one_way(after, was?.entering, now?.entering, year)
       and is_one_way(after, was?.checking, now?.checking, year)

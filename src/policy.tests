@@ -59,6 +59,7 @@ fn broken_by(make_edit: fn(edit State)) -> Text? {
   before.bookings.put("closed", booking("abe", 9, cancelled("officer:mori", earlier)))
 
   var after = copy before, tx = saved_state.fake_tx("feed:doors", now)
+  after.changed_at = now
   make_edit(edit after)
   saved_state.run_rules(before, after, edit tx)
   tx.broken_rule.map(broken => "{broken.text()}")
@@ -151,6 +152,28 @@ test "no date can be made up or moved" {
   expect broken_by(state => state.activity.put(("doors", "2"), foretold)) == rule
 }
 
+// Whether a change at `now` by the clock may have this time, after one that had that.
+fn may_follow(latest: Moment, at: Moment) -> Bool {
+  var tx = saved_state.fake_tx("officer:mori", now)
+  saved_state.run_rules(State { changed_at: latest }, State { changed_at: at }, edit tx)
+  tx.broken_rule is none
+}
+
+test "a change can't tie with the one before, or stray from the clock" {
+  expect may_follow(earlier, now) and may_follow(now, now + 1us)
+  expect not may_follow(now, now) and not may_follow(earlier, earlier + 1us)
+  expect not may_follow(earlier, now + 1ms) and not may_follow(earlier, earlier)
+  expect may_follow(now + 1m, now + 1m + 1us) and not may_follow(now + 1m, now)
+  expect may_follow(now + 1h, now) and not may_follow(now + 1h, now + 1h + 1us)
+}
+
+test "the service can't backdate a record of its own" {
+  attempt = Action { clerk: "sato", at: now - 1us, what: "tried" }
+  expect broken_by(state => state.activity.put(("service", "1"), attempt))
+    == "the service's own records have the time of their change"
+  expect broken_by(state => state.activity.put(("feed:doors", "1"), attempt)) is none
+}
+
 test "a clerk's time away from the firm can't be forgotten or made up" {
   gap = Gap { left_at: earlier, rehired_at: now }
   at_work = Clerk { name: "Doi", qualifications: [], joined_at: earlier }
@@ -165,6 +188,7 @@ fn may_become(was: Clerk, clerk: Clerk) -> Bool {
   var before = State {}
   before.clerks.put("doi", was)
   var after = copy before, tx = saved_state.fake_tx("officer:mori", now)
+  after.changed_at = now
   after.clerks.put("doi", clerk)
   saved_state.run_rules(before, after, edit tx)
   tx.broken_rule is none

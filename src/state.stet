@@ -204,6 +204,9 @@ pub type State {
 
   // By account and id.
   pub payments: store.Table<(Text, Text), Payment, store.OnDisk, PaymentIndexes> = store.Table(),
+
+  // The time of the latest change, which `take_time` sets.
+  pub changed_at: Moment = Moment.epoch(),
 }
 
 pub State is store.Tables
@@ -212,9 +215,16 @@ pub const database = saved_state.Database<State>.new()
 
 pub State is saved_state.Stored {
   fn rules(before: State, after: State, edit tx: Tx) {
+    // A rule is only proved of every route if its `proved require` is in this function.
+    in_order = tx.keeps_rule(
+      "each change has a time of its own, which follows the clock",
+      evidence.has_own_time(before, after, tx.now),
+    )
+    proved require in_order
+
+    now = after.changed_at
     policy.enforce(before, after, edit tx)
 
-    // A rule is only proved of every route if its `proved require` is in this function.
     by_another = tx.keeps_rule(
       "nobody checks a payment that they entered",
       policy.is_checked_by_another(before, after),
@@ -233,9 +243,14 @@ pub State is saved_state.Stored {
     proved require on_record
     true_dates = tx.keeps_rule(
       "nothing is backdated, postdated or moved",
-      evidence.has_true_dates(before, after, tx.now),
+      evidence.has_true_dates(before, after, now),
     )
     proved require true_dates
+    own_records = tx.keeps_rule(
+      "the service's own records have the time of their change",
+      evidence.dates_own_records(before, after, tx.user_id, now),
+    )
+    proved require own_records
     no_leaver_away = tx.keeps_rule(
       "no absence runs on after its clerk leaves the firm",
       evidence.keeps_no_leaver_away(before, after),
@@ -243,31 +258,31 @@ pub State is saved_state.Stored {
     proved require no_leaver_away
     in_history = tx.keeps_rule(
       "a right that ends goes into its account's history",
-      evidence.keeps_ended_rights(before, after, tx.now),
+      evidence.keeps_ended_rights(before, after, now),
     )
     proved require in_history
     tx.guard_rule(
       "only a right that ends goes into a history",
-      evidence.invents_no_history(before, after, tx.now),
+      evidence.invents_no_history(before, after, now),
     )
     no_past_day = tx.keeps_rule(
       "a day that's over is never opened",
-      evidence.opens_no_past_day(before, after, tx.now),
+      evidence.opens_no_past_day(before, after, now),
     )
     proved require no_past_day
     vouched = tx.keeps_rule(
       "a feed vouches only for its own past, and is never set back",
-      evidence.is_vouched_properly(before, after, tx.user_id, tx.now),
+      evidence.is_vouched_properly(before, after, tx.user_id, now),
     )
     proved require vouched
     retired = tx.keeps_rule(
       "a retirement has its caller's name and its time, and is never altered",
-      evidence.is_retired_properly(before, after, tx.user_id, tx.now),
+      evidence.is_retired_properly(before, after, tx.user_id, now),
     )
     proved require retired
     true_bookings = tx.keeps_rule(
       "a booking is never moved, and gets one outcome, which is true",
-      evidence.are_bookings_true(before, after, tx.user_id, tx.now),
+      evidence.are_bookings_true(before, after, tx.user_id, now),
     )
     proved require true_bookings
     no_leaver_booked = tx.keeps_rule(
@@ -292,6 +307,19 @@ pub State is saved_state.Stored {
     hash = user.key_hash else return
     if @key_hashes.count_by(it => it.hash, hash) == 0 { fail error.new(401, code: "key_revoked") }
   }
+}
+
+// Every change begins with this, and uses its result in place of `tx.now`. That's in whole
+// milliseconds, so it can't tell which of two changes came first.
+pub fn State.take_time(edit self, tx: Tx) -> Moment {
+  @changed_at = @time_at(tx.now)
+  @changed_at
+}
+
+// The clock's time, or just after the latest change if that's later. As the store does, it follows
+// a clock that's set back by over a minute, since that may be a fast one being put right.
+pub fn State.time_at(self, clock: Moment) -> Moment {
+  if clock <= @changed_at <= clock + 1m { @changed_at + 1us } else { clock }
 }
 
 pub fn State.check_employed(self, clerk: Str) {
