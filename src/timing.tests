@@ -1,7 +1,8 @@
 // The store's clock stands still for a while when the machine's is set back a little. So these can
 // put any number of requests into one millisecond.
+import tasks
 import server/scenarios { move_clock, start }
-import ./office { auditor, hire, sign_in, try_entering }
+import ./office { auditor, hire, record, report, sign_in, try_entering }
 
 with scenarios
 
@@ -64,5 +65,36 @@ test "requests count in the order that they were made, however close together" (
     listed = auditor().get("/audit/2027/accounts")
     expect List.filled_by(listed.int_at("items.size"), at => listed.text_at("items.{at}.id"))
       == unhandled.map(account => "{account.name}")
+  })
+}
+
+type Micros = Int where 0 <= it < 2_000
+
+// It has just read the clock.
+fn feed_time(behind: Micros) -> Text { "{Clock.now() - 1us * behind}" }
+
+test "a time that has passed is accepted, and is on the right side of a move" (
+  pauses: [Micros; 4],
+  behind: Micros,
+) {
+  set_time_limit(5m)
+  office.with_server(() => {
+    hire(["sato"])
+    _ = tasks.sleep(1us * pauses[0])
+    expect report([], through: feed_time(behind)).status() == 200
+    _ = tasks.sleep(1us * pauses[1])
+    expect report([record("at work", "sato", feed_time(behind))]).status() == 200
+
+    _ = tasks.sleep(1us * pauses[2])
+    before_leaving = feed_time(0)
+    absence = office.send_away("sato")
+    _ = tasks.sleep(1us * pauses[3])
+    before_return = feed_time(0)
+    _ = office.bring_back(absence)
+    late = [record("leaving", "sato", before_leaving), record("away", "sato", before_return)]
+    expect report(copy late[..]).status() == 200
+
+    actions = auditor().get("{absence}/actions")
+    expect actions.int_at("items.size") == 1 and actions.text_at("items.0.id") == "away"
   })
 }
