@@ -124,6 +124,7 @@ Each has the answer that the service gives today.
   by up to a minute, the service's time all but stands still until it has caught up.
 - A larger step back is followed, since it may be a fast clock being put right. Rule 22 doesn't hold
   across one.
+- A feed's time is in the future only if it's later than the service's when the batch is taken.
 - A tie that an earlier version saved stays as it is, by rule 7.
 
 **Codes and keys**

@@ -19,11 +19,12 @@ pub fn stays_on_record(before: State, after: State) -> Bool {
 }
 
 // Which side of a move an action is on is told by their times alone, so no two changes may tie.
+// `clock` is the start of the change's millisecond.
 pub fn has_own_time(before: State, after: State, clock: Moment) -> Bool {
   (earlier, now) = (before.changed_at, after.changed_at)
-  is_set_back = earlier > clock + 1m
-  if now <= earlier and not is_set_back { return false }
-  now == clock or (now > clock and now == earlier + 1us and not is_set_back)
+  is_on_the_clock = clock <= now < clock + 1ms
+  if now <= earlier { return is_on_the_clock and earlier > clock + 1m }
+  is_on_the_clock or (now == earlier + 1us and clock <= earlier < clock + 1m + 1ms)
 }
 
 // Only a feed says when something happened, and its records are saved under its own name.

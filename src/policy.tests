@@ -160,6 +160,7 @@ fn may_follow(latest: Moment, at: Moment) -> Bool {
 }
 
 test "a change can't tie with the one before, or stray from the clock" {
+  expect may_follow(earlier, now + 999us)
   expect may_follow(earlier, now) and may_follow(now, now + 1us)
   expect not may_follow(now, now) and not may_follow(earlier, earlier + 1us)
   expect not may_follow(earlier, now + 1ms) and not may_follow(earlier, earlier)

@@ -310,9 +310,11 @@ pub State is saved_state.Stored {
 }
 
 // Every change begins with this, and uses its result in place of `tx.now`. That's in whole
-// milliseconds, so it can't tell which of two changes came first.
+// milliseconds, so it can't tell which of two changes came first, or whether a time has passed.
 pub fn State.take_time(edit self, tx: Tx) -> Moment {
-  @changed_at = @time_at(tx.now)
+  // The store says which millisecond it is, and the clock says how far into it.
+  clock = min(max(Clock.now(), tx.now), tx.now + 999us)
+  @changed_at = @time_at(clock)
   @changed_at
 }
 

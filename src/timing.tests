@@ -86,10 +86,10 @@ test "a time that has passed is accepted, and is on the right side of a move" (
     expect report([record("at work", "sato", feed_time(behind))]).status() == 200
 
     _ = tasks.sleep(1us * pauses[2])
-    before_leaving = feed_time(0)
+    before_leaving = feed_time(1)  // In a scene, a request may arrive in no time at all.
     absence = office.send_away("sato")
     _ = tasks.sleep(1us * pauses[3])
-    before_return = feed_time(0)
+    before_return = feed_time(1)
     _ = office.bring_back(absence)
     late = [record("leaving", "sato", before_leaving), record("away", "sato", before_return)]
     expect report(copy late[..]).status() == 200
