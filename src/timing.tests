@@ -98,3 +98,30 @@ test "a time that has passed is accepted, and is on the right side of a move" (
     expect actions.int_at("items.size") == 1 and actions.text_at("items.0.id") == "away"
   })
 }
+
+test "a request that races its clerk's start is either served, or listed as an attempt" {
+  set_time_limit(5m)
+  route = each("enter", "check", "list")
+  office.with_three_clerks(() => {
+    (ito, sato) = (sign_in("ito"), sign_in("sato"))
+    payment = office.enter_payment(sato, "acme")
+    (absence, reply) = simulate(
+      only: [],
+      () => tasks.all(
+        () => office.send_away(if route == "check" { "ito" } else { "sato" }),
+        () => match route {
+          "enter" => try_entering(sato, "acme")
+          "check" => office.approve(ito, payment)
+          else => sato.get("/accounts/acme/payments")
+        },
+      ),
+    )
+
+    attempts = auditor().get("{absence}/actions").int_at("items.size")
+    if reply.status() is 200 | 201 {
+      expect attempts == 0
+    } else {
+      expect office.refusal(reply) == "403 suspended" and attempts == 1
+    }
+  })
+}
