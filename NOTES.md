@@ -125,6 +125,7 @@ Each has the answer that the service gives today.
 - A larger step back is followed, since it may be a fast clock being put right. Rule 22 doesn't hold
   across one.
 - A feed's time is in the future only if it's later than the service's when the batch is taken.
+- A request that's in flight for the whole of its clerk's absence may get `no_right`, and not be listed.
 - A tie that an earlier version saved stays as it is, by rule 7.
 
 **Codes and keys**

@@ -39,8 +39,14 @@ fn list(
   id: Str,
   search: Later<Search>,
 ) -> Page<PaymentView> {
-  if reader.clerk is some(clerk) { refuse_if_away(clerk, "tried to read an account's payments") }
-  Search { unchecked, from, limit } = search.read()
+  clerk = reader.clerk else return find(reader, request, id, search.read())
+  while_at_work(clerk, "tried to read an account's payments", () => {
+    find(reader, request, id, search.read())
+  })
+}
+
+fn find(reader: BooksReader, request: Request, id: Str, search: Search) -> Page<PaymentView> {
+  Search { unchecked, from, limit } = search
   database.read(request, state => {
     reader.permit(error.found(state.accounts.get(id)))
     Page(
@@ -58,15 +64,16 @@ fn list(
 data NewPayment is Json { reference: Label, yen: Yen }
 
 fn enter(clerk: SignedInClerk, request: Request, id: Str, body: Later<NewPayment>) -> Response {
-  refuse_if_away(clerk, "tried to enter a payment")
-  NewPayment { reference, yen } = body.read()
-  database.write(request, clerk.by, (state, tx) => {
-    now = state.take_time(tx)
-    use_right(edit state, edit tx, clerk.id, id, :entering, now)
-    payment_id = tx.new_id()
-    payment = Payment { reference, yen, entered_by: clerk.id, entered_at: now }
-    state.payments.insert((id, payment_id), payment)
-    Created(view(payment_id, payment)).respond()
+  while_at_work(clerk, "tried to enter a payment", () => {
+    NewPayment { reference, yen } = body.read()
+    database.write(request, clerk.by, (state, tx) => {
+      now = state.take_time(tx)
+      use_right(edit state, edit tx, clerk.id, id, :entering, now)
+      payment_id = tx.new_id()
+      payment = Payment { reference, yen, entered_by: clerk.id, entered_at: now }
+      state.payments.insert((id, payment_id), payment)
+      Created(view(payment_id, payment)).respond()
+    })
   })
 }
 
@@ -79,24 +86,35 @@ fn check_payment(
   payment_id: Str,
   body: Later<NewDecision>,
 ) -> Response {
-  refuse_if_away(clerk, "tried to check a payment")
-  NewDecision { is_approved } = body.read()
-  database.write(request, clerk.by, (state, tx) => {
-    now = state.take_time(tx)
-    use_right(edit state, edit tx, clerk.id, id, :checking, now)
-    var payment = error.found(state.payments.get((id, payment_id)))
-    if payment.decision is not none {
-      fail error.conflict("This payment has already been checked.", code: "already_checked")
-    }
+  while_at_work(clerk, "tried to check a payment", () => {
+    NewDecision { is_approved } = body.read()
+    database.write(request, clerk.by, (state, tx) => {
+      now = state.take_time(tx)
+      use_right(edit state, edit tx, clerk.id, id, :checking, now)
+      var payment = error.found(state.payments.get((id, payment_id)))
+      if payment.decision is not none {
+        fail error.conflict("This payment has already been checked.", code: "already_checked")
+      }
 
-    if payment.entered_by == clerk.id {
-      fail error.forbidden("You can't check a payment that you entered.", code: "own_payment")
-    }
+      if payment.entered_by == clerk.id {
+        fail error.forbidden("You can't check a payment that you entered.", code: "own_payment")
+      }
 
-    payment.decision = Decision { checked_by: clerk.id, checked_at: now, is_approved }
-    state.payments.put((id, payment_id), payment)
-    http.json_of(200, view(payment_id, payment))
+      payment.decision = Decision { checked_by: clerk.id, checked_at: now, is_approved }
+      state.payments.put((id, payment_id), payment)
+      http.json_of(200, view(payment_id, payment))
+    })
   })
+}
+
+// Serves a clerk's request unless they're away. Their absence may begin while it waits for its
+// turn, and it's then refused for want of a right, so that refusal is looked at again.
+fn while_at_work<T>(clerk: SignedInClerk, attempt: Str, serve: fn() -> T fails error.Error) -> T {
+  refuse_if_away(clerk, attempt)
+  serve() catch e {
+    if e.status == 403 { refuse_if_away(clerk, attempt) }
+    fail e
+  }
 }
 
 // An absent clerk's attempt is an action too, even if it's malformed. It's saved in a change of its
