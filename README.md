@@ -139,7 +139,8 @@ One that would block a ready booking gets 409 `blocks_booking`, with a `field` s
 
 ### Lists and errors
 Lists other than `/feeds` come as `{"items": […], "next": …}`, and take `?limit=` (up to 1,000) and
-`?from=` (the last page's `next`). An error has an `error` code and a `message`.
+`?from=` (the last page's `next`). An error has an `error` code and a `message`. Times are in UTC, with
+three or six digits after the point, so they don't sort as text.
 
 A write that repeats an `Idempotency-Key` header within 31 days is done only once, and a different request
 under that key gets 409 `key_reused`. After that, the key is forgotten. Each caller has their own keys,
@@ -165,6 +166,10 @@ of CPU time or disk space, which is refused whole.
 - No booking is removed or moved to another clerk or day, and one that's no longer open never changes.
   A cancellation has the caller's name and the time of the request. A booking is `started` only if its
   clerk's absence began on its day. It's only tested that such an absence always starts it.
+- Each change has a later time than the one before, unless the clock was set back by over a minute. That's
+  within the store's millisecond, or else a microsecond after the one before, and it's what "the time of the
+  request" means here. An action that the service records itself has that time. It's only tested that
+  an absence then lists the right actions, and that a feed's time which has passed is accepted.
 - An absence or a right begins and ends at the time of the request, and its start is never moved.
   Nor is the day that a clerk joined or an account was opened, and a clerk who is hired again keeps
   the day that they left. No activity record is dated in the future.
@@ -232,6 +237,8 @@ also compared with the routes' own functions in generated offices of up to 16 cl
 
 The built server is tried with 1,000 clerks, one of whom has 2,000 accounts, with the return of a clerk
 who has 20,000, with a handover of 1,000, and with a forecast for 200 booked clerks and 5,000 accounts.
+It's also tried with a feed that uses 102,000 idempotency keys, one that sends the time to the microsecond,
+and rights that move as soon as a clerk's request is answered.
 slow/backlog.stet, which is run by hand, tries it with 300,000 unchecked payments.
 
 Starting an absence gets three seconds of CPU time, a return or a forecast gets 20, and any other change

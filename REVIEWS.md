@@ -1,4 +1,6 @@
 # Reviews
+Bugs 1, 2, 4 and 5 below have since been fixed, and a booking now shows only on the lists of the years that
+it would clear. The rest stands.
 
 ## 2027-01-08, of 4047d51
 Three bugs, none of them in a proved rule.
