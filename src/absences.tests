@@ -101,18 +101,89 @@ fn shares(clerks: [Text]) -> List<Int> {
   counts.filter(count => count > 0).sorted().reversed()
 }
 
-test "a clerk who always works with one colleague still gets two stand-ins in an office of five" {
+const five: List<Text> = ["abe", "doi", "eto", "ito", "sato"]
+
+// Opens six accounts for each enterer and checker.
+fn open_six_each(partners: [(Str, Str)], qualification: Str = "yen") {
+  for (enterer, checker) in partners {
+    for number in 0..6 {
+      id = "{enterer}-{checker}-{number}"
+      expect put_account(id, enterer, checker, qualification).status() == 200
+    }
+  }
+}
+
+test "a clerk who works with one colleague gets one stand-in from four, and two from five" {
   (enterer, checker) = each(("sato", "abe"), ("sato", "doi"), ("sato", "ito"), ("abe", "sato"))
+  ueda = each("not hired", "at work", "away")
   with_server(() => {
-    clerks: List<Text> = ["abe", "doi", "eto", "ito", "sato"]
+    clerks = if ueda == "not hired" { five } else { five + ["ueda"] }
     for clerk in clerks { hire([clerk]) }
-    for number in 0..6 { open_account("{number}", enterer, checker) }
+    open_six_each([(enterer, checker)])
+    if ueda == "away" { _ = send_away("ueda") }
+    expected: List<Int> = if ueda == "at work" { [3, 3] } else { [6] }
     booking = auditor().get(office.book("sato", "2027-03-01"))
-    expect booking.int_at("stand_ins.size") == 2
+    expect booking.int_at("stand_ins.size") == expected.size
 
     _ = send_away("sato")
-    expect shares(clerks) == [3, 3]
-    expect shares([0, 1].map(at => booking.text_at("stand_ins.{at}"))) == [3, 3]
+    expect shares(clerks) == expected
+    expect shares(List.filled_by(expected.size, at => booking.text_at("stand_ins.{at}")))
+      == expected
+  })
+}
+
+fn go_in_turn(clerks: [Str]) {
+  for clerk in clerks {
+    absence = send_away(clerk)
+    move_clock(day * 17)
+    expect officer().post("{absence}/return", "").status() == 200
+  }
+}
+
+test "all five get away where one of them checks for the rest" {
+  with_server(() => {
+    for clerk in five { hire([clerk]) }
+    open_six_each([("doi", "abe"), ("eto", "abe"), ("ito", "abe"), ("sato", "abe")])
+    go_in_turn(["abe", "doi", "eto", "sato", "ito"])
+  })
+}
+
+const pairs: List<(Str, Str)> = [
+  ("abe", "doi"),
+  ("doi", "abe"),
+  ("eto", "ito"),
+  ("ito", "eto"),
+  ("sato", "abe"),
+]
+
+test "five who work in pairs can all be booked" {
+  with_server(() => {
+    for clerk in five { hire([clerk]) }
+    open_six_each(pairs)
+    booked = List.filled_by(5, at => office.book(five[at], "2027-0{4 + at}-01"))
+    expect booked.all(booking => auditor().get(booking).text_at("status") == "ready")
+  })
+}
+
+test "five who share a qualification all get away, in an office of twelve" {
+  with_server(() => {
+    for clerk in five { expect put_clerk(clerk, ["yen", "fx"]).status() == 200 }
+    for number in 0..7 { hire(["c{number}"]) }
+    open_six_each(pairs, "fx")
+    go_in_turn(["abe", "doi", "eto", "ito", "sato"])
+  })
+}
+
+test "90 accounts go to two stand-ins in an office of eight, and to three in one of nine" {
+  set_time_limit(5m)
+  size = each(8, 9)
+  with_server(() => {
+    clerks = List.filled_by(size, number => "c{number.zero_pad(2)}")
+    for clerk in clerks { hire([clerk]) }
+    for number in 0..90 { open_account(number.zero_pad(2), "c00", "c01") }
+    _ = send_away("c00")
+    expected: List<Int> = if size == 8 { [45, 45] } else { [30, 30, 30] }
+    expect shares(clerks) == expected
   })
 }
 

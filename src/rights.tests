@@ -183,3 +183,32 @@ test "clerks who work in pairs all get away, in an office of six or more" (
 
   expect state.absences.size() == size
 }
+
+// How many of the orders in which these clerks could go, one at a time, end in a refusal. Orders
+// that are the same up to that refusal count once.
+fn dead_ends(state: State, waiting: [Int], now: Moment) -> Int {
+  waiting.sum(clerk => {
+    var next = copy state
+    send_away(edit next, "of-{clerk}", code(clerk), now) catch _ { return 1 }
+    bring_back(edit next, "of-{clerk}", now + 24h * 17)
+    dead_ends(next, waiting.filter(other => other != clerk), now + 24h * 17)
+  })
+}
+
+// Each is a list of enterers and their checkers.
+const offices_of_five: List<List<(Int, Int)>> = [
+  [(1, 0), (2, 0), (3, 0), (4, 0)],
+  [(0, 1), (1, 0), (2, 3), (3, 2), (4, 0)],
+  [(2, 0), (3, 1), (4, 0)],
+  List.filled_by(20, at => (at / 4, (at / 4 + 1 + at % 4) % 5)),
+]
+
+test "five get away in every order, with one checker, in pairs, or each working with all" {
+  set_time_limit(5m)
+  var state = office_with_no_accounts(5)
+  for at, (enterer, checker) in offices_of_five[each(0..4)] {
+    for number in 0..6 { state.give(6 * at + number, enterer, checker) }
+  }
+
+  expect dead_ends(state, [0, 1, 2, 3, 4], Moment.epoch()) == 0
+}
