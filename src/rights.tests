@@ -162,8 +162,10 @@ test "a former stand-in who has become the clerk's checker leaves their place to
   expect state.shares() == [4, 4, 4]
 }
 
-test "clerks who work in pairs all get away, in an office of six or more" (
-  size: Headcount,
+type FiveOrMore = Int where 5 <= it <= 20
+
+test "clerks who work in pairs all get away, in an office of five or more" (
+  size: FiveOrMore,
   seed: u64,
 ) {
   var state = office_with_no_accounts(size), rng = random.new(seed)
@@ -208,6 +210,20 @@ test "five get away in every order, with one checker, in pairs, or each working 
   var state = office_with_no_accounts(5)
   for at, (enterer, checker) in offices_of_five[each(0..4)] {
     for number in 0..6 { state.give(6 * at + number, enterer, checker) }
+  }
+
+  expect dead_ends(state, [0, 1, 2, 3, 4], Moment.epoch()) == 0
+}
+
+type Seat = Int where 0 <= it < 5
+type Partners = List<(Seat, Seat)> where it.size <= 20
+
+test "five get away in every order, whoever works with whom" (partners: Partners) {
+  set_time_limit(5m)
+  var state = office_with_no_accounts(5)
+  for at, (enterer, checker) in partners {
+    if enterer == checker { continue }
+    for number in 0..2 { state.give(2 * at + number, enterer, checker) }
   }
 
   expect dead_ends(state, [0, 1, 2, 3, 4], Moment.epoch()) == 0

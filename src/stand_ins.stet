@@ -168,6 +168,12 @@ table team_size(qualified_colleagues: Size) -> Size {
   else  => largest_team
 }
 
+// Two clerks can cover in only one direction, so a clerk's share of the office's pairs is half of
+// their colleagues. Full teams have to leave some over, since not every pair suits every account.
+claim every colleagues: Size {
+  if colleagues >= 3 { 2 * team_size(colleagues) < colleagues }
+}
+
 const largest_team = 3
 
 // How much it would narrow the choice for later absences if a colleague covered for this owner.
