@@ -1,11 +1,7 @@
 # Notes
 
 ## Open questions
-Each has the answer that the service gives today.
-
-- **Should an office of five use one stand-in where two would leave a later clerk with none?** It always
-  uses two. Five clerks have only ten pairs, so where each works with one partner, a late absence is
-  often refused: in a quarter or more of the orders that were tried. With six or more, none was.
+None.
 
 ## What must always hold
 1. A clerk who is away can do nothing on any account, and each of their duties is with a qualified
@@ -40,6 +36,9 @@ Each has the answer that the service gives today.
 21. An owing clerk's open booking shows on a year's list exactly when taking it as booked would clear
     that year.
 22. A clerk's request counts on the side of a start, handover or return where it really happened.
+23. A clerk with up to four qualified colleagues at work gets one stand-in, unless an account needs another.
+24. Five clerks who share a qualification all get away in one year, one at a time and in any order, whether
+    one checks for the rest, they work in pairs or each works with all.
 
 ## Other rules
 **Stand-ins**
@@ -47,11 +46,11 @@ Each has the answer that the service gives today.
 - When the service lends a right or passes it on, it goes to someone with fresh eyes for its account if
   any may hold it, even from outside the team, unless that leaves the account's other right with nobody.
 - A right that's already lent isn't moved for that, even if it's given to another absent clerk.
-- A clerk's duties are shared evenly in a small team: one stand-in if up to three qualified colleagues
+- A clerk's duties are shared evenly in a small team: one stand-in if up to four qualified colleagues
   are at work, two if up to seven, and otherwise three. More join only where an account needs them.
   A wider spread would leave nobody who may cover for the last clerks to go.
 - The team is drawn from those who have already been covered this year, and then from those who have
-  covered for the fewest. In a very small office, a late absence may still find no stand-in.
+  covered for the fewest.
 - A colleague who could take fewer than half of the rights that are being lent is drawn last, unless
   they already hold one of that clerk's. The further short they are, the later they come. Only rights that
   they're qualified for count, and they can't take one for which they lack fresh eyes.

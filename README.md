@@ -94,6 +94,14 @@ To stop waiting for a feed, restart without its token, and then have an officer 
 shows that as `retired`, with `at`, `by` (such as `officer:mori`) and `reason`. An absence that had begun
 by then still lists the feed if it hadn't vouched. The service won't start with a retired feed's token.
 
+### Small offices
+Two clerks can't cover for each other in the same year, so a small office can run out of stand-ins. Count
+the clerks who share a qualification, however large the rest of the office is.
+
+**Plan on at least five, who go one at a time.** With four, or with five of whom two are away at once, a
+late absence is often refused with 409 `no_stand_in`. With two away at once all year, that also happens
+to six, and rarely to seven. Book the whole year first, and the forecast will show who would be refused.
+
 ### Handovers
 A handover lends the absent clerk's right on each listed account to the clerk `to`, at once. They needn't
 be in the usual team, or have fresh eyes. It's a new loan like any other, and the old one goes into the

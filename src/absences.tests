@@ -8,7 +8,7 @@ with scenarios
 
 test "a clerk's duties are split among stand-ins, and all come back on their return" {
   with_server(() => {
-    hire(["sato", "ito", "abe", "doi", "endo"])
+    hire(["sato", "ito", "abe", "doi", "endo", "fuji"])
     accounts = ["a", "b", "c", "d"]
     for id in accounts { open_account(id, "sato", "ito") }
 

@@ -131,7 +131,7 @@ test "a full team shares the work evenly, whatever keeps one colleague from most
   send_away(edit state, "first", code(0), Moment.epoch())
   at_work = size - state.absences.size()
   shares = state.shares()
-  expect shares.size == if at_work <= 7 { 2 } else { 3 }
+  expect shares.size == if at_work <= 4 { 1 } else if at_work <= 7 { 2 } else { 3 }
   expect shares[shares.size - 1] - shares[0] <= 1
 }
 

@@ -163,8 +163,8 @@ fn Colleague.may_hold(self, post: Post) -> Bool {
 // A clerk's duties go to a small team. If they were spread over the whole office, the last clerk to
 // go would have covered for everybody, and nobody could cover for them.
 table team_size(qualified_colleagues: Size) -> Size {
-  0..=3 => 1
-  4..=7 => 2
+  0..=4 => 1
+  5..=7 => 2
   else  => largest_team
 }
 

@@ -21,10 +21,10 @@ test "a stand-in is qualified, owes the owner no favor, and isn't the account's 
 test "a team is filled from those who have covered least, and then shares the work" {
   busy = Colleague { ..clerk("abe"), has_covered: ["sato"], borrowed_rights: 5 }
   veteran = Colleague { ..clerk("doi"), has_covered: ["ito"] }
-  expect stand_in([busy, veteran, clerk("endo")]) == "endo"
+  expect stand_in([busy, veteran, clerk("endo"), clerk("fuji")]) == "endo"
 
   less_busy = Colleague { ..clerk("endo"), has_covered: ["ito", "sato"], borrowed_rights: 4 }
-  expect stand_in([busy, clerk("doi"), less_busy]) == "endo"
+  expect stand_in([busy, clerk("doi"), less_busy, clerk("fuji")]) == "endo"
 }
 
 test "a stand-in only changes posts if the other one can't be filled without them" {
