@@ -132,6 +132,31 @@ test "a clerk who works with one colleague gets one stand-in from four, and two 
   })
 }
 
+test "a clerk who had two stand-ins earlier in the year gets one from four colleagues" {
+  with_server(() => {
+    for clerk in five + ["ueda"] { hire([clerk]) }
+    open_six_each([("sato", "abe")])
+    _ = bring_back(send_away("sato"))
+    _ = send_away("ueda")
+    expect office.outlook(office.book("sato", "2027-03-01")) == `ready ["doi"] null`
+    _ = send_away("sato")
+    expect shares(five) == [6]
+  })
+}
+
+test "a clerk's one stand-in gets their new account too, after a handover or New Year" {
+  is_handover = each(false, true)
+  with_server(() => {
+    for clerk in five { hire([clerk]) }
+    open_account("a", "sato", "abe")
+    absence = send_away("sato")
+    expect office.hand_over(absence, "ito", ["a"]) == 1
+    if not is_handover { office.go_to("2028-01-04") }
+    open_account("b", "sato", "abe")
+    expect holders("b") == "ito abe"
+  })
+}
+
 fn go_in_turn(clerks: [Str]) {
   for clerk in clerks {
     absence = send_away(clerk)
