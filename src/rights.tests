@@ -228,3 +228,58 @@ test "five get away in every order, whoever works with whom" (partners: Partners
 
   expect dead_ends(state, [0, 1, 2, 3, 4], Moment.epoch()) == 0
 }
+
+// A clerk who comes or goes leaves if they're at work, and otherwise returns.
+type Event = owner_comes_or_goes | colleague_comes_or_goes(Pick) | relief(Pick) | new_account | year
+type Events = List<Event> where it.size <= 30
+type FourOrMore = Int where 4 <= it <= 11
+
+fn State.come_or_go(edit self, clerk: Int, new_id: Str, now: Moment) {
+  match @absences.find(it => it.away, code(clerk)) {
+    some((id, _)) => bring_back(edit self, id, now)
+    none => send_away(edit self, new_id, code(clerk), now)
+  }
+}
+
+// Whoever enters payments in clerk 0's place.
+fn State.team(self) -> Set<Text> {
+  Set.of(@accounts.all().values().map(it => it.entering.holder).filter(it => it != code(0)))
+}
+
+// Clerk 1 checks every account, so any other colleague could take all of clerk 0's rights.
+test "nobody joins a team that's full, whatever has gone before" (
+  size: FourOrMore,
+  events: Events,
+) {
+  var state = office_with_no_accounts(size), now = Moment.epoch()
+  for account in 0..6 { state.give(account, 0, 1) }
+  for step, event in events {
+    before = state.team()
+    match event {
+      :owner_comes_or_goes => state.come_or_go(0, "{step}", now)
+      :colleague_comes_or_goes(pick) => {
+        // Clerk 2 stays, so there's always someone to stand in.
+        state.come_or_go(3 + pick % (size - 3), "{step}", now)
+      }
+      :relief(pick) => {
+        (absence, _) = state.absences.find(it => it.away, code(0)) else continue
+        to = code(2 + pick % (size - 2))
+        if state.is_away(to) { continue }
+        held = state.accounts.all_with_key(it => it.holder, before.keys()[0]).keys()
+        _ = hand_over(edit state, absence, to, held.map(id => Code(id)), now)
+        continue
+      }
+      :new_account => {
+        terms = Terms { customer: "Acme", qualification: "yen", enterer: code(0), checker: code(1) }
+        set_terms(edit state, "new-{step}", terms, now)
+      }
+      :year => now += 24h * 366
+    }
+
+    team = state.team()
+    at_work = size - state.absences.all_by(it => it.away).count()
+    full = if at_work <= 4 { 1 } else if at_work <= 7 { 2 } else { 3 }
+    if before.is_empty() and not team.is_empty() { expect team.size == full }
+    if not before.has_all(team) { expect team.size <= full }
+  }
+}
