@@ -49,8 +49,10 @@ None.
 - A clerk's duties are shared evenly in a small team: one stand-in if up to four qualified colleagues
   are at work, two if up to seven, and otherwise three. More join only where an account needs them.
   A wider spread would leave nobody who may cover for the last clerks to go.
-- The team is drawn from those who have already been covered this year, and then from those who have
-  covered for the fewest.
+- The team is drawn from those who hold a right of that clerk's, then those who have held one this year,
+  then those who have already been covered this year, and then those who have covered for the fewest.
+  A former stand-in doesn't rejoin a team that's full, unless an account needs them.
+- A team that's over its size, such as one that an earlier version drew, keeps its rights and shares new ones.
 - A colleague who could take fewer than half of the rights that are being lent is drawn last, unless
   they already hold one of that clerk's. The further short they are, the later they come. Only rights that
   they're qualified for count, and they can't take one for which they lack fresh eyes.

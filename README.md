@@ -210,6 +210,7 @@ asked, saves nothing else, and replies with their answer.
 - If any two clerks may hold an account's rights, two who may are chosen. The choice moves as few loans
   as it can, and then brings as many fresh eyes as it can. Who has fresh eyes is proved too. It's only
   tested that the choice is given those facts, and that nobody at work is overlooked or wrongly ruled out.
+- With three or more qualified colleagues at work, a team's size is set at under half of them.
 - Registering feeds at a start only adds them, and changes nothing else. It's only tested that a start
   registers the right ones, and refuses a retired feed's token.
 
@@ -227,6 +228,8 @@ tested, against a scan of all the records.
   a clerk caused
 - the list of clerks who owe an absence, the rights that other systems read, and how work is shared
   among stand-ins
+- that a team is of its size, and that all of five clerks get away, which is tried in every order in
+  generated offices with no payments waiting
 - that the forecast is true, a booking's dates, which new bookings are refused, and which years' lists
   show a booking
 - that a write which is repeated under its key is done once

@@ -14,8 +14,7 @@ pub type Office {
   year: Year,
   clerks: List<Colleague>,  // all those with the firm, in order of code
   away: Set<Text>,
-  desks: List<Desk>,              // one for each account, in order
-  loans: Map<(Text, Text), Int>,  // by holder and owner, how many rights are lent
+  desks: List<Desk>,  // one for each account, in order
 }
 
 // No step changes an account's owners or its payments, so what follows from those is read from the
@@ -42,20 +41,12 @@ pub fn Office.new(state: State, now: Moment) -> Office {
     }
   })
 
-  var loans = Map<(Text, Text), Int>()
-  for Desk { entering, checking, .. } in desks {
-    for post in [entering, checking] {
-      if post.is_lent and post.holder is some(holder) { loans.increment((holder, post.owner)) }
-    }
-  }
-
   Office {
     state,
     year: japan.year(now),
     clerks: ids.map(id => rights.describe(state, id, now)),
     away: Set.of(ids.filter(id => state.is_away(id))),
     desks,
-    loans,
   }
 }
 
@@ -88,8 +79,7 @@ fn Office.settle(edit self, clerk: Str, now: Moment) -> List<Move> {
     vacancies.add(at_work, desk.entering, desk.checking)
   }
 
-  shortfalls =
-    vacancies.shortfalls(at_work, (stand_in, owner) => (@loans.get((stand_in, owner)) else 0) > 0)
+  shortfalls = vacancies.shortfalls(at_work)
   for at in desks {
     edit desk = @desks[at]
     desk.entering.shortfalls = shortfalls.get(desk.entering.owner) else []
@@ -109,8 +99,6 @@ fn Office.settle(edit self, clerk: Str, now: Moment) -> List<Move> {
 
   for move in moves {
     note_move(edit @clerks, move)
-    if move.from != move.owner { @loans.get_or_insert((move.from, move.owner), 0) -= 1 }
-    if move.to != move.owner { @loans.increment((move.to, move.owner)) }
     edit desk = @desks[move.desk]
     edit post = if move.duty is :entering { desk.entering } else { desk.checking }
     post.holder = move.to
@@ -124,8 +112,8 @@ fn Office.settle(edit self, clerk: Str, now: Moment) -> List<Move> {
 fn Office.begin_year(edit self, now: Moment) {
   @year = japan.year(now)
   for edit colleague in @clerks {
-    borrowed_rights = colleague.borrowed_rights
-    colleague = Colleague { ..rights.describe(@state, colleague.id, now), borrowed_rights }
+    Colleague { borrowed_rights, loans, .. } = colleague
+    colleague = Colleague { ..rights.describe(@state, colleague.id, now), borrowed_rights, loans }
   }
 }
 
@@ -167,8 +155,11 @@ fn note_move(edit colleagues: List<Colleague>, move: Move) {
 
 fn note_loan(edit colleagues: List<Colleague>, stand_in: Text, owner: Text, change: Int) {
   if position(colleagues, stand_in) is some(at) {
-    colleagues[at].borrowed_rights += change
-    colleagues[at].has_covered.push_unique(owner)
+    edit colleague = colleagues[at]
+    colleague.borrowed_rights += change
+    colleague.loans.get_or_insert(owner, 0) += change
+    if colleague.loans.get(owner) == 0 { _ = colleague.loans.swap_remove(owner) }
+    colleague.has_covered.push_unique(owner)
   }
 
   if position(colleagues, owner) is some(at) { colleagues[at].covered_by.push_unique(stand_in) }

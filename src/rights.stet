@@ -28,7 +28,7 @@ fn terms_of(account: Account) -> Terms {
 pub fn set_terms(edit state: State, id: Str, terms: Terms, now: Moment) {
   var colleagues = at_work(state, now), vacancies = Vacancies()
   note_vacancies(edit vacancies, state, colleagues, id, terms, now)
-  assign(edit state, edit colleagues, shortfalls_of(vacancies, state, colleagues), id, terms, now)
+  assign(edit state, edit colleagues, vacancies.shortfalls(colleagues), id, terms, now)
 }
 
 // Suspends a clerk, and lends out every right that they hold.
@@ -170,7 +170,7 @@ pub fn settle(edit state: State, clerk: Str, now: Moment) {
     note_vacancies(edit vacancies, state, colleagues, id, terms_of(account), now)
   }
 
-  shortfalls = shortfalls_of(vacancies, state, colleagues)
+  shortfalls = vacancies.shortfalls(colleagues)
   for id, account in accounts {
     invariant is_restaffed(old state, state, now)
     invariant every colleague in colleagues { is_at_work(state, colleague) }
@@ -226,19 +226,6 @@ fn note_vacancies(
   if not state.is_away(terms.enterer) and not state.is_away(terms.checker) { return }
   (entering, checking) = posts_of(state, id, terms, now)
   vacancies.add(colleagues, entering, checking)
-}
-
-fn shortfalls_of(
-  vacancies: Vacancies,
-  state: State,
-  colleagues: [Colleague],
-) -> Map<Text, List<Shortfall>> {
-  vacancies.shortfalls(colleagues, (clerk, owner) => {
-    state.accounts.all_with_key(it => it.borrower, clerk).any(row => {
-      account = row.value()
-      account.duty_of(owner) is some(duty) and account.right(duty).holder == clerk
-    })
-  })
 }
 
 // Staffs one account, and keeps `colleagues` up to date for the next.
@@ -363,10 +350,17 @@ pub fn describe(state: State, id: Str, now: Moment) -> Colleague {
     if is_noted(state, helper, id, now) { pairs.has((helper, id)) and helpers.has(helper) }
   }
 
+  var loans = Map<Text, Int>()
+  for owner in owners {
+    count = state.accounts.count_by(it => it.loan, (id, owner))
+    if count > 0 { loans[owner] = count }
+  }
+
   Colleague {
     id,
     qualifications: clerk.qualifications,
-    borrowed_rights: state.accounts.count_by(it => it.borrower, id),
+    borrowed_rights: loans.values().sum(),
+    loans,
     has_covered: owners.filter(owner => state.has_covered(id, owner, year)),
     covered_by: helpers.filter(helper => state.has_covered(helper, id, year)),
   }

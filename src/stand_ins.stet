@@ -6,6 +6,7 @@ pub data Colleague {
   id: Text,
   qualifications: List<Code>,
   borrowed_rights: Int = 0,
+  loans: Map<Text, Int> = Map(),  // how many of those are each owner's, leaving out any with none
   has_covered: List<Text> = [],
   covered_by: List<Text> = [],
 }
@@ -178,12 +179,23 @@ const largest_team = 3
 
 // How much it would narrow the choice for later absences if a colleague covered for this owner.
 // Lower is better, and an earlier field outweighs a later one.
-data Cost { is_new_pair: Bool = false, will_need_cover: Bool = false, clerks_covered: Int = 0 }
+data Cost {
+  is_newcomer: Bool = false,
+  is_new_pair: Bool = false,
+  will_need_cover: Bool = false,
+  clerks_covered: Int = 0,
+}
+
 Cost is Ordered
 
 fn Colleague.cost(self, post: Post) -> Cost {
-  if @has_covered.has(post.owner) { return Cost {} }
+  // Most have no loans, and a forecast is much faster without hashing the owner for them.
+  if not @loans.is_empty() and @loans.has(post.owner) { return Cost {} }
+
+  // A former stand-in uses up no pair, but mustn't rejoin a team that's full.
+  if @has_covered.has(post.owner) { return Cost { is_newcomer: true } }
   Cost {
+    is_newcomer: true,
     is_new_pair: true,
     will_need_cover: @covered_by.is_empty(),
     clerks_covered: @has_covered.size,
@@ -217,11 +229,7 @@ fn Vacancies.add_post(edit self, post: Post, other_holder: Text?) {
 
 // By owner. A colleague is judged on just the rights that they're qualified for. One who is
 // standing in for the owner already has no shortfall, or the team would outgrow its size.
-pub fn Vacancies.shortfalls(
-  self,
-  colleagues: [Colleague],
-  is_standing_in: fn(Str, Str) -> Bool,
-) -> Map<Text, List<Shortfall>> {
+pub fn Vacancies.shortfalls(self, colleagues: [Colleague]) -> Map<Text, List<Shortfall>> {
   var found = Map<Text, List<Shortfall>>()
   for owner, demands in @by_owner {
     for id in Set.of(demands.values().flat_map(demand => demand.ruled_out.keys())) {
@@ -233,7 +241,7 @@ pub fn Vacancies.shortfalls(
         margin += cannot_take - (count - cannot_take)
       }
 
-      if margin > 0 and not is_standing_in(id, owner) {
+      if margin > 0 and not colleague.loans.has(owner) {
         found.get_or_insert(owner, []).push(Shortfall { colleague: id, margin })
       }
     }

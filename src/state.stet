@@ -63,7 +63,7 @@ pub fn Account.duty_of(self, owner: Str) -> Duty? {
 pub data AccountIndexes {
   owner: store.Index<Text>,
   holder: store.Index<Text>,
-  borrower: store.Index<Text>,
+  loan: store.Index<(Text, Text)>,  // by holder and owner
 }
 
 pub AccountIndexes is store.Indexes<Text, Account> {
@@ -76,7 +76,7 @@ pub AccountIndexes is store.Indexes<Text, Account> {
 fn AccountIndexes.add_right(edit self, right: Right) {
   @owner.add(right.owner)
   @holder.add(right.holder)
-  if right.is_borrowed() { @borrower.add(right.holder) }
+  if right.is_borrowed() { @loan.add((right.holder, right.owner)) }
 }
 
 pub data PastRight { duty: Duty, right: Right, until: Moment }
