@@ -38,7 +38,7 @@ None.
 22. A clerk's request counts on the side of a start, handover or return where it really happened.
 23. A clerk with up to four qualified colleagues at work gets one stand-in, unless an account needs another.
 24. Five clerks who share a qualification all get away in one year, one at a time and in any order, whether
-    one checks for the rest, they work in pairs or each works with all.
+    one checks for the rest, they work in pairs or each works with all. README.md gives the limits.
 
 ## Other rules
 **Stand-ins**

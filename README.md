@@ -100,7 +100,9 @@ the clerks who share a qualification, however large the rest of the office is.
 
 **Plan on at least five, who go one at a time.** With four, or with five of whom two are away at once, a
 late absence is often refused with 409 `no_stand_in`. With two away at once all year, that also happens
-to six, and rarely to seven. Book the whole year first, and the forecast will show who would be refused.
+to six, and rarely to seven. Five have little to spare, since a handover, an unchecked payment or an account
+that has changed owners may call for another stand-in. Book the whole year first, and the forecast will
+show who would be refused.
 
 ### Handovers
 A handover lends the absent clerk's right on each listed account to the clerk `to`, at once. They needn't
