@@ -118,7 +118,7 @@ test "a clerk who works with one colleague gets one stand-in from four, and two 
   ueda = each("not hired", "at work", "away")
   with_server(() => {
     clerks = if ueda == "not hired" { five } else { five + ["ueda"] }
-    for clerk in clerks { hire([clerk]) }
+    hire(clerks)
     open_six_each([(enterer, checker)])
     if ueda == "away" { _ = send_away("ueda") }
     expected: List<Int> = if ueda == "at work" { [3, 3] } else { [6] }
@@ -134,7 +134,7 @@ test "a clerk who works with one colleague gets one stand-in from four, and two 
 
 test "a clerk who had two stand-ins earlier in the year gets one from four colleagues" {
   with_server(() => {
-    for clerk in five + ["ueda"] { hire([clerk]) }
+    hire(five + ["ueda"])
     open_six_each([("sato", "abe")])
     _ = bring_back(send_away("sato"))
     _ = send_away("ueda")
@@ -147,7 +147,7 @@ test "a clerk who had two stand-ins earlier in the year gets one from four colle
 test "a clerk's one stand-in gets their new account too, after a handover or New Year" {
   is_handover = each(false, true)
   with_server(() => {
-    for clerk in five { hire([clerk]) }
+    hire(five)
     open_account("a", "sato", "abe")
     absence = send_away("sato")
     expect office.hand_over(absence, "ito", ["a"]) == 1
@@ -167,7 +167,7 @@ fn go_in_turn(clerks: [Str]) {
 
 test "all five get away where one of them checks for the rest" {
   with_server(() => {
-    for clerk in five { hire([clerk]) }
+    hire(five)
     open_six_each([("doi", "abe"), ("eto", "abe"), ("ito", "abe"), ("sato", "abe")])
     go_in_turn(["abe", "doi", "eto", "sato", "ito"])
   })
@@ -183,7 +183,7 @@ const pairs: List<(Str, Str)> = [
 
 test "five who work in pairs can all be booked" {
   with_server(() => {
-    for clerk in five { hire([clerk]) }
+    hire(five)
     open_six_each(pairs)
     booked = List.filled_by(5, at => office.book(five[at], "2027-0{4 + at}-01"))
     expect booked.all(booking => auditor().get(booking).text_at("status") == "ready")
@@ -204,7 +204,7 @@ test "90 accounts go to two stand-ins in an office of eight, and to three in one
   size = each(8, 9)
   with_server(() => {
     clerks = List.filled_by(size, number => "c{number.zero_pad(2)}")
-    for clerk in clerks { hire([clerk]) }
+    hire(clerks)
     for number in 0..90 { open_account(number.zero_pad(2), "c00", "c01") }
     _ = send_away("c00")
     expected: List<Int> = if size == 8 { [45, 45] } else { [30, 30, 30] }
@@ -217,7 +217,7 @@ test "three stand-ins share 90 accounts evenly in an office of 40, whoever check
   (checker, odd_one) = each(("c01", none), ("c39", none), ("c01", some(0)), ("c01", some(89)))
   with_server(() => {
     clerks = List.filled_by(40, number => "c{number.zero_pad(2)}")
-    for clerk in clerks { hire([clerk]) }
+    hire(clerks)
     for number in 0..90 {
       open_account(number.zero_pad(2), "c00", if odd_one == number { "c39" } else { checker })
     }

@@ -2,7 +2,7 @@ import time
 import server/scenarios { day, move_clock }
 import ./office {
   approve, auditor, bring_back, enter_payment, hire, holders, open_account, owing, record, report,
-  send_away, sign_in, put_clerk, vouch, with_server,
+  send_away, sign_in, put_clerk, vouch, with_acme, with_server, three_clerks, four_clerks,
 }
 
 with scenarios
@@ -13,16 +13,8 @@ fn reason(year: Int) -> Text {
   if listed.int_at("items.size") == 0 { "not listed" } else { listed.text_at("items.0.reason") }
 }
 
-fn with_acme(scene: fn()) {
-  with_server(() => {
-    hire(["sato", "ito", "abe"])
-    open_account("acme", "sato", "ito")
-    scene()
-  })
-}
-
 test "an account is listed each year until a stand-in has worked on it" {
-  with_acme(() => {
+  with_acme("2027-03-01", three_clerks, () => {
     payment = enter_payment(sign_in("sato"), "acme")
     expect reason(2026) == "not listed" and reason(2027) == "not_lent_to_fresh_eyes"
 
@@ -39,14 +31,14 @@ test "an account is listed each year until a stand-in has worked on it" {
 }
 
 test "a feed's record counts only if it names the account and falls inside the loan" {
-  with_acme(() => {
+  with_acme("2027-03-01", three_clerks, () => {
     absence = send_away("sato")
     move_clock(day * 2)
     _ = bring_back(absence)
     move_clock(day)
     expect report([
-      record("before", "abe", "2027-03-01T17:00:00+09:00", "acme"),
-      record("after", "abe", "2027-03-03T19:00:00+09:00", "acme"),
+      record("before", "abe", "2027-03-01T08:00:00+09:00", "acme"),
+      record("after", "abe", "2027-03-03T10:00:00+09:00", "acme"),
       record("elsewhere", "abe", "2027-03-02T10:00:00+09:00", "acme-2"),
       record("door", "abe", "2027-03-02T10:00:00+09:00"),
     ]).int_at("added") == 4
@@ -58,7 +50,7 @@ test "a feed's record counts only if it names the account and falls inside the l
 }
 
 test "work during a loan over New Year counts for the year in which it was done" {
-  with_acme(() => {
+  with_acme("2027-03-01", three_clerks, () => {
     move_clock(day * 300)
     _ = send_away("sato")
     move_clock(day * 20)
@@ -68,7 +60,7 @@ test "work during a loan over New Year counts for the year in which it was done"
 }
 
 test "an account's former clerk isn't fresh eyes for a year" {
-  with_acme(() => {
+  with_acme("2027-03-01", three_clerks, () => {
     open_account("acme", "abe", "ito")
     move_clock(day * 364)
     for expected in ["not_lent_to_fresh_eyes", "not listed"] {
@@ -84,7 +76,7 @@ test "an account's former clerk isn't fresh eyes for a year" {
 
 test "only the first 365 days of a loan are fresh eyes" {
   has_worked_in_june = each(false, true)
-  office.with_four_clerks(() => {
+  with_acme("2027-03-01", four_clerks, () => {
     office.go_to("2027-11-01")
     _ = send_away("sato")
     abe = sign_in("abe")
@@ -117,7 +109,7 @@ test "an account goes to someone new before its former owner" {
 }
 
 test "an absence clears its clerk for the year of its tenth day, once the feeds have vouched" {
-  with_acme(() => {
+  with_acme("2027-03-01", three_clerks, () => {
     move_clock(day * 300)
     absence = send_away("sato")
     move_clock(day * 20)
@@ -130,7 +122,7 @@ test "an absence clears its clerk for the year of its tenth day, once the feeds 
 }
 
 test "a clerk owes an absence only for the years in which they worked here" {
-  with_acme(() => {
+  with_acme("2027-03-01", three_clerks, () => {
     expect put_clerk("abe", has_left: true).status() == 200
     expect owing(2026).is_empty() and owing(2027).has("abe") and owing(2028) == ["ito", "sato"]
   })
@@ -138,7 +130,7 @@ test "a clerk owes an absence only for the years in which they worked here" {
 
 // A proof doesn't know which rows are on which page.
 test "a list that's read a line at a time skips only those who are cleared" {
-  with_acme(() => {
+  with_acme("2027-03-01", three_clerks, () => {
     for id in ["b", "c", "d"] { open_account(id, "sato", "ito") }
     _ = send_away("sato")
     _ = enter_payment(sign_in("abe"), "b")
@@ -161,7 +153,7 @@ fn ids_page_by_page(path: Str) -> List<Text> {
 }
 
 test "a clerk who is hired again owes nothing for a year that they spent elsewhere" {
-  with_acme(() => {
+  with_acme("2027-03-01", three_clerks, () => {
     expect put_clerk("abe", has_left: true).status() == 200
     move_clock(day * 731)
     hire(["abe"])
@@ -170,7 +162,7 @@ test "a clerk who is hired again owes nothing for a year that they spent elsewhe
 }
 
 test "a long absence clears each later year that holds ten of its working days" {
-  office.with_four_clerks(() => {
+  with_acme("2027-03-01", four_clerks, () => {
     office.go_to("2027-11-01")
     absence = send_away("sato")
     office.go_to("2029-01-09")
@@ -191,7 +183,7 @@ table LongLeave   | back_on: Str | is_seen: Bool | mail_through: Str | owes_2028
 
 test "a later year needs ten whole days of its own, with no action, that the feeds vouch for" {
   leave = each(LongLeave.all)
-  office.with_four_clerks(() => {
+  with_acme("2027-03-01", four_clerks, () => {
     office.go_to("2027-11-01")
     absence = send_away("sato")
     office.go_to(leave.back_on)
@@ -211,7 +203,7 @@ test "a later year needs ten whole days of its own, with no action, that the fee
 }
 
 test "a loan's 365 days are counted from the moment that it began" {
-  office.with_four_clerks(() => {
+  with_acme("2027-03-01", four_clerks, () => {
     office.go_to("2027-11-01")
     _ = send_away("sato")
     since = time.parse(auditor().get("/accounts/acme").text_at("entering.since"))

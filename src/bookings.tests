@@ -1,10 +1,10 @@
-// Each of these starts on Monday February 1. Sato enters acme's payments, and Ito checks them.
+// The scenes start on February 1, which is a Monday, as March 1 is.
 import tasks
 import time { Date }
 import server/scenarios { kill, move_clock, start }
 import ./office {
   auditor, back_on, go_to, holders, put_clerk, put_day, refusal, send_away, try_booking,
-  try_cancelling, with_three_clerks,
+  try_cancelling, with_acme, three_clerks,
 }
 
 with scenarios
@@ -20,7 +20,7 @@ fn booked_for() -> List<Text> {
 }
 
 test "a clerk is booked once, for long enough, and keeps their rights meanwhile" {
-  with_three_clerks(() => {
+  with_acme("2027-02-01", three_clerks, () => {
     for date in ["2027-01-31", "2029-01-01"] {
       expect try_booking("sato", date).status() == 400
       expect try_booking("sato", "2027-03-01", date).status() == 400
@@ -45,11 +45,13 @@ test "a clerk is booked once, for long enough, and keeps their rights meanwhile"
 test "a booking can be for today, a closed day or the last day of next year" {
   (leaves_on, expected) =
     each(("2027-02-01", "2027-02-16"), ("2027-02-06", "2027-02-22"), ("2028-12-31", "2029-01-15"))
-  with_three_clerks(() => { expect back_on(office.book("sato", leaves_on)) == expected })
+  with_acme("2027-02-01", three_clerks, () => {
+    expect back_on(office.book("sato", leaves_on)) == expected
+  })
 }
 
 test "an open booking shows the later of the earliest day back and the one that was asked for" {
-  with_three_clerks(() => {
+  with_acme("2027-02-01", three_clerks, () => {
     booking = office.book("sato", "2027-03-01", "2027-03-16")
     _ = put_day("2027-03-10", is_working: false)
     expect back_on(booking) == "2027-03-17"
@@ -59,7 +61,7 @@ test "an open booking shows the later of the earliest day back and the one that 
 }
 
 test "a booking is missed at midnight in Japan, and stays as it was when another is made" {
-  with_three_clerks(() => {
+  with_acme("2027-02-01", three_clerks, () => {
     first = office.book("sato", "2027-03-01")
     go_to("2027-03-01")
     move_clock(15h - 1m)
@@ -76,7 +78,7 @@ test "a booking is missed at midnight in Japan, and stays as it was when another
 }
 
 test "bookings are listed by their day and then their clerk, a page at a time" {
-  with_three_clerks(() => {
+  with_acme("2027-02-01", three_clerks, () => {
     office.hire(["doi"])
     for (clerk, date) in [("doi", "2027-06-01"), ("sato", "2027-03-01"), ("abe", "2027-06-01")] {
       _ = office.book(clerk, date)
@@ -90,7 +92,7 @@ test "bookings are listed by their day and then their clerk, a page at a time" {
 }
 
 test "a clerk who is booked twice at once gets one booking" {
-  with_three_clerks(() => {
+  with_acme("2027-02-01", three_clerks, () => {
     statuses =
       simulate(only: [], () => tasks.map_index(2, _ => try_booking("sato", "2027-03-01").status()))
     expect statuses.sorted() == [201, 409]
@@ -98,7 +100,7 @@ test "a clerk who is booked twice at once gets one booking" {
 }
 
 test "an absence that starts on the booked day starts the booking, and keeps a longer stay" {
-  with_three_clerks(() => {
+  with_acme("2027-02-01", three_clerks, () => {
     booking = office.book("sato", "2027-03-01", "2027-04-01")
     go_to("2027-03-01")
     absence = send_away("sato")
@@ -117,7 +119,7 @@ test "an absence that starts on the booked day starts the booking, and keeps a l
 
 test "an absence that starts on another day leaves the booking alone" {
   (date, expected) = each(("2027-02-28", "2027-03-15"), ("2027-03-02", "2027-03-17"))
-  with_three_clerks(() => {
+  with_acme("2027-02-01", three_clerks, () => {
     booking = office.book("sato", "2027-03-01", "2027-04-01")
     go_to(date)
     expect back_on(send_away("sato")) == expected
@@ -128,7 +130,7 @@ test "an absence that starts on another day leaves the booking alone" {
 }
 
 test "a cancelled booking stays on record, with when, by whom and why" {
-  with_three_clerks(() => {
+  with_acme("2027-02-01", three_clerks, () => {
     first = office.book("sato", "2027-03-01")
     expect office.officer().post("{first}/cancel", `{"reason":" "}`).status() == 400
     expect try_cancelling(first).text_at("status") == "cancelled"
@@ -155,7 +157,7 @@ test "a cancelled booking stays on record, with when, by whom and why" {
 }
 
 test "leaving cancels nothing if it's refused, or if the booking was missed" {
-  with_three_clerks(() => {
+  with_acme("2027-02-01", three_clerks, () => {
     (refused, missed) = (office.book("sato", "2027-06-01"), office.book("abe", "2027-02-01"))
     expect put_clerk("sato", has_left: true).status() == 409 and status(refused) == "ready"
     go_to("2027-02-02")
@@ -164,7 +166,7 @@ test "leaving cancels nothing if it's refused, or if the booking was missed" {
 }
 
 test "a booking that's started and cancelled at once has one outcome" {
-  with_three_clerks(() => {
+  with_acme("2027-02-01", three_clerks, () => {
     booking = office.book("sato", "2027-02-01")
     (_, cancelled) =
       simulate(only: [], () => tasks.all(() => send_away("sato"), () => try_cancelling(booking)))
@@ -182,7 +184,7 @@ fn satos_lines() -> List<Text> {
 }
 
 test "a booking in December shows on the list of the year that its tenth day is in" {
-  with_three_clerks(() => {
+  with_acme("2027-02-01", three_clerks, () => {
     booking = office.book("sato", "2027-12-20")
     expect status(booking) == "ready" and back_on(booking) == "2028-01-04"
     expect satos_lines() == ["null", `"2027-12-20"`, "null"]
@@ -196,7 +198,7 @@ test "a booking in December shows on the list of the year that its tenth day is 
 }
 
 test "a long booking shows on the next year's list too, if it has ten whole working days there" {
-  with_three_clerks(() => {
+  with_acme("2027-02-01", three_clerks, () => {
     booking = office.book("sato", "2027-12-01", "2028-01-17")
     expect satos_lines() == [`"2027-12-01"`, `"2027-12-01"`, "null"]
 
@@ -222,7 +224,7 @@ test "a booking shows on a year's list exactly if taking it as booked clears tha
   is_blocked: Bool,
 ) {
   set_time_limit(5m)
-  with_three_clerks(() => {
+  with_acme("2027-02-01", three_clerks, () => {
     first_day = day_near_new_year(leaves_on)
     asked = try_booking("sato", first_day, day_near_new_year(back_on_if_later))
     booking: Text = if asked.status() == 201 {

@@ -2,7 +2,7 @@ import server/scenarios
 import ./evidence
 import ./office {
   auditor, bring_back, by_token, hire, officer, open_account, put_clerk, refusal, send_away,
-  sign_in, with_server,
+  sign_in, with_acme, with_server, four_clerks,
 }
 
 with scenarios
@@ -65,7 +65,7 @@ test "an absent clerk has no rights, and a stand-in's say whose they are" {
 }
 
 test "leaving the firm ends an absence, however short it is" {
-  office.with_four_clerks(() => {
+  with_acme("2027-03-01", four_clerks, () => {
     absence = send_away("doi")
     office.go_to("2027-03-04")
     expect put_clerk("doi", has_left: true).json_at("is_away") == "false"
@@ -79,7 +79,7 @@ test "leaving the firm ends an absence, however short it is" {
 }
 
 test "an absent clerk who still has an account can't leave, and stays away" {
-  office.with_four_clerks(() => {
+  with_acme("2027-03-01", four_clerks, () => {
     absence = send_away("sato")
     expect refusal(put_clerk("sato", has_left: true)) == "409 not_qualified"
     expect office.progress(absence) == "in_progress 0" and office.holders("acme") == "abe ito"

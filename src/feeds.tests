@@ -2,7 +2,7 @@ import tasks
 import server/scenarios { becomes_true, checkpoint, kill, set_disk_fault, start }
 import ./office {
   auditor, bring_back, go_to, officer, owing, progress, record, refusal, report, restart_with,
-  try_retiring, send_away, with_four_clerks, with_server,
+  try_retiring, send_away, with_acme, with_server, three_clerks, four_clerks,
 }
 import ./state { Action }
 
@@ -45,7 +45,7 @@ fn standing(absence: Str) -> Text {
 
 // Sato has had ten days away. Mail has never sent anything, and has now lost its token.
 fn with_mail_dropped(scene: fn(Str)) {
-  with_four_clerks(() => {
+  with_acme("2027-03-01", four_clerks, () => {
     absence = send_away("sato")
     expect standing(absence) == "in_progress []"
     go_to("2027-03-16")
@@ -108,7 +108,7 @@ test "a feed that was retired before an absence began isn't missing from it" {
 }
 
 test "a feed that hasn't vouched for a later year's ten days is missing, even once it's retired" {
-  office.with_three_clerks(() => {
+  with_acme("2027-02-01", three_clerks, () => {
     go_to("2027-11-01")
     absence = send_away("sato")
     go_to("2028-01-14")  // the year's tenth working day
@@ -127,7 +127,7 @@ test "a feed that hasn't vouched for a later year's ten days is missing, even on
 }
 
 test "a retired feed's records still count" {
-  with_four_clerks(() => {
+  with_acme("2027-03-01", four_clerks, () => {
     absence = send_away("sato")
     go_to("2027-03-16")
     expect report([record("1", "sato", "2027-03-09T10:00:00+09:00")], "mail").status() == 200

@@ -1,11 +1,11 @@
-// Each of these starts on Monday February 1. Sato enters acme's payments, and Ito checks them.
+// The scenes start on February 1, which is a Monday, as March 1 is.
 import json
 import random
 import tasks
 import server/scenarios
 import ./office {
   auditor, back_on, book, go_to, hire, holders, open_account, outlook, put_clerk, send_away,
-  try_booking, with_three_clerks,
+  try_booking, with_acme, three_clerks,
 }
 import ./rights { Terms }
 import ./state { Clerk, Duty, Payment }
@@ -20,7 +20,7 @@ fn no_stand_in(account: Str) -> Text {
 }
 
 test "a ready booking names its stand-ins, and lends them nothing" {
-  with_three_clerks(() => {
+  with_acme("2027-02-01", three_clerks, () => {
     booked = try_booking("sato", "2027-03-01")
     id = booked.text_at("id")
     expect booked.body
@@ -39,7 +39,7 @@ test "a ready booking names its stand-ins, and lends them nothing" {
 }
 
 test "a booking is blocked while nobody may stand in" {
-  with_three_clerks(() => {
+  with_acme("2027-02-01", three_clerks, () => {
     booking = book("sato", "2027-03-05")
     expect back_on(booking) == "2027-03-22"
     expect put_clerk("abe", ["fx"]).status() == 200 and outlook(booking) == no_stand_in("acme")
@@ -50,7 +50,7 @@ test "a booking is blocked while nobody may stand in" {
 }
 
 test "a real absence isn't refused or staffed for a booking's sake" {
-  with_three_clerks(() => {
+  with_acme("2027-02-01", three_clerks, () => {
     open_account("beta", "abe", "ito")
     booking = book("sato", "2027-03-01")
     go_to("2027-02-02")
@@ -60,7 +60,7 @@ test "a real absence isn't refused or staffed for a booking's sake" {
 }
 
 test "a restarted count blocks the next booking, which can be made again once it's missed" {
-  with_three_clerks(() => {
+  with_acme("2027-02-01", three_clerks, () => {
     (sato, ito) = (book("sato", "2027-03-01"), book("ito", "2027-03-16"))
     go_to("2027-03-01")
     absence = send_away("sato")
@@ -80,7 +80,7 @@ test "a restarted count blocks the next booking, which can be made again once it
 }
 
 test "a booking is blocked if its clerk has gone early" {
-  with_three_clerks(() => {
+  with_acme("2027-02-01", three_clerks, () => {
     booking = book("sato", "2027-02-08")
     _ = send_away("sato")
     expect outlook(booking) == `blocked [] {"error":"already_away","account":null}`
@@ -88,7 +88,7 @@ test "a booking is blocked if its clerk has gone early" {
 }
 
 test "the forecast goes on without a blocked booking, and without the loans that it got as far as" {
-  with_three_clerks(() => {
+  with_acme("2027-02-01", three_clerks, () => {
     for id in ["abe", "ito", "sato"] { _ = put_clerk(id, ["yen", "fx"]) }
     expect office.put_account("zeta", "sato", "ito", "fx").status() == 200
     sato = book("sato", "2027-03-01")
@@ -100,7 +100,7 @@ test "the forecast goes on without a blocked booking, and without the loans that
 }
 
 test "a start's stand-ins include whoever is passed a borrowed right" {
-  with_three_clerks(() => {
+  with_acme("2027-02-01", three_clerks, () => {
     hire(["doi"])
     expect outlook(book("sato", "2027-03-01")) == ready(["abe"])
     expect outlook(book("abe", "2027-03-02")) == ready(["doi"])
@@ -108,7 +108,7 @@ test "a start's stand-ins include whoever is passed a borrowed right" {
 }
 
 test "a start's stand-ins include a clerk who changes posts to make room" {
-  with_three_clerks(() => {
+  with_acme("2027-02-01", three_clerks, () => {
     hire(["doi"])
     _ = office.enter_payment(office.sign_in("sato"), "acme")
     open_account("acme", "doi", "ito")
@@ -119,7 +119,7 @@ test "a start's stand-ins include a clerk who changes posts to make room" {
 
 // Abe stops owning acme at 09:30 on February 1, so has fresh eyes from that time next year.
 test "a day's steps are at 09:00, or now if that's later" {
-  with_three_clerks(() => {
+  with_acme("2027-02-01", three_clerks, () => {
     hire(["doi"])
     open_account("acme", "abe", "ito")
     scenarios.move_clock(30m)
@@ -140,7 +140,7 @@ fn refusal_of_booking(clerk: Str, leaves_on: Str) -> Text {
 }
 
 test "a booking that would be blocked is refused, and one for the day of a return isn't" {
-  with_three_clerks(() => {
+  with_acme("2027-02-01", three_clerks, () => {
     _ = book("sato", "2027-03-01")
     expect refusal_of_booking("ito", "2027-03-08") == "409 no_stand_in accounts/acme"
     expect auditor().get("/bookings").int_at("items.size") == 1
@@ -153,7 +153,7 @@ test "a booking that would be blocked is refused, and one for the day of a retur
 }
 
 test "a booking can't return a favor in the same year, or make a ready one do that" {
-  with_three_clerks(() => {
+  with_acme("2027-02-01", three_clerks, () => {
     open_account("beta", "abe", "ito")
     _ = book("sato", "2027-03-01")
     expect refusal_of_booking("abe", "2027-04-01") == "409 no_stand_in accounts/beta"
@@ -163,7 +163,7 @@ test "a booking can't return a favor in the same year, or make a ready one do th
 }
 
 test "the first ready booking that would be blocked is named, and one that's blocked is no bar" {
-  with_three_clerks(() => {
+  with_acme("2027-02-01", three_clerks, () => {
     (sato, ito) = (book("sato", "2027-03-01"), book("ito", "2027-04-01"))
     expect try_booking("abe", "2027-02-02", "2027-05-01").text_at("field") == "clerks/sato"
 
@@ -174,7 +174,7 @@ test "the first ready booking that would be blocked is named, and one that's blo
 }
 
 test "a clerk is expected on their day back, and stays away once it's past" {
-  with_three_clerks(() => {
+  with_acme("2027-02-01", three_clerks, () => {
     _ = book("sato", "2027-03-01", "2027-04-01")
     go_to("2027-03-01")
     absence = send_away("sato")
@@ -193,7 +193,7 @@ test "a clerk is expected on their day back, and stays away once it's past" {
 }
 
 test "of two bookings that clash and are made at once, one is refused" {
-  with_three_clerks(() => {
+  with_acme("2027-02-01", three_clerks, () => {
     statuses = simulate(
       only: [],
       () => tasks.all(

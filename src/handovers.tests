@@ -3,18 +3,15 @@ import tasks
 import server/scenarios { kill, start }
 import ./office {
   auditor, go_to, hand_over, handover_form, hire, holders, officer, open_account, outlook,
-  put_clerk, refusal, send_away, sign_in, try_entering, try_handing_over,
+  put_clerk, refusal, send_away, sign_in, try_entering, try_handing_over, with_acme, three_clerks,
 }
 
 with scenarios
 
 // Starts on the morning of Monday March 1, and gives the scene the path of Sato's absence. Abe
 // holds Sato's rights to enter acme's payments and to check beta's. Ito has the other two.
-fn with_sato_away(scene: fn(Str)) {
-  office.with_server(() => {
-    go_to("2027-03-01")
-    hire(["abe", "ito", "sato"])
-    open_account("acme", "sato", "ito")
+fn with_two_rights_lent(scene: fn(Str)) {
+  with_acme("2027-03-01", three_clerks, () => {
     open_account("beta", "ito", "sato")
     absence = send_away("sato")
     hire(["doi"])
@@ -47,7 +44,7 @@ fn objection(absence: Str, to: Str, accounts: List<Text>) -> Text {
 }
 
 test "a handover is a new loan, and the old one goes into the account's past rights" {
-  with_sato_away(absence => {
+  with_two_rights_lent(absence => {
     go_to("2027-03-03")
     itos = auditor().get("/clerks/ito/rights").body
     expect try_handing_over(absence, "doi", ["acme"]).body == `{"moved":1}`
@@ -69,7 +66,7 @@ test "a handover is a new loan, and the old one goes into the account's past rig
 }
 
 test "an account that's listed twice counts once, and a right that's already there stays as it is" {
-  with_sato_away(absence => {
+  with_two_rights_lent(absence => {
     expect hand_over(absence, "doi", ["acme", "acme", "beta"]) == 2
     expect rights_of("doi") == [`acme entering "sato"`, `beta checking "sato"`]
 
@@ -81,7 +78,7 @@ test "an account that's listed twice counts once, and a right that's already the
 }
 
 test "a handover needs an officer, a running absence and a qualified clerk who is at work" {
-  with_sato_away(absence => {
+  with_two_rights_lent(absence => {
     for caller in [auditor(), sign_in("abe")] {
       expect caller.post("{absence}/handover", handover_form("doi", ["acme"])).status() == 403
     }
@@ -98,7 +95,7 @@ test "a handover needs an officer, a running absence and a qualified clerk who i
 }
 
 test "a handover takes 1 to 1,000 codes, however long they are" {
-  with_sato_away(absence => {
+  with_two_rights_lent(absence => {
     longest = "a".repeat(64)
     open_account(longest, "sato", "ito")
     for accounts in [List<Text>(), ["Acme"], List.filled(1_001, longest)] {
@@ -111,7 +108,7 @@ test "a handover takes 1 to 1,000 codes, however long they are" {
 }
 
 test "a handover is refused whole, and names the first account that can't be handed over" {
-  with_sato_away(absence => {
+  with_two_rights_lent(absence => {
     open_account("gamma", "abe", "ito")
     expect objection(absence, "doi", ["acme", "gamma"]) == "409 not_lent accounts/gamma"
     expect objection(absence, "doi", ["acme", "nowhere"]) == "409 not_lent accounts/nowhere"
@@ -123,7 +120,7 @@ test "a handover is refused whole, and names the first account that can't be han
 }
 
 test "a right that was handed over outlasts a restart, and ends when its owner returns" {
-  with_sato_away(absence => {
+  with_two_rights_lent(absence => {
     expect hand_over(absence, "doi", ["acme"]) == 1
     kill()
     start([])
@@ -141,7 +138,7 @@ test "a right that was handed over outlasts a restart, and ends when its owner r
 }
 
 test "a right that was handed over is passed on as the forecast says" {
-  with_sato_away(absence => {
+  with_two_rights_lent(absence => {
     booking = office.book("doi", "2027-03-08")
     expect outlook(booking) == "ready [] null"
     expect hand_over(absence, "doi", ["acme"]) == 1
@@ -164,7 +161,7 @@ fn unseen() -> List<Text> {
 }
 
 test "an account that was handed over is on the auditors' list until it has been worked on" {
-  with_sato_away(absence => {
+  with_two_rights_lent(absence => {
     expect hand_over(absence, "doi", ["acme"]) == 1
     expect unseen() == ["acme lent_but_not_handled", "beta lent_but_not_handled"]
     _ = office.enter_payment(sign_in("doi"), "acme")
@@ -173,7 +170,7 @@ test "an account that was handed over is on the auditors' list until it has been
 }
 
 test "a recent owner may be chosen and keeps the right, but doesn't bring fresh eyes" {
-  with_sato_away(absence => {
+  with_two_rights_lent(absence => {
     open_account("gamma", "doi", "ito")
     open_account("gamma", "sato", "ito")
     expect hand_over(absence, "doi", ["gamma"]) == 1
@@ -187,7 +184,7 @@ test "a recent owner may be chosen and keeps the right, but doesn't bring fresh 
 }
 
 test "nobody is handed one right of an account while they hold the other" {
-  with_sato_away(absence => {
+  with_two_rights_lent(absence => {
     expect objection(absence, "ito", ["acme"]) == "409 same_clerk accounts/acme"
     expect objection(absence, "ito", ["beta", "nowhere"]) == "409 same_clerk accounts/beta"
 
@@ -199,7 +196,7 @@ test "nobody is handed one right of an account while they hold the other" {
 }
 
 test "nobody is handed their own payment to check" {
-  with_sato_away(absence => {
+  with_two_rights_lent(absence => {
     open_account("beta", "doi", "sato")
     payment = office.enter_payment(sign_in("doi"), "beta")
     open_account("beta", "ito", "sato")
@@ -211,7 +208,7 @@ test "nobody is handed their own payment to check" {
 }
 
 test "a clerk whose payment is waiting may be handed the right to enter more" {
-  with_sato_away(absence => {
+  with_two_rights_lent(absence => {
     _ = office.enter_payment(sign_in("abe"), "acme")
     expect hand_over(absence, "doi", ["acme"]) == 1
     expect hand_over(absence, "abe", ["acme"]) == 1
@@ -219,7 +216,7 @@ test "a clerk whose payment is waiting may be handed the right to enter more" {
 }
 
 test "a handover can't return a favor until the next year" {
-  with_sato_away(absence => {
+  with_two_rights_lent(absence => {
     expect hand_over(absence, "doi", ["acme"]) == 1
     _ = office.bring_back(absence)
 
@@ -236,7 +233,7 @@ test "a handover can't return a favor until the next year" {
 }
 
 test "a handover is accepted even if it blocks a booking" {
-  with_sato_away(absence => {
+  with_two_rights_lent(absence => {
     for id in ["doi", "ito", "sato"] { expect put_clerk(id, ["yen", "bonds"]).status() == 200 }
     expect office.put_account("gamma", "doi", "ito", "bonds").status() == 200
     booking = office.book("doi", "2027-06-01")
@@ -248,7 +245,7 @@ test "a handover is accepted even if it blocks a booking" {
 }
 
 test "a clerk who is handed both of an account's rights at once gets one" {
-  with_sato_away(absence => {
+  with_two_rights_lent(absence => {
     itos = send_away("ito")
     hire(["fuji"])
     statuses = simulate(
@@ -264,7 +261,7 @@ test "a clerk who is handed both of an account's rights at once gets one" {
 }
 
 test "a handover that races a return, or its colleague's leaving, leaves them no right" {
-  with_sato_away(absence => {
+  with_two_rights_lent(absence => {
     is_return = each(true, false)
     path: Text = if is_return { "{absence}/return?early=true" } else { "/clerks/doi/absences" }
     (handed, status) = simulate(
@@ -283,7 +280,7 @@ test "a handover that races a return, or its colleague's leaving, leaves them no
 
 test "whatever fails, a handover is saved whole or not at all" {
   set_time_limit(5m)
-  with_sato_away(absence => {
+  with_two_rights_lent(absence => {
     handed = simulate(() => try_handing_over(absence, "doi", ["acme", "beta"]))
     is_saved = holders("acme") == "doi ito"
     expect rights_of(if is_saved { "doi" } else { "abe" }).size == 2

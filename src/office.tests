@@ -1,10 +1,10 @@
-// Helpers for the tests that run the real server on a simulated network, disk and clock. Each
-// starts on Monday 2027-03-01, just after 18:00 in Japan.
+// Helpers for the tests that run the real server on a simulated network, disk and clock.
 import json
 import time
 import server/scenarios { Reply, TestClient, as_user, checkpoint, move_clock, start }
 import ./main as server
 
+// Starts with an empty store on Monday 2027-03-01, just after 18:00 in Japan.
 pub fn with_server(scene: fn()) {
   scenarios.run(
     server.main,
@@ -29,21 +29,14 @@ pub fn go_to(date: Str) {
   move_clock(morning - Moment.from_ms(checkpoint().at))
 }
 
-// Starts on the morning of March 1. Sato enters acme's payments, and Ito checks them.
-pub fn with_four_clerks(scene: fn()) {
-  with_server(() => {
-    go_to("2027-03-01")
-    hire(["abe", "doi", "ito", "sato"])
-    open_account("acme", "sato", "ito")
-    scene()
-  })
-}
+pub const three_clerks: List<Text> = ["abe", "ito", "sato"]
+pub const four_clerks: List<Text> = ["abe", "doi", "ito", "sato"]
 
-// Starts on the morning of Monday February 1, with the same account and without Doi.
-pub fn with_three_clerks(scene: fn()) {
+// Starts at 09:00 in Japan on that day. Sato enters acme's payments, and Ito checks them.
+pub fn with_acme(date: Str, clerks: List<Text>, scene: fn()) {
   with_server(() => {
-    go_to("2027-02-01")
-    hire(["abe", "ito", "sato"])
+    go_to(date)
+    hire(clerks)
     open_account("acme", "sato", "ito")
     scene()
   })
@@ -64,7 +57,7 @@ pub fn put_clerk(id: Str, qualifications: List<Text> = ["yen"], has_left: Bool =
   officer().put("/clerks/{id}", form.put("has_left", has_left).finish())
 }
 
-pub fn hire(ids: [Str]) {
+pub fn hire(ids: List<Text>) {
   for id in ids { expect put_clerk(id).status() == 200 }
 }
 

@@ -2,7 +2,7 @@
 // put any number of requests into one millisecond.
 import tasks
 import server/scenarios { move_clock, start }
-import ./office { auditor, hire, record, report, sign_in, try_entering }
+import ./office { auditor, hire, record, report, sign_in, try_entering, with_acme, three_clerks }
 
 with scenarios
 
@@ -102,7 +102,7 @@ test "a time that has passed is accepted, and is on the right side of a move" (
 test "a request that races its clerk's start is either served, or listed as an attempt" {
   set_time_limit(5m)
   route = each("enter", "check", "list")
-  office.with_three_clerks(() => {
+  with_acme("2027-02-01", three_clerks, () => {
     (ito, sato) = (sign_in("ito"), sign_in("sato"))
     payment = office.enter_payment(sato, "acme")
     (absence, reply) = simulate(

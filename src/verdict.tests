@@ -1,15 +1,14 @@
-// In each of these, Sato leaves on the evening of Monday March 1, so the tenth working day would be
-// Monday March 15.
 import server/scenarios { day, move_clock }
 import ./office {
   auditor, back_on, bring_back, hire, officer, progress, put_day, record, refusal, report,
-  send_away, vouch, with_server,
+  send_away, vouch, with_acme, with_server, four_clerks,
 }
 import ./state { Action, ListedDay }
 
 with scenarios
 
-fn with_sato_away(scene: fn(Str)) {
+// Sato leaves at 18:00 on Monday March 1, so the tenth working day would be Monday March 15.
+fn with_evening_departure(scene: fn(Str)) {
   with_server(() => {
     hire(["sato", "ito"])
     scene(send_away("sato"))
@@ -17,7 +16,7 @@ fn with_sato_away(scene: fn(Str)) {
 }
 
 test "an absence counts once its tenth whole day is over and every feed has vouched for it" {
-  with_sato_away(absence => {
+  with_evening_departure(absence => {
     move_clock(day * 14 + 5h)
     expect progress(absence) == "in_progress 9"
     expect refusal(officer().post("{absence}/return", "")) == "409 too_early"
@@ -35,7 +34,7 @@ test "an absence counts once its tenth whole day is over and every feed has vouc
 }
 
 test "an absence still waits for a feed whose token is taken away" {
-  office.with_four_clerks(() => {
+  with_acme("2027-03-01", four_clerks, () => {
     absence = send_away("sato")
     office.go_to("2027-03-16")
     _ = bring_back(absence)
@@ -46,7 +45,7 @@ test "an absence still waits for a feed whose token is taken away" {
 }
 
 test "a holiday isn't counted, and an open Saturday is" {
-  with_sato_away(absence => {
+  with_evening_departure(absence => {
     _ = put_day("2027-03-03", is_working: false)
     _ = put_day("2027-03-06", is_working: true)
     move_clock(day * 4)
@@ -57,7 +56,7 @@ test "a holiday isn't counted, and an open Saturday is" {
 }
 
 test "an action on a Sunday restarts the count, and the absence can still be completed" {
-  with_sato_away(absence => {
+  with_evening_departure(absence => {
     move_clock(day * 15)
     _ = report([record("1", "sato", "2027-03-07T23:59:59.999+09:00")])
     expect progress(absence) == "in_progress 6"
@@ -71,7 +70,7 @@ test "an action on a Sunday restarts the count, and the absence can still be com
 }
 
 test "only the clerk's own actions during the absence matter, even if they're reported late" {
-  with_sato_away(absence => {
+  with_evening_departure(absence => {
     move_clock(day * 15)
     _ = bring_back(absence)
     move_clock(day)
@@ -91,7 +90,7 @@ test "only the clerk's own actions during the absence matter, even if they're re
 }
 
 test "the day back moves with actions and closures, until the ten days are complete" {
-  with_sato_away(absence => {
+  with_evening_departure(absence => {
     expect back_on(absence) == "2027-03-16"
     move_clock(day * 3)
     _ = report([record("1", "sato", "2027-03-04T10:00:00+09:00")])
@@ -107,7 +106,7 @@ test "the day back moves with actions and closures, until the ten days are compl
 }
 
 test "the day back allows for a record that a clock set back puts in the future" {
-  with_sato_away(absence => {
+  with_evening_departure(absence => {
     move_clock(day * 3)
     _ = report([record("1", "sato", "2027-03-04T10:00:00+09:00")])
     move_clock(-day * 2)
@@ -116,7 +115,7 @@ test "the day back allows for a record that a clock set back puts in the future"
 }
 
 test "two short absences don't add up" {
-  with_sato_away(first => {
+  with_evening_departure(first => {
     move_clock(day * 8)
     _ = bring_back(first)
     second = send_away("sato")
@@ -126,7 +125,7 @@ test "two short absences don't add up" {
 }
 
 test "a clock that's set back, or an absence that's left open for years, still gets a verdict" {
-  with_sato_away(absence => {
+  with_evening_departure(absence => {
     for back in [1h, day * 3] {
       move_clock(-back)
       expect progress(absence) == "in_progress 0"
