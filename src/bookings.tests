@@ -3,7 +3,7 @@ import tasks
 import time { Date }
 import server/scenarios { kill, move_clock, start }
 import ./office {
-  auditor, back_on, go_to, holders, put_clerk, put_day, refusal, send_away, try_booking,
+  auditor, back_on, go_to, holders, lines, put_clerk, put_day, refusal, send_away, try_booking,
   try_cancelling, with_acme, three_clerks,
 }
 
@@ -14,9 +14,7 @@ fn status(booking: Str) -> Text { auditor().get(booking).text_at("status") }
 // Each clerk on the auditors' list for 2027, with the day that they're booked for.
 fn booked_for() -> List<Text> {
   listed = auditor().get("/audit/2027/clerks")
-  List.filled_by(listed.int_at("items.size"), at => {
-    "{listed.text_at("items.{at}.id")} {listed.json_at("items.{at}.booked_for")}"
-  })
+  lines(listed, item => "{listed.text_at("{item}.id")} {listed.json_at("{item}.booked_for")}")
 }
 
 test "a clerk is booked once, for long enough, and keeps their rights meanwhile" {

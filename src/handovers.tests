@@ -4,6 +4,7 @@ import server/scenarios { kill, start }
 import ./office {
   auditor, go_to, hand_over, handover_form, hire, holders, officer, open_account, outlook,
   put_clerk, refusal, send_away, sign_in, try_entering, try_handing_over, with_acme, three_clerks,
+  lines, unseen,
 }
 
 with scenarios
@@ -23,9 +24,9 @@ fn with_two_rights_lent(scene: fn(Str)) {
 // Each is as in `acme entering "sato"`, which ends with whom it's borrowed from.
 fn rights_of(clerk: Str) -> List<Text> {
   listed = auditor().get("/clerks/{clerk}/rights")
-  List.filled_by(listed.int_at("items.size"), at => {
-    (account, duty) = (listed.text_at("items.{at}.account"), listed.text_at("items.{at}.duty"))
-    "{account} {duty} {listed.json_at("items.{at}.borrowed_from")}"
+  lines(listed, item => {
+    (account, duty) = (listed.text_at("{item}.account"), listed.text_at("{item}.duty"))
+    "{account} {duty} {listed.json_at("{item}.borrowed_from")}"
   })
 }
 
@@ -152,20 +153,12 @@ test "a right that was handed over is passed on as the forecast says" {
   })
 }
 
-// The lines of 2027's list, as in "acme lent_but_not_handled".
-fn unseen() -> List<Text> {
-  listed = auditor().get("/audit/2027/accounts")
-  List.filled_by(listed.int_at("items.size"), at => {
-    "{listed.text_at("items.{at}.id")} {listed.text_at("items.{at}.reason")}"
-  })
-}
-
 test "an account that was handed over is on the auditors' list until it has been worked on" {
   with_two_rights_lent(absence => {
     expect hand_over(absence, "doi", ["acme"]) == 1
-    expect unseen() == ["acme lent_but_not_handled", "beta lent_but_not_handled"]
+    expect unseen(2027) == ["acme lent_but_not_handled", "beta lent_but_not_handled"]
     _ = office.enter_payment(sign_in("doi"), "acme")
-    expect unseen() == ["beta lent_but_not_handled"]
+    expect unseen(2027) == ["beta lent_but_not_handled"]
   })
 }
 
@@ -179,7 +172,7 @@ test "a recent owner may be chosen and keeps the right, but doesn't bring fresh 
     open_account("gamma", "sato", "ito")
     expect holders("gamma") == "doi ito"
     _ = office.enter_payment(sign_in("doi"), "gamma")
-    expect unseen().has("gamma lent_but_not_handled")
+    expect unseen(2027).has("gamma lent_but_not_handled")
   })
 }
 

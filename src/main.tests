@@ -4,7 +4,7 @@ import json
 import time
 import server/scenarios { Reply, TestClient, kill, move_clock, start }
 import ./model { Book, Deed, Held, Model, Pending, Person, Plan, Trip, day, hour, year_of }
-import ./office { auditor, refusal }
+import ./office { auditor, lines, refusal }
 
 // Fuji and the third account aren't registered until a step does that.
 type Who = abe | doi | endo | ito | sato | fuji
@@ -370,12 +370,6 @@ fn Run.pass(edit self, minutes: Int) {
   move_clock(1m * minutes)
 }
 
-// Gives `describe` the path of each item of a list, as in "items.0".
-fn lines(listed: Reply, describe: fn(Str) -> Text) -> List<Text> {
-  expect listed.json_at("next") == "null"
-  List.filled_by(listed.int_at("items.size"), at => describe("items.{at}"))
-}
-
 fn Run.check_holders(edit self) {
   for id, book in copy @model.books {
     holders = office.holders(id).split(' ').map(clerk => "{clerk}")
@@ -408,9 +402,8 @@ fn Run.compare_rights(self) {
 }
 
 fn Run.compare_unseen_accounts(self, year: Int) {
-  listed = auditor().get("/audit/{year}/accounts")
-  shown = lines(listed, item => "{listed.text_at("{item}.id")} {listed.text_at("{item}.reason")}")
-  expect shown == BookId.all.filter_map(id => "{id} {try @model.reason(id.name, year)}")
+  expect office.unseen(year)
+    == BookId.all.filter_map(id => "{id} {try @model.reason(id.name, year)}")
 }
 
 fn Run.compare_owing_clerks(self, year: Int) {

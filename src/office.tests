@@ -162,10 +162,22 @@ pub fn progress(absence: Str) -> Text {
 // Of an absence or a booking.
 pub fn back_on(path: Str) -> Text { auditor().get(path).text_at("back_on") }
 
+// A line for each item of a list that fits on one page. `describe` gets a path such as "items.0".
+pub fn lines(listed: Reply, describe: fn(Str) -> Text) -> List<Text> {
+  expect listed.json_at("next") == "null"
+  List.filled_by(listed.int_at("items.size"), at => describe("items.{at}"))
+}
+
 // The clerks on that year's list.
 pub fn owing(year: Int) -> List<Text> {
   listed = auditor().get("/audit/{year}/clerks")
-  List.filled_by(listed.int_at("items.size"), at => listed.text_at("items.{at}.id"))
+  lines(listed, item => listed.text_at("{item}.id"))
+}
+
+// The accounts on that year's list, as in "acme lent_but_not_handled".
+pub fn unseen(year: Int) -> List<Text> {
+  listed = auditor().get("/audit/{year}/accounts")
+  lines(listed, item => "{listed.text_at("{item}.id")} {listed.text_at("{item}.reason")}")
 }
 
 // Issues a key to a clerk, and returns a client that sends it.

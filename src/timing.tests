@@ -63,7 +63,7 @@ test "requests count in the order that they were made, however close together" (
     }
 
     listed = auditor().get("/audit/2027/accounts")
-    expect List.filled_by(listed.int_at("items.size"), at => listed.text_at("items.{at}.id"))
+    expect office.lines(listed, item => listed.text_at("{item}.id"))
       == unhandled.map(account => "{account.name}")
   })
 }
