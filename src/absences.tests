@@ -1,7 +1,7 @@
 import server/scenarios { day, move_clock }
 import ./office {
   auditor, bring_back, hire, holders, open_account, put_account, put_clerk, refusal, send_away,
-  try_sending_away, officer, with_server,
+  try_sending_away, officer, with_server, with_acme, three_clerks, go_to, sign_in, try_entering,
 }
 
 with scenarios
@@ -89,6 +89,44 @@ test "an account that's given to an absent clerk is lent at once, until it's tak
     open_account("a", "sato", "ito")
     expect holders("a") == "abe ito"
     expect put_account("a", "doi", "ito").text_at("entering.holder") == "doi"
+  })
+}
+
+test "looking at one's own rights, or being refused for one's role or key, isn't an action" {
+  with_acme("2027-03-01", three_clerks, () => {
+    sato = sign_in("sato")
+    absence = send_away("sato")
+    go_to("2027-03-09")
+    own = sato.get("/clerks/sato/rights")
+    expect own.status() == 200 and own.json_at("items") == "[]"
+    expect refusal(sato.post("{absence}/return", "")) == "403 wrong_role"
+    expect officer().delete("/clerks/sato/key").status() == 204
+    expect try_entering(sato, "acme").status() == 401
+
+    expect auditor().get("{absence}/actions").json_at("items") == "[]"
+    expect office.progress(absence) == "in_progress 5"
+  })
+}
+
+test "an absence's actions are listed by when they happened, a page at a time" {
+  with_acme("2027-03-01", three_clerks, () => {
+    sato = sign_in("sato")
+    absence = send_away("sato")
+    go_to("2027-03-04")
+    expect refusal(try_entering(sato, "acme")) == "403 suspended"
+    seen = office.record("1", "sato", "2027-03-02T10:00:00+09:00", "nowhere")
+    expect office.report([office.Record { ..seen, action: "came in" }]).status() == 200
+
+    first = auditor().get("{absence}/actions?limit=1")
+    expect first.int_at("items.size") == 1 and first.text_at("items.0.source") == "feed:doors"
+    expect first.text_at("items.0.action") == "came in"
+    expect first.text_at("items.0.account") == "nowhere"
+
+    second = auditor().get("{absence}/actions?limit=1&from={first.text_at("next")}")
+    expect office.lines(second, item => second.text_at("{item}.source")) == ["service"]
+    expect second.text_at("items.0.action") == "tried to enter a payment"
+    expect not second.body.contains(`"account"`)
+    expect auditor().get(absence).text_at("restarted_on") == "2027-03-04"
   })
 }
 
@@ -224,5 +262,30 @@ test "three stand-ins share 90 accounts evenly in an office of 40, whoever check
 
     _ = send_away("c00")
     expect shares(clerks) == [30, 30, 30]
+  })
+}
+
+test "it's each stand-in's whole load that's evened out, and not their share of one clerk's" {
+  with_server(() => {
+    go_to("2027-03-01")
+    hire(["abe", "doi", "eto", "fuji", "ito", "kato", "sato", "ueda"])
+    open_six_each([("sato", "ito")])
+    others: List<Text> = ["kato", "ueda"]
+    for owner in others {
+      for number in 1..=2 { open_account("{owner}-{number}", owner, "ito") }
+    }
+
+    first = send_away("sato")
+    expect shares(["abe", "doi"]) == [3, 3]
+    _ = bring_back(first)
+
+    for owner in others {
+      _ = office.hand_over(send_away(owner), "abe", ["{owner}-1", "{owner}-2"])
+    }
+
+    expect shares(["abe"]) == [4]
+    expect office.outlook(office.book("sato", "2027-03-01")) == `ready ["abe","doi"] null`
+    _ = send_away("sato")
+    expect shares(["doi"]) == [5] and shares(["abe"]) == [4 + 1]
   })
 }

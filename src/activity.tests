@@ -25,6 +25,15 @@ test "one bad record refuses its whole batch" {
   })
 }
 
+test "a batch takes up to 1,000 records" {
+  office.with_acme("2027-03-01", office.three_clerks, () => {
+    records = List.filled_by(1_001, id => record("{id}", "sato", "2027-03-01T08:00:00+09:00"))
+    expect report(records).status() == 400
+    accepted = report(copy records[..1_000])
+    expect accepted.status() == 200 and accepted.int_at("added") == 1_000
+  })
+}
+
 test "a feed vouches only for its own past, and a stale batch doesn't set it back" {
   with_server(() => {
     expect refusal(report([], through: "2027-03-02T00:00:00Z")) == "400 in_the_future"

@@ -136,11 +136,20 @@ test "a retired feed's records still count" {
   })
 }
 
-test "a feed can be retired whatever its name" {
+test "a feed can be retired though its name has a slash, a space or Japanese" {
   with_server(() => {
     start([`FEED_TOKENS={"token-of-mail-for-tests":"Mail/東京 2"}`])
     restart_with(["doors"])
     expect try_retiring("Mail/東京 2".percent_encode()).text_at("id") == "feed:Mail/東京 2"
+  })
+}
+
+test "a feed with . or .. as a part of its name can't be retired" {
+  name: Text = each("mail/../old", "a/.")
+  with_server(() => {
+    start([`FEED_TOKENS={"token-of-mail-for-tests":"` + name + `"}`])
+    restart_with(["doors"])
+    expect refusal(try_retiring(name.percent_encode())) == "400 odd_path"
   })
 }
 

@@ -162,6 +162,22 @@ test "an account that was handed over is on the auditors' list until it has been
   })
 }
 
+test "a handover and back starts a fresh loan" {
+  with_acme("2027-03-01", three_clerks, () => {
+    absence = send_away("sato")
+    hire(["doi"])
+    go_to("2029-02-01")
+    abe = sign_in("abe")
+    _ = office.enter_payment(abe, "acme")
+    expect unseen(2029) == ["acme not_lent_to_fresh_eyes"]
+
+    for to in ["doi", "abe"] { expect hand_over(absence, to, ["acme"]) == 1 }
+    expect unseen(2029) == ["acme lent_but_not_handled"]
+    _ = office.enter_payment(abe, "acme")
+    expect unseen(2029).is_empty()
+  })
+}
+
 test "a recent owner may be chosen and keeps the right, but doesn't bring fresh eyes" {
   with_two_rights_lent(absence => {
     open_account("gamma", "doi", "ito")

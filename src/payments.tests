@@ -4,7 +4,8 @@ import server/scenarios { DiskFault, TestClient, day, move_clock, set_disk_fault
 import server/two_worlds
 import ./office {
   by_token, approve, auditor, bring_back, enter_payment, hire, holders, open_account, progress,
-  put_account, refusal, send_away, sign_in, try_entering, try_sending_away, with_server,
+  put_account, refusal, send_away, sign_in, try_entering, try_sending_away, with_server, with_acme,
+  three_clerks,
 }
 
 with scenarios
@@ -108,6 +109,20 @@ test "nobody becomes the checker of a payment that they entered, by loan or by t
   })
 }
 
+test "a payment that's been rejected no longer keeps its enterer from checking" {
+  with_acme("2027-03-01", three_clerks, () => {
+    absence = send_away("sato")
+    payment = enter_payment(sign_in("abe"), "acme")
+    _ = bring_back(absence)
+    expect refusal(try_sending_away("ito")) == "409 no_stand_in"
+
+    expect sign_in("ito").post("{payment}/check", `{"is_approved":false}`).status() == 200
+    expect auditor().get("/accounts/acme/payments?unchecked=true").json_at("items") == "[]"
+    _ = send_away("ito")
+    expect holders("acme") == "sato abe"
+  })
+}
+
 test "an absent owner, a former stand-in and a feed learn nothing of an account's payments" {
   set_time_limit(5m)
   two_worlds.run(with_server, worlds => {
@@ -151,6 +166,21 @@ test "a payment that's retried days later is entered once" {
     expect enter_under(sato, "invoice-7").text_at("id") == first and payment_count() == 1
     expect refusal(enter_under(sato, "invoice-7", yen: 5)) == "409 key_reused"
     expect enter_under(sato, "invoice-8").text_at("id") != first and payment_count() == 2
+  })
+}
+
+test "an idempotency key is its caller's own, and is forgotten after 31 days" {
+  with_acme("2027-03-01", three_clerks, () => {
+    open_account("beta", "ito", "sato")
+    (ito, sato) = (sign_in("ito"), sign_in("sato"))
+    first = enter_under(sato, "invoice-7")
+    expect first.status() == 201
+    expect try_entering(ito.with_header("idempotency-key", "invoice-7"), "beta").status() == 201
+
+    office.go_to("2027-04-02")
+    second = enter_under(sato, "invoice-7")
+    expect second.status() == 201 and second.text_at("id") != first.text_at("id")
+    expect payment_count() == 2
   })
 }
 
