@@ -7,8 +7,9 @@ import ./office {
   auditor, back_on, book, go_to, hire, holders, open_account, outlook, put_clerk, send_away,
   try_booking, with_acme, three_clerks,
 }
-import ./rights { Terms }
-import ./state { Clerk, Duty, Payment }
+import ./rights
+import ./samples
+import ./state { Duty }
 import ./fields
 
 with scenarios
@@ -263,7 +264,7 @@ fn draw_office(edit rng: random.Rng, size: Headcount, edit now: Moment) -> State
   var state = State {}
   for clerk in 0..size {
     qualifications: List<fields.Code> = if rng.below(4) == 0 { ["yen"] } else { ["yen", "fx"] }
-    state.clerks.put("{clerk}", Clerk { name: "Clerk", qualifications, joined_at: now })
+    state.clerks.put("{clerk}", samples.clerk(now, qualifications))
   }
 
   for step in 0..9 * size {
@@ -275,8 +276,7 @@ fn draw_office(edit rng: random.Rng, size: Headcount, edit now: Moment) -> State
         rights.bring_back(edit state, absence, now)
       }
       3 => if state.accounts.get(account)?.entering.holder is some(entered_by) {
-        payment = Payment { reference: "Invoice", yen: 1, entered_by, entered_at: now }
-        state.payments.put((account, "{step}"), payment)
+        state.payments.put((account, "{step}"), samples.unchecked_payment(entered_by, now))
       }
       4 => for (id, absence) in state.absences.all_by(it => it.away).to_list() {
         for owned in state.accounts.all_with_key(it => it.owner, absence.clerk).keys() {
@@ -285,7 +285,7 @@ fn draw_office(edit rng: random.Rng, size: Headcount, edit now: Moment) -> State
       }
       else => {
         qualification: fields.Code = if rng.below(4) == 0 { "fx" } else { "yen" }
-        terms = Terms { customer: "Acme", qualification, enterer: clerk, checker: other }
+        terms = samples.terms(clerk, other, qualification)
         state.attempt(next => rights.set_terms(edit next, account, terms, now))
       }
     }

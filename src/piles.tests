@@ -5,8 +5,9 @@ import tasks
 import server/rules
 import server/saved_state
 import server/saved_state_disk
-import ./rights { Terms }
-import ./state { Action, Clerk, Decision, Payment, State, database }
+import ./rights
+import ./samples { hire, terms, unchecked_payment }
+import ./state { Action, Decision, State, database }
 
 with Fs, Disk, FileInfo, FileControl = FakeDisk.new()
 with Env = FakeEnv.new()
@@ -27,10 +28,6 @@ fn change_quickly(make_edit: concurrent fn(edit State, Moment)) {
   tasks.isolated(limits: tasks.Limits { cpu: :total(1ms) }, () => change(make_edit))
 }
 
-fn terms(enterer: Str, checker: Str) -> Terms {
-  Terms { customer: "Acme", qualification: "yen", enterer, checker }
-}
-
 fn pile_up(pile: Pile) {
   change(
     (state, now) => for number in 0..pile_size {
@@ -38,8 +35,7 @@ fn pile_up(pile: Pile) {
         work = Action { clerk: "sato", at: now, what: "worked", account: "acme" }
         state.activity.put(("doors", "{number}"), work)
       } else {
-        payment = Payment { reference: "Invoice", yen: 1, entered_by: "sato", entered_at: now }
-        state.payments.put(("acme", "{number}"), payment)
+        state.payments.put(("acme", "{number}"), unchecked_payment("sato", now))
       }
     }
   )
@@ -56,10 +52,7 @@ fn pile_up(pile: Pile) {
 test "nothing that a clerk or a feed piles up makes it slow to move a right" {
   with saved_state.Store = saved_state_disk.open_in(database, "data") {
     change((state, now) => {
-      for id in ["abe", "doi", "ito", "sato"] {
-        state.clerks.put(id, Clerk { name: "Clerk", qualifications: ["yen"], joined_at: now })
-      }
-
+      hire(edit state, ["abe", "doi", "ito", "sato"], now)
       rights.set_terms(edit state, "acme", terms("sato", "ito"), now)
     })
 

@@ -3,7 +3,8 @@
 import time { Date }
 import server/saved_state
 import ./evidence
-import ./rights { Terms }
+import ./rights
+import ./samples
 import ./state {
   Absence, Action, Booking, Cancellation, Clerk, Decision, Gap, ListedDay, Outcome, PastRight,
   RegisteredFeed, Retirement,
@@ -12,13 +13,15 @@ import ./state {
 // The office is set up on Thursday, January 1, 1970, and the edit is made on the next Monday.
 const earlier = Moment.epoch()
 const now = earlier + 24h * 4
+const unqualified = samples.clerk(earlier, qualifications: [])
+const leaver = Clerk { ..unqualified, left_at: earlier }
 const misplaced: Str = "each right is with a clerk who may hold it"
 const not_by_holders: Str = "a payment is entered and then checked once, by the rights' holders"
 
 fn payment(entered_by: Str, checked_by: Text? = none) -> Payment {
   decision =
     checked_by.map(clerk => Decision { checked_by: clerk, checked_at: now, is_approved: true })
-  Payment { reference: "Invoice", yen: 1, entered_by, entered_at: now, decision }
+  Payment { ..samples.unchecked_payment(entered_by, now), decision }
 }
 
 fn retired(by: Str, at: Moment) -> RegisteredFeed {
@@ -39,12 +42,8 @@ fn cancelled(by: Str, at: Moment) -> Outcome {
 // away, and with one of them waiting for Ito to check it.
 fn broken_by(make_edit: fn(edit State)) -> Text? {
   var before = State {}
-  for id in ["abe", "doi", "ito", "sato"] {
-    before.clerks.put(id, Clerk { name: "Clerk", qualifications: ["yen"], joined_at: earlier })
-  }
-
-  terms = Terms { customer: "Acme", qualification: "yen", enterer: "sato", checker: "ito" }
-  rights.set_terms(edit before, "acme", terms, earlier)
+  samples.hire(edit before, ["abe", "doi", "ito", "sato"], earlier)
+  rights.set_terms(edit before, "acme", samples.terms("sato", "ito"), earlier)
   rights.send_away(edit before, "first", "sato", earlier)
   before.payments.put(("acme", "1"), payment("abe"))
   before.activity.put(("doors", "1"), Action { clerk: "sato", at: earlier, what: "came in" })
@@ -53,7 +52,7 @@ fn broken_by(make_edit: fn(edit State)) -> Text? {
   before.feed_register.put("feed:fax", retired("officer:mori", earlier))
   before.feeds.put("feed:doors", earlier + 1h)
   before.feeds.put("feed:mail", earlier + 1h)
-  before.clerks.put("endo", Clerk { name: "Clerk", qualifications: [], joined_at: earlier })
+  before.clerks.put("endo", unqualified)
   before.bookings.put("today", booking("endo", 5))
   before.bookings.put("past", booking("ito", 2))
   before.bookings.put("closed", booking("abe", 9, cancelled("officer:mori", earlier)))
@@ -79,7 +78,6 @@ test "a right can't stay with an absent or unqualified clerk, or on loan after a
   expect broken_by(state => state.absences.put("second", away)) == misplaced
   back = Absence { clerk: "sato", started_at: earlier, returned_at: now }
   expect broken_by(state => state.absences.put("first", back)) == misplaced
-  unqualified = Clerk { name: "Abe", qualifications: [], joined_at: earlier }
   expect broken_by(state => state.clerks.put("abe", unqualified)) == misplaced
   expect broken_by(state => state.edit_acme(acme => acme.entering.holder = "sato")) == misplaced
 }
@@ -177,11 +175,11 @@ test "the service can't backdate a record of its own" {
 
 test "a clerk's time away from the firm can't be forgotten or made up" {
   gap = Gap { left_at: earlier, rehired_at: now }
-  at_work = Clerk { name: "Doi", qualifications: [], joined_at: earlier }
-  (gone, rehired) = (Clerk { ..at_work, left_at: earlier }, Clerk { ..at_work, gaps: [gap] })
+  at_work = unqualified
+  rehired = Clerk { ..at_work, gaps: [gap] }
   postdated = Clerk { ..at_work, gaps: [Gap { ..gap, rehired_at: now + 24h }] }
-  expect may_become(gone, rehired) and may_become(rehired, Clerk { ..rehired, left_at: now })
-  expect not may_become(gone, at_work) and not may_become(gone, postdated)
+  expect may_become(leaver, rehired) and may_become(rehired, Clerk { ..rehired, left_at: now })
+  expect not may_become(leaver, at_work) and not may_become(leaver, postdated)
   expect not may_become(at_work, rehired) and not may_become(rehired, at_work)
 }
 
@@ -204,13 +202,7 @@ test "nobody who leaves the firm stays away, or is sent away" {
   }) == rule
 
   var before = State {}
-  before.clerks.put("doi", Clerk {
-    name: "Doi",
-    qualifications: [],
-    joined_at: earlier,
-    left_at: earlier,
-  })
-
+  before.clerks.put("doi", leaver)
   var after = copy before
   after.absences.put("first", Absence { clerk: "doi", started_at: now })
   expect not evidence.keeps_no_leaver_away(before, after)
@@ -303,8 +295,7 @@ test "nobody who leaves the firm stays booked, or is booked" {
   expect broken_by(state => _ = state.clerks.update("endo", endo => endo.left_at = now)) == rule
 
   var before = State {}
-  gone = Clerk { name: "Doi", qualifications: [], joined_at: earlier, left_at: earlier }
-  before.clerks.put("doi", gone)
+  before.clerks.put("doi", leaver)
   var after = copy before
   after.bookings.put("new", booking("doi", 9))
   expect not evidence.keeps_no_leaver_booked(before, after)

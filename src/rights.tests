@@ -1,85 +1,39 @@
 import random
-import ./state { Clerk, Payment }
+import ./samples { code, give, office_of, terms, unchecked_payment }
 
-// An office in which every two clerks share an account, which leaves the fewest stand-ins.
-fn office_of(size: Size) -> State {
-  var state = State {}
+// Every two clerks share an account, which leaves the fewest stand-ins.
+fn tightest_office(size: Int) -> State {
+  var state = office_of(size)
   for clerk in 0..size {
-    state.clerks.put("{clerk}", Clerk {
-      name: "Clerk",
-      qualifications: ["yen"],
-      joined_at: Moment.epoch(),
-    })
-
-    for other in 0..clerk {
-      terms = Terms {
-        customer: "Acme",
-        qualification: "yen",
-        enterer: "{clerk}",
-        checker: "{other}",
-      }
-
-      set_terms(edit state, "{clerk}-{other}", terms, Moment.epoch())
-    }
+    for other in 0..clerk { give(edit state, state.accounts.size(), clerk, other) }
   }
 
   state
 }
 
-fn send_each_away(order: [Int]) {
-  var state = office_of(order.size)
+// Has these clerks go one at a time, and fails if one is refused.
+fn State.send_each_away(edit self, order: [Int]) {
   for week, clerk in order {
     now = Moment.epoch() + 24h * (7 * week)
-    send_away(edit state, "of-{clerk}", "{clerk}", now)
-    bring_back(edit state, "of-{clerk}", now + 24h)
+    send_away(edit self, "of-{clerk}", code(clerk), now)
+    bring_back(edit self, "of-{clerk}", now + 24h)
   }
 
-  expect state.absences.size() == order.size
+  expect @absences.size() == order.size
 }
 
 type OfficeSize = Size where 5 <= it <= 14
 
 test "early absences leave stand-ins for the later ones" (size: OfficeSize, seed: u64) {
-  var order: List<Int> = List.filled_by(size, clerk => clerk), rng = random.new(seed)
+  var state = tightest_office(size), rng = random.new(seed)
+  var order: List<Int> = List.filled_by(size, clerk => clerk)
   rng.shuffle(edit order)
-  send_each_away(order)
+  state.send_each_away(order)
 }
 
 // Each of the five needs two stand-ins, and there are only ten pairs, so none may be wasted.
 test "the tightest office gets away in every order" {
-  for number in 0..120 {
-    var left: List<Int> = [0, 1, 2, 3, 4], order = List<Int>(), digits = number
-    for size in reverse 1..6 {
-      order.push(left.remove(digits % size))
-      digits /= size
-    }
-
-    send_each_away(order)
-  }
-}
-
-// Clerk 0 is the one who goes away.
-fn code(clerk: Int) -> Text { clerk.zero_pad(2) }
-
-fn office_with_no_accounts(size: Int) -> State {
-  var state = State {}
-  for clerk in 0..size {
-    hired = Clerk { name: "Clerk", qualifications: ["yen"], joined_at: Moment.epoch() }
-    state.clerks.put(code(clerk), hired)
-  }
-
-  state
-}
-
-fn State.give(edit self, account: Int, enterer: Int, checker: Int) {
-  terms = Terms {
-    customer: "Acme",
-    qualification: "yen",
-    enterer: code(enterer),
-    checker: code(checker),
-  }
-
-  set_terms(edit self, code(account), terms, Moment.epoch())
+  expect dead_ends(tightest_office(5), [0, 1, 2, 3, 4], Moment.epoch()) == 0
 }
 
 // How many of clerk 0's rights each stand-in holds, fewest first.
@@ -104,21 +58,19 @@ test "a full team shares the work evenly, whatever keeps one colleague from most
   obstacle: Obstacle,
   picks: (Pick, Pick, Pick),
 ) {
-  var state = office_with_no_accounts(size)
+  var state = office_of(size)
   (hindered, partner) = (1 + picks.0 % 4, size - 1)
   unhindered = if obstacle is :enters_it_as_stand_in { 0 } else { picks.1 % (accounts / 2) }
   for account in 0..accounts {
     if (account + picks.2) % accounts < unhindered {
-      state.give(account, partner, 0)
+      give(edit state, account, partner, 0)
       continue
     }
 
-    if obstacle is :enters_it | :owned_it_lately { state.give(account, hindered, 0) }
-    if obstacle is not :enters_it { state.give(account, partner, 0) }
+    if obstacle is :enters_it | :owned_it_lately { give(edit state, account, hindered, 0) }
+    if obstacle is not :enters_it { give(edit state, account, partner, 0) }
     if obstacle is :has_payment_waiting {
-      (entered_by, entered_at) = (code(hindered), Moment.epoch())
-      payment = Payment { reference: "Invoice", yen: 1, entered_by, entered_at }
-      state.payments.put((code(account), "1"), payment)
+      state.payments.put((code(account), "1"), unchecked_payment(code(hindered), Moment.epoch()))
     }
   }
 
@@ -136,10 +88,10 @@ test "a full team shares the work evenly, whatever keeps one colleague from most
 }
 
 test "a team is full and no larger, however its rights come to be lent" {
-  var state = office_with_no_accounts(20)
+  var state = office_of(20)
   (checker, now) = (each(1..6), Moment.epoch())
   send_away(edit state, "first", code(0), now)
-  for account in 0..12 { state.give(account, 0, checker) }
+  for account in 0..12 { give(edit state, account, 0, checker) }
   expect state.shares() == [4, 4, 4]
 
   stand_in = state.accounts.get(code(0))?.entering.holder else panic("it's open")
@@ -148,16 +100,16 @@ test "a team is full and no larger, however its rights come to be lent" {
 
   // A member keeps their place, though they can't take this one.
   member = state.accounts.get(code(0))?.entering.holder.to_int() else panic("it's a number")
-  state.give(12, 0, member)
+  give(edit state, 12, 0, member)
   expect state.shares() == [4, 4, 5]
 }
 
 test "a former stand-in who has become the clerk's checker leaves their place to another" {
-  var state = office_with_no_accounts(20)
-  for account in 0..12 { state.give(account, 0, 19) }
+  var state = office_of(20)
+  for account in 0..12 { give(edit state, account, 0, 19) }
   send_away(edit state, "first", code(0), Moment.epoch())
   bring_back(edit state, "first", Moment.epoch())
-  for account in 1..12 { state.give(account, 0, 1) }
+  for account in 1..12 { give(edit state, account, 0, 1) }
   send_away(edit state, "second", code(0), Moment.epoch())
   expect state.shares() == [4, 4, 4]
 }
@@ -168,22 +120,17 @@ test "clerks who work in pairs all get away, in an office of five or more" (
   size: FiveOrMore,
   seed: u64,
 ) {
-  var state = office_with_no_accounts(size), rng = random.new(seed)
+  var state = office_of(size), rng = random.new(seed)
   var order: List<Int> = List.filled_by(size, clerk => clerk)
   rng.shuffle(edit order)
   for seat in 0..size by 2 {
     for number in 0..6 {
-      state.give(6 * seat + number, order[seat], order[(seat + 1) % size])
+      give(edit state, 6 * seat + number, order[seat], order[(seat + 1) % size])
     }
   }
 
   rng.shuffle(edit order)
-  for clerk in order {
-    send_away(edit state, "of-{clerk}", code(clerk), Moment.epoch())
-    bring_back(edit state, "of-{clerk}", Moment.epoch())
-  }
-
-  expect state.absences.size() == size
+  state.send_each_away(order)
 }
 
 // How many of the orders in which these clerks could go, one at a time, end in a refusal. Orders
@@ -207,9 +154,9 @@ const offices_of_five: List<List<(Int, Int)>> = [
 
 test "five get away in every order, with one checker, in pairs, or each working with all" {
   set_time_limit(5m)
-  var state = office_with_no_accounts(5)
+  var state = office_of(5)
   for at, (enterer, checker) in offices_of_five[each(0..4)] {
-    for number in 0..6 { state.give(6 * at + number, enterer, checker) }
+    for number in 0..6 { give(edit state, 6 * at + number, enterer, checker) }
   }
 
   expect dead_ends(state, [0, 1, 2, 3, 4], Moment.epoch()) == 0
@@ -220,10 +167,10 @@ type Partners = List<(Seat, Seat)> where it.size <= 20
 
 test "five get away in every order, whoever works with whom" (partners: Partners) {
   set_time_limit(5m)
-  var state = office_with_no_accounts(5)
+  var state = office_of(5)
   for at, (enterer, checker) in partners {
     if enterer == checker { continue }
-    for number in 0..2 { state.give(2 * at + number, enterer, checker) }
+    for number in 0..2 { give(edit state, 2 * at + number, enterer, checker) }
   }
 
   expect dead_ends(state, [0, 1, 2, 3, 4], Moment.epoch()) == 0
@@ -251,8 +198,8 @@ test "nobody joins a team that's full, whatever has gone before" (
   size: FourOrMore,
   events: Events,
 ) {
-  var state = office_with_no_accounts(size), now = Moment.epoch()
-  for account in 0..6 { state.give(account, 0, 1) }
+  var state = office_of(size), now = Moment.epoch()
+  for account in 0..6 { give(edit state, account, 0, 1) }
   for step, event in events {
     before = state.team()
     match event {
@@ -269,10 +216,7 @@ test "nobody joins a team that's full, whatever has gone before" (
         _ = hand_over(edit state, absence, to, held.map(id => Code(id)), now)
         continue
       }
-      :new_account => {
-        terms = Terms { customer: "Acme", qualification: "yen", enterer: code(0), checker: code(1) }
-        set_terms(edit state, "new-{step}", terms, now)
-      }
+      :new_account => set_terms(edit state, "new-{step}", terms(code(0), code(1)), now)
       :year => now += 24h * 366
     }
 

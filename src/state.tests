@@ -8,6 +8,7 @@ import ./office {
   put_day, record, report, restart_with, send_away, sign_in, try_retiring, try_sending_away,
   with_server,
 }
+import ./samples
 
 with scenarios
 
@@ -112,13 +113,7 @@ test "the lookup finds just the clerks whom a scan finds with an unchecked payme
   now = Moment.epoch()
   for id, entry in entries {
     key = (entry.account.code, "{id}")
-    payment = Payment {
-      reference: "Invoice",
-      yen: 1,
-      entered_by: entry.clerk.code,
-      entered_at: now,
-    }
-
+    payment = samples.unchecked_payment(entry.clerk.code, now)
     state.payments.put(key, payment)
     if entry.is_checked {
       decision = Decision { checked_by: "ito", checked_at: now, is_approved: true }
