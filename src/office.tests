@@ -31,6 +31,7 @@ pub fn go_to(date: Str) {
 
 pub const three_clerks: List<Text> = ["abe", "ito", "sato"]
 pub const four_clerks: List<Text> = ["abe", "doi", "ito", "sato"]
+pub const five_clerks: List<Text> = ["abe", "doi", "eto", "ito", "sato"]
 
 // Starts at 09:00 in Japan on that day. Sato enters acme's payments, and Ito checks them.
 pub fn with_acme(date: Str, clerks: List<Text>, scene: fn()) {
@@ -73,6 +74,16 @@ pub fn put_day(date: Str, is_working: Bool) -> Reply {
 
 pub fn open_account(id: Str, enterer: Str, checker: Str) {
   expect put_account(id, enterer, checker).status() == 200
+}
+
+// Opens six accounts for each enterer and checker.
+pub fn open_six_each(partners: [(Str, Str)], qualification: Str = "yen") {
+  for (enterer, checker) in partners {
+    for number in 0..6 {
+      id = "{enterer}-{checker}-{number}"
+      expect put_account(id, enterer, checker, qualification).status() == 200
+    }
+  }
 }
 
 // Who may enter and who may check, as in "sato ito".

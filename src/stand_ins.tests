@@ -1,4 +1,4 @@
-fn clerk(id: Str) -> Colleague { Colleague { id, qualifications: ["yen"] } }
+pub fn clerk(id: Str) -> Colleague { Colleague { id, qualifications: ["yen"] } }
 
 fn own_post(owner: Str) -> Post {
   Post { owner, is_owner_away: false, qualification: "yen", holder: owner }
@@ -7,7 +7,7 @@ fn own_post(owner: Str) -> Post {
 fn lent_post(owner: Str) -> Post { Post { ..own_post(owner), is_owner_away: true } }
 
 // Who enters payments in Sato's place, on an account that Ito checks.
-fn stand_in(others: List<Colleague>) -> Text? {
+pub fn stand_in(others: List<Colleague>) -> Text? {
   staff(others + [clerk("ito")], lent_post("sato"), own_post("ito")).map(holders => holders.0)
 }
 
@@ -16,15 +16,6 @@ test "a stand-in is qualified, owes the owner no favor, and isn't the account's 
   expect stand_in([]) is none
   expect stand_in([Colleague { id: "abe", qualifications: ["fx"] }]) is none
   expect stand_in([Colleague { ..clerk("abe"), covered_by: ["sato"] }]) is none
-}
-
-test "a team is filled from those who have covered least, and then shares the work" {
-  busy = Colleague { ..clerk("abe"), has_covered: ["sato"], borrowed_rights: 5 }
-  veteran = Colleague { ..clerk("doi"), has_covered: ["ito"] }
-  expect stand_in([busy, veteran, clerk("endo"), clerk("fuji")]) == "endo"
-
-  less_busy = Colleague { ..clerk("endo"), has_covered: ["ito", "sato"], borrowed_rights: 4 }
-  expect stand_in([busy, clerk("doi"), less_busy, clerk("fuji")]) == "endo"
 }
 
 test "a stand-in only changes posts if the other one can't be filled without them" {
