@@ -3,12 +3,12 @@
 import json
 import time
 import server/scenarios { Reply, TestClient, kill, move_clock, start }
-import ./model { Book, Deed, Held, Model, Pending, Person, Plan, Trip, day, hour, year_of }
+import ./model { Account, Booking, Deed, Held, Model, Pending, Person, Trip, day, hour, year_of }
 import ./office { auditor, lines, refusal }
 
 // Fuji and the third account aren't registered until a step does that.
 type Who = abe | doi | endo | ito | sato | fuji
-type BookId = a | b | c
+type AccountId = a | b | c
 type Skill = yen | fx
 type Feed = doors | mail | ledger  // The ledger has no token at first, and the doors always have.
 type Days = Int where 1 <= it <= 20
@@ -22,11 +22,11 @@ type Step =
   | leave_or_return(Who)
   | qualify(Who, Skill?)  // With none, it's for both.
   | resign(Who)
-  | transfer(BookId, Who, Who, Skill)
-  | enter(BookId, Who?)  // With none, it's by the holder of the right.
-  | check_oldest(BookId, Who?)
+  | transfer(AccountId, Who, Who, Skill)
+  | enter(AccountId, Who?)  // With none, it's by the holder of the right.
+  | check_oldest(AccountId, Who?)
   | seen(Who, Ago)
-  | seen_working(BookId, Who?, Ago)  // With none, it's the latest stand-in on any account.
+  | seen_working(AccountId, Who?, Ago)  // With none, it's the latest stand-in on any account.
   | vouch(Feed, Ago)
   | feeds_catch_up
   | list_day(DaysFromToday, Bool)
@@ -40,7 +40,7 @@ type Step =
   | book(Who, DaysAhead, stay: Days?)
   | book_far(Who, ManyDays)
   | cancel(Who)
-  | hand_over(owner: Who, to: Who, BookId, BookId?)  // It's for the owner's latest absence.
+  | hand_over(owner: Who, to: Who, AccountId, AccountId?)  // It's for the owner's latest absence.
 
 // Each step takes a minute, and what feeds say is on the hour, so the two are never tied.
 type Steps = List<Step> where 15 <= it.size <= 40
@@ -54,7 +54,7 @@ data Run { model: Model = Model {}, clients: Map<Text, TestClient> = Map() }
 
 // Takes up `proposed` if it leaves every account in order, and expects the server to have agreed.
 fn Run.settle(edit self, proposed: Model, reply: Reply) {
-  objections = proposed.books.values().filter_map(book => proposed.objection(book))
+  objections = proposed.accounts.values().filter_map(account => proposed.objection(account))
   if objections.is_empty() {
     expect reply.status() == if proposed.trips.size > @model.trips.size { 201 } else { 200 }
     @model = proposed
@@ -108,14 +108,14 @@ fn Run.resign(edit self, clerk: Str) {
   var proposed = copy @model
   proposed.people[clerk] = Person { ..person, has_left: true }
   if @model.open_trip(clerk) is some(trip) { proposed.trips[trip].until = @model.now }
-  if @model.open_plan(clerk) is some(plan) { proposed.plans[plan].ending = "cancelled" }
+  if @model.open_booking(clerk) is some(booking) { proposed.bookings[booking].ending = "cancelled" }
   @settle(proposed, office.put_clerk(clerk, person.skills, has_left: true))
 }
 
 fn Run.transfer(edit self, id: Str, owners: List<Text>, skill: Str) {
-  book = @model.books.get(id) else Book { skill, owners, opened_at: @model.now }
+  account = @model.accounts.get(id) else Account { skill, owners, opened_at: @model.now }
   var proposed = copy @model
-  proposed.books[id] = Book { ..book, skill, owners }
+  proposed.accounts[id] = Account { ..account, skill, owners }
   @settle(proposed, office.put_account(id, owners[0], owners[1], skill))
 }
 
@@ -126,7 +126,7 @@ fn Run.work(edit self, id: Str, duty: Size, who: Who?) {
   reply = if duty == 0 {
     office.try_entering(client, id)
   } else {
-    office.approve(client, @model.books.get(id)?.pending.first()?.path else return)
+    office.approve(client, @model.accounts.get(id)?.pending.first()?.path else return)
   }
 
   if not @model.is_employed(clerk) {
@@ -137,13 +137,13 @@ fn Run.work(edit self, id: Str, duty: Size, who: Who?) {
   } else if clerk != holder {
     expect refusal(reply) == "403 no_right"
   } else {
-    @model.deeds.push(Deed { clerk, at: @model.now, book: id })
-    edit book = @model.books.get(id) else panic("it has a holder")
+    @model.deeds.push(Deed { clerk, at: @model.now, account: id })
+    edit account = @model.accounts.get(id) else panic("it has a holder")
     if duty == 0 {
       path = "/accounts/{id}/payments/{reply.text_at("id")}"
-      book.pending.push(Pending { path, entered_by: clerk })
+      account.pending.push(Pending { path, entered_by: clerk })
     } else {
-      expect reply.status() == 200 and book.pending.remove(0).entered_by != clerk
+      expect reply.status() == 200 and account.pending.remove(0).entered_by != clerk
     }
   }
 }
@@ -151,7 +151,7 @@ fn Run.work(edit self, id: Str, duty: Size, who: Who?) {
 fn Run.time(self, ago: Ago) -> Int { (@model.now / hour - ago.hours) * hour - ago.days * day }
 
 fn Run.report(edit self, deed: Deed) {
-  reply = office.report([office.record("{@model.now}", deed.clerk, utc(deed.at), deed.book)])
+  reply = office.report([office.record("{@model.now}", deed.clerk, utc(deed.at), deed.account)])
   if @model.people.has(deed.clerk) {
     expect reply.status() == 200
     @model.deeds.push(deed)
@@ -197,7 +197,7 @@ fn Run.list_day(edit self, offset: DaysFromToday, is_working: Bool) {
   } else {
     expect reply.status() == 200
     @model.calendar[number] = is_working
-    @model.update_plans()
+    @model.update_bookings()
   }
 }
 
@@ -215,8 +215,8 @@ fn Run.book(edit self, clerk: Str, offset: Int, stay: Days?) {
     expect refusal(reply) == expected
   } else if reply.status() == 201 {
     path = "/bookings/{reply.text_at("id")}"
-    @model.plans.push(Plan { clerk, path, leaves_on, asked })
-    @model.update_plans()
+    @model.bookings.push(Booking { clerk, path, leaves_on, asked })
+    @model.update_bookings()
     after = forecast()
     expect after.get(clerk)?.refusal is none
     expect before.all((id, was) => was.refusal is not none or after.get(id)?.refusal is none)
@@ -232,11 +232,11 @@ fn Run.book(edit self, clerk: Str, offset: Int, stay: Days?) {
 }
 
 fn Run.cancel(edit self, clerk: Str) {
-  plan = @model.plans.find_last_where(plan => plan.clerk == clerk) else return
-  reply = office.try_cancelling(@model.plans[plan].path)
-  if @model.open_plan(clerk) == plan {
+  booking = @model.bookings.find_last_where(booking => booking.clerk == clerk) else return
+  reply = office.try_cancelling(@model.bookings[booking].path)
+  if @model.open_booking(clerk) == booking {
     expect reply.status() == 200
-    @model.plans[plan].ending = "cancelled"
+    @model.bookings[booking].ending = "cancelled"
   } else {
     expect refusal(reply) == "409 not_open"
   }
@@ -255,8 +255,8 @@ fn Run.hand_over(edit self, owner: Text, to: Text, ids: List<Text>) {
   } else {
     issued_before = @model.rights.size
     for id in ids {
-      duty = @model.books.get(id)?.owners.find(owner) else panic("nothing objected")
-      @model.hand_over(Held { book: id, duty, owner, holder: to, from: @model.now })
+      duty = @model.accounts.get(id)?.owners.find(owner) else panic("nothing objected")
+      @model.hand_over(Held { account: id, duty, owner, holder: to, from: @model.now })
     }
 
     expect reply.status() == 200 and reply.int_at("moved") == @model.rights.size - issued_before
@@ -339,7 +339,7 @@ fn Run.apply(edit self, step: Step) {
     :seen_working(id, who, ago) => {
       stand_in = @model.rights.last_where(held => held.holder != held.owner)?.holder
       clerk: Text = if who is some(named) { named.name } else { stand_in else return }
-      @report(Deed { clerk, at: @time(ago), book: id.name })
+      @report(Deed { clerk, at: @time(ago), account: id.name })
     }
     :vouch(feed, ago) => @vouch(feed, ago)
     :feeds_catch_up => for feed in Feed.all { @vouch(feed, Ago { days: 0, hours: 0 }) }
@@ -371,11 +371,17 @@ fn Run.pass(edit self, minutes: Int) {
 }
 
 fn Run.check_holders(edit self) {
-  for id, book in copy @model.books {
+  for id, account in copy @model.accounts {
     holders = office.holders(id).split(' ').map(clerk => "{clerk}")
-    expect @model.allows(book, holders) and not @model.has_better_holders(id, book, holders)
+    expect @model.allows(account, holders) and not @model.has_better_holders(id, account, holders)
     for duty, holder in holders {
-      @model.hand_over(Held { book: id, duty, owner: book.owners[duty], holder, from: @model.now })
+      @model.hand_over(Held {
+        account: id,
+        duty,
+        owner: account.owners[duty],
+        holder,
+        from: @model.now,
+      })
     }
   }
 }
@@ -394,7 +400,7 @@ fn Run.compare_rights(self) {
       .filter(held => held.holder == clerk and held.until is none)
       .map(held => {
         lender: Text = if held.owner == clerk { "null" } else { "\"{held.owner}\"" }
-        "{held.book} {["entering", "checking"][held.duty]} {to_minute(utc(held.from))} {lender}"
+        "{held.account} {["entering", "checking"][held.duty]} {to_minute(utc(held.from))} {lender}"
       })
 
     expect shown == expected.sorted()
@@ -403,7 +409,7 @@ fn Run.compare_rights(self) {
 
 fn Run.compare_unseen_accounts(self, year: Int) {
   expect office.unseen(year)
-    == BookId.all.filter_map(id => "{id} {try @model.reason(id.name, year)}")
+    == AccountId.all.filter_map(id => "{id} {try @model.reason(id.name, year)}")
 }
 
 fn Run.compare_owing_clerks(self, year: Int) {
@@ -445,9 +451,10 @@ fn Run.compare_bookings(self) {
       + if status is "ready" | "blocked" { "open" } else { status }
   })
 
-  expect shown == @model.plans.sorted_by(plan => (plan.leaves_on, plan.clerk[..])).map(plan => {
-    "{plan.path} {date_json(plan.leaves_on)} {date_json(plan.back_on)} {@model.status(plan)}"
-  })
+  expect shown
+    == @model.bookings.sorted_by(booking => (booking.leaves_on, booking.clerk[..])).map(booking => {
+      "{booking.path} {date_json(booking.leaves_on)} {date_json(booking.back_on)} {@model.status(booking)}"
+    })
 }
 
 fn Run.take_step(edit self, step: Step) {
@@ -580,7 +587,7 @@ fn Round.in_full(self) -> List<Step> {
 }
 
 // Sato and Ito own the first two accounts, and whoever holds their rights enters payments.
-data Relief { is_for_sato: Bool, to: Who, also: BookId?, then: Step? }
+data Relief { is_for_sato: Bool, to: Who, also: AccountId?, then: Step? }
 type Reliefs = List<Relief> where 6 <= it.size <= 12
 
 test "the server agrees with the model as an officer hands rights over" (
@@ -602,7 +609,7 @@ test "the server agrees with the model as an officer hands rights over" (
 }
 
 fn Relief.in_full(self) -> List<Step> {
-  (owner, id) = if @is_for_sato { (Who.sato, BookId.a) } else { (Who.ito, BookId.b) }
+  (owner, id) = if @is_for_sato { (Who.sato, AccountId.a) } else { (Who.ito, AccountId.b) }
   var steps: List<Step> = [:hand_over(owner, @to, id, @also), :enter(id, none)]
   if @then is some(step) { steps.push(step) }
   steps

@@ -14,11 +14,11 @@ pub fn year_of(at: Int) -> Int { date_of(at.floor_div(day)).year }
 
 pub data Person { skills: List<Text>, has_left: Bool = false }
 pub data Trip { clerk: Text, path: Text, from: Int, until: Int? = none, asked: Int? = none }
-pub data Deed { clerk: Text, at: Int, book: Text? = none }
+pub data Deed { clerk: Text, at: Int, account: Text? = none }
 pub data Pending { path: Text, entered_by: Text }
 
-// A booking. Its dates are the numbers of days, and `asked` is the day back that was asked for.
-pub data Plan {
+// Its dates are the numbers of days, and `asked` is the day back that was asked for.
+pub data Booking {
   clerk: Text,
   path: Text,
   leaves_on: Int,
@@ -27,19 +27,26 @@ pub data Plan {
   ending: Text? = none,
 }
 
-// An account. Duty 0 is entering, and duty 1 is checking.
-pub data Book { skill: Text, owners: List<Text>, opened_at: Int, pending: List<Pending> = [] }
+// Duty 0 is entering, and duty 1 is checking.
+pub data Account { skill: Text, owners: List<Text>, opened_at: Int, pending: List<Pending> = [] }
 
-pub data Held { book: Text, duty: Size, owner: Text, holder: Text, from: Int, until: Int? = none }
+pub data Held {
+  account: Text,
+  duty: Size,
+  owner: Text,
+  holder: Text,
+  from: Int,
+  until: Int? = none,
+}
 
 pub data Model {
   now: Int = 18 * hour,
   people: Map<Text, Person> = Map(),
   payroll: Set<(Text, Int)> = Set(),  // each clerk, with each year in which they were employed
-  books: Map<Text, Book> = Map(),
+  accounts: Map<Text, Account> = Map(),
   rights: List<Held> = [],
   trips: List<Trip> = [],
-  plans: List<Plan> = [],
+  bookings: List<Booking> = [],
   deeds: List<Deed> = [],
   calendar: Map<Int, Bool> = Map(),                // by day
   vouched: List<(Text, Int)> = [],                 // each feed's word, however stale
@@ -76,34 +83,37 @@ fn Model.has_covered_this_year(self, stand_in: Str, owner: Str) -> Bool {
   })
 }
 
-pub fn Model.allows(self, book: Book, holders: [Text]) -> Bool {
+pub fn Model.allows(self, account: Account, holders: [Text]) -> Bool {
   for duty, holder in holders {
-    owner = book.owners[duty]
-    if @is_away(holder) or not @can_do(holder, book.skill) { return false }
+    owner = account.owners[duty]
+    if @is_away(holder) or not @can_do(holder, account.skill) { return false }
     if @has_covered_this_year(owner, holder) { return false }
     if not @is_away(owner) and holder != owner { return false }
   }
 
-  holders[0] != holders[1] and book.pending.all(payment => payment.entered_by != holders[1])
+  holders[0] != holders[1] and account.pending.all(payment => payment.entered_by != holders[1])
 }
 
 // Why an account can't stand like this, as the code of the server's error.
-pub fn Model.objection(self, book: Book) -> Text? {
-  if book.owners[0] == book.owners[1] { return "same_clerk" }
-  if not book.owners.all(owner => @can_do(owner, book.skill)) { return "not_qualified" }
-  if book.pending.any(payment => payment.entered_by == book.owners[1]) { return "own_payment" }
+pub fn Model.objection(self, account: Account) -> Text? {
+  if account.owners[0] == account.owners[1] { return "same_clerk" }
+  if not account.owners.all(owner => @can_do(owner, account.skill)) { return "not_qualified" }
+  if account.pending.any(payment => payment.entered_by == account.owners[1]) {
+    return "own_payment"
+  }
+
   clerks = @people.keys()
-  can_staff = clerks.any(enterer => clerks.any(checker => @allows(book, [enterer, checker])))
+  can_staff = clerks.any(enterer => clerks.any(checker => @allows(account, [enterer, checker])))
   if can_staff { none } else { "no_stand_in" }
 }
 
-pub fn Model.holder(self, book: Str, duty: Size) -> Text? {
-  @rights.last_where(held => held.book == book and held.duty == duty)?.holder
+pub fn Model.holder(self, account: Str, duty: Size) -> Text? {
+  @rights.last_where(held => held.account == account and held.duty == duty)?.holder
 }
 
 // Notes who has a right from now on, unless that's as it was.
 pub fn Model.hand_over(edit self, right: Held) {
-  if edit @rights.last_where(held => held.book == right.book and held.duty == right.duty)
+  if edit @rights.last_where(held => held.account == right.account and held.duty == right.duty)
       is some(last) {
     if last.owner == right.owner and last.holder == right.holder { return }
     last.until = right.from
@@ -114,23 +124,23 @@ pub fn Model.hand_over(edit self, right: Held) {
 
 // Why an officer can't hand the owner's right on this account to that clerk, who isn't away.
 pub fn Model.handover_objection(self, id: Str, owner: Text, to: Text) -> Text? {
-  book = @books.get(id) else return "not_lent"
-  duty = book.owners.find(owner) else return "not_lent"
-  if not @can_do(to, book.skill) { return "not_qualified" }
+  account = @accounts.get(id) else return "not_lent"
+  duty = account.owners.find(owner) else return "not_lent"
+  if not @can_do(to, account.skill) { return "not_qualified" }
   holders = List.filled_by(2, at => {
     if at == duty { to } else { @holder(id, at) else panic("its rights are held") }
   })
 
-  if @allows(book, holders) { return none }
+  if @allows(account, holders) { return none }
   if holders[0] == holders[1] { return "same_clerk" }
-  if book.pending.any(payment => payment.entered_by == holders[1]) { return "own_payment" }
+  if account.pending.any(payment => payment.entered_by == holders[1]) { return "own_payment" }
 
   "mutual_cover"
 }
 
-fn Model.has_fresh_eyes(self, clerk: Str, book: Str, at: Int) -> Bool {
+fn Model.has_fresh_eyes(self, clerk: Str, account: Str, at: Int) -> Bool {
   not @rights.any(held => {
-    held.book == book
+    held.account == account
       and held.owner == clerk
       and held.from <= at
       and (held.until else @now) > at - 365 * day
@@ -139,11 +149,11 @@ fn Model.has_fresh_eyes(self, clerk: Str, book: Str, at: Int) -> Bool {
 
 // How many of the account's loans these holders would leave where they are, and then how many of
 // its absent owners they would stand in for with fresh eyes.
-fn Model.merit(self, id: Str, book: Book, holders: [Text]) -> (Int, Int) {
+fn Model.merit(self, id: Str, account: Account, holders: [Text]) -> (Int, Int) {
   var kept = 0, fresh = 0
   for duty, holder in holders {
-    if holder == book.owners[duty] { continue }
-    if @rights.last_where(held => held.book == id and held.duty == duty) is some(last)
+    if holder == account.owners[duty] { continue }
+    if @rights.last_where(held => held.account == id and held.duty == duty) is some(last)
         and last.holder == holder
         and last.owner != holder {
       kept += 1
@@ -156,10 +166,10 @@ fn Model.merit(self, id: Str, book: Book, holders: [Text]) -> (Int, Int) {
 }
 
 // Call this before the rights are handed over.
-pub fn Model.has_better_holders(self, id: Str, book: Book, holders: [Text]) -> Bool {
-  (clerks, merit) = (@people.keys(), @merit(id, book, holders))
+pub fn Model.has_better_holders(self, id: Str, account: Account, holders: [Text]) -> Bool {
+  (clerks, merit) = (@people.keys(), @merit(id, account, holders))
   clerks.any(enterer => clerks.any(checker => {
-    @allows(book, [enterer, checker]) and @merit(id, book, [enterer, checker]) > merit
+    @allows(account, [enterer, checker]) and @merit(id, account, [enterer, checker]) > merit
   }))
 }
 
@@ -168,16 +178,16 @@ fn Model.fresh_until(self, loan: Held) -> Int {
 }
 
 // Why the account is on that year's list, if it is.
-pub fn Model.reason(self, book: Str, year: Int) -> Text? {
-  if year_of(try @books.get(book)?.opened_at) > year { return none }
+pub fn Model.reason(self, account: Str, year: Int) -> Text? {
+  if year_of(try @accounts.get(account)?.opened_at) > year { return none }
   fresh_loans = @rights.filter(loan => {
-    loan.book == book
+    loan.account == account
       and year_of(loan.from) <= year <= year_of(@fresh_until(loan) - 1)
-      and @has_fresh_eyes(loan.holder, book, loan.from)
+      and @has_fresh_eyes(loan.holder, account, loan.from)
   })
 
   if fresh_loans.is_empty() { return "not_lent_to_fresh_eyes" }
-  work = @deeds.filter(deed => deed.book == book and year_of(deed.at) == year)
+  work = @deeds.filter(deed => deed.account == account and year_of(deed.at) == year)
   is_handled = fresh_loans.any(loan => {
     work.any(deed => deed.clerk == loan.holder and loan.from <= deed.at < @fresh_until(loan))
   })
@@ -290,23 +300,23 @@ fn Model.tenth_day_in(self, trip: Trip, year: Int) -> Int? {
   none
 }
 
-pub fn Model.status(self, plan: Plan) -> Text {
-  plan.ending else if plan.leaves_on < @now / day { "missed" } else { "open" }
+pub fn Model.status(self, booking: Booking) -> Text {
+  booking.ending else if booking.leaves_on < @now / day { "missed" } else { "open" }
 }
 
-pub fn Model.open_plan(self, clerk: Str) -> Size? {
-  @plans.find_where(plan => plan.clerk == clerk and @status(plan) == "open")
+pub fn Model.open_booking(self, clerk: Str) -> Size? {
+  @bookings.find_where(booking => booking.clerk == clerk and @status(booking) == "open")
 }
 
 // The day of leaving in the clerk's open booking, if taking it as booked would clear that year.
 pub fn Model.booked_for(self, clerk: Str, year: Int) -> Int? {
-  plan = @plans[try @open_plan(clerk)]
+  booking = @bookings[try @open_booking(clerk)]
   days_away = List
-    .filled_by(plan.back_on - plan.leaves_on - 1, offset => plan.leaves_on + 1 + offset)
+    .filled_by(booking.back_on - booking.leaves_on - 1, offset => booking.leaves_on + 1 + offset)
     .filter(number => @is_working_day(number))
   if date_of(days_away[9]).year == year
       or days_away.count(number => date_of(number).year == year) >= 10 {
-    plan.leaves_on
+    booking.leaves_on
   } else {
     none
   }
@@ -318,11 +328,11 @@ fn Model.earliest_back(self, leaves_on: Int) -> Int {
     .filter(number => @is_working_day(number))[10]
 }
 
-// Call this whenever a plan is added or the calendar has changed.
-pub fn Model.update_plans(edit self) {
-  for at, plan in copy @plans {
-    if @status(plan) != "open" { continue }
-    @plans[at].back_on = max(@earliest_back(plan.leaves_on), plan.asked else 0)
+// Call this whenever a booking is added or the calendar has changed.
+pub fn Model.update_bookings(edit self) {
+  for at, booking in copy @bookings {
+    if @status(booking) != "open" { continue }
+    @bookings[at].back_on = max(@earliest_back(booking.leaves_on), booking.asked else 0)
   }
 }
 
@@ -334,16 +344,16 @@ pub fn Model.booking_refusal(self, clerk: Str, leaves_on: Int, asked: Int?) -> T
 
   if not @people.has(clerk) { return "404 not_found" }
   if not @is_employed(clerk) { return "409 has_left" }
-  if @open_plan(clerk) is not none { return "409 already_booked" }
+  if @open_booking(clerk) is not none { return "409 already_booked" }
   if asked is some(number) and number < @earliest_back(leaves_on) { return "409 too_short" }
   none
 }
 
 pub fn Model.start_trip(edit self, clerk: Str, path: Str) {
   var trip = Trip { clerk, path, from: @now }
-  if @open_plan(clerk) is some(plan) and @plans[plan].leaves_on == @now / day {
-    @plans[plan].ending = "started"
-    trip.asked = @plans[plan].asked
+  if @open_booking(clerk) is some(booking) and @bookings[booking].leaves_on == @now / day {
+    @bookings[booking].ending = "started"
+    trip.asked = @bookings[booking].asked
   }
 
   @trips.push(trip)
@@ -358,8 +368,8 @@ pub fn Model.next_step(self) -> (Int, Bool, Text)? {
     }
   }
 
-  for plan in @plans {
-    if @status(plan) == "open" { steps.push((plan.leaves_on, true, plan.clerk)) }
+  for booking in @bookings {
+    if @status(booking) == "open" { steps.push((booking.leaves_on, true, booking.clerk)) }
   }
 
   steps.min()
