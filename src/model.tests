@@ -1,5 +1,5 @@
-// A plain model of the rules in NOTES.md, which main.tests compares the server with. It keeps whole
-// histories in lists, and calls none of the server's code.
+// A plain model of the rules in NOTES.md, which model_driver.tests compares the server with. It
+// keeps whole histories in lists, and calls none of the server's code.
 import time { Date }
 
 // A time is a number of minutes from midnight in Japan on 2027-03-01, and day 0 begins then.
