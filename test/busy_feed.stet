@@ -1,9 +1,8 @@
 // Has a feed use more idempotency keys than the store allows a caller by default.
-import exec
 import json
 import tasks
 import web
-import ./run { client, send, start }
+import ./harness { client, hire, start, stop }
 
 const connections = 200
 const batches_on_each = 510
@@ -23,7 +22,7 @@ fn report(feed: web.Client, key: Str) -> Int {
 
 fn main() {
   server = start()
-  _ = send(client("mori"), "PUT", "/clerks/sato", `{"name":"佐藤","qualifications":["yen"]}`)
+  hire(client("mori"), ["sato"])
   doors = client("doors")
   _ = tasks.map_index(connections, connection => {
     for number in 0..batches_on_each { _ = report(doors, "{connection}-{number}") }
@@ -32,5 +31,5 @@ fn main() {
   // If this batch ran again, it would add nothing.
   if report(doors, "0-0") != 1 { panic("the first key was forgotten") }
 
-  if exec.stop(server, :term, 10s) is not :exited(0) { panic("the server didn't stop cleanly") }
+  stop(server)
 }

@@ -1,10 +1,9 @@
 // Times the built server's forecast, with 200 clerks who are all booked and 5,000 accounts.
-import exec
 import json
 import tasks
 import time
 import web
-import ./run { client, send, start }
+import ./harness { client, hire, open_account, send, start, stop }
 
 const clerks = 200
 const accounts_of_each = 25
@@ -22,13 +21,10 @@ fn book(officer: web.Client, clerk: Int, days_ahead: Int) -> json.Doc {
   timed(officer, "POST", "/clerks/{clerk}/bookings", form)
 }
 
-// `send` fails if a request is refused.
 fn main() {
   server = start()
   officer = client("mori")
-  for clerk in 0..clerks {
-    _ = send(officer, "PUT", "/clerks/{clerk}", `{"name":"佐藤","qualifications":["yen"]}`)
-  }
+  hire(officer, List.filled_by(clerks, number => "{number}"))
 
   // Booking is quickest before there are accounts. Half leave on one day, which has rights passed
   // on many times, and the rest over the year.
@@ -38,9 +34,7 @@ fn main() {
 
   _ = tasks.map_index(clerks, clerk => {
     for number in 0..accounts_of_each {
-      terms = json.object().put("customer", "Acme").put("qualification", "yen")
-      owners = terms.put("enterer", "{clerk}").put("checker", "{(clerk + 1 + number) % clerks}")
-      _ = send(officer, "PUT", "/accounts/{clerk}-{number}", owners.finish())
+      open_account(officer, "{clerk}-{number}", "{clerk}", "{(clerk + 1 + number) % clerks}")
     }
   })
 
@@ -57,5 +51,5 @@ fn main() {
   if staffed != clerks { panic("some bookings have no stand-ins") }
   _ = timed(officer, "POST", "/bookings/{id}/cancel", `{"reason":"Year end"}`)
 
-  if exec.stop(server, :term, 10s) is not :exited(0) { panic("the server didn't stop cleanly") }
+  stop(server)
 }

@@ -1,29 +1,23 @@
 // Gives an absent clerk far more accounts than one request could lend, and then brings them back.
-import exec
 import tasks
-import ./run { client, has_rights, send, start }
+import ./harness { bring_back, client, has_rights, hire, open_account, send_away, start, stop }
 
 const connections = 100
 const accounts_on_each = 200
 
-// `send` fails if a request is refused.
 fn main() {
   server = start()
   officer = client("mori")
-  for clerk in ["abe", "ito", "sato"] {
-    _ = send(officer, "PUT", "/clerks/{clerk}", `{"name":"佐藤","qualifications":["yen"]}`)
-  }
-
-  absence = send(officer, "POST", "/clerks/sato/absences").at("id").text()
-  terms = `{"customer":"Acme","qualification":"yen","enterer":"sato","checker":"ito"}`
+  hire(officer, ["abe", "ito", "sato"])
+  absence = send_away(officer, "sato")
   _ = tasks.map_index(connections, connection => {
     for number in 0..accounts_on_each {
-      _ = send(officer, "PUT", "/accounts/{connection}-{number}", terms)
+      open_account(officer, "{connection}-{number}", "sato", "ito")
     }
   })
 
-  _ = send(officer, "POST", "/absences/{absence}/return?early=true")
+  _ = bring_back(officer, absence)
   if has_rights(officer, "abe") { panic("a loan didn't end") }
 
-  if exec.stop(server, :term, 10s) is not :exited(0) { panic("the server didn't stop cleanly") }
+  stop(server)
 }

@@ -1,8 +1,7 @@
 // Has a feed on the server's own machine send the time that it has just read, to the microsecond.
-import exec
 import json
 import web
-import ./run { client, send, start }
+import ./harness { client, hire, send, start, stop }
 
 const batches = 300
 
@@ -18,10 +17,9 @@ fn is_refused(feed: web.Client, batch: Str) -> Bool {
   false
 }
 
-// `send` fails if a request is refused.
 fn main() {
   server = start()
-  _ = send(client("mori"), "PUT", "/clerks/sato", `{"name":"佐藤","qualifications":["yen"]}`)
+  hire(client("mori"), ["sato"])
   doors = client("doors")
   for _ in 0..batches { _ = send(doors, "POST", "/activity", vouching(Clock.now())) }
   for id in 0..batches {
@@ -33,5 +31,5 @@ fn main() {
     panic("a time in the future was accepted")
   }
 
-  if exec.stop(server, :term, 10s) is not :exited(0) { panic("the server didn't stop cleanly") }
+  stop(server)
 }
