@@ -1,9 +1,9 @@
 import server/scenarios
-import ./evidence
 import ./office {
   auditor, bring_back, by_token, hire, officer, open_account, put_clerk, refusal, send_away,
   sign_in, with_acme, with_server, four_clerks,
 }
+import ./state { keeps_no_leaver_away }
 
 with scenarios
 
@@ -101,5 +101,5 @@ test "in older data, an absence that has outlasted its clerk waits for an office
     "officer:mori",
     now,
   )
-  expect state.is_away("doi") and evidence.keeps_no_leaver_away(before, state)
+  expect state.is_away("doi") and keeps_no_leaver_away(before, state)
 }

@@ -1,7 +1,7 @@
 // The rule that two clerks never cover for each other in the same year, which `State.rules` has the
 // prover show of each route. It's stated of the loans themselves, as auditors see them, and not of
 // the summary in `State.covers` that the routes decide by.
-import ./evidence { is_restaffed }
+import ./restaffing { is_restaffed }
 import ./japan { year_in_japan }
 import ./staffing { is_absent }
 import ./state { Right, State, Tenure }

@@ -2,7 +2,6 @@
 // one.
 import time { Date }
 import server/saved_state
-import ./evidence
 import ./rights
 import ./samples
 import ./state {
@@ -178,12 +177,13 @@ test "a clerk's time away from the firm can't be forgotten or made up" {
   at_work = unqualified
   rehired = Clerk { ..at_work, gaps: [gap] }
   postdated = Clerk { ..at_work, gaps: [Gap { ..gap, rehired_at: now + 24h }] }
-  expect may_become(leaver, rehired) and may_become(rehired, Clerk { ..rehired, left_at: now })
-  expect not may_become(leaver, at_work) and not may_become(leaver, postdated)
-  expect not may_become(at_work, rehired) and not may_become(rehired, at_work)
+  expect clerk_may_become(leaver, rehired)
+    and clerk_may_become(rehired, Clerk { ..rehired, left_at: now })
+  expect not clerk_may_become(leaver, at_work) and not clerk_may_become(leaver, postdated)
+  expect not clerk_may_become(at_work, rehired) and not clerk_may_become(rehired, at_work)
 }
 
-fn may_become(was: Clerk, clerk: Clerk) -> Bool {
+fn clerk_may_become(was: Clerk, clerk: Clerk) -> Bool {
   var before = State {}
   before.clerks.put("doi", was)
   var after = copy before, tx = saved_state.fake_tx("officer:mori", now)
@@ -205,7 +205,7 @@ test "nobody who leaves the firm stays away, or is sent away" {
   before.clerks.put("doi", leaver)
   var after = copy before
   after.absences.put("first", Absence { clerk: "doi", started_at: now })
-  expect not evidence.keeps_no_leaver_away(before, after)
+  expect not keeps_no_leaver_away(before, after)
 }
 
 test "a right that ends goes into the history, and nothing else does" {
@@ -298,5 +298,5 @@ test "nobody who leaves the firm stays booked, or is booked" {
   before.clerks.put("doi", leaver)
   var after = copy before
   after.bookings.put("new", booking("doi", 9))
-  expect not evidence.keeps_no_leaver_booked(before, after)
+  expect not keeps_no_leaver_booked(before, after)
 }

@@ -4,7 +4,7 @@
 import error
 import json { Json }
 import ./cover { could_be_returned, is_noted, is_one_way, returns_no_favor }
-import ./evidence { is_restaffed }
+import ./restaffing { is_restaffed }
 import ./fields { Code, Label }
 import ./fresh_eyes
 import ./japan

@@ -1,14 +1,16 @@
-// The stored data. Each change is synced to disk before its response is sent.
+// The stored data. Each change has to pass the rules in policy.stet, and is synced to disk before
+// its response is sent.
+part policy
+
 import error
 import json { Json }
 import time { Date, Year }
 import server/saved_state { Tx }
 import server/store
 import ./cover
-import ./evidence
 import ./fields { Code, Label }
 import ./japan
-import ./policy
+import ./restaffing { is_recorded }
 import ./staffing
 
 pub data Clerk {
@@ -212,102 +214,6 @@ pub type State {
 pub State is store.Tables
 
 pub const database = saved_state.Database<State>.new()
-
-pub State is saved_state.Stored {
-  fn rules(before: State, after: State, edit tx: Tx) {
-    // A rule is only proved of every route if its `proved require` is in this function.
-    in_order = tx.keeps_rule(
-      "each change has a time of its own, which follows the clock",
-      evidence.has_own_time(before, after, tx.now),
-    )
-    proved require in_order
-
-    now = after.changed_at
-    policy.enforce(before, after, edit tx)
-
-    by_another = tx.keeps_rule(
-      "nobody checks a payment that they entered",
-      policy.is_checked_by_another(before, after),
-    )
-    proved require by_another
-    by_holders = tx.keeps_rule(
-      "a payment is entered and then checked once, by the rights' holders",
-      policy.is_paid_by_holders(before, after),
-    )
-    proved require by_holders
-
-    on_record = tx.keeps_rule(
-      "what auditors rely on stays on record",
-      evidence.stays_on_record(before, after),
-    )
-    proved require on_record
-    true_dates = tx.keeps_rule(
-      "nothing is backdated, postdated or moved",
-      evidence.has_true_dates(before, after, now),
-    )
-    proved require true_dates
-    own_records = tx.keeps_rule(
-      "the service's own records have the time of their change",
-      evidence.dates_own_records(before, after, tx.user_id, now),
-    )
-    proved require own_records
-    no_leaver_away = tx.keeps_rule(
-      "no absence runs on after its clerk leaves the firm",
-      evidence.keeps_no_leaver_away(before, after),
-    )
-    proved require no_leaver_away
-    in_history = tx.keeps_rule(
-      "a right that ends goes into its account's history",
-      evidence.keeps_ended_rights(before, after, now),
-    )
-    proved require in_history
-    tx.guard_rule(
-      "only a right that ends goes into a history",
-      evidence.invents_no_history(before, after, now),
-    )
-    no_past_day = tx.keeps_rule(
-      "a day that's over is never opened",
-      evidence.opens_no_past_day(before, after, now),
-    )
-    proved require no_past_day
-    vouched = tx.keeps_rule(
-      "a feed vouches only for its own past, and is never set back",
-      evidence.is_vouched_properly(before, after, tx.user_id, now),
-    )
-    proved require vouched
-    retired = tx.keeps_rule(
-      "a retirement has its caller's name and its time, and is never altered",
-      evidence.is_retired_properly(before, after, tx.user_id, now),
-    )
-    proved require retired
-    true_bookings = tx.keeps_rule(
-      "a booking is never moved, and gets one outcome, which is true",
-      evidence.are_bookings_true(before, after, tx.user_id, now),
-    )
-    proved require true_bookings
-    no_leaver_booked = tx.keeps_rule(
-      "no booking stays open after its clerk leaves the firm",
-      evidence.keeps_no_leaver_booked(before, after),
-    )
-    proved require no_leaver_booked
-
-    // Only the tests that break a rule on purpose skip the proof, as package.stet ensures.
-    if not tx.skips_proof {
-      proved require if staffing.are_all_well_staffed(before) {
-        staffing.are_all_well_staffed(after)
-      }
-
-      proved require if staffing.are_all_well_staffed(before) and cover.is_one_way(before) {
-        cover.is_one_way(after)
-      }
-    }
-  }
-
-  fn check_caller(self, user: saved_state.AppUser, _now: Moment) {
-    hash = user.key_hash else return
-    if @key_hashes.count_by(it => it.hash, hash) == 0 { fail error.new(401, code: "key_revoked") }
-  }
-}
 
 // Every change begins with this, and uses its result in place of `tx.now`. That's in whole
 // milliseconds, so it can't tell which of two changes came first, or whether a time has passed.
