@@ -10,7 +10,7 @@ import ./count { required_days }
 import ./fields { Code }
 import ./paging { Page, Wanted }
 import ./rights
-import ./state { Absence, State, database }
+import ./state { Absence, State, database, read_with_time }
 import ./verdict { Finding, Verdict, due_back_on, judge }
 
 pub fn add_routes(edit router: http.Router<Text>) {
@@ -67,9 +67,7 @@ fn view(state: State, id: Str, now: Moment) -> AbsenceView {
 }
 
 fn list(_: Overseer, request: Request, id: Code, wanted: Wanted) -> Page<AbsenceView> {
-  clock = Clock.now()
-  database.read(request, state => {
-    now = state.time_at(clock)
+  read_with_time(request, (state, now) => {
     _ = error.found(state.clerks.get(id))
     absences = state.absences.all_with_key(it => it.clerk, id)
     Page(absences.page(wanted.from, wanted.limit, (key, _) => view(state, key, now)))
@@ -77,8 +75,7 @@ fn list(_: Overseer, request: Request, id: Code, wanted: Wanted) -> Page<Absence
 }
 
 fn show(_: Overseer, request: Request, id: Str) -> AbsenceView {
-  clock = Clock.now()
-  database.read(request, state => view(state, id, state.time_at(clock)))
+  read_with_time(request, (state, now) => view(state, id, now))
 }
 
 data ActionView is Json { source: Text, id: Text, at: Moment, action: Text, account: Text? }

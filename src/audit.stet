@@ -7,7 +7,7 @@ import ./access { Overseer }
 import ./fresh_eyes { Scrutiny }
 import ./japan
 import ./paging { Page, Wanted }
-import ./state { Account, Clerk, State, database }
+import ./state { Account, Clerk, State, database, read_with_time }
 import ./verdict
 
 pub fn add_routes(edit router: http.Router<Text>) {
@@ -61,9 +61,7 @@ OwingClerk is Json { writes_null = true }
 
 // The clerks who worked here in that year, and have no absence that cleared it.
 fn list_clerks(_: Overseer, request: Request, year: Year, wanted: Wanted) -> Page<OwingClerk> {
-  clock = Clock.now()
-  database.read(request, state => {
-    now = state.time_at(clock)
+  read_with_time(request, (state, now) => {
     Page(state.clerks.all().page(wanted.from, wanted.limit, (id, clerk) => {
       if not was_employed(clerk, year) { return none }
       if has_stayed_away(state, id, year, now) { return none }

@@ -11,7 +11,7 @@ import ./forecast { Outlook }
 import ./japan
 import ./paging { Page, Wanted }
 import ./rights
-import ./state { Booking, Cancellation, Outcome, State, database }
+import ./state { Booking, Cancellation, Outcome, State, database, read_with_time }
 
 pub fn add_routes(edit router: http.Router<Text>) {
   router.write("POST /bookings/:id/cancel", cancel)
@@ -62,9 +62,7 @@ fn view(id: Str, booking: Booking, outlook: Outlook?) -> BookingView {
 }
 
 fn list(_: Overseer, request: Request, wanted: Wanted) -> Page<BookingView> {
-  clock = Clock.now()
-  database.read(request, state => {
-    now = state.time_at(clock)
+  read_with_time(request, (state, now) => {
     schedule = state.bookings.all_by(it => it.schedule)
     outlooks = forecast.outlooks(state, now)
     Page(schedule.page(wanted.from, wanted.limit, (id, row) => view(id, row, outlooks.get(id))))
@@ -72,9 +70,7 @@ fn list(_: Overseer, request: Request, wanted: Wanted) -> Page<BookingView> {
 }
 
 fn show(_: Overseer, request: Request, id: Str) -> BookingView {
-  clock = Clock.now()
-  database.read(request, state => {
-    now = state.time_at(clock)
+  read_with_time(request, (state, now) => {
     booking = error.found(state.bookings.get(id))
     if not booking.is_open(now) { return view(id, booking, outlook: none) }
     view(id, booking, forecast.outlooks(state, now).get(id))

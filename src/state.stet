@@ -5,6 +5,7 @@ part policy
 import error
 import json { Json }
 import time { Date, Year }
+import server/http { Request }
 import server/saved_state { Tx }
 import server/store
 import ./cover
@@ -224,9 +225,19 @@ pub fn State.take_time(edit self, tx: Tx) -> Moment {
   @changed_at
 }
 
+// A read that needs the time uses this in place of `database.read`. That can't call a port, so the
+// clock is read first. `time_at` then moves it past the latest change, which may have come since.
+pub fn read_with_time<T: Copy + Owned>(
+  request: Request,
+  look: fn(State, Moment) -> T fails error.Error,
+) -> T {
+  clock = Clock.now()
+  database.read(request, state => look(state, state.time_at(clock)))
+}
+
 // The clock's time, or just after the latest change if that's later. As the store does, it follows
 // a clock that's set back by over a minute, since that may be a fast one being put right.
-pub fn State.time_at(self, clock: Moment) -> Moment {
+fn State.time_at(self, clock: Moment) -> Moment {
   if clock <= @changed_at <= clock + 1m { @changed_at + 1us } else { clock }
 }
 
