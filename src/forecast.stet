@@ -71,4 +71,4 @@ fn returns_due(state: State, now: Moment) -> List<Return> {
   })
 }
 
-fn time_of_steps(day: Date, now: Moment) -> Moment { max(japan.start_of(day) + 9h, now) }
+fn time_of_steps(day: Date, now: Moment) -> Moment { max(japan.morning_of(day), now) }

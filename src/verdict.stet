@@ -3,7 +3,7 @@
 import json { Json }
 import time { Date, Year }
 import ./count { Day, Tally, required_days }
-import ./japan { date_in_japan, midnight_micros, year_in_japan }
+import ./japan { date_in_japan, midnight_micros, whole_year, year_in_japan }
 import ./state { Absence, Booking, State }
 
 pub type Verdict = in_progress | awaiting_records | counted | did_not_count
@@ -30,8 +30,8 @@ pub fn clears(state: State, absence: Absence, year: Year, now: Moment) -> Bool {
 pub fn would_clear(state: State, booking: Booking, year: Year) -> Bool {
   // Neither the day of leaving nor the day back counts, so any time of day will do.
   away = Span {
-    from: japan.start_of(booking.leaves_on) + 9h,
-    until: japan.start_of(booking.back_on) + 9h,
+    from: japan.morning_of(booking.leaves_on),
+    until: japan.morning_of(booking.back_on),
   }
 
   clearing_day(state, away, [], year) is not none
@@ -140,7 +140,6 @@ fn weigh_for_year(
 ) -> Bool {
   spec span = Span { from: absence.started_at, until: absence.returned_at else now }
   spec all = date_in_japan(span.from).through(date_in_japan(span.until))
-  spec whole_year = Date { year, month: 1, day: 1 }.through(Date { year, month: 12, day: 31 })
 
   // It clears the year that it's completed in, and each later one with two clear weeks of its own.
   claim result == any completed_on: Date {
@@ -148,8 +147,9 @@ fn weigh_for_year(
       and if year <= completed_on.year {
         year == completed_on.year and is_vouched_for(state, completed_on)
       } else {
-        any last, date in whole_year {
-          is_complete_on(state, span, actions, whole_year, last) and is_vouched_for(state, date)
+        any last, date in whole_year(year) {
+          is_complete_on(state, span, actions, whole_year(year), last)
+            and is_vouched_for(state, date)
         }
       }
   }
@@ -168,7 +168,6 @@ fn weigh_for_year(
 // The tenth of the days that would clear that year, once the feeds have vouched for it.
 fn clearing_day(state: State, away: Span, actions: [Moment], year: Year) -> Date? {
   spec all = date_in_japan(away.from).through(date_in_japan(away.until))
-  spec whole_year = Date { year, month: 1, day: 1 }.through(Date { year, month: 12, day: 31 })
   claim match result {
     some(tenth) => tenth.year == year
       and is_tenth_clear_day(state, away, actions, tenth)
@@ -177,14 +176,14 @@ fn clearing_day(state: State, away: Span, actions: [Moment], year: Year) -> Date
           and if year <= completed_on.year {
             tenth == completed_on
           } else {
-            is_first_complete_on(state, away, actions, whole_year, tenth)
+            is_first_complete_on(state, away, actions, whole_year(year), tenth)
           }
       }
     none => every completed_on: Date {
       if is_first_complete_on(state, away, actions, all, completed_on)
           and year >= completed_on.year {
-        year > completed_on.year and every last in 0..whole_year.size {
-          not is_complete_on(state, away, actions, whole_year, last)
+        year > completed_on.year and every last in 0..whole_year(year).size {
+          not is_complete_on(state, away, actions, whole_year(year), last)
         }
       }
     }
@@ -197,13 +196,13 @@ fn clearing_day(state: State, away: Span, actions: [Moment], year: Year) -> Date
   if year == completed_on.year { return completed_on }
 
   // Most absences are over long before, so this saves counting a whole year for each of them.
-  (new_year, year_end) = (Date { year, month: 1, day: 1 }, Date { year, month: 12, day: 31 })
-  if away.until < japan.start_of(new_year) {
-    prove every date in whole_year { not is_whole_working_day(state, away, date) }
+  (new_year, _) = japan.bounds_of(year)
+  if away.until < new_year {
+    prove every date in whole_year(year) { not is_whole_working_day(state, away, date) }
     return none
   }
 
-  tenth_day(state, away, actions, new_year.through(year_end))
+  tenth_day(state, away, actions, japan.dates_of(year))
 }
 
 fn day_after_tenth(state: State, started_at: Moment, actions: [Moment]) -> Date {
@@ -246,14 +245,8 @@ fn last_tenth_day(state: State, away: Span, actions: [Moment], completed_on: Dat
   prove every tenth: Date {
     if is_tenth_of_its_year(state, away, actions, tenth) { tenth.year <= year_in_japan(away.until) }
   } by {
-    spec whole_year = Date { year: tenth.year, month: 1, day: 1 }.through(Date {
-      year: tenth.year,
-      month: 12,
-      day: 31,
-    })
-
     prove if tenth.year > year_in_japan(away.until) {
-      every date in whole_year { not is_whole_working_day(state, away, date) }
+      every date in whole_year(tenth.year) { not is_whole_working_day(state, away, date) }
     }
   }
 
@@ -262,8 +255,7 @@ fn last_tenth_day(state: State, away: Span, actions: [Moment], completed_on: Dat
       if tenth.year >= year { not is_tenth_of_its_year(state, away, actions, tenth) }
     }
 
-    dates = Date { year, month: 1, day: 1 }.through(Date { year, month: 12, day: 31 })
-    if tenth_day(state, away, actions, dates) is some(tenth) { return tenth }
+    if tenth_day(state, away, actions, japan.dates_of(year)) is some(tenth) { return tenth }
   }
 
   completed_on
@@ -385,9 +377,7 @@ spec fn is_first_complete_on(
 
 // Whether it ends the first two clear weeks that are wholly inside its year.
 spec fn is_tenth_of_its_year(state: State, away: Span, actions: [Moment], tenth: Date) -> Bool {
-  year = tenth.year
-  whole_year = Date { year, month: 1, day: 1 }.through(Date { year, month: 12, day: 31 })
-  is_first_complete_on(state, away, actions, whole_year, tenth)
+  is_first_complete_on(state, away, actions, whole_year(tenth.year), tenth)
 }
 
 spec fn is_tenth_clear_day(state: State, away: Span, actions: [Moment], tenth: Date) -> Bool {
