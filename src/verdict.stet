@@ -5,6 +5,12 @@ import time { Date, Year }
 import ./count { Day, Tally, required_days }
 import ./japan { date_in_japan, midnight_micros, whole_year, year_in_japan }
 import ./state { Absence, Booking, State }
+import ./verdict_lemmas { days_match, stays_complete }
+import ./verdict_spec {
+  has_action, has_vouched, is_complete_on, is_first_complete_on, is_long_enough, is_missing,
+  is_ten_clear_days, is_tenth_clear_day, is_tenth_of_its_year, is_two_clear_weeks, is_vouched_for,
+  is_whole_working_day,
+}
 
 pub type Verdict = in_progress | awaiting_records | counted | did_not_count
 pub Verdict is Json
@@ -229,7 +235,7 @@ fn day_after_tenth(state: State, started_at: Moment, actions: [Moment]) -> Date 
   state.working_day_after(tenth, 1)
 }
 
-data Span { from: Moment, until: Moment }
+pub data Span { from: Moment, until: Moment }
 
 // The tenth day of the last year that the absence would clear. A feed that has vouched for it has
 // vouched for those of the earlier years too.
@@ -353,153 +359,4 @@ fn has_sent_all(state: State, feed: Str, through: Date) -> Bool {
   claim result == has_vouched(state, feed, through)
 
   state.feeds.get(feed) is some(sent) and sent >= japan.end_of(through)
-}
-
-// `weigh` claims that an absence like this is never `did_not_count`, and so never too early to end.
-spec fn is_long_enough(state: State, away: Span, actions: [Moment]) -> Bool {
-  all = date_in_japan(away.from).through(date_in_japan(away.until))
-  any last in 0..all.size { is_complete_on(state, away, actions, all, last) }
-}
-
-spec fn is_first_complete_on(
-  state: State,
-  away: Span,
-  actions: [Moment],
-  dates: [Date],
-  date: Date,
-) -> Bool {
-  any last in 0..dates.size {
-    dates[last] == date
-      and is_complete_on(state, away, actions, dates, last)
-      and every earlier in 0..last { not is_complete_on(state, away, actions, dates, earlier) }
-  }
-}
-
-// Whether it ends the first two clear weeks that are wholly inside its year.
-spec fn is_tenth_of_its_year(state: State, away: Span, actions: [Moment], tenth: Date) -> Bool {
-  is_first_complete_on(state, away, actions, whole_year(tenth.year), tenth)
-}
-
-spec fn is_tenth_clear_day(state: State, away: Span, actions: [Moment], tenth: Date) -> Bool {
-  any first: Date {
-    is_ten_clear_days(state, away, actions, first.through(tenth))
-  }
-}
-
-// Whether they have no action, and just ten working days, of which the last date is one.
-spec fn is_ten_clear_days(state: State, away: Span, actions: [Moment], dates: [Date]) -> Bool {
-  dates.count(date => is_whole_working_day(state, away, date)) == 10
-    and dates.last() is some(last)
-    and is_whole_working_day(state, away, last)
-    and every date in dates { not has_action(actions, date) }
-}
-
-// Whether two clear weeks end on `dates[last]`.
-spec fn is_complete_on(
-  state: State,
-  away: Span,
-  actions: [Moment],
-  dates: [Date],
-  last: Int,
-) -> Bool {
-  last < dates.size and any first in 0..=last {
-    is_two_clear_weeks(state, away, actions, dates[first..last + 1])
-  }
-}
-
-spec fn is_two_clear_weeks(state: State, away: Span, actions: [Moment], dates: [Date]) -> Bool {
-  dates.count(date => is_whole_working_day(state, away, date)) >= 10
-    and every date in dates { not has_action(actions, date) }
-}
-
-spec fn has_action(actions: [Moment], date: Date) -> Bool {
-  any at in actions { date_in_japan(at) == date }
-}
-
-spec fn is_whole_working_day(state: State, away: Span, date: Date) -> Bool {
-  away.from.micros() <= midnight_micros(date, 0)
-    and midnight_micros(date, 1) <= away.until.micros()
-    and if state.calendar.row(date) is some(listed) {
-      listed.is_working
-    } else {
-      time.weekday_of(date) <= 5
-    }
-}
-
-spec fn is_vouched_for(state: State, date: Date) -> Bool {
-  every id: Text {
-    if state.feed_register.row(id) is some(feed) and feed.retired is none {
-      has_vouched(state, id, date)
-    }
-  }
-}
-
-spec fn is_missing(state: State, absence: Absence, id: Str, date: Date) -> Bool {
-  state.feed_register.row(id) is some(feed)
-    and not has_vouched(state, id, date)
-    and not (feed.retired is some(retired) and retired.at < absence.started_at)
-}
-
-spec fn has_vouched(state: State, feed: Str, date: Date) -> Bool {
-  state.feeds.row(feed) is some(sent) and sent.micros() >= midnight_micros(date, 1)
-}
-
-proof fn days_match(state: State, away: Span, actions: [Moment], dates: [Date], days: [Day]) {
-  require days.size == dates.size
-  require every at, date in dates {
-    (days[at] is :action) == has_action(actions, date)
-      and (days[at] is :quiet)
-        == (not has_action(actions, date) and is_whole_working_day(state, away, date))
-  }
-
-  claim days.has(:action) == any date in dates { has_action(actions, date) }
-  claim if not days.has(:action) {
-    days.count(day => day is :quiet) == dates.count(date => is_whole_working_day(state, away, date))
-  }
-
-  if dates.size > 0 {
-    days_match(state, away, actions, dates[..dates.size - 1], days[..days.size - 1])
-  }
-}
-
-// Ten days that are complete stay so, whenever after them the absence ends.
-proof fn stays_complete(
-  state: State,
-  away: Span,
-  actions: [Moment],
-  dates: [Date],
-  tenth: Date,
-  until: Moment,
-) {
-  require every at, date in dates {
-    time.epoch_day(date) == time.epoch_day(date_in_japan(away.from)) + at
-  }
-
-  require is_first_complete_on(state, away, actions, dates, tenth)
-  claim if until.micros() >= midnight_micros(tenth, 1) {
-    is_long_enough(state, Span { from: away.from, until }, actions)
-  }
-
-  if until.micros() < midnight_micros(tenth, 1) { return }
-  ended = Span { from: away.from, until }
-  all = date_in_japan(away.from).through(date_in_japan(until))
-  last = time.epoch_day(tenth) - time.epoch_day(date_in_japan(away.from))
-  prove 0 <= last < dates.size and last < all.size and dates[last] == tenth
-  prove is_complete_on(state, away, actions, dates, last)
-  prove every first in 0..=last {
-    if is_two_clear_weeks(state, away, actions, dates[first..last + 1]) {
-      is_two_clear_weeks(state, ended, actions, all[first..last + 1])
-    }
-  } by {
-    counts_as_many(state, away, ended, dates[first..last + 1])
-  }
-}
-
-proof fn counts_as_many(state: State, away: Span, ended: Span, dates: [Date]) {
-  require ended.from == away.from
-  require every date in dates { midnight_micros(date, 1) <= ended.until.micros() }
-  claim dates.count(date => is_whole_working_day(state, ended, date))
-    >= dates.count(date => is_whole_working_day(state, away, date))
-
-  if dates.size > 0 { counts_as_many(state, away, ended, dates[..dates.size - 1]) }
 }
