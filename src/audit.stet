@@ -4,11 +4,11 @@ import time { Date, Year }
 import server/http { Request }
 import server/verbs { Verbs }
 import ./access { Overseer }
+import ./clearing
 import ./fresh_eyes { Scrutiny }
 import ./japan
 import ./paging { Page, Wanted }
 import ./state { Account, Clerk, State, database, read_with_time }
-import ./verdict
 
 pub fn add_routes(edit router: http.Router<Text>) {
   router.read("GET /audit/:year/accounts", list_accounts)
@@ -79,7 +79,7 @@ fn list_clerks(_: Overseer, request: Request, year: Year, wanted: Wanted) -> Pag
 // The day that the clerk's open booking begins, if it would clear that year.
 fn booked_for(state: State, clerk: Str, year: Year, now: Moment) -> Date? {
   (_, booking) = try state.open_booking(clerk, now)
-  if verdict.would_clear(state, booking, year) { booking.leaves_on } else { none }
+  if clearing.would_clear(state, booking, year) { booking.leaves_on } else { none }
 }
 
 // Whether the clerk was with the firm for any part of that year.
@@ -93,5 +93,5 @@ fn has_stayed_away(state: State, clerk: Str, year: Year, now: Moment) -> Bool {
   state.absences
     .all_with_key(it => it.clerk, clerk)
     .values()
-    .any(absence => { verdict.clears(state, absence, year, now) })
+    .any(absence => { clearing.clears(state, absence, year, now) })
 }

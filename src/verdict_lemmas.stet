@@ -1,9 +1,9 @@
 // The steps that the proofs about an absence's days need.
 import time { Date }
 import ./count { Day }
+import ./days_away { Span }
 import ./japan { date_in_japan, midnight_micros }
 import ./state { State }
-import ./verdict { Span }
 import ./verdict_spec {
   has_action, is_complete_on, is_first_complete_on, is_long_enough, is_two_clear_weeks,
   is_whole_working_day,

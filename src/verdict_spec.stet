@@ -1,9 +1,9 @@
 // The terms in which claims say when an absence counts, and which years it clears. They read the
 // rows themselves, and call none of the code that they check.
 import time { Date }
+import ./days_away { Span }
 import ./japan { date_in_japan, midnight_micros, whole_year }
 import ./state { Absence, State }
-import ./verdict { Span }
 
 // `weigh` claims that an absence like this is never `did_not_count`, and so never too early to end.
 pub spec fn is_long_enough(state: State, away: Span, actions: [Moment]) -> Bool {
