@@ -7,11 +7,12 @@ import server/verbs { Verbs }
 import ./access { Officer, Overseer }
 import ./bookings
 import ./count { required_days }
+import ./day_back
 import ./fields { Code }
 import ./paging { Page, Wanted }
 import ./rights
 import ./state { Absence, State, database, read_with_time }
-import ./verdict { Finding, Verdict, due_back_on, judge }
+import ./verdict { Finding, Verdict, judge }
 
 pub fn add_routes(edit router: http.Router<Text>) {
   router.read("GET /clerks/:id/absences", list)
@@ -57,7 +58,7 @@ fn view(state: State, id: Str, now: Moment) -> AbsenceView {
     clerk,
     started_at,
     returned_at,
-    back_on: if returned_at is none { due_back_on(state, id, absence) } else { none },
+    back_on: if returned_at is none { day_back.of_absence(state, id, absence) } else { none },
     verdict,
     working_days,
     restarted_on,

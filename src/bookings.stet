@@ -5,7 +5,7 @@ import time { Date }
 import server/http { Created, Reply, Request, Response }
 import server/verbs { Verbs }
 import ./access { Officer, Overseer }
-import ./count { required_days }
+import ./day_back
 import ./fields { Code, Label }
 import ./forecast { Outlook }
 import ./japan
@@ -100,7 +100,7 @@ fn add(edit state: State, id: Str, clerk: Str, form: BookingForm, now: Moment) -
     fail error.conflict("This clerk already has an open booking.", code: "already_booked")
   }
 
-  back_on = day_back(state, leaves_on, asked_back_on)
+  back_on = day_back.of_booking(state, leaves_on, asked_back_on)
   if asked_back_on is some(date) and date < back_on {
     fail error.conflict(
       "back_on is before the eleventh working day after leaves_on.",
@@ -119,12 +119,6 @@ fn check_range(field: Str, date: Date, now: Moment) {
     refusal = error.bad_request("must be between today and the end of next year", "out_of_range")
     fail error.with_field(refusal, field)
   }
-}
-
-// The day of leaving isn't a whole day away, and nor is the day back.
-fn day_back(state: State, leaves_on: Date, asked: Date?) -> Date {
-  earliest = state.working_day_after(leaves_on, required_days + 1)
-  max(earliest, asked else earliest)
 }
 
 data CancellationForm is Json { reason: Label }
@@ -171,7 +165,7 @@ fn close(edit state: State, clerk: Str, outcome: Outcome, now: Moment) {
 // Call this whenever the calendar has changed.
 pub fn follow_calendar(edit state: State, now: Moment) {
   for (id, booking) in state.open_bookings(now) {
-    back_on = day_back(state, booking.leaves_on, booking.asked_back_on)
+    back_on = day_back.of_booking(state, booking.leaves_on, booking.asked_back_on)
     if back_on != booking.back_on { state.bookings.put(id, Booking { ..booking, back_on }) }
   }
 }

@@ -234,14 +234,14 @@ test "a booking shows on a year's list exactly if taking it as booked clears tha
     for day in closed { _ = put_day(day_near_new_year(day), is_working: false) }
     if opened is some(day) { _ = put_day(day_near_new_year(day), is_working: true) }
     if is_blocked { expect put_clerk("abe", ["fx"]).status() == 200 }
-    (shown, day_back) = (satos_lines(), back_on(booking))
+    (shown, returns_on) = (satos_lines(), back_on(booking))
 
     office.hire(["doi"])
     go_to(first_day)
     absence = send_away("sato")
-    go_to(day_back)
+    go_to(returns_on)
     expect office.officer().post("{absence}/return", "").status() == 200
-    office.vouch("{day_back}T09:00:00+09:00")
+    office.vouch("{returns_on}T09:00:00+09:00")
     for later, line in shown {
       expect line == if office.owing(2027 + later).has("sato") { "null" } else { "\"{first_day}\"" }
     }

@@ -1,10 +1,10 @@
 // Works out what would become of each open booking, by rehearsing the returns and departures.
 import error
 import time { Date }
+import ./day_back
 import ./japan
 import ./rehearsal { Office }
 import ./state { Booking, State }
-import ./verdict
 
 pub type Outlook = ready(stand_ins: List<Text>) | blocked(refusal: error.Error)
 
@@ -66,7 +66,7 @@ fn follow(state: State, schedule: [(Text, Booking)], now: Moment) -> Map<Text, O
 // A clerk who is overdue isn't expected.
 fn returns_due(state: State, now: Moment) -> List<Return> {
   state.absences.all_by(it => it.away).to_list().filter_map(((id, absence)) => {
-    on = verdict.due_back_on(state, id, absence)
+    on = day_back.of_absence(state, id, absence)
     if on < japan.date(now) { none } else { Return { on, clerk: absence.clerk } }
   })
 }

@@ -212,7 +212,7 @@ fn replay(real: State, now: Moment) -> Map<Text, Outlook> {
   var state = copy real, found = Map<Text, Outlook>(), steps = List<(Date, Bool, Text, Text)>()
   for (id, absence) in state.absences.all().to_list() {
     if absence.returned_at is not none { continue }
-    on = verdict.due_back_on(state, id, absence)
+    on = day_back.of_absence(state, id, absence)
     if on >= japan.date(now) { steps.push((on, false, absence.clerk, id)) }
   }
 

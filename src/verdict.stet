@@ -3,11 +3,9 @@
 import json { Json }
 import time { Date }
 import ./clearing { last_tenth_day }
-import ./count { required_days }
-import ./days_away { Span, count_days, first_action_of_each_day, tenth_day }
-import ./japan { date_in_japan, midnight_micros }
+import ./days_away { Span, count_days, first_action_of_each_day }
+import ./japan { date_in_japan }
 import ./state { Absence, State }
-import ./verdict_lemmas { stays_complete }
 import ./verdict_spec {
   has_action, is_complete_on, is_first_complete_on, is_long_enough, is_missing,
   is_tenth_of_its_year, is_vouched_for, is_whole_working_day,
@@ -27,21 +25,6 @@ pub data Finding {
 
 pub fn judge(state: State, absence: Absence, now: Moment) -> Finding {
   weigh(state, absence, first_action_of_each_day(state, absence, now), now)
-}
-
-// When a running absence's clerk is due back.
-pub fn due_back_on(state: State, id: Str, absence: Absence) -> Date {
-  earliest = first_day_back(state, absence)
-  (_, booking) = state.bookings.find(it => it.absence, id) else return earliest
-  max(earliest, booking.asked_back_on else earliest)
-}
-
-// The first working day after a running absence's ten are complete, if its clerk does nothing more.
-fn first_day_back(state: State, absence: Absence) -> Date {
-  // A record can be dated now or, if the clock was set back, later. It will still restart the
-  // count.
-  (_, end_of_time) = japan.bounds_of(9999)
-  day_after_tenth(state, absence.started_at, first_action_of_each_day(state, absence, end_of_time))
 }
 
 fn weigh(state: State, absence: Absence, actions: [Moment], now: Moment) -> Finding {
@@ -107,28 +90,4 @@ fn weigh(state: State, absence: Absence, actions: [Moment], now: Moment) -> Find
   }
 
   Finding { verdict, working_days: tally.count, restarted_on, completed_on, missing_feeds }
-}
-
-fn day_after_tenth(state: State, started_at: Moment, actions: [Moment]) -> Date {
-  // A return on that day or any later one isn't too early, if there are no other actions.
-  claim every until: Moment {
-    if until.micros() >= midnight_micros(result, 0) {
-      is_long_enough(state, Span { from: started_at, until }, actions)
-    }
-  }
-
-  complete_by = state.working_day_after(japan.date(actions.last() else started_at), required_days)
-  away = Span { from: started_at, until: japan.end_of(complete_by) }
-  dates = japan.date(started_at).through(complete_by)
-  tenth = tenth_day(state, away, actions, dates)
-    else panic("ten clear working days follow the last action")
-  prove every until: Moment {
-    if until.micros() >= midnight_micros(tenth, 1) {
-      is_long_enough(state, Span { from: started_at, until }, actions)
-    }
-  } by {
-    stays_complete(state, away, actions, dates, tenth, until)
-  }
-
-  state.working_day_after(tenth, 1)
 }

@@ -1,4 +1,5 @@
 import server/scenarios { day, move_clock }
+import ./day_back
 import ./office {
   auditor, back_on, bring_back, hire, officer, progress, put_day, record, refusal, report,
   send_away, vouch, with_acme, with_server, four_clerks,
@@ -198,9 +199,9 @@ test "a return at the start of the day back is never too early, and one a workin
   }
 
   absence = Absence { clerk: "sato", started_at: start.moment() }
-  day_back = first_day_back(state, absence)
-  expect state.is_working_day(day_back)
-  var returned_at = japan.start_of(day_back)
+  due = day_back.of_absence(state, "unbooked", absence)
+  expect state.is_working_day(due)
+  var returned_at = japan.start_of(due)
   expect judge(state, Absence { ..absence, returned_at }, returned_at).verdict is :counted
 
   returned_at -= 1us
