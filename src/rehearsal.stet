@@ -2,10 +2,11 @@
 // `rights.settle`, which is too slow for a year of them, since it keeps histories and indexes. The
 // two have to change together, and forecast.tests compares them.
 import time { Year }
+import ./colleagues { Colleague, describe }
 import ./fresh_eyes
 import ./japan
 import ./rights
-import ./stand_ins { Colleague, Post, Vacancies }
+import ./stand_ins { Post, Vacancies }
 import ./state { Account, Duty, State }
 
 // The office as it would be after some steps, which have to come in order of time.
@@ -44,7 +45,7 @@ pub fn Office.new(state: State, now: Moment) -> Office {
   Office {
     state,
     year: japan.year(now),
-    clerks: ids.map(id => rights.describe(state, id, now)),
+    clerks: ids.map(id => describe(state, id, now)),
     away: Set.of(ids.filter(id => state.is_away(id))),
     desks,
   }
@@ -112,8 +113,7 @@ fn Office.settle(edit self, clerk: Str, now: Moment) -> List<Move> {
 fn Office.begin_year(edit self, now: Moment) {
   @year = japan.year(now)
   for edit colleague in @clerks {
-    Colleague { borrowed_rights, loans, .. } = colleague
-    colleague = Colleague { ..rights.describe(@state, colleague.id, now), borrowed_rights, loans }
+    colleague = Colleague { ..describe(@state, colleague.id, now), loans: colleague.loans }
   }
 }
 
@@ -156,7 +156,6 @@ fn note_move(edit colleagues: List<Colleague>, move: Move) {
 fn note_loan(edit colleagues: List<Colleague>, stand_in: Text, owner: Text, change: Int) {
   if position(colleagues, stand_in) is some(at) {
     edit colleague = colleagues[at]
-    colleague.borrowed_rights += change
     colleague.loans.get_or_insert(owner, 0) += change
     if colleague.loans.get(owner) == 0 { _ = colleague.loans.swap_remove(owner) }
     colleague.has_covered.push_unique(owner)

@@ -3,13 +3,14 @@
 // rehearsal.stet has to make the same choices, or the forecast won't be true.
 import error
 import json { Json }
-import ./cover { could_be_returned, is_noted, is_one_way, returns_no_favor }
+import ./colleagues { Colleague, at_work, describe, is_at_work, knows_helpers }
+import ./cover { could_be_returned, is_one_way, returns_no_favor }
 import ./restaffing { is_restaffed }
 import ./fields { Code, Label }
 import ./fresh_eyes
 import ./japan
 import ./staffing { are_all_well_staffed, involves, is_absent, is_well_staffed }
-import ./stand_ins { Colleague, Post, Shortfall, Vacancies }
+import ./stand_ins { Post, Shortfall, Vacancies }
 import ./state { Absence, Account, Duty, PastRight, Right, State, Tenure }
 
 // What an officer decides about an account. Who holds its rights follows from this.
@@ -303,67 +304,8 @@ pub fn post(state: State, owner: Str, qualification: Code, current: Right?) -> P
   }
 }
 
-spec fn is_at_work(state: State, colleague: Colleague) -> Bool {
-  state.clerks.row(colleague.id) is some(clerk)
-    and clerk.left_at is none
-    and clerk.qualifications == colleague.qualifications
-    and not is_absent(state, colleague.id)
-}
-
-// Only an absent helper matters, since nobody else needs the favor returned.
-spec fn knows_helpers(state: State, colleague: Colleague, now: Moment) -> Bool {
-  every helper: Text {
-    if is_absent(state, helper) and is_noted(state, helper, colleague.id, now) {
-      colleague.covered_by.has(helper)
-    }
-  }
-}
-
 spec fn can_stay_one_way(state: State, colleagues: [Colleague], now: Moment) -> Bool {
   is_one_way(state) and every colleague in colleagues { knows_helpers(state, colleague, now) }
-}
-
-fn at_work(state: State, now: Moment) -> List<Colleague> {
-  claim every colleague in result {
-    is_at_work(state, colleague) and knows_helpers(state, colleague, now)
-  }
-
-  state.clerks.all().filter_map(row => {
-    if row.value().has_left() or state.is_away(row.key()) {
-      none
-    } else {
-      describe(state, row.key(), now)
-    }
-  })
-}
-
-pub fn describe(state: State, id: Str, now: Moment) -> Colleague {
-  claim result.id == id and state.clerks.row(id)?.qualifications == result.qualifications
-  claim knows_helpers(state, result, now)
-
-  year = japan.year(now)
-  clerk = state.clerks.get(id) else panic("only registered clerks are described")
-  owners = state.covers.all().under(id).map(row => row.key().1)
-  pairs = state.covers.all_with_key(it => it.owner, id).keys()
-  helpers = pairs.map(pair => pair.0)
-  prove every helper: Text {
-    if is_noted(state, helper, id, now) { pairs.has((helper, id)) and helpers.has(helper) }
-  }
-
-  var loans = Map<Text, Int>()
-  for owner in owners {
-    count = state.accounts.count_by(it => it.loan, (id, owner))
-    if count > 0 { loans[owner] = count }
-  }
-
-  Colleague {
-    id,
-    qualifications: clerk.qualifications,
-    borrowed_rights: loans.values().sum(),
-    loans,
-    has_covered: owners.filter(owner => state.has_covered(id, owner, year)),
-    covered_by: helpers.filter(helper => state.has_covered(helper, id, year)),
-  }
 }
 
 fn check_owners(state: State, id: Str, terms: Terms) {

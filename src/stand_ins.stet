@@ -1,15 +1,6 @@
 // Chooses who holds the two rights of an account.
+import ./colleagues { Colleague }
 import ./fields { Code }
-
-// A clerk who is at work. `has_covered` and `covered_by` are about this year.
-pub data Colleague {
-  id: Text,
-  qualifications: List<Code>,
-  borrowed_rights: Int = 0,
-  loans: Map<Text, Int> = Map(),  // how many of those are each owner's, leaving out any with none
-  has_covered: List<Text> = [],
-  covered_by: List<Text> = [],
-}
 
 // One duty of an account, which needs a holder.
 pub data Post {
@@ -61,7 +52,7 @@ pub fn staff(colleagues: [Colleague], entering: Post, checking: Post) -> (Text, 
 
   // A post whose holder can stay is filled first.
   is_entering_first =
-    colleagues.any(colleague => colleague.holds(entering) and colleague.may_hold(entering))
+    colleagues.any(colleague => entering.is_held_by(colleague) and entering.is_open_to(colleague))
   usual = fill(colleagues, entering, checking, is_entering_first)
     else return fill(colleagues, entering, checking, not is_entering_first)
 
@@ -139,8 +130,8 @@ fn choose(colleagues: [Colleague], post: Post, taken: Text?) -> Text? {
       }
     }
 
-    if taken == colleague.id or not colleague.may_hold(post) { continue }
-    rank = colleague.rank(post, is_in_team: team.has(at))
+    if taken == colleague.id or not post.is_open_to(colleague) { continue }
+    rank = rank_of(colleague, post, is_in_team: team.has(at))
     if best is some((_, best_rank)) and best_rank <= rank { continue }
     best = (at, rank)
   }
@@ -149,16 +140,18 @@ fn choose(colleagues: [Colleague], post: Post, taken: Text?) -> Text? {
   colleagues[chosen].id
 }
 
-fn Colleague.holds(self, post: Post) -> Bool { post.holder is some(holder) and holder == @id }
+fn Post.is_held_by(self, colleague: Colleague) -> Bool {
+  @holder is some(holder) and holder == colleague.id
+}
 
-fn Colleague.may_hold(self, post: Post) -> Bool {
-  is_candidate = if post.is_owner_away {
-    not @covered_by.has(post.owner)
+fn Post.is_open_to(self, colleague: Colleague) -> Bool {
+  is_candidate = if @is_owner_away {
+    not colleague.covered_by.has(@owner)
   } else {
-    @id == post.owner
+    colleague.id == @owner
   }
 
-  is_candidate and @qualifications.has(post.qualification) and not post.barred.has(@id)
+  is_candidate and colleague.qualifications.has(@qualification) and not @barred.has(colleague.id)
 }
 
 // A clerk's duties go to a small team. If they were spread over the whole office, the last clerk to
@@ -188,17 +181,16 @@ data Cost {
 
 Cost is Ordered
 
-fn Colleague.cost(self, post: Post) -> Cost {
-  // Most have no loans, and a forecast is much faster without hashing the owner for them.
-  if not @loans.is_empty() and @loans.has(post.owner) { return Cost {} }
+fn cost_of(colleague: Colleague, post: Post) -> Cost {
+  if colleague.stands_in_for(post.owner) { return Cost {} }
 
   // A former stand-in uses up no pair, but mustn't rejoin a team that's full.
-  if @has_covered.has(post.owner) { return Cost { is_newcomer: true } }
+  if colleague.has_covered.has(post.owner) { return Cost { is_newcomer: true } }
   Cost {
     is_newcomer: true,
     is_new_pair: true,
-    will_need_cover: @covered_by.is_empty(),
-    clerks_covered: @has_covered.size,
+    will_need_cover: colleague.covered_by.is_empty(),
+    clerks_covered: colleague.has_covered.size,
   }
 }
 
@@ -241,7 +233,7 @@ pub fn Vacancies.shortfalls(self, colleagues: [Colleague]) -> Map<Text, List<Sho
         margin += cannot_take - (count - cannot_take)
       }
 
-      if margin > 0 and not colleague.loans.has(owner) {
+      if margin > 0 and not colleague.stands_in_for(owner) {
         found.get_or_insert(owner, []).push(Shortfall { colleague: id, margin })
       }
     }
@@ -253,15 +245,15 @@ pub fn Vacancies.shortfalls(self, colleagues: [Colleague]) -> Map<Text, List<Sho
 // Who is to hold the post, unless it needs a new stand-in.
 fn Post.keeper(self, colleagues: [Colleague]) -> Text? {
   if not @is_owner_away { return @owner }
-  if @is_lent and colleagues.any(it => it.holds(self) and it.may_hold(self)) {
+  if @is_lent and colleagues.any(it => @is_held_by(it) and @is_open_to(it)) {
     @holder
   } else {
     none
   }
 }
 
-fn Colleague.shortfall(self, post: Post) -> Int {
-  post.shortfalls.first_where(it => it.colleague == @id)?.margin else 0
+fn shortfall_of(colleague: Colleague, post: Post) -> Int {
+  post.shortfalls.first_where(it => it.colleague == colleague.id)?.margin else 0
 }
 
 // Returns the positions of the team's members. Those with a shortfall are drawn last. It ignores
@@ -273,7 +265,7 @@ fn team_for(colleagues: [Colleague], post: Post) -> List<Size> {
   for at, colleague in colleagues {
     if not colleague.qualifications.has(post.qualification) { continue }
     qualified += 1
-    candidate = (colleague.shortfall(post), colleague.cost(post), at)
+    candidate = (shortfall_of(colleague, post), cost_of(colleague, post), at)
     if candidates.size == largest_team and candidates[largest_team - 1] < candidate { continue }
     if colleague.covered_by.has(post.owner) { continue }
 
@@ -316,13 +308,13 @@ data Rank {
 
 Rank is Ordered
 
-fn Colleague.rank(self, post: Post, is_in_team: Bool) -> Rank {
-  cost = if is_in_team { Cost {} } else { @cost(post) }
+fn rank_of(colleague: Colleague, post: Post, is_in_team: Bool) -> Rank {
+  cost = if is_in_team { Cost {} } else { cost_of(colleague, post) }
   Rank {
-    drawbacks: post.drawbacks(@id),
-    is_a_move: not @holds(post),
+    drawbacks: post.drawbacks(colleague.id),
+    is_a_move: not post.is_held_by(colleague),
     cost,
-    shortfall: if is_in_team { 0 } else { @shortfall(post) },
-    borrowed_rights: @borrowed_rights,
+    shortfall: if is_in_team { 0 } else { shortfall_of(colleague, post) },
+    borrowed_rights: colleague.borrowed_rights(),
   }
 }

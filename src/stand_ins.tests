@@ -1,5 +1,8 @@
 pub fn clerk(id: Str) -> Colleague { Colleague { id, qualifications: ["yen"] } }
 
+// That many rights, borrowed from a clerk who has nothing to do with the account.
+pub fn other_loans(count: Int) -> Map<Text, Int> { Map.of_pairs([("kato", count)]) }
+
 fn own_post(owner: Str) -> Post {
   Post { owner, is_owner_away: false, qualification: "yen", holder: owner }
 }
@@ -39,7 +42,7 @@ fn post_after(owner: Str, recent_owners: List<Text>) -> Post {
 
 test "fresh eyes are chosen even from outside the team" {
   in_team = Colleague { ..clerk("abe"), has_covered: ["sato"] }
-  outsider = Colleague { ..clerk("doi"), has_covered: ["endo"], borrowed_rights: 9 }
+  outsider = Colleague { ..clerk("doi"), has_covered: ["endo"], loans: other_loans(9) }
   colleagues = [in_team, outsider, clerk("ito")]
   expect staff(colleagues, post_after("sato", ["ito"]), own_post("ito")) == ("abe", "ito")
   expect staff(colleagues, post_after("sato", ["abe", "ito"]), own_post("ito")) == ("doi", "ito")
@@ -47,7 +50,7 @@ test "fresh eyes are chosen even from outside the team" {
 
 test "both posts get fresh eyes if they can, and neither is left empty for the other's sake" {
   (entering, checking) = (post_after("sato", ["abe"]), post_after("ito", ["abe"]))
-  only_checks = Colleague { ..clerk("endo"), covered_by: ["sato"], borrowed_rights: 9 }
+  only_checks = Colleague { ..clerk("endo"), covered_by: ["sato"], loans: other_loans(9) }
   expect staff([clerk("abe"), clerk("doi"), only_checks], entering, checking) == ("doi", "endo")
 
   only_checks_again = Colleague { ..only_checks, id: "abe" }

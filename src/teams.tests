@@ -1,5 +1,6 @@
 // How large an absent clerk's team is, who is in it, and how its members share the work.
 import server/scenarios
+import ./colleagues { Colleague }
 import ./fields { Code }
 import ./office {
   auditor, bring_back, five_clerks, go_to, hire, holders, open_account, open_six_each, send_away,
@@ -7,17 +8,17 @@ import ./office {
 }
 import ./rights
 import ./samples { code, give, office_of, terms, unchecked_payment }
-import ./stand_ins { Colleague, clerk, stand_in }
+import ./stand_ins { clerk, other_loans, stand_in }
 import ./state { State }
 
 with scenarios
 
 test "a team is filled from those who have covered least, and then shares the work" {
-  busy = Colleague { ..clerk("abe"), has_covered: ["sato"], borrowed_rights: 5 }
+  busy = Colleague { ..clerk("abe"), has_covered: ["sato"], loans: other_loans(5) }
   veteran = Colleague { ..clerk("doi"), has_covered: ["ito"] }
   expect stand_in([busy, veteran, clerk("endo"), clerk("fuji")]) == "endo"
 
-  less_busy = Colleague { ..clerk("endo"), has_covered: ["ito", "sato"], borrowed_rights: 4 }
+  less_busy = Colleague { ..clerk("endo"), has_covered: ["ito", "sato"], loans: other_loans(4) }
   expect stand_in([busy, clerk("doi"), less_busy, clerk("fuji")]) == "endo"
 }
 
