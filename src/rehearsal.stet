@@ -3,11 +3,14 @@
 // two have to change together, and forecast.tests compares them.
 import time { Year }
 import ./colleagues { Colleague, describe }
+import ./fields { Code }
 import ./fresh_eyes
 import ./japan
+import ./posts { Background, Post }
 import ./rights
-import ./stand_ins { Post, Vacancies }
-import ./state { Account, Duty, State }
+import ./stand_ins
+import ./state { Account, Duty, Right, State }
+import ./vacancies { Vacancies }
 
 // The office as it would be after some steps, which have to come in order of time.
 pub type Office {
@@ -22,10 +25,12 @@ pub type Office {
 // real state, once it's needed.
 data Desk {
   id: Text,
-  entering: Post,
-  checking: Post,
+  qualification: Code,
+  entering: Right,
+  checking: Right,
+  awaiting_checks: List<Text>? = none,
   recent_owners: List<Text> = [],
-  read_at: Moment? = none,
+  owners_read_at: Moment? = none,
 }
 
 // One right that changes hands.
@@ -35,11 +40,7 @@ pub fn Office.new(state: State, now: Moment) -> Office {
   ids = state.clerks.all().filter_map(row => if row.value().has_left() { none } else { row.key() })
   desks = state.accounts.all().map(row => {
     Account { qualification, entering, checking, .. } = row.value()
-    Desk {
-      id: row.key(),
-      entering: rights.post(state, entering.owner, qualification, entering),
-      checking: rights.post(state, checking.owner, qualification, checking),
-    }
+    Desk { id: row.key(), qualification, entering, checking }
   })
 
   Office {
@@ -73,26 +74,24 @@ fn Office.settle(edit self, clerk: Str, now: Moment) -> List<Move> {
   if japan.year(now) != @year { @begin_year(now) }
   var at_work = @clerks.filter(colleague => not @away.has(colleague.id)), moves = List<Move>()
   desks = @desks_of(clerk)
-  var vacancies = Vacancies()
+  var vacancies = Vacancies(), posts = List<(Post, Post)>()
   for at in desks {
-    edit desk = @desks[at]
-    desk.prepare(@state, @away, now)
-    vacancies.add(at_work, desk.entering, desk.checking)
+    (entering, checking) = @desks[at].posts(@state, @away, now)
+    vacancies.add(at_work, entering, checking)
+    posts.push((entering, checking))
   }
 
   shortfalls = vacancies.shortfalls(at_work)
-  for at in desks {
-    edit desk = @desks[at]
-    desk.entering.shortfalls = shortfalls.get(desk.entering.owner) else []
-    desk.checking.shortfalls = shortfalls.get(desk.checking.owner) else []
+  for turn, (entering, checking) in posts {
+    at = desks[turn]
+    desk = @desks[at]
     (enterer, checker) =
-      stand_ins.staff(at_work, desk.entering, desk.checking) else fail rights.no_stand_in(desk.id)
+      stand_ins.staff(at_work, shortfalls, entering, checking) else fail rights.no_stand_in(desk.id)
     for duty in Duty.all {
-      post = if duty is :entering { desk.entering } else { desk.checking }
+      right = if duty is :entering { desk.entering } else { desk.checking }
       to = if duty is :entering { enterer } else { checker }
-      from = post.holder else panic("an open account's rights are held")
-      if from == to { continue }
-      move = Move { desk: at, duty, owner: post.owner, from, to }
+      if right.holder == to { continue }
+      move = Move { desk: at, duty, owner: right.owner, from: right.holder, to }
       note_move(edit at_work, move)
       moves.push(move)
     }
@@ -101,9 +100,9 @@ fn Office.settle(edit self, clerk: Str, now: Moment) -> List<Move> {
   for move in moves {
     note_move(edit @clerks, move)
     edit desk = @desks[move.desk]
-    edit post = if move.duty is :entering { desk.entering } else { desk.checking }
-    post.holder = move.to
-    post.is_lent = move.to != move.owner
+    edit right = if move.duty is :entering { desk.entering } else { desk.checking }
+    right.holder = move.to
+    right.since = now
   }
 
   moves
@@ -131,17 +130,24 @@ fn Office.desks_of(self, clerk: Str) -> List<Size> {
   owned + covered
 }
 
-fn Desk.prepare(edit self, state: State, away: Set<Text>, now: Moment) {
-  if @read_at is none { @checking.barred = state.clerks_awaiting_checks(@id) }
-  if @read_at != now { @recent_owners = fresh_eyes.recent_owners(state, @id, now) }
-  @read_at = now
-  prepare_post(edit @entering, away, @recent_owners)
-  prepare_post(edit @checking, away, @recent_owners)
-}
+fn Desk.posts(edit self, state: State, away: Set<Text>, now: Moment) -> (Post, Post) {
+  (is_enterer_away, is_checker_away) = (away.has(@entering.owner), away.has(@checking.owner))
+  if @awaiting_checks is none { @awaiting_checks = state.clerks_awaiting_checks(@id) }
+  if (is_enterer_away or is_checker_away) and @owners_read_at != now {
+    @recent_owners = fresh_eyes.recent_owners(state, @id, now)
+    @owners_read_at = now
+  }
 
-fn prepare_post(edit post: Post, away: Set<Text>, recent_owners: List<Text>) {
-  post.is_owner_away = away.has(post.owner)
-  post.recent_owners = if post.is_owner_away { recent_owners } else { [] }
+  background = Background {
+    qualification: @qualification,
+    awaiting_checks: @awaiting_checks else panic("they have been read"),
+    recent_owners: @recent_owners,
+  }
+
+  (
+    background.post(:entering, @entering.owner, is_enterer_away, @entering),
+    background.post(:checking, @checking.owner, is_checker_away, @checking),
+  )
 }
 
 // A loan is cover in the year that it begins, and in the year that it ends.

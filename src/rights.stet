@@ -9,9 +9,11 @@ import ./restaffing { is_restaffed }
 import ./fields { Code, Label }
 import ./fresh_eyes
 import ./japan
+import ./posts { Background, Post }
 import ./staffing { are_all_well_staffed, involves, is_absent, is_well_staffed }
-import ./stand_ins { Post, Shortfall, Vacancies }
+import ./stand_ins
 import ./state { Absence, Account, Duty, PastRight, Right, State, Tenure }
+import ./vacancies { Shortfalls, Vacancies }
 
 // What an officer decides about an account. Who holds its rights follows from this.
 pub data Terms is Json { customer: Label, qualification: Code, enterer: Text, checker: Text }
@@ -233,7 +235,7 @@ fn note_vacancies(
 fn assign(
   edit state: State,
   edit colleagues: List<Colleague>,
-  shortfalls: Map<Text, List<Shortfall>>,
+  shortfalls: Shortfalls,
   id: Str,
   terms: Terms,
   now: Moment,
@@ -255,11 +257,9 @@ fn assign(
   }
 
   check_owners(state, id, terms)
-  var (entering, checking) = posts_of(state, id, terms, now)
+  (entering, checking) = posts_of(state, id, terms, now)
   if checking.barred.has(terms.checker) { fail own_payment(id) }
-  entering.shortfalls = shortfalls.get(terms.enterer) else []
-  checking.shortfalls = shortfalls.get(terms.checker) else []
-  holders = stand_ins.staff(colleagues, entering, checking) else fail no_stand_in(id)
+  holders = stand_ins.staff(colleagues, shortfalls, entering, checking) else fail no_stand_in(id)
   save(edit state, id, terms, holders, now)
 
   affected: List<Text?> = [entering.holder, checking.holder, holders.0, holders.1]
@@ -275,33 +275,22 @@ fn posts_of(state: State, id: Str, terms: Terms, now: Moment) -> (Post, Post) {
   claim is_post_of(state, result.0, terms.enterer, terms.qualification)
   claim is_post_of(state, result.1, terms.checker, terms.qualification)
 
+  (is_enterer_away, is_checker_away) = (state.is_away(terms.enterer), state.is_away(terms.checker))
+  is_lending = is_enterer_away or is_checker_away
+  recent_owners: List<Text> = if is_lending { fresh_eyes.recent_owners(state, id, now) } else { [] }
+  awaiting_checks = state.clerks_awaiting_checks(id)
+  background = Background { qualification: terms.qualification, awaiting_checks, recent_owners }
   previous = state.accounts.get(id)
-  var entering = post(state, terms.enterer, terms.qualification, previous?.entering)
-  var checking = post(state, terms.checker, terms.qualification, previous?.checking)
-  checking.barred = state.clerks_awaiting_checks(id)
-  if entering.is_owner_away or checking.is_owner_away {
-    recent_owners = fresh_eyes.recent_owners(state, id, now)
-    if entering.is_owner_away { entering.recent_owners = recent_owners }
-    if checking.is_owner_away { checking.recent_owners = recent_owners }
-  }
-
-  (entering, checking)
+  (
+    background.post(:entering, terms.enterer, is_enterer_away, previous?.entering),
+    background.post(:checking, terms.checker, is_checker_away, previous?.checking),
+  )
 }
 
 spec fn is_post_of(state: State, post: Post, owner: Str, qualification: Code) -> Bool {
   post.owner == owner
     and post.qualification == qualification
     and post.is_owner_away == is_absent(state, owner)
-}
-
-pub fn post(state: State, owner: Str, qualification: Code, current: Right?) -> Post {
-  Post {
-    owner,
-    is_owner_away: state.is_away(owner),
-    qualification,
-    holder: current?.holder,
-    is_lent: current is some(right) and right.is_borrowed(),
-  }
 }
 
 spec fn can_stay_one_way(state: State, colleagues: [Colleague], now: Moment) -> Bool {
