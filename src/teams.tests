@@ -1,6 +1,5 @@
 // How large an absent clerk's team is, who is in it, and how its members share the work.
 import server/scenarios
-import ./colleagues { Colleague }
 import ./fields { Code }
 import ./office {
   auditor, bring_back, five_clerks, go_to, hire, holders, open_account, open_six_each, send_away,
