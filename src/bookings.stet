@@ -10,7 +10,7 @@ import ./fields { Code, Label }
 import ./forecast { Outlook }
 import ./japan
 import ./paging { Page, Wanted }
-import ./rights
+import ./refusals
 import ./state { Booking, Cancellation, Outcome, State, database, read_with_time }
 
 pub fn add_routes(edit router: http.Router<Text>) {
@@ -52,7 +52,7 @@ fn view(id: Str, booking: Booking, outlook: Outlook?) -> BookingView {
       none => shown
       some(:ready(stand_ins)) => BookingView { ..shown, status: :ready, stand_ins }
       some(:blocked(refusal)) => {
-        problem = Problem { error: refusal.code, account: rights.account_named_by(refusal) }
+        problem = Problem { error: refusal.code, account: refusals.account_named_by(refusal) }
         BookingView { ..shown, status: :blocked, problem }
       }
     }

@@ -7,7 +7,7 @@ import ./fields { Code }
 import ./fresh_eyes
 import ./japan
 import ./posts { Background, Post }
-import ./rights
+import ./refusals
 import ./stand_ins
 import ./state { Account, Duty, Right, State }
 import ./vacancies { Vacancies }
@@ -54,7 +54,7 @@ pub fn Office.new(state: State, now: Moment) -> Office {
 
 // Returns those who are given a right, sorted. If it's refused, nobody and nothing has moved.
 pub fn Office.send_away(edit self, clerk: Str, now: Moment) -> List<Text> {
-  if @away.has(clerk) { fail rights.already_away() }
+  if @away.has(clerk) { fail refusals.already_away() }
   @away.add(clerk)
   moves = @settle(clerk, now) catch e {
     _ = @away.swap_remove(clerk)
@@ -85,8 +85,8 @@ fn Office.settle(edit self, clerk: Str, now: Moment) -> List<Move> {
   for turn, (entering, checking) in posts {
     at = desks[turn]
     desk = @desks[at]
-    (enterer, checker) =
-      stand_ins.staff(at_work, shortfalls, entering, checking) else fail rights.no_stand_in(desk.id)
+    (enterer, checker) = stand_ins.staff(at_work, shortfalls, entering, checking)
+      else fail refusals.no_stand_in(desk.id)
     for duty in Duty.all {
       right = if duty is :entering { desk.entering } else { desk.checking }
       to = if duty is :entering { enterer } else { checker }

@@ -5,6 +5,7 @@ import error
 import json { Json }
 import ./colleagues { Colleague, at_work, describe, is_at_work, knows_helpers }
 import ./cover { could_be_returned, is_one_way, returns_no_favor }
+import ./refusals
 import ./restaffing { is_restaffed }
 import ./fields { Code, Label }
 import ./fresh_eyes
@@ -41,7 +42,7 @@ pub fn send_away(edit state: State, absence_id: Str, clerk: Str, now: Moment) {
   }
 
   state.check_employed(clerk)
-  if state.is_away(clerk) { fail already_away() }
+  if state.is_away(clerk) { fail refusals.already_away() }
   state.absences.insert(absence_id, Absence { clerk, started_at: now })
   settle(edit state, clerk, now)
 }
@@ -59,10 +60,7 @@ pub fn bring_back(edit state: State, absence_id: Str, now: Moment) {
 
 fn running_absence(state: State, id: Str) -> Absence {
   absence = error.found(state.absences.get(id))
-  if absence.returned_at is not none {
-    fail error.conflict("This absence has already ended.", code: "already_back")
-  }
-
+  if absence.returned_at is not none { fail refusals.already_back() }
   absence
 }
 
@@ -90,7 +88,7 @@ pub fn hand_over(
   claim if succeeds and is_one_way(old state) { is_one_way(state) }
 
   owner = running_absence(state, absence_id).clerk
-  if state.is_away(to) { fail already_away() }
+  if state.is_away(to) { fail refusals.already_away() }
   var moved = 0
   for id in accounts {
     if lend(edit state, id, owner, to, now) { moved += 1 }
@@ -129,11 +127,9 @@ fn lend(edit state: State, id: Str, owner: Str, to: Str, now: Moment) -> Bool {
   claim if succeeds and are_all_well_staffed(old state) { are_all_well_staffed(state) }
   claim if succeeds and is_one_way(old state) { is_one_way(state) }
 
-  account = state.accounts.get(id) else fail not_lent(id)
-  duty = account.duty_of(owner) else fail not_lent(id)
-  if not state.is_qualified(to, account.qualification) {
-    fail refusal(id, "has to go to a current clerk who has its qualification", "not_qualified")
-  }
+  account = state.accounts.get(id) else fail refusals.not_lent(id)
+  duty = account.duty_of(owner) else fail refusals.not_lent(id)
+  if not state.is_qualified(to, account.qualification) { fail refusals.unqualified_stand_in(id) }
 
   if account.right(duty).holder == to { return false }
   holders: (Text, Text) = match duty {
@@ -142,11 +138,12 @@ fn lend(edit state: State, id: Str, owner: Str, to: Str, now: Moment) -> Bool {
   }
 
   // An officer may ignore the team and fresh eyes, but not the rules that keep the books honest.
-  if holders.0 == holders.1 { fail same_clerk(id) }
-  if duty is :checking and state.clerks_awaiting_checks(id).has(to) { fail own_payment(id) }
-  if state.has_covered(owner, to, japan.year(now)) {
-    fail refusal(id, "can't go to a clerk whom its owner has covered for this year", "mutual_cover")
+  if holders.0 == holders.1 { fail refusals.same_clerk(id) }
+  if duty is :checking and state.clerks_awaiting_checks(id).has(to) {
+    fail refusals.own_payment(id)
   }
+
+  if state.has_covered(owner, to, japan.year(now)) { fail refusals.mutual_cover(id) }
 
   save(edit state, id, terms_of(account), holders, now)
   true
@@ -258,8 +255,9 @@ fn assign(
 
   check_owners(state, id, terms)
   (entering, checking) = posts_of(state, id, terms, now)
-  if checking.barred.has(terms.checker) { fail own_payment(id) }
-  holders = stand_ins.staff(colleagues, shortfalls, entering, checking) else fail no_stand_in(id)
+  if checking.barred.has(terms.checker) { fail refusals.own_payment(id) }
+  holders =
+    stand_ins.staff(colleagues, shortfalls, entering, checking) else fail refusals.no_stand_in(id)
   save(edit state, id, terms, holders, now)
 
   affected: List<Text?> = [entering.holder, checking.holder, holders.0, holders.1]
@@ -298,42 +296,13 @@ spec fn can_stay_one_way(state: State, colleagues: [Colleague], now: Moment) -> 
 }
 
 fn check_owners(state: State, id: Str, terms: Terms) {
-  if terms.enterer == terms.checker { fail same_clerk(id) }
+  if terms.enterer == terms.checker { fail refusals.same_clerk(id) }
 
   if not [terms.enterer, terms.checker].all(
     owner => state.is_qualified(owner, terms.qualification)
   ) {
-    fail refusal(id, "has to belong to current clerks who have its qualification", "not_qualified")
+    fail refusals.unqualified_owner(id)
   }
-}
-
-pub fn already_away() -> error.Error {
-  error.conflict("This clerk is already away.", code: "already_away")
-}
-
-pub fn no_stand_in(account: Str) -> error.Error {
-  refusal(account, "has no colleague who may stand in", "no_stand_in")
-}
-
-fn same_clerk(account: Str) -> error.Error {
-  refusal(account, "needs one clerk to enter payments and another to check them", "same_clerk")
-}
-
-fn own_payment(account: Str) -> error.Error {
-  refusal(account, "has unchecked payments that this checker entered", "own_payment")
-}
-
-fn not_lent(account: Str) -> error.Error {
-  refusal(account, "isn't one of this absent clerk's accounts", "not_lent")
-}
-
-fn refusal(account: Str, take reason: error.Sentence, code: error.Sentence) -> error.Error {
-  error.with_field(error.conflict(reason, code), "accounts/{account}")
-}
-
-// The account that a refusal is about, if any.
-pub fn account_named_by(failure: error.Error) -> Text? {
-  try error.field_of(failure).strip_prefix("accounts/")
 }
 
 // Saves the account with these holders, and adds each right that this ends to its history.
