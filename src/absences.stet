@@ -9,6 +9,7 @@ import ./bookings
 import ./count { required_days }
 import ./day_back
 import ./fields { Code }
+import ./handovers
 import ./paging { Page, Wanted }
 import ./rights
 import ./state { Absence, State, database, read_with_time }
@@ -136,7 +137,7 @@ data Receipt is Json { moved: Int }
 fn hand_over(officer: Officer, request: Request, id: Str, form: Handover) -> Response {
   database.write(request, officer.by, (state, tx) => {
     now = state.take_time(tx)
-    moved = rights.hand_over(edit state, id, form.to, form.accounts, now)
+    moved = handovers.hand_over(edit state, id, form.to, form.accounts, now)
     http.json_of(200, Receipt { moved })
   })
 }

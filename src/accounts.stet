@@ -4,9 +4,10 @@ import json { Json }
 import server/http { Request, Response }
 import server/verbs { Verbs }
 import ./access { Officer, Overseer }
+import ./account_rows { Terms }
 import ./fields { Code }
 import ./paging { Page, Wanted }
-import ./rights { Terms }
+import ./rights
 import ./state { Account, Duty, Right, database }
 
 pub fn add_routes(edit router: http.Router<Text>) {

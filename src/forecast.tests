@@ -3,6 +3,7 @@ import json
 import random
 import tasks
 import server/scenarios
+import ./handovers
 import ./office {
   auditor, back_on, book, go_to, hire, holders, open_account, outlook, put_clerk, send_away,
   try_booking, with_acme, three_clerks,
@@ -280,7 +281,7 @@ fn draw_office(edit rng: random.Rng, size: Headcount, edit now: Moment) -> State
       }
       4 => for (id, absence) in state.absences.all_by(it => it.away).to_list() {
         for owned in state.accounts.all_with_key(it => it.owner, absence.clerk).keys() {
-          state.attempt(next => _ = rights.hand_over(edit next, id, other, [owned], now))
+          state.attempt(next => _ = handovers.hand_over(edit next, id, other, [owned], now))
         }
       }
       else => {

@@ -2,9 +2,8 @@
 import tasks
 import server/scenarios { kill, start }
 import ./office {
-  auditor, go_to, hand_over, handover_form, hire, holders, officer, open_account, outlook,
-  put_clerk, refusal, send_away, sign_in, try_entering, try_handing_over, with_acme, three_clerks,
-  lines, unseen,
+  auditor, go_to, handover_form, hire, holders, officer, open_account, outlook, put_clerk, refusal,
+  send_away, sign_in, try_entering, try_handing_over, with_acme, three_clerks, lines, unseen,
 }
 
 with scenarios
@@ -68,12 +67,12 @@ test "a handover is a new loan, and the old one goes into the account's past rig
 
 test "an account that's listed twice counts once, and a right that's already there stays as it is" {
   with_two_rights_lent(absence => {
-    expect hand_over(absence, "doi", ["acme", "acme", "beta"]) == 2
+    expect office.hand_over(absence, "doi", ["acme", "acme", "beta"]) == 2
     expect rights_of("doi") == [`acme entering "sato"`, `beta checking "sato"`]
 
     go_to("2027-03-02")
     before = records()
-    expect hand_over(absence, "doi", ["acme", "acme", "beta"]) == 0
+    expect office.hand_over(absence, "doi", ["acme", "acme", "beta"]) == 0
     expect records() == before
   })
 }
@@ -104,7 +103,7 @@ test "a handover takes 1 to 1,000 codes, however long they are" {
     }
 
     expect try_handing_over("/absences/none", "Abe", ["acme"]).status() == 400
-    expect hand_over(absence, "doi", List.filled(1_000, longest)) == 1
+    expect office.hand_over(absence, "doi", List.filled(1_000, longest)) == 1
   })
 }
 
@@ -122,7 +121,7 @@ test "a handover is refused whole, and names the first account that can't be han
 
 test "a right that was handed over outlasts a restart, and ends when its owner returns" {
   with_two_rights_lent(absence => {
-    expect hand_over(absence, "doi", ["acme"]) == 1
+    expect office.hand_over(absence, "doi", ["acme"]) == 1
     kill()
     start([])
     expect holders("acme") == "doi ito"
@@ -142,7 +141,7 @@ test "a right that was handed over is passed on as the forecast says" {
   with_two_rights_lent(absence => {
     booking = office.book("doi", "2027-03-08")
     expect outlook(booking) == "ready [] null"
-    expect hand_over(absence, "doi", ["acme"]) == 1
+    expect office.hand_over(absence, "doi", ["acme"]) == 1
     expect outlook(booking) == `ready ["abe"] null`
 
     go_to("2027-03-08")
@@ -155,7 +154,7 @@ test "a right that was handed over is passed on as the forecast says" {
 
 test "an account that was handed over is on the auditors' list until it has been worked on" {
   with_two_rights_lent(absence => {
-    expect hand_over(absence, "doi", ["acme"]) == 1
+    expect office.hand_over(absence, "doi", ["acme"]) == 1
     expect unseen(2027) == ["acme lent_but_not_handled", "beta lent_but_not_handled"]
     _ = office.enter_payment(sign_in("doi"), "acme")
     expect unseen(2027) == ["beta lent_but_not_handled"]
@@ -171,7 +170,7 @@ test "a handover and back starts a fresh loan" {
     _ = office.enter_payment(abe, "acme")
     expect unseen(2029) == ["acme not_lent_to_fresh_eyes"]
 
-    for to in ["doi", "abe"] { expect hand_over(absence, to, ["acme"]) == 1 }
+    for to in ["doi", "abe"] { expect office.hand_over(absence, to, ["acme"]) == 1 }
     expect unseen(2029) == ["acme lent_but_not_handled"]
     _ = office.enter_payment(abe, "acme")
     expect unseen(2029).is_empty()
@@ -182,7 +181,7 @@ test "a recent owner may be chosen and keeps the right, but doesn't bring fresh 
   with_two_rights_lent(absence => {
     open_account("gamma", "doi", "ito")
     open_account("gamma", "sato", "ito")
-    expect hand_over(absence, "doi", ["gamma"]) == 1
+    expect office.hand_over(absence, "doi", ["gamma"]) == 1
 
     hire(["doi", "ito", "sato"])
     open_account("gamma", "sato", "ito")
@@ -212,21 +211,21 @@ test "nobody is handed their own payment to check" {
     expect objection(absence, "doi", ["acme", "beta"]) == "409 own_payment accounts/beta"
 
     expect office.approve(sign_in("abe"), payment).status() == 200
-    expect hand_over(absence, "doi", ["acme", "beta"]) == 2
+    expect office.hand_over(absence, "doi", ["acme", "beta"]) == 2
   })
 }
 
 test "a clerk whose payment is waiting may be handed the right to enter more" {
   with_two_rights_lent(absence => {
     _ = office.enter_payment(sign_in("abe"), "acme")
-    expect hand_over(absence, "doi", ["acme"]) == 1
-    expect hand_over(absence, "abe", ["acme"]) == 1
+    expect office.hand_over(absence, "doi", ["acme"]) == 1
+    expect office.hand_over(absence, "abe", ["acme"]) == 1
   })
 }
 
 test "a handover can't return a favor until the next year" {
   with_two_rights_lent(absence => {
-    expect hand_over(absence, "doi", ["acme"]) == 1
+    expect office.hand_over(absence, "doi", ["acme"]) == 1
     _ = office.bring_back(absence)
 
     // The service chose Abe and the officer chose Doi, and both have covered for Sato.
@@ -237,7 +236,7 @@ test "a handover can't return a favor until the next year" {
     go_to("2027-12-31")
     expect objection(later, "sato", ["gamma"]) == "409 mutual_cover accounts/gamma"
     go_to("2028-01-01")
-    expect hand_over(later, "sato", ["gamma"]) == 1
+    expect office.hand_over(later, "sato", ["gamma"]) == 1
   })
 }
 
@@ -248,7 +247,7 @@ test "a handover is accepted even if it blocks a booking" {
     booking = office.book("doi", "2027-06-01")
     expect outlook(booking) == `ready ["sato"] null`
 
-    expect hand_over(absence, "doi", ["acme"]) == 1
+    expect office.hand_over(absence, "doi", ["acme"]) == 1
     expect outlook(booking) == `blocked [] {"error":"no_stand_in","account":"gamma"}`
   })
 }

@@ -5,6 +5,7 @@ import tasks
 import server/rules
 import server/saved_state
 import server/saved_state_disk
+import ./handovers
 import ./rights
 import ./samples { hire, terms, unchecked_payment }
 import ./state { Action, Decision, State, database }
@@ -61,7 +62,9 @@ test "nothing that a clerk or a feed piles up makes it slow to move a right" {
     change_quickly((state, now) => rights.bring_back(edit state, "first", now))
     change_quickly((state, now) => rights.send_away(edit state, "second", "ito", now))
     expect database.state().holds_right("doi", "acme", :checking)
-    change_quickly((state, now) => _ = rights.hand_over(edit state, "second", "abe", ["acme"], now))
+    change_quickly(
+      (state, now) => _ = handovers.hand_over(edit state, "second", "abe", ["acme"], now)
+    )
     change_quickly((state, now) => rights.bring_back(edit state, "second", now))
     change_quickly((state, now) => rights.settle(edit state, "ito", now))
     change_quickly((state, now) => rights.set_terms(edit state, "acme", terms("abe", "doi"), now))

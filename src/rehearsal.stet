@@ -1,6 +1,15 @@
-// Takes departures and returns in memory, and saves nothing. It makes the same choices as
-// `rights.settle`, which is too slow for a year of them, since it keeps histories and indexes. The
-// two have to change together, and forecast.tests compares them.
+// Takes departures and returns in memory, and saves nothing. It has to make the same choices as
+// rights.stet, which is too slow for a year of them, since it keeps histories and indexes.
+//
+// The two share colleagues.stet, posts.stet, vacancies.stet, stand_ins.stet and refusals.stet. The
+// bookkeeping around those is mirrored, so each pair here has to change together, and
+// forecast.tests compares them:
+//
+//     Office.send_away, bring_back    rights.send_away, bring_back
+//     Office.settle                   rights.settle and assign
+//     Office.desks_of                 rights.accounts_of
+//     Desk.posts                      rights.posts_of
+//     note_move                       account_rows.save, and describing the colleagues again
 import time { Year }
 import ./colleagues { Colleague, describe }
 import ./fields { Code }

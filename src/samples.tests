@@ -1,7 +1,8 @@
 // Rows and offices for the tests that work on a State directly. office.tests has the helpers for
 // those that call the server.
+import ./account_rows { Terms }
 import ./fields { Code }
-import ./rights { Terms }
+import ./rights
 import ./state { Clerk, Payment, State }
 
 pub fn clerk(joined_at: Moment, qualifications: List<Code> = ["yen"]) -> Clerk {

@@ -1,6 +1,7 @@
 // How large an absent clerk's team is, who is in it, and how its members share the work.
 import server/scenarios
 import ./fields { Code }
+import ./handovers
 import ./office {
   auditor, bring_back, five_clerks, go_to, hire, holders, open_account, open_six_each, send_away,
   with_server,
@@ -170,7 +171,7 @@ test "a full team shares the work evenly, whatever keeps one colleague from most
   if obstacle is :enters_it_as_stand_in {
     rights.send_away(edit state, "partner's", code(partner), Moment.epoch())
     all: List<Code> = List.filled_by(accounts, account => code(account))
-    _ = rights.hand_over(edit state, "partner's", code(hindered), all, Moment.epoch())
+    _ = handovers.hand_over(edit state, "partner's", code(hindered), all, Moment.epoch())
   }
 
   rights.send_away(edit state, "first", code(0), Moment.epoch())
@@ -244,7 +245,7 @@ test "nobody joins a team that's full, whatever has gone before" (
         to = code(2 + pick % (size - 2))
         if state.is_away(to) { continue }
         held = state.accounts.all_with_key(it => it.holder, before.keys()[0]).keys()
-        _ = rights.hand_over(edit state, absence, to, held.map(id => Code(id)), now)
+        _ = handovers.hand_over(edit state, absence, to, held.map(id => Code(id)), now)
         continue
       }
       :new_account => rights.set_terms(edit state, "new-{step}", terms(code(0), code(1)), now)
