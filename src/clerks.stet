@@ -59,9 +59,7 @@ fn save(edit state: State, id: Str, form: ClerkForm, by: Str, now: Moment) -> Cl
     (some(true), none) => {
       clerk.left_at = now
       bookings.note_leaving(edit state, id, by, now)
-      if state.absences.find(it => it.away, id) is some((absence_id, absence)) {
-        state.absences.put(absence_id, Absence { ..absence, returned_at: now })
-      }
+      end_leavers_absence(edit state, id, now)
     }
     (some(false), some(left_at)) => {
       clerk.gaps.push(Gap { left_at, rehired_at: now })
@@ -74,6 +72,13 @@ fn save(edit state: State, id: Str, form: ClerkForm, by: Str, now: Moment) -> Cl
   if clerk.has_left() { state.key_hashes.remove(id) }
   rights.settle(edit state, id, now)
   clerk
+}
+
+// `rights.bring_back` would settle the clerk's rights as if they were back at work. This leaves
+// that to `save`, which does it once, when the clerk's row says that they have left.
+fn end_leavers_absence(edit state: State, clerk: Str, now: Moment) {
+  (id, absence) = state.absences.find(it => it.away, clerk) else return
+  state.absences.put(id, Absence { ..absence, returned_at: now })
 }
 
 // A new key replaces the clerk's old one.
