@@ -35,6 +35,11 @@ pub fn Background.post(self, duty: Duty, owner: Str, is_owner_away: Bool, curren
   }
 }
 
+// Whether its holder is one of these colleagues, and may go on holding it.
+pub fn Post.can_stay(self, colleagues: [Colleague]) -> Bool {
+  colleagues.any(colleague => @is_held_by(colleague) and @is_open_to(colleague))
+}
+
 pub fn Post.is_held_by(self, colleague: Colleague) -> Bool {
   @holder is some(holder) and holder == colleague.id
 }

@@ -43,8 +43,7 @@ pub fn staff(
   }
 
   // A post whose holder can stay is filled first.
-  is_entering_first =
-    colleagues.any(colleague => entering.is_held_by(colleague) and entering.is_open_to(colleague))
+  is_entering_first = entering.can_stay(colleagues)
   usual = fill(colleagues, shortfalls, entering, checking, is_entering_first)
     else return fill(colleagues, shortfalls, entering, checking, not is_entering_first)
 
@@ -117,6 +116,9 @@ fn choose(colleagues: [Colleague], shortfalls: [Shortfall], post: Post, taken: T
       merit(post, colleague.id) <= merit(post, id)
     }
   }
+
+  // Nobody outranks a loan's holder, so this saves drawing a team.
+  if post.is_lent and post.holder != taken and post.can_stay(colleagues) { return post.holder }
 
   team = teams.draw(colleagues, shortfalls, post)
   var best: (Size, Rank)? = none

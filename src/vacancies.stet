@@ -32,11 +32,7 @@ fn Vacancies.add_post(edit self, post: Post, other_holder: Text?) {
 // Who is to hold the post, unless it needs a new stand-in.
 fn keeper(colleagues: [Colleague], post: Post) -> Text? {
   if not post.is_owner_away { return post.owner }
-  if post.is_lent and colleagues.any(it => post.is_held_by(it) and post.is_open_to(it)) {
-    post.holder
-  } else {
-    none
-  }
+  if post.is_lent and post.can_stay(colleagues) { post.holder } else { none }
 }
 
 // A colleague who could take fewer than half of an owner's rights. `margin` is how many more of
