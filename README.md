@@ -1,55 +1,75 @@
 # Two Weeks Away
 
-An HTTP service that suspends a settlement clerk for their yearly absence, lends their duties to
-colleagues, and checks that the absence was real.
+A clerk who handles payments could hide a fraud for as long as nobody else sees their books. So the firm
+has each clerk stay away for ten working days in a row every year. This HTTP service runs that scheme. It
+suspends the absent clerk, lends their duties to colleagues, and checks that the absence was real.
 
-Each customer account has one clerk who enters its payments and another who checks them. When an
-officer sends a clerk away, the clerk's rights go to qualified stand-ins until the officer records
-their return. The absence counts if it has ten working days in a row with no action by the clerk.
-Auditors can list the accounts that no fresh eyes have handled. Officers can book absences ahead, and
-see who would stand in. They can also hand a stand-in's accounts to someone else. NOTES.md has the rules
-in full, and the open questions.
+## How it works
+
+Each customer account belongs to two **clerks**. One owns the **right** to enter its payments, and the other
+owns the right to check them. An **officer** runs the scheme, and an **auditor** can read everything.
+
+When an officer starts a clerk's absence, the service lends each of that clerk's rights to a qualified
+colleague, called a **stand-in**. The loans end when the officer records the clerk's return. An officer can
+also **hand over** a loan to another colleague, or **book** an absence ahead to see who would stand in.
+
+A **feed** is another system that reports what clerks did, such as the doors or the mail. Any action by an
+absent clerk restarts their count of days, even a refused attempt to use an account. A feed's silence proves
+nothing, so each feed also has to **vouch**, which means saying that it has sent every record up to some time.
+An absence counts once it has ten clear working days, and every feed has vouched for them. It then **clears**
+the year of its tenth day, so that the clerk owes no other absence for that year. Days and years are Japan's.
+
+A stand-in has **fresh eyes** for an account if they owned neither of its rights in the 365 days before the
+loan. Their eyes stay fresh for the loan's first 365 days. For each year, auditors get a list of the accounts
+that no fresh eyes have worked on, and a list of the clerks who still owe an absence.
+
+NOTES.md has the finer rules.
 
 ## Running it
 
-Build it with `stet build`, and start it with tokens of your own:
+Build the service, and start it with tokens of your own:
 
+    stet build
     OFFICER_TOKENS=mori:example-officer-token \
     AUDITOR_TOKENS=hara:example-auditor-token \
     FEED_TOKENS=doors:example-doors-token \
     tmp/main
 
-Each setting is a list of `name:token` pairs, with commas between them. A *feed* is another system
-that reports what clerks did, such as the doors, the mail or the ledger. `HOST` (127.0.0.1), `PORT`
-(8080) and `DATA` (data) say where the service listens and stores its data.
+Each of those settings is a list of `name:token` pairs, with commas between them. The service listens on
+127.0.0.1:8080 and stores its data in data/, unless you set `HOST`, `PORT` or `DATA`.
 
-This registers three clerks and an account, and sends Sato away. Abe then holds Sato's right.
+In another shell, register three clerks and an account, and send Sato away. Abe then holds Sato's right.
 
     call() { curl -s -w '\n' -H "Authorization: Bearer $1" -X "$2" "127.0.0.1:8080$3" ${4:+--json "$4"}; }
+    field() { sed 's/.*"'$1'":"\([^"]*\)".*/\1/'; }
     officer=example-officer-token
     for clerk in sato ito abe; do
       call $officer PUT /clerks/$clerk '{"name": "'$clerk'", "qualifications": ["yen"]}'
     done
     call $officer PUT /accounts/acme '{"customer": "Acme", "qualification": "yen", "enterer": "sato", "checker": "ito"}'
-    call $officer POST /clerks/sato/absences
+    absence=$(call $officer POST /clerks/sato/absences | field id)
     call $officer GET /clerks/abe/rights
 
-The account is on the auditors' list until Abe has worked on it:
+The account is on the auditors' list until Abe has worked on it. Abe enters a payment, and Ito checks it.
 
-    call example-auditor-token GET /audit/$(date +%Y)/accounts
-    abe=$(call $officer POST /clerks/abe/key | sed 's/.*"key":"\([^"]*\)".*/\1/')
-    call $abe POST /accounts/acme/payments '{"reference": "Invoice 7", "yen": 120000}'
-    call example-auditor-token GET /audit/$(date +%Y)/accounts
+    year=$(TZ=JST-9 date +%Y)
+    call example-auditor-token GET /audit/$year/accounts
+    abe=$(call $officer POST /clerks/abe/key | field key)
+    ito=$(call $officer POST /clerks/ito/key | field key)
+    payment=$(call $abe POST /accounts/acme/payments '{"reference": "Invoice 7", "yen": 120000}' | field id)
+    call $ito POST /accounts/acme/payments/$payment/check '{"is_approved": true}'
+    call example-auditor-token GET /audit/$year/accounts
 
-If Sato comes to the office, the count restarts:
+A second later, the doors report that Sato came in. The absence's `restarted_on` is then today.
 
-    now=$(date -u +%FT%TZ)
+    sleep 1; now=$(date -u +%FT%TZ)
     call example-doors-token POST /activity '{"records": [{"id": "1", "clerk": "sato", "at": "'$now'", "action": "came in"}], "complete_through": "'$now'"}'
-    call $officer GET /clerks/sato/absences
+    call $officer GET /absences/$absence
 
-This books Ito for June of next year, and shows who would stand in:
+Bring Sato back early, so that the absence doesn't count. Then book Ito for next June, with Abe to stand in.
 
-    call $officer POST /clerks/ito/bookings '{"leaves_on": "'$(($(date +%Y) + 1))'-06-01"}'
+    call $officer POST "/absences/$absence/return?early=true"
+    call $officer POST /clerks/ito/bookings '{"leaves_on": "'$((year + 1))'-06-01"}'
 
 ## Routes
 
@@ -57,7 +77,7 @@ A `?` marks a field that may be left out. Officers and auditors may also call ev
 
 | Route | Who | What it takes or does |
 |-|-|-|
-| `PUT /clerks/:id` | officer | `name`, `qualifications`, `has_left?`. Leaving ends their absence, and cancels their booking |
+| `PUT /clerks/:id` | officer | `name`, `qualifications`, `has_left?` |
 | `POST`, `DELETE /clerks/:id/key` | officer | Issues or revokes the clerk's bearer token |
 | `GET /clerks` | | The register, with who is away |
 | `GET /clerks/:id/rights` | feed, that clerk | The rights that they hold now |
@@ -65,34 +85,62 @@ A `?` marks a field that may be left out. Officers and auditors may also call ev
 | `GET /accounts`, `/accounts/:id` | | Each right's owner and holder |
 | `GET /accounts/:id/past-rights` | | Who held them before, and when |
 | `PUT /calendar/:date` | officer | `is_working`, `note` |
-| `GET /calendar` | | The exceptions to Monday to Friday |
+| `GET /calendar` | | The exceptions to Monday to Friday. No holidays are built in |
 | `POST /clerks/:id/absences` | officer | Starts an absence now |
 | `POST /absences/:id/return` | officer | Ends it. If it's too short, that takes `?early=true` |
 | `POST /absences/:id/handover` | officer | `to`, and 1 to 1,000 `accounts`. Answers with how many rights `moved` |
 | `GET /clerks/:id/absences`, `/absences/:id` | | The count of `working_days`, the `verdict`, the `missing_feeds` and `back_on` |
 | `GET /absences/:id/actions` | | What the clerk did while away |
-| `POST /clerks/:id/bookings` | officer | `leaves_on`, `back_on?`, each between today and the end of next year |
+| `POST /clerks/:id/bookings` | officer | `leaves_on`, `back_on?` |
 | `POST /bookings/:id/cancel` | officer | `reason` |
-| `GET /bookings`, `/bookings/:id` | | Each booking with its forecast, by `leaves_on` and then clerk |
-| `POST /activity` | feed | `complete_through?`, and up to 1,000 `records` of `id`, `clerk`, `at`, `action`, `account?` |
+| `GET /bookings`, `/bookings/:id` | | Each booking with its `status`, by `leaves_on` and then clerk |
+| `POST /activity` | feed | Up to 1,000 `records` of `id`, `clerk`, `at`, `action`, `account?`. It vouches by `complete_through?` |
 | `GET /feeds` | | Every feed, with its `complete_through`, `has_token` and `retired` |
 | `POST /feeds/:id/retire` | officer | `reason`. The id is as in `/feeds`, such as `feed:mail` |
 | `POST /accounts/:id/payments` | its enterer or stand-in | `reference`, `yen` |
 | `POST /accounts/:id/payments/:payment_id/check` | its checker or stand-in | `is_approved` |
 | `GET /accounts/:id/payments` | either holder | All of them, or `?unchecked=true` |
 | `GET /audit/:year/accounts` | | The accounts that no fresh eyes have handled, and why |
-| `GET /audit/:year/clerks` | | The clerks whom no absence has cleared for that year, with `booked_for` |
+| `GET /audit/:year/clerks` | | The clerks who owe an absence, with `booked_for` |
 | `GET /healthz` | anyone | Whether it's up |
 
-A verdict is `in_progress`, `awaiting_records`, `counted` or `did_not_count`. An absence that's long
-enough awaits records until every feed's `complete_through` has reached the end of its tenth day.
-Once it's long enough, its `missing_feeds` lists those that haven't, and those that haven't vouched for
-the ten days that would clear a later year. A running absence's `back_on` is the first working day after
-its ten are complete, if the clerk does nothing more, or the one asked for in its booking if that's later.
+Lists other than `/feeds` come as `{"items": […], "next": …}`. They take `?limit=`, up to 1,000, and `?from=`,
+which is the last page's `next`. A write that repeats an `Idempotency-Key` header within 31 days is done once.
 
-To stop waiting for a feed, restart without its token, and then have an officer retire it. `/feeds`
-shows that as `retired`, with `at`, `by` (such as `officer:mori`) and `reason`. An absence that had begun
-by then still lists the feed if it hadn't vouched. The service won't start with a retired feed's token.
+An absence's `verdict` is `in_progress` until it's long enough, then `awaiting_records` until the feeds have
+vouched, and then `counted`. One that ends too soon is `did_not_count`. To stop waiting for a feed, restart
+the service without its token, and have an officer **retire** it.
+
+A booking starts nothing, so an officer still starts and ends the absence. While it's open, the service
+**forecasts** what that start would do. It's `ready` with its `stand_ins`, or `blocked` with a `problem`. It
+ends as `started` if its clerk's absence begins on its day, and otherwise as `missed` or `cancelled`.
+
+### Errors
+An error has an `error` code and a `message`, and often a `field` such as `accounts/acme`. Besides the
+usual 400, 401 and 404, there are these:
+
+| Status | `error` | Meaning |
+|-|-|-|
+| 400 | `unknown_clerk`, `in_the_future` | A feed's batch names an unknown clerk, or a time that hasn't come |
+| 400 | `out_of_range` | A booking's date isn't between today and the end of next year |
+| 403 | `wrong_role`, `no_right` | The caller may not use this route, or this account |
+| 403 | `suspended` | The clerk is away, and this attempt has restarted their count |
+| 409 | `no_stand_in` | Nobody may stand in on the account |
+| 409 | `not_lent` | The account to hand over isn't one of the absent clerk's |
+| 409 | `not_qualified` | An owner or a stand-in wouldn't be a current clerk with the account's qualification |
+| 409 | `same_clerk` | One clerk would have both of the account's rights |
+| 409 | `own_payment` | The account's checker would have their own payment to check |
+| 409 | `mutual_cover` | Two clerks would cover for each other in the same year |
+| 409 | `already_away`, `already_back`, `has_left` | The clerk is away, the absence has ended, or the clerk has left the firm |
+| 409 | `too_early`, `too_short` | The return, or the booked day back, comes before ten days are complete |
+| 409 | `already_booked`, `not_open` | The clerk has an open booking, or the one to cancel isn't open |
+| 409 | `blocks_booking` | The new booking would block another clerk's ready one |
+| 409 | `already_checked` | The payment has been approved or rejected |
+| 409 | `day_is_over` | A past day can't be made a working day |
+| 409 | `has_token`, `already_retired` | The feed can't be retired yet, or has been |
+| 409 | `id_reused`, `key_reused` | The record's id, or the idempotency key, was used for something else |
+
+## Limits
 
 ### Small offices
 Two clerks can't cover for each other in the same year, so a small office can run out of stand-ins. Count
@@ -104,161 +152,64 @@ to six, and rarely to seven. Five have little to spare, since a handover, an unc
 that has changed owners may call for another stand-in. Book the whole year first, and the forecast will
 show who would be refused.
 
-### Handovers
-A handover lends the absent clerk's right on each listed account to the clerk `to`, at once. They needn't
-be in the usual team, or have fresh eyes. It's a new loan like any other, and the old one goes into the
-account's past rights. A right that `to` already holds is left as it is, and isn't counted in `moved`.
+### Large offices
+A change that takes too long is refused whole, with 422 `over_cpu`. Lending 35,000 accounts at once takes
+about a second, but 60,000 have run out of time, and the forecast doesn't foresee that. A forecast for 200
+booked clerks and 5,000 accounts takes from 0.1 to a few seconds. Other changes wait while a new booking
+is checked.
 
-An absence that has ended gets 409 `already_back`, and then a `to` who is away gets 409 `already_away`.
-The accounts are then checked in order. The first that can't be handed over refuses them all, with a 409
-whose `field` is like `accounts/acme`, and the first of these errors that applies:
+### Other limits
+- A feed with `.` or `..` as a part of its name, such as `mail/../old`, can't be retired.
+- Any record that names an account counts as work on it, even one that says "access denied".
+- A feed's wrong record, or a past day's wrong closure, can't be taken back.
+- An attempt with a revoked key isn't recorded.
+- A handover and back starts a fresh loan, which makes a long-standing stand-in's eyes fresh again.
+- Officers are trusted with the calendar and with clerks' keys.
+- What's evened out is a stand-in's whole load, not each absent clerk's share of it.
 
-| `error` | Meaning |
-|-|-|
-| `not_lent` | The account is unknown, or the absent clerk owns neither of its rights |
-| `not_qualified` | `to` isn't a current clerk with its qualification |
-| `same_clerk` | `to` holds its other right |
-| `own_payment` | `to` would be its checker, and entered a payment that's still unchecked |
-| `mutual_cover` | The absent clerk has covered for `to` this year |
+## What is proved, and what is only tested
 
-### Bookings
-A booking starts nothing, so an officer still starts and ends the absence. Its `back_on` is the eleventh
-working day after `leaves_on`, or a later one that was asked for. A clerk may have one that's open.
+`stet prove` checks the proofs, and `stet test --scripts` runs the tests. The proofs trust the store library
+and the machine's clock. They don't cover data that an earlier version saved, which may break these rules.
 
-| `status` | Meaning |
-|-|-|
-| `ready` | Open, and its start would be accepted. `stand_ins` lists who would be given a right |
-| `blocked` | Open, and its start would be refused. `problem` has that `error`, and its `account` or null |
-| `started` | An absence began on `leaves_on`. `absence` has its id |
-| `missed` | That day ended first |
-| `cancelled` | By an officer, or by leaving the firm. `cancelled` has `at`, `by` and `reason` |
-
-An absence that starts on another day doesn't use up the booking. If a clerk goes early, or will go late,
-cancel the booking and say why in its `reason`. Do that before `leaves_on` is over, or it stays `missed`.
-
-A year's list of clerks has `leaves_on` as `booked_for` only if the open booking would clear that year,
-and otherwise null. That supposes that the clerk leaves and returns as booked and does nothing meanwhile,
-that the calendar stays as it is, and that the feeds vouch. The booking may be ready or blocked.
-
-The forecast is worked out for each request. It supposes that every open booking starts on its day, that
-everyone returns on their `back_on` unless that's already past, and that nothing else changes. A day's
-steps are at 09:00, or now if that's later, with returns before departures, each in order of clerk code.
-
-A new booking gets 409 `has_left`, `already_booked` or `too_short`, or the refusal that its start would.
-One that would block a ready booking gets 409 `blocks_booking`, with a `field` such as `clerks/sato`.
-
-### Lists and errors
-Lists other than `/feeds` come as `{"items": […], "next": …}`, and take `?limit=` (up to 1,000) and
-`?from=` (the last page's `next`). An error has an `error` code and a `message`. Times are in UTC, with
-three or six digits after the point, so they don't sort as text.
-
-A write that repeats an `Idempotency-Key` header within 31 days is done only once, and a different request
-under that key gets 409 `key_reused`. After that, the key is forgotten. Each caller has their own keys,
-and may use any number. A key that an earlier version of the service saved still lasts only a day.
-
-## How sure it is
-
-The proofs trust the store library and the machine's clock. They say nothing of a request that runs out
-of CPU time or disk space, which is refused whole.
-
-**Proved of every route,** including any that's added later:
-- A clerk who is away holds no right. Each holder is qualified and still with the firm, and a right
-  is on loan exactly while its owner is away.
+**These are proved of every route,** including any that's added later:
+- A clerk who is away holds no right. Each holder is qualified and still with the firm, and a right is on
+  loan exactly while its owner is away.
 - Two clerks never cover for each other in the same year.
-- A payment is entered by the clerk who holds that right. It's checked at most once, by the clerk who
-  holds the other, and never by the one who entered it. This is proved of the names that are saved, and
-  it's only tested that each is the caller's.
-- No clerk, account, absence or feed is removed. No activity record, past right, finished absence or
-  feed's retirement is removed or altered. A right that ends goes into its account's history.
-- A feed's retirement has the caller's name and the time of the request. It's only tested that a feed
-  with a token can't be retired.
-- Leaving the firm ends a clerk's absence and closes their booking. A leaver can't be sent away or booked.
-- No booking is removed or moved to another clerk or day, and one that's no longer open never changes.
-  A cancellation has the caller's name and the time of the request. A booking is `started` only if its
-  clerk's absence began on its day. It's only tested that such an absence always starts it.
-- Each change has a later time than the one before, unless the clock was set back by over a minute. That's
-  within the store's millisecond, or else a microsecond after the one before, and it's what "the time of the
-  request" means here. An action that the service records itself has that time. It's only tested that
-  an absence then lists the right actions, and that a feed's time which has passed is accepted.
-- An absence or a right begins and ends at the time of the request, and its start is never moved.
-  Nor is the day that a clerk joined or an account was opened, and a clerk who is hired again keeps
-  the day that they left. No activity record is dated in the future.
-- A day that's over is never made a working day. A feed can't vouch for the future or for another feed,
-  or take its word back.
+- A payment is entered in the name of one right's holder. It's checked at most once, in the name of the
+  other's, and never by the clerk who entered it.
+- No clerk, account, absence, booking or feed is removed. No activity record, past right, finished absence,
+  closed booking or retirement is altered or removed, and a right that ends goes into its account's history.
+- The dates of absences, rights, hirings and the service's own records are those of their requests, and
+  are never moved. Each change is later than the one before, unless the clock is set back by over a minute.
+- Leaving the firm ends a clerk's absence and closes their booking. A booking is never moved to another
+  day or clerk, and is `started` only if its clerk's absence began on its day.
+- A day that's over is never made a working day. A feed can't report or vouch for the future, vouch for
+  another feed, or take its word back.
 
-Data that earlier versions saved isn't checked again, so it may break these rules. For example, a clerk
-who left back then may still be away. The first two rules are proved only of a store that's new, or in
-which they already hold. A server that refused everything would keep every rule, so it's only tested
-that a proper request is accepted, such as an owner's return.
+**These are proved of the functions that the routes call.** It's only tested that the routes give them the
+right facts and reply with their answers.
+- An absence's verdict, its count, its missing feeds and the years that it clears all follow the rules. A
+  clerk who does nothing more will have been away long enough by their earliest day back. Finding the
+  clerk's actions among the records is only tested.
+- An account leaves a year's list only if there's a record of fresh eyes working on it in that year. That
+  record is checked on every call, and it's only tested that one is always found.
+- If any two clerks may hold an account's rights, two who may are chosen. The choice moves as few loans as
+  it can, and then brings as many fresh eyes as it can.
+- An accepted handover leaves each listed right with the named colleague, and moves no other.
+- Adding or cancelling a booking changes nothing but the bookings.
 
-**Proved of the functions that the routes call.** It's only tested that a route gives them what was
-asked, saves nothing else, and replies with their answer.
-- An absence is `counted` exactly when it has ten whole working days with no action on or between them,
-  and every feed that isn't retired has vouched to the end of the tenth. The other verdicts are proved
-  too, as are `working_days`, `restarted_on`, `completed_on` and `missing_feeds`.
-- An absence clears the year of its tenth day, and each later year with ten such days of its own, once
-  the feeds have vouched for them. It clears no other year.
-- A running absence will be long enough by its earliest day back, unless there's a new action or closure.
-  It's only tested that this is the first working day that will do, and that `back_on` is the later of
-  that day and any that was booked.
-- An accepted handover leaves the absent clerk's right on each listed account with the named colleague.
-  Every other right stays as it was, and so does one that the colleague already held. It's only tested
-  which handovers are refused, that a refused one saves nothing, and that `moved` is right.
-- Adding or cancelling a booking changes nothing but the bookings, and a forecast changes nothing.
-- An account leaves a year's list only if a stand-in with fresh eyes is on record as working on it in that
-  year. Their eyes are fresh for the loan's first 365 days, if they owned neither of its duties in the
-  365 before it. The record is checked on every call, and the `reason` on an account's line is proved.
-  It's only tested that such a record is always found, and that the pages have every line.
-- If any two clerks may hold an account's rights, two who may are chosen. The choice moves as few loans
-  as it can, and then brings as many fresh eyes as it can. Who has fresh eyes is proved too. It's only
-  tested that the choice is given those facts, and that nobody at work is overlooked or wrongly ruled out.
-- With three or more qualified colleagues at work, a team's size is set at under half of them.
-- Registering feeds at a start only adds them, and changes nothing else. It's only tested that a start
-  registers the right ones, and refuses a retired feed's token.
+**These are checked on every change,** which saves nothing if a check fails. Nobody is left with their own
+payment to check, a clerk has at most one open booking, and only a right that has just ended goes into a
+history.
 
-The first three are proved of the actions that were found in the activity records. Finding them is only
-tested, against a scan of all the records.
-
-**Checked on every change,** which saves nothing if a check fails:
-- Nobody is given their own payment to check. Finding their unchecked payments is only tested.
-- Nothing goes into an account's history but a right that has just ended.
-- A clerk has at most one open booking.
-- The rules that are proved of every route are checked too.
-
-**Only tested:**
-- that an absent clerk's attempt is recorded, and that each activity record is one that a feed sent or
-  a clerk caused
-- the list of clerks who owe an absence, the rights that other systems read, and how work is shared
-  among stand-ins
-- that a team is of its size, and that all of five clerks get away, which is tried in every order in
-  generated offices with no payments waiting
-- that the forecast is true, a booking's dates, which new bookings are refused, and which years' lists
-  show a booking
-- that a write which is repeated under its key is done once
-- who may call what, and that a payment's details don't reach a feed or a clerk with no right on its
-  account
+**Everything else is only tested.** In particular, the tests show:
+- that a proper request is accepted, and that an improper one gets the right error
+- who may call what, that a saved name is the caller's, and that an absent clerk's attempt is recorded
+- how many stand-ins share the work and how evenly, and that five clerks can all get away
+- that the forecast comes true, and that the list of clerks who owe an absence is right
+- that a repeated write is done once, and that the data survives crashes and a failing disk
 - that piles of payments or records don't slow the moving of a right
-- recovery from crashes and a failing disk
 
-Generated histories are compared with a plain model of the rules. They have two qualifications, hires,
-leavers, holidays, late records, handovers, absences that last for years, and feeds that lag, lose their
-tokens or are retired. After every step, the model checks the holders and that the service had none better
-to pick, each clerk's rights, every verdict, every booking, and both of the auditors' lists for this year
-and the last. Each history ends by taking the forecast's steps on the server, and checking that they go as
-it said. For speed, the forecast shares the routes' choice of stand-ins but keeps its own books, so it's
-also compared with the routes' own functions in generated offices of up to 16 clerks.
-
-The built server is tried with 1,000 clerks, one of whom has 2,000 accounts, with the return of a clerk
-who has 20,000, with a handover of 1,000, and with a forecast for 200 booked clerks and 5,000 accounts.
-It's also tried with a feed that uses 102,000 idempotency keys, one that sends the time to the microsecond,
-and rights that move as soon as a clerk's request is answered.
-slow/backlog.stet, which is run by hand, tries it with 300,000 unchecked payments.
-
-Starting an absence gets three seconds of CPU time, a return or a forecast gets 20, and any other change
-gets one. By hand, lending 35,000 accounts at once took 1.3 seconds and 60,000 ran out of time, so a
-clerk with that many can't be sent away until some are given to others. The forecast doesn't foresee
-that refusal. Handing over 1,000 accounts took 0.05 seconds, or 0.2 with 20 clerks' payments waiting on each.
-
-With 200 booked clerks and 5,000 accounts, a request for a forecast took 0.1 to 0.8 seconds by hand. The
-slowest case found was 2.6 seconds, with two clerks owning every account and everyone leaving on one day.
-Other changes wait while a new booking is checked.
+The tests compare the service with a plain model of the rules over generated histories. The scripts in test/
+try the built server with large offices, and slow/backlog.stet, which is run by hand, with 300,000 payments.
